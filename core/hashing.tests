@@ -1,0 +1,43 @@
+// The jump hash as its paper prints it.
+fn published_jump(hash: u64, slot_count: Int) -> Int {
+  var key = hash, b = -1, j = 0
+  while j < slot_count {
+    b = j
+    key = key *% 2_862_933_555_777_941_757 +% 1
+    j = (F64(b + 1) * (2_147_483_648.0 / F64((key >> 33) + 1))).to_int() else panic("j fits")
+  }
+
+  b
+}
+
+test "keys are hashed by XXH64 with a seed of 0" {
+  expect hash_of("") == 0xef46_db37_51d8_e999
+  expect hash_of("abc") == 0x44bc_2cf5_ad77_0999
+}
+
+// The paper's floats can round the other way, but not on any of these.
+test "jumps agree with the published algorithm" {
+  slot_count = each(1, 2, 10, 1000, 1_000_000, max_slots)
+  for n in 0..1000 {
+    hash = hash_of("{n}")
+    expect jump(hash, slot_count).slot == published_jump(hash, slot_count)
+  }
+}
+
+test "a key stays in its slot until its next one exists" (hash: u64, slot_count: Count) {
+  Landing { slot, next_slot } = jump(hash, slot_count)
+  expect 0 <= slot < slot_count <= next_slot
+  expect jump(hash, min(next_slot, max_slots)).slot == slot
+  if next_slot < max_slots { expect jump(hash, next_slot + 1).slot == next_slot }
+}
+
+test "a slot's keys are spread evenly over the seats" {
+  var counts = [0; 8]
+  for n in 0..32_000 {
+    hash = hash_of("{n}")
+    if jump(hash, 4).slot == 2 { counts[pick_seat(hash, 2, 8)] += 1 }
+  }
+
+  // Each count should be 1000, with a standard deviation of 31.
+  expect counts.all(count => 875 <= count <= 1125)
+}

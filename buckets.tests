@@ -1,0 +1,85 @@
+import ./core/scenarios { Tree, after_toggling, keys, lookups, six_trees, toggle }
+
+test "every lookup returns a bucket that was added and not removed" (trees: List<Tree>) {
+  var buckets = six_trees(), live = Set.of(buckets.names())
+  for tree in trees {
+    if not toggle(edit buckets, tree.name) { continue }
+    if live.has(tree.name) { live.swap_remove(tree.name) } else { live.add(tree.name) }
+
+    expect Set.of(buckets.names()) == live and buckets.count() == live.size
+    expect lookups(buckets).all(owner => live.has(owner))
+  }
+}
+
+test "keys only move out of a removed bucket, or into an added one" (trees: List<Tree>) {
+  var buckets = six_trees()
+  for tree in trees {
+    before = lookups(buckets)
+    _ = toggle(edit buckets, tree.name)
+    for at, now in lookups(buckets) {
+      if now == before[at] { continue }
+      expect tree.name == if buckets.has(tree.name) { now } else { before[at] }
+    }
+  }
+}
+
+test "restoring in reverse order brings back each mapping" (past: List<Tree>, trees: List<Tree>) {
+  var buckets = after_toggling(past), removals = List<(Tree, List<Text>)>()
+  for tree in trees {
+    if not buckets.has(tree.name) or buckets.count() == 1 { continue }
+    removals.push((tree, lookups(buckets)))
+    buckets.remove(tree.name)
+  }
+
+  for (tree, before) in reverse removals {
+    buckets.add(tree.name)
+    expect lookups(buckets) == before
+  }
+}
+
+test "any added bucket takes the place of the one that was removed last" {
+  var buckets = six_trees()
+  buckets.remove("ash")
+  before = lookups(buckets)
+  buckets.remove("cedar")
+
+  name = each("ash", "oak")
+  buckets.add(name)
+  expect lookups(buckets) == before.map(owner => owner.replace("cedar", name))
+}
+
+test "buckets get equal shares after many have come and gone" {
+  var buckets = Buckets.new(List.filled_by(40, n => "old-{n}"))
+  for n in 0..36 { buckets.remove("old-{n * 7 % 40}") }
+  for n in 0..6 { buckets.add("new-{n}") }
+
+  var shares = Map<Text, Int>()
+  for n in 0..25_000 { shares.increment(buckets.lookup("user:{n}")) }
+
+  // Each share should be 2500, with a standard deviation of 47.
+  expect shares.size == 10 and shares.all((_, share) => 2310 <= share <= 2690)
+}
+
+test "a refused change leaves everything as it was" {
+  var buckets = Buckets.new(["ash", "birch"])
+  buckets.remove("ash")
+  before = copy buckets
+
+  expect buckets.add("birch") fails :already_live("birch")
+  expect buckets.remove("ash") fails :not_live("ash")
+  expect buckets.remove("birch") fails :no_buckets
+  expect buckets == before
+}
+
+test "it starts with at least one bucket, and no name twice" {
+  expect Buckets.new([]) fails :no_buckets
+  expect Buckets.new(["ash", "birch", "ash"]) fails :already_live("ash")
+}
+
+test "a name is any text, and a key is any bytes" {
+  expect Buckets.new(["ash", "Ash", "ash ", "", "ясень"]).count() == 5
+  expect Buckets.new([""]).lookup([0xff, 0]) == ""
+  expect Buckets.new(["ash"]).lookup("") == "ash"
+}
+
+expect "{Refusal.not_live("ash")}" == `there's no bucket named "ash"`

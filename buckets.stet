@@ -8,17 +8,27 @@
 pub module
 
 import ./core/hashing { hash_of }
+import ./core/history { Change, History }
 import ./core/mapping { Mapping }
 
 // Why a change was refused. A refused change leaves everything as it was.
 pub type Refusal = mapping.Refusal
 
+// Versions start at 0, and each bucket that's added or removed makes the next one.
+pub type Version = history.Version
+
+// A key's `bucket` from `first_version` to `last_version`, including both.
+pub type Tenure = history.Tenure
+
+// The version that was `asked` for isn't between the `oldest` that's kept and the `latest`.
+pub type UnknownVersion = history.UnknownVersion
+
 // One or more named buckets, which share all the keys equally.
-pub type Buckets { current: Mapping }
+pub type Buckets { current: Mapping, past: History }
 
 // The order of the names decides which keys each bucket gets.
 pub fn Buckets.new(take names: List<Text>) -> Buckets fails Refusal {
-  Buckets { current: Mapping.new(names) }
+  Buckets { current: Mapping.new(names), past: History.new(0) }
 }
 
 // Returns the name of the live bucket that owns a key, which may be text or bytes.
@@ -30,10 +40,22 @@ pub fn Buckets.lookup(self, key: [u8]) -> Str {
 
 // Adds a bucket, whether it's new or returning. It takes the place of the bucket that was removed
 // last, if that's still vacant, so buckets that return in reverse order get their own keys back.
-pub fn Buckets.add(edit self, name: Str) fails Refusal { _ = @current.add(name) }
+pub fn Buckets.add(edit self, name: Str) fails Refusal { @apply(:add, name) }
 
 // Removes any bucket but the only one, and shares its keys equally among the others.
-pub fn Buckets.remove(edit self, name: Str) fails Refusal { _ = @current.remove(name) }
+pub fn Buckets.remove(edit self, name: Str) fails Refusal { @apply(:remove, name) }
+
+fn Buckets.apply(edit self, action: history.Action, name: Str) fails Refusal {
+  if @past.is_full() { fail :out_of_versions }
+
+  slot_count_before = @current.slots.count
+  vacancy = match action {
+    :add => @current.add(name)
+    :remove => @current.remove(name)
+  }
+
+  @past.record(Change { action, name, vacancy, slot_count_before })
+}
 
 // Returns whether a bucket is live.
 pub fn Buckets.has(self, name: Str) -> Bool { @current.has(name) }
@@ -44,3 +66,33 @@ pub fn Buckets.count(self) -> Int { @current.slots.live_count() }
 // Lists the live buckets. Once there's been a removal, these names aren't enough to rebuild the
 // mapping.
 pub fn Buckets.names(self) -> List<Text> { @current.names.filter_map(name => name) }
+
+pub fn Buckets.version(self) -> Version { @past.latest() }
+
+// Returns the first version that can still be asked about.
+pub fn Buckets.oldest_version(self) -> Version { @past.oldest }
+
+// Returns what `lookup` returned in a version. That bucket may have been removed since.
+pub fn Buckets.owner_at(self, key: [u8], version: Int) -> Text fails UnknownVersion {
+  @past.tenure_from(@current, hash_of(key), @past.kept(version)).bucket
+}
+
+// Lists a key's owners from the oldest version that's kept to the current one. Its time depends on
+// how often this key moved, and hardly at all on how many versions there are.
+pub fn Buckets.owners(self, key: [u8]) -> List<Tenure> {
+  hash = hash_of(key)
+  var tenures = List<Tenure>(), version = @oldest_version()
+  loop {
+    tenure = @past.tenure_from(@current, hash, version)
+    last_version = tenure.last_version
+    tenures.push(tenure)
+    if last_version == @version() { return tenures }
+    version = last_version + 1
+  }
+}
+
+// Frees the memory of the versions before this one, in time proportional to the history's length.
+// It doesn't affect lookups, or what a returning bucket gets.
+pub fn Buckets.forget_before(edit self, version: Int) fails UnknownVersion {
+  if version > @oldest_version() { @past = @past.since(@past.kept(version)) }
+}

@@ -71,6 +71,14 @@ test "a refused change leaves everything as it was" {
   expect buckets == before
 }
 
+test "the version number never wraps around" {
+  var buckets = Buckets { ..six_trees(), past: History.new(Int.max_value() - 1) }
+  buckets.remove("ash")
+  expect buckets.add("ash") fails :out_of_versions
+  expect not buckets.has("ash")
+  expect buckets.owners("key").last()?.last_version == Int.max_value()
+}
+
 test "it starts with at least one bucket, and no name twice" {
   expect Buckets.new([]) fails :no_buckets
   expect Buckets.new(["ash", "birch", "ash"]) fails :already_live("ash")

@@ -2,7 +2,12 @@
 import ./hashing { Count, max_slots }
 import ./slots { Slots, Vacancy }
 
-pub type Refusal = already_live(Text) | not_live(Text) | no_buckets | too_many_buckets
+pub type Refusal =
+  | already_live(Text)
+  | not_live(Text)
+  | no_buckets
+  | too_many_buckets
+  | out_of_versions
 
 Refusal is Shown {
   fn text(self) -> Text {
@@ -11,6 +16,7 @@ Refusal is Shown {
       :not_live(name) => "there's no bucket named \"{name}\""
       :no_buckets => "there has to be at least one bucket"
       :too_many_buckets => "there can't be more than {max_slots.with_commas()} buckets"
+      :out_of_versions => "the version number can't go any higher"
     }
   }
 }

@@ -1,0 +1,122 @@
+// The changes that led to the current mapping, indexed so that a lookup can see past them.
+//
+// No old mapping is stored or rebuilt. The first change to a slot or a seat since some version says
+// what it held in that version, and if there's none, the current mapping does.
+import ./hashing { Count, jump, pick_seat }
+import ./mapping { Mapping }
+import ./slots { Vacancy }
+
+pub type Version = Int where 0 <= it
+
+pub type Action = add | remove
+
+pub data Change {
+  action: Action,
+  name: Text,
+  vacancy: Vacancy,  // The one that it made or filled.
+  slot_count_before: Count,
+}
+
+// A run of versions in which a key had the same owner. It includes both ends.
+pub data Tenure { bucket: Text, first_version: Version, last_version: Version }
+
+pub data UnknownVersion { asked: Int, oldest: Version, latest: Version }
+
+UnknownVersion is Shown {
+  fn text(self) -> Text {
+    "version {@asked} isn't kept, only versions {@oldest} to {@latest}"
+  }
+}
+
+pub type History {
+  pub readonly oldest: Version,
+  pub readonly changes: List<Change> = [],  // The first was made to the oldest version.
+
+  // These list the versions at which a change was made to each slot and each seat, in order.
+  versions_by_slot: Map<Int, List<Version>> = Map(),
+  versions_by_seat: Map<Int, List<Version>> = Map(),
+}
+
+pub fn History.new(oldest: Version) -> History { History { oldest } }
+
+pub fn History.latest(self) -> Version { @oldest + @changes.size }
+
+pub fn History.is_full(self) -> Bool { @latest() == Int.max_value() }
+
+pub fn History.kept(self, version: Int) -> Version fails UnknownVersion {
+  if @oldest <= version <= @latest() { return version }
+  fail UnknownVersion { asked: version, oldest: @oldest, latest: @latest() }
+}
+
+pub fn History.record(edit self, take change: Change) {
+  require not @is_full()
+
+  version = @latest()
+  Vacancy { slot, seat, survivors, .. } = change.vacancy
+  @versions_by_slot.get_or_insert(slot, []).push(version)
+  @versions_by_seat.get_or_insert(seat, []).push(version)
+
+  // A removal also takes away the last seat.
+  if change.action == :remove and seat != survivors {
+    @versions_by_seat.get_or_insert(survivors, []).push(version)
+  }
+
+  @changes.push(change)
+}
+
+pub fn History.changes_since(self, version: Version) -> [Change] { @changes[version - @oldest..] }
+
+// Returns the history without the versions before this one.
+pub fn History.since(self, version: Version) -> History {
+  var recent = History.new(version)
+  for change in @changes_since(version) { recent.record(change) }
+  recent
+}
+
+// Returns who owned a hash in a version, and for how long after that. `current` has to be the
+// mapping of the latest version.
+pub fn History.tenure_from(self, current: Mapping, hash: u64, version: Version) -> Tenure {
+  slot_count = @changes_since(version).first()?.slot_count_before else current.slots.count
+  landing = jump(hash, slot_count)
+
+  // The key moves at the first change to a slot that it visits, or to the one it would jump to
+  // next.
+  var slot = landing.slot
+  var last_version = next_change(@versions_by_slot, landing.next_slot, version) else @latest()
+  loop {
+    changed_at = next_change(@versions_by_slot, slot, version) else {
+      slot = current.slots.redirect(hash, slot)
+        else return Tenure { bucket: current.name_in(slot), first_version: version, last_version }
+
+      continue
+    }
+
+    last_version = min(last_version, changed_at)
+    change = @change_at(changed_at)
+    if change.action == :remove {
+      return Tenure { bucket: change.name, first_version: version, last_version }
+    }
+
+    // The slot was vacant. Vacancies are filled in reverse order, so the seats were the same just
+    // before this one was filled as just after it was made.
+    slot = @occupant(current, pick_seat(hash, slot, change.vacancy.survivors), changed_at)
+  }
+}
+
+// Returns the slot that was in a seat in a version.
+fn History.occupant(self, current: Mapping, seat: Int, version: Version) -> Int {
+  changed_at = next_change(@versions_by_seat, seat, version)
+    else return current.slots.occupant(seat, current.slots.live_count())
+
+  Change { action, vacancy, .. } = @change_at(changed_at)
+  if action == :remove and seat == vacancy.seat { vacancy.slot } else { vacancy.substitute }
+}
+
+// Returns the change that turned a version into the next one.
+fn History.change_at(self, version: Version) -> read Change { @changes[version - @oldest] }
+
+// Returns the first version, from `since` on, at which a change was made to a slot or a seat.
+fn next_change(index: Map<Int, List<Version>>, place: Int, since: Version) -> Version? {
+  versions = try index.get(place)
+  versions.get(versions.partition_point(version => version < since))
+}

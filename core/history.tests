@@ -1,0 +1,92 @@
+import random
+import ../buckets { Buckets }
+import ./scenarios { Tree, keys, lookups, six_trees, toggle }
+
+// `seen` has what each lookup returned in each version, from version 0 on.
+fn check_past(buckets: Buckets, seen: [List<Text>]) {
+  expect buckets.version() == seen.size - 1
+  for at, key in keys {
+    var tenures = List<Tenure>()
+    for version in buckets.oldest_version()..seen.size {
+      bucket = seen[version][at]
+      expect buckets.owner_at(key, version) == bucket
+      if edit tenures.last() is some(last) and last.bucket == bucket {
+        last.last_version = version
+      } else {
+        tenures.push(Tenure { bucket, first_version: version, last_version: version })
+      }
+    }
+
+    expect buckets.owners(key) == tenures
+  }
+}
+
+type Step = toggle(Tree) | keep_last(u8)
+
+test "past owners are what lookups returned at the time" (steps: List<Step>) {
+  var buckets = six_trees(), seen: List<List<Text>> = [lookups(buckets)], oldest = 0
+  for step in steps {
+    match step {
+      :toggle(tree) => if toggle(edit buckets, tree.name) { seen.push(lookups(buckets)) }
+      :keep_last(count) => {
+        buckets.forget_before(buckets.version() - Int(count))
+        oldest = max(oldest, seen.size - 1 - Int(count))
+      }
+    }
+  }
+
+  expect buckets.oldest_version() == oldest
+  check_past(buckets, seen)
+}
+
+test "past owners are right through long waves of growing and shrinking" {
+  var rng = random.new(each(1, 2, 3)), buckets = six_trees()
+  var seen: List<List<Text>> = [lookups(buckets)]
+  for n in 0..320 {
+    if buckets.count() == 1 or rng.chance(if n / 40 % 2 == 0 { 0.85 } else { 0.15 }) {
+      buckets.add("bucket {n}")
+    } else {
+      // Half of the removals are of the highest slot, so that the slots shrink too.
+      names = buckets.names()
+      buckets.remove(names[if rng.chance(0.5) { names.size - 1 } else { rng.below(names.size) }])
+    }
+
+    seen.push(lookups(buckets))
+  }
+
+  check_past(buckets, seen)
+  buckets.forget_before(150)
+  check_past(buckets, seen)
+}
+
+test "a bucket that leaves and returns has two tenures" {
+  var buckets = Buckets.new(["ash"])
+  buckets.add("birch")
+  buckets.remove("ash")
+  buckets.add("ash")
+
+  key = try keys.first_where(key => buckets.lookup(key) == "ash")
+  expect buckets.owners(key) == [
+    Tenure { bucket: "ash", first_version: 0, last_version: 1 },
+    Tenure { bucket: "birch", first_version: 2, last_version: 2 },
+    Tenure { bucket: "ash", first_version: 3, last_version: 3 },
+  ]
+}
+
+test "a version that's forgotten or still to come is refused" {
+  var buckets = six_trees()
+  for name in ["ash", "birch", "cedar"] { buckets.remove(name) }
+  buckets.forget_before(2)
+
+  asked = each(Int.min_value(), -1, 1, 4, Int.max_value())
+  expect buckets.owner_at("key", asked) fails UnknownVersion { asked, oldest: 2, latest: 3 }
+  expect buckets.forget_before(4) fails UnknownVersion { asked: 4, oldest: 2, latest: 3 }
+}
+
+test "a bucket gets its keys back after its removal is forgotten" {
+  var buckets = six_trees()
+  buckets.remove("birch")
+  buckets.forget_before(buckets.version())
+  buckets.add("birch")
+  expect lookups(buckets) == lookups(six_trees())
+}

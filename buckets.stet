@@ -7,9 +7,11 @@
 
 pub module
 
+import system
 import ./core/hashing { hash_of }
 import ./core/history { Change, History }
 import ./core/mapping { Mapping }
+import ./core/snapshot
 
 // Why a change was refused. A refused change leaves everything as it was.
 pub type Refusal = mapping.Refusal
@@ -22,6 +24,9 @@ pub type Tenure = history.Tenure
 
 // The version that was `asked` for isn't between the `oldest` that's kept and the `latest`.
 pub type UnknownVersion = history.UnknownVersion
+
+// Why a snapshot couldn't be read.
+pub type SnapshotError = snapshot.SnapshotError
 
 // One or more named buckets, which share all the keys equally.
 pub type Buckets { current: Mapping, past: History }
@@ -64,7 +69,7 @@ pub fn Buckets.has(self, name: Str) -> Bool { @current.has(name) }
 pub fn Buckets.count(self) -> Int { @current.slots.live_count() }
 
 // Lists the live buckets. Once there's been a removal, these names aren't enough to rebuild the
-// mapping.
+// mapping, so send a snapshot.
 pub fn Buckets.names(self) -> List<Text> { @current.names.filter_map(name => name) }
 
 pub fn Buckets.version(self) -> Version { @past.latest() }
@@ -95,4 +100,17 @@ pub fn Buckets.owners(self, key: [u8]) -> List<Tenure> {
 // It doesn't affect lookups, or what a returning bucket gets.
 pub fn Buckets.forget_before(edit self, version: Int) fails UnknownVersion {
   if version > @oldest_version() { @past = @past.since(@past.kept(version)) }
+}
+
+// Returns the current mapping and its version, as bytes that are the same on every platform.
+pub fn Buckets.snapshot(self) -> List<u8> { snapshot.encode(@version(), @current) }
+
+// A few bytes can describe two billion buckets, so if you don't trust their sender, give a
+// `memory_limit` for the buckets and their names, in bytes.
+pub fn Buckets.from_snapshot(
+  bytes: [u8],
+  memory_limit: Size = system.default_decode_limit,
+) -> Buckets fails SnapshotError {
+  contents = snapshot.decode(bytes, memory_limit)
+  Buckets { current: contents.mapping, past: History.new(contents.version) }
 }

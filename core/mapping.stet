@@ -30,13 +30,20 @@ pub type Mapping {
 pub fn Mapping.new(take names: List<Text>) -> Mapping fails Refusal {
   if names.is_empty() { fail :no_buckets }
   count = Count.of(names.size) else fail :too_many_buckets
+  Mapping.of(Slots.new(count), names.map(name => some(name)))
+}
+
+pub fn Mapping.of(take slots: Slots, take names: List<Text?>) -> Mapping fails Refusal {
+  require names.size == slots.count
+  require every slot, name in names { (name is not none) == slots.is_live(slot) }
 
   var slot_by_name = Map<Text, Int>()
-  for slot, name in names {
+  for slot, item in names {
+    name = item else continue
     if slot_by_name.put(name, slot) is not none { fail :already_live(name) }
   }
 
-  Mapping { slots: Slots.new(count), names: names.map(name => some(name)), slot_by_name }
+  Mapping { slots, names, slot_by_name }
 }
 
 pub fn Mapping.has(self, name: Str) -> Bool { @slot_by_name.has(name) }

@@ -1,0 +1,124 @@
+// Writes and reads snapshots.
+import crc
+import cursor { Cursor }
+import leb128
+import ./hashing { Count }
+import ./history { Version }
+import ./mapping { Mapping }
+import ./name_runs { count_up, runs_of }
+import ./slots { Slots }
+
+const magic = "BKTS"
+const format_number: u8 = 1
+const checksum_size = 4
+
+// About how much memory a slot takes, apart from the two copies of its name.
+const slot_overhead = 160
+
+pub type SnapshotError =
+  | not_a_snapshot
+  | unknown_format(u8)
+  | damaged
+  | malformed(Text)  // The checksum is right, so the fault is the writer's.
+  | over_memory_limit(Size)
+
+SnapshotError is Shown {
+  fn text(self) -> Text {
+    match self {
+      :not_a_snapshot => "this isn't a snapshot of buckets"
+      :unknown_format(number) => "the snapshot is in format {number}, and not {format_number}"
+      :damaged => "the snapshot is damaged or cut short"
+      :malformed(reason) => "the snapshot is malformed: {reason}"
+      :over_memory_limit(limit) => "the snapshot needs more than its memory_limit of {limit} bytes"
+    }
+  }
+}
+
+pub data Contents { version: Version, mapping: Mapping }
+
+pub fn encode(version: Version, mapping: Mapping) -> List<u8> {
+  var out = copy magic.bytes
+  out.push(format_number)
+  leb128.put(edit out, u64(version))
+
+  leb128.put(edit out, u64(mapping.slots.count))
+  leb128.put(edit out, u64(mapping.slots.vacancies.size))
+  for vacancy in mapping.slots.vacancies { leb128.put(edit out, u64(vacancy.slot)) }
+
+  for run in runs_of(mapping.names) {
+    cursor.put_length_prefixed(edit out, run.first)
+    leb128.put(edit out, u64(run.followers))
+  }
+
+  out.put_le32(crc.crc32(0, out))
+  out
+}
+
+pub fn decode(snapshot: [u8], memory_limit: Size) -> Contents fails SnapshotError {
+  var input = cursor.new(body_of(snapshot))
+  read_contents(edit input, memory_limit) catch cursor.Error(e) {
+    fail SnapshotError.malformed("{e}")
+  }
+}
+
+// Checks the header and the checksum, and returns what's between them.
+fn body_of(snapshot: [u8]) -> [u8] fails SnapshotError {
+  if not snapshot.starts_with(magic) { fail :not_a_snapshot }
+  number = snapshot.get(magic.size) else fail :damaged
+  if number != format_number { fail :unknown_format(number) }
+
+  end = snapshot.size - checksum_size
+  if end <= magic.size or snapshot.le32(end) != crc.crc32(0, snapshot[..end]) { fail :damaged }
+  snapshot[magic.size + 1..end]
+}
+
+fn read_contents(edit input: Cursor, memory_limit: Size) -> Contents {
+  version = Int.of(input.varint()) else fail malformed("the version is too high")
+  slots = read_slots(edit input)
+  names = read_names(edit input, slots, memory_limit)
+  mapping = Mapping.of(slots, names) catch refusal { fail malformed("{refusal}") }
+  if not input.is_at_end() { fail malformed("there are bytes left over") }
+  Contents { version, mapping }
+}
+
+fn read_slots(edit input: Cursor) -> Slots {
+  count = Count.of(input.varint_size()) else fail malformed("the slot count is out of range")
+  var slots = Slots.new(count)
+  for _ in 0..input.varint_size() {
+    slot = input.varint_size()
+    if not slots.is_live(slot) { fail malformed("slot {slot} isn't there to remove") }
+    if slots.live_count() == 1 { fail malformed("every slot is vacant") }
+    _ = slots.remove(slot)
+
+    // A reader that kept this as a vacancy would send keys to other buckets than we do.
+    if slots.count != count { fail malformed("the first vacancy is the highest slot") }
+  }
+
+  slots
+}
+
+fn read_names(edit input: Cursor, slots: Slots, memory_limit: Size) -> List<Text?> {
+  var names = List<Text?>(), name = List<u8>(), followers = 0, memory_left: Int = memory_limit
+  for slot in 0..slots.count {
+    is_live = slots.is_live(slot)
+    if followers > 0 {
+      count_up(edit name)
+      followers -= 1
+    } else if is_live {
+      name = copy input.length_prefixed()
+      followers = input.varint_size()
+    }
+
+    // A vacant slot is charged for a name too, since counting up takes time.
+    memory_left -= slot_overhead + 2 * name.size
+    if memory_left < 0 { fail SnapshotError.over_memory_limit(memory_limit) }
+    names.push(if is_live { text_of(name) } else { none })
+  }
+
+  if followers > 0 { fail malformed("there are more names than slots") }
+  names
+}
+
+fn text_of(name: [u8]) -> Text { name.utf8() else fail malformed("a name isn't UTF-8") }
+
+fn malformed(reason: Str) -> SnapshotError { :malformed(reason) }

@@ -1,0 +1,109 @@
+import ../buckets { Buckets }
+import ./scenarios { Tree, after_toggling, lookups, toggle }
+
+fn numbered(count: Size) -> Buckets { Buckets.new(List.filled_by(count, n => "shard-{n}")) }
+
+// Wraps a body in a header and a checksum, as a faulty or hostile writer would.
+fn sealed(body: [u8]) -> List<u8> {
+  var out = concat(["BKTS", [1], body])
+  out.put_le32(crc.crc32(0, out))
+  out
+}
+
+test "a client agrees with the service, also after more changes" (past: [Tree], later: [Tree]) {
+  var service = after_toggling(past), client = Buckets.from_snapshot(service.snapshot())
+  expect lookups(client) == lookups(service) and client.version() == service.version()
+  expect client.oldest_version() == service.version()
+
+  for tree in later {
+    expect toggle(edit client, tree.name) == toggle(edit service, tree.name)
+    expect lookups(client) == lookups(service)
+  }
+
+  expect client.snapshot() == service.snapshot()
+}
+
+test "any names are read back" (stems: [Text], start: u8, removals: [u8]) {
+  var names = Set.of<Text>(["first"])
+  for stem in stems {
+    names.extend([stem, "{stem}{start}", "{stem}{Int(start) + 1}", "{Int(start) + 2}{stem}"])
+  }
+
+  var buckets = Buckets.new(names.keys())
+  for pick in removals {
+    _ = toggle(edit buckets, names.keys()[Int(pick) % names.size])
+  }
+
+  client = Buckets.from_snapshot(buckets.snapshot())
+  expect client.names() == buckets.names() and lookups(client) == lookups(buckets)
+}
+
+test "the bytes of a small snapshot" {
+  var buckets = Buckets.new(["n8", "n9", "n10", "ash"])
+  buckets.remove("n9")
+  expect buckets.snapshot() == sealed([1, 4, 1, 1, 2, 'n', '8', 2, 3, 'a', 's', 'h', 0])
+}
+
+test "numbered buckets cost nothing each, and a removal costs only its slot's number" {
+  var buckets = numbered(10_000)
+  expect buckets.snapshot().size == 23
+
+  for n in 0..100 { buckets.remove("shard-{200 + n * 97}") }
+  expect buckets.snapshot().size == 23 + 100 * 2
+}
+
+test "a flipped bit or a missing end is noticed" {
+  good = after_toggling([:birch, :elm]).snapshot()
+  for at in magic.size + 1..good.size {
+    expect Buckets.from_snapshot(good[..at]) fails :damaged
+    for bit in 0..8 {
+      var bad = copy good
+      bad[at] ^= u8(1 << bit)
+      expect Buckets.from_snapshot(bad) fails :damaged
+    }
+  }
+}
+
+test "other data and later formats are refused" {
+  expect Buckets.from_snapshot("") fails :not_a_snapshot
+  expect Buckets.from_snapshot("<html>") fails :not_a_snapshot
+  expect Buckets.from_snapshot("BKTS") fails :damaged
+  expect Buckets.from_snapshot(concat(["BKTS", [2]])) fails :unknown_format(2)
+}
+
+fn fault_in(body: [u8]) -> Text {
+  _ = Buckets.from_snapshot(sealed(body)) catch :malformed(reason) { return reason }
+  "none"
+}
+
+test fault_in {
+  [0, 2, 0, 1, '1', 1]                             => "none"
+  [128, 128, 128, 128, 128, 128, 128, 128, 128, 1] => "the version is too high"
+  [0, 0, 0]                                        => "the slot count is out of range"
+  [0, 129, 128, 128, 128, 8, 0]                    => "the slot count is out of range"
+  [0, 3, 1, 3]                                     => "slot 3 isn't there to remove"
+  [0, 3, 2, 1, 1]                                  => "slot 1 isn't there to remove"
+  [0, 2, 2, 0, 1]                                  => "every slot is vacant"
+  [0, 3, 1, 2]                                     => "the first vacancy is the highest slot"
+  [0, 2, 0, 1, '1', 2]                             => "there are more names than slots"
+  [0, 2, 0, 1, 'a', 1]                             => `there's already a bucket named "a"`
+  [0, 1, 0, 1, 0xff, 0]                            => "a name isn't UTF-8"
+  [0, 2, 0, 1, '1', 1, 0]                          => "there are bytes left over"
+}
+
+test "a small snapshot can't take more memory than it's allowed" {
+  most = [u8(128), 128, 128, 128, 8]
+  bomb = sealed(concat([[0], most, [0, 1, '0', 255, 255, 255, 255, 7]]))
+  expect Buckets.from_snapshot(bomb, memory_limit: 100_000) fails :over_memory_limit(100_000)
+  expect Buckets.from_snapshot(numbered(500).snapshot(), memory_limit: 100_000).count() == 500
+}
+
+// Random bytes would stop at the checksum, so this edits a real body and seals it again.
+test "whatever passes as a snapshot is a sound mapping" (past: [Tree], at: u8, byte: u8) {
+  var body = copy body_of(after_toggling(past).snapshot())
+  body[Int(at) % body.size] = byte
+  buckets = Buckets.from_snapshot(sealed(body), memory_limit: 100_000) catch _ { return }
+
+  expect lookups(buckets).all(owner => buckets.has(owner))
+  expect lookups(Buckets.from_snapshot(buckets.snapshot())) == lookups(buckets)
+}

@@ -103,7 +103,13 @@ pub fn Buckets.forget_before(edit self, version: Int) fails UnknownVersion {
 }
 
 // Returns the current mapping and its version, as bytes that are the same on every platform.
-pub fn Buckets.snapshot(self) -> List<u8> { snapshot.encode(@version(), @current) }
+pub fn Buckets.snapshot(self) -> List<u8> { snapshot.encode(@version(), @current, []) }
+
+// Returns a snapshot whose reader can also ask about the versions from this one on.
+pub fn Buckets.snapshot_since(self, version: Int) -> List<u8> fails UnknownVersion {
+  first = @past.kept(version)
+  snapshot.encode(first, @past.mapping_at(@current, first), @past.changes_since(first))
+}
 
 // A few bytes can describe two billion buckets, so if you don't trust their sender, give a
 // `memory_limit` for the buckets and their names, in bytes.
@@ -111,6 +117,11 @@ pub fn Buckets.from_snapshot(
   bytes: [u8],
   memory_limit: Size = system.default_decode_limit,
 ) -> Buckets fails SnapshotError {
-  contents = snapshot.decode(bytes, memory_limit)
-  Buckets { current: contents.mapping, past: History.new(contents.version) }
+  snapshot.Contents { version, mapping: oldest, changes } = snapshot.decode(bytes, memory_limit)
+  var buckets = Buckets { current: oldest, past: History.new(version) }
+  for (action, name) in changes {
+    buckets.apply(action, name) catch refusal { fail :malformed("{refusal}") }
+  }
+
+  buckets
 }

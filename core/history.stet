@@ -1,6 +1,6 @@
 // The changes that led to the current mapping, indexed so that a lookup can see past them.
 //
-// No old mapping is stored or rebuilt. The first change to a slot or a seat since some version says
+// No old mapping is stored. The first change to a slot or a seat since some version says
 // what it held in that version, and if there's none, the current mapping does.
 import ./hashing { Count, jump, pick_seat }
 import ./mapping { Mapping }
@@ -71,6 +71,21 @@ pub fn History.since(self, version: Version) -> History {
   var recent = History.new(version)
   for change in @changes_since(version) { recent.record(change) }
   recent
+}
+
+// Rebuilds the whole mapping of a version, by undoing the later changes on a copy of the latest.
+pub fn History.mapping_at(self, current: Mapping, version: Version) -> Mapping {
+  var mapping = copy current
+  for change in reverse @changes_since(version) {
+    _ = match change.action {
+      :add => mapping.remove(change.name)
+      :remove => mapping.add(change.name)
+    } catch _ {
+      panic("the latest change can always be undone")
+    }
+  }
+
+  mapping
 }
 
 // Returns who owned a hash in a version, and for how long after that. `current` has to be the

@@ -3,7 +3,7 @@ import crc
 import cursor { Cursor }
 import leb128
 import ./hashing { Count }
-import ./history { Version }
+import ./history { Action, Change, Version }
 import ./mapping { Mapping }
 import ./name_runs { count_up, runs_of }
 import ./slots { Slots }
@@ -34,9 +34,10 @@ SnapshotError is Shown {
   }
 }
 
-pub data Contents { version: Version, mapping: Mapping }
+// The mapping of one version, and the changes that were made after it.
+pub data Contents { version: Version, mapping: Mapping, changes: List<(Action, Text)> }
 
-pub fn encode(version: Version, mapping: Mapping) -> List<u8> {
+pub fn encode(version: Version, mapping: Mapping, changes: [Change]) -> List<u8> {
   var out = copy magic.bytes
   out.push(format_number)
   leb128.put(edit out, u64(version))
@@ -48,6 +49,16 @@ pub fn encode(version: Version, mapping: Mapping) -> List<u8> {
   for run in runs_of(mapping.names) {
     cursor.put_length_prefixed(edit out, run.first)
     leb128.put(edit out, u64(run.followers))
+  }
+
+  leb128.put(edit out, u64(changes.size))
+  for change in changes {
+    out.push(match change.action {
+      :add => '+'
+      :remove => '-'
+    })
+
+    cursor.put_length_prefixed(edit out, change.name)
   }
 
   out.put_le32(crc.crc32(0, out))
@@ -77,8 +88,9 @@ fn read_contents(edit input: Cursor, memory_limit: Size) -> Contents {
   slots = read_slots(edit input)
   names = read_names(edit input, slots, memory_limit)
   mapping = Mapping.of(slots, names) catch refusal { fail malformed("{refusal}") }
+  changes = read_changes(edit input)
   if not input.is_at_end() { fail malformed("there are bytes left over") }
-  Contents { version, mapping }
+  Contents { version, mapping, changes }
 }
 
 fn read_slots(edit input: Cursor) -> Slots {
@@ -117,6 +129,21 @@ fn read_names(edit input: Cursor, slots: Slots, memory_limit: Size) -> List<Text
 
   if followers > 0 { fail malformed("there are more names than slots") }
   names
+}
+
+fn read_changes(edit input: Cursor) -> List<(Action, Text)> {
+  var changes = List<(Action, Text)>()
+  for _ in 0..input.varint_size() {
+    action: Action = match input.u8() {
+      '+' => :add
+      '-' => :remove
+      else => fail malformed("a change is of an unknown kind")
+    }
+
+    changes.push((action, text_of(input.length_prefixed())))
+  }
+
+  changes
 }
 
 fn text_of(name: [u8]) -> Text { name.utf8() else fail malformed("a name isn't UTF-8") }

@@ -1,5 +1,5 @@
-import ../buckets { Buckets }
-import ./scenarios { Tree, after_toggling, lookups, toggle }
+import ../buckets { Buckets, UnknownVersion }
+import ./scenarios { Tree, after_toggling, keys, lookups, toggle }
 
 fn numbered(count: Size) -> Buckets { Buckets.new(List.filled_by(count, n => "shard-{n}")) }
 
@@ -23,6 +23,17 @@ test "a client agrees with the service, also after more changes" (past: [Tree], 
   expect client.snapshot() == service.snapshot()
 }
 
+test "a client can be given the past too" (past: [Tree], pick: u8) {
+  var service = after_toggling(past)
+  since = Int(pick) % (service.version() + 1)
+  client = Buckets.from_snapshot(service.snapshot_since(since))
+
+  service.forget_before(since)
+  expect client.oldest_version() == since and client.snapshot() == service.snapshot()
+  expect keys.all(key => client.owners(key) == service.owners(key))
+  expect service.snapshot_since(since - 1) fails UnknownVersion { .. }
+}
+
 test "any names are read back" (stems: [Text], start: u8, removals: [u8]) {
   var names = Set.of<Text>(["first"])
   for stem in stems {
@@ -41,15 +52,17 @@ test "any names are read back" (stems: [Text], start: u8, removals: [u8]) {
 test "the bytes of a small snapshot" {
   var buckets = Buckets.new(["n8", "n9", "n10", "ash"])
   buckets.remove("n9")
-  expect buckets.snapshot() == sealed([1, 4, 1, 1, 2, 'n', '8', 2, 3, 'a', 's', 'h', 0])
+  expect buckets.snapshot() == sealed([1, 4, 1, 1, 2, 'n', '8', 2, 3, 'a', 's', 'h', 0, 0])
+  expect buckets.snapshot_since(0)
+    == sealed([0, 4, 0, 2, 'n', '8', 2, 3, 'a', 's', 'h', 0, 1, '-', 2, 'n', '9'])
 }
 
 test "numbered buckets cost nothing each, and a removal costs only its slot's number" {
   var buckets = numbered(10_000)
-  expect buckets.snapshot().size == 23
+  expect buckets.snapshot().size == 24
 
   for n in 0..100 { buckets.remove("shard-{200 + n * 97}") }
-  expect buckets.snapshot().size == 23 + 100 * 2
+  expect buckets.snapshot().size == 24 + 100 * 2
 }
 
 test "a flipped bit or a missing end is noticed" {
@@ -77,7 +90,7 @@ fn fault_in(body: [u8]) -> Text {
 }
 
 test fault_in {
-  [0, 2, 0, 1, '1', 1]                             => "none"
+  [0, 2, 0, 1, '1', 1, 0]                          => "none"
   [128, 128, 128, 128, 128, 128, 128, 128, 128, 1] => "the version is too high"
   [0, 0, 0]                                        => "the slot count is out of range"
   [0, 129, 128, 128, 128, 8, 0]                    => "the slot count is out of range"
@@ -88,7 +101,10 @@ test fault_in {
   [0, 2, 0, 1, '1', 2]                             => "there are more names than slots"
   [0, 2, 0, 1, 'a', 1]                             => `there's already a bucket named "a"`
   [0, 1, 0, 1, 0xff, 0]                            => "a name isn't UTF-8"
-  [0, 2, 0, 1, '1', 1, 0]                          => "there are bytes left over"
+  [0, 2, 0, 1, '1', 1, 0, 0]                       => "there are bytes left over"
+  [0, 2, 0, 1, '1', 1, 1, '?', 1, '2']             => "a change is of an unknown kind"
+  [0, 2, 0, 1, '1', 1, 1, '-', 1, '3']             => `there's no bucket named "3"`
+  [0, 1, 0, 1, '1', 0, 1, '-', 1, '1']             => "there has to be at least one bucket"
 }
 
 test "a small snapshot can't take more memory than it's allowed" {
@@ -100,7 +116,8 @@ test "a small snapshot can't take more memory than it's allowed" {
 
 // Random bytes would stop at the checksum, so this edits a real body and seals it again.
 test "whatever passes as a snapshot is a sound mapping" (past: [Tree], at: u8, byte: u8) {
-  var body = copy body_of(after_toggling(past).snapshot())
+  service = after_toggling(past)
+  var body = copy body_of(service.snapshot_since(service.version() / 2))
   body[Int(at) % body.size] = byte
   buckets = Buckets.from_snapshot(sealed(body), memory_limit: 100_000) catch _ { return }
 

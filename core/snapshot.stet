@@ -1,4 +1,4 @@
-// Writes and reads snapshots.
+// Writes and reads snapshots, in the format that FORMAT.md describes.
 import crc
 import cursor { Cursor }
 import leb128

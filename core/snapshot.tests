@@ -1,3 +1,4 @@
+import codec
 import ../buckets { Buckets, UnknownVersion }
 import ./scenarios { Tree, after_toggling, keys, lookups, toggle }
 
@@ -123,4 +124,37 @@ test "whatever passes as a snapshot is a sound mapping" (past: [Tree], at: u8, b
 
   expect lookups(buckets).all(owner => buckets.has(owner))
   expect lookups(Buckets.from_snapshot(buckets.snapshot())) == lookups(buckets)
+}
+
+// It has vacancies from before its first version, and later fills them, grows and shrinks.
+fn service_of_the_vectors() -> Buckets {
+  var service = Buckets.new(List.filled_by(150, n => "n{(n + 5).zero_pad(2)}.x") + ["ash", "ёлка"])
+  for n in 0..140 { service.remove("n{(n * 37 % 150 + 5).zero_pad(2)}.x") }
+  service.forget_before(130)
+
+  for n in 0..160 { service.add("m{n}") }
+  for n in reverse 145..160 { service.remove("m{n}") }
+  for n in 0..40 { service.remove("m{n * 3}") }
+  service
+}
+
+fn vector_line(buckets: Buckets, key: Str) -> Text {
+  tenures = buckets.owners(key).map(tenure => "{tenure.first_version}:{tenure.bucket}")
+  "{key} {tenures.join(" ")}"
+}
+
+const vectors: [u8] = embed "../test/data/vectors.txt"
+
+// test/client.py checks the same file. If this fails, deployed clients would disagree with us.
+test "the format and the mapping haven't changed" {
+  lines = (try vectors.utf8()).lines()
+  saved = try codec.from_hex(lines[1])
+  service = service_of_the_vectors()
+  expect service.snapshot_since(130) == saved
+
+  client = Buckets.from_snapshot(saved)
+  for line in lines[2..] {
+    (key, _) = line.cut(' ')
+    expect vector_line(service, key) == line and vector_line(client, key) == line
+  }
 }

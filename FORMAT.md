@@ -1,0 +1,56 @@
+# The snapshot format, and how to look up a key in one
+This is all that a client in another language needs. test/client.py is one such client, and
+test/data/vectors.txt has a snapshot and its answers, to check yours against.
+
+## Bytes
+A *number* is an unsigned LEB128 varint. A *name* is a number of bytes, and then that much UTF-8.
+
+| Field | What it holds |
+|-|-|
+| Header | `BKTS`, and then the byte 1 |
+| Version | A number below 2^63. The next three fields are the mapping in this version |
+| Slot count | A number from 1 to 2^31. Slots are numbered from 0 |
+| Vacancies | A number, and then that many slot numbers, in order of removal |
+| Names | Runs, until every live slot has a name |
+| Changes | A number, and then that many changes. Each is `+` (add) or `-` (remove), and a name |
+| Checksum | The CRC-32 (zlib's) of all the bytes before it, in 4 bytes, lowest first |
+
+The vacancies are all different, leave at least one slot live, and don't begin with the highest slot.
+No two live slots have the same name.
+
+A **run** is a name and a number *f*. It gives that name to the first live slot that no earlier run
+covers, and also covers the *f* slots after it. Each of those adds 1 to the name's last group of
+ASCII digits, keeping its leading zeros, so `a-09.x` is followed by `a-10.x`, and `a-99` by `a-100`.
+A name with no digits stays as it is. A vacant slot uses up its name, and doesn't keep it.
+
+## Lookups
+All arithmetic is on unsigned 64-bit integers and wraps, and `/` rounds down.
+
+    hash = XXH64(key, seed 0)
+
+    state = hash, next = 0
+    while next < slot count:
+      slot = next
+      state = state * 2862933555777941757 + 1
+      next = (slot + 1) * 2^31 / ((state >> 33) + 1)
+
+    row = [0, 1, ..., slot count - 1]
+    for each vacancy, in order:
+      overwrite it in the row with the row's last item, and drop the last item
+      if the vacancy is slot:
+        slot = row[mix(hash + (slot + 1) * 0x9e3779b97f4a7c15) % length of row]
+
+The key's owner is the name of `slot`. `mix(z)` is SplitMix64's:
+
+    z = (z ^ (z >> 30)) * 0xbf58476d1ce4e5b9
+    z = (z ^ (z >> 27)) * 0x94d049bb133111eb
+    return z ^ (z >> 31)
+
+That's the definition. core/slots.stet gets the same answers without building the row.
+
+## Changes
+Each change adds 1 to the version.
+- **Remove.** If there are no vacancies and the bucket is in the highest slot, the slot count goes
+  down by 1. Otherwise its slot goes on the end of the vacancies.
+- **Add.** The bucket takes the slot at the end of the vacancies. If there are none, it takes a new
+  highest slot.

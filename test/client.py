@@ -1,0 +1,145 @@
+#!/usr/bin/env python3
+"""A plain client in another language, which follows FORMAT.md and checks the shared vectors.
+
+core/snapshot.tests checks the package against the same file, so the two have to agree.
+"""
+import pathlib
+import re
+import zlib
+
+MASK = 2**64 - 1
+P1, P2, P3 = 0x9E3779B185EBCA87, 0xC2B2AE3D27D4EB4F, 0x165667B19E3779F9
+P4, P5 = 0x85EBCA77C2B2AE63, 0x27D4EB2F165667C5
+
+
+def xxh64(data):
+    def rotate(n, bits):
+        n &= MASK
+        return (n << bits | n >> 64 - bits) & MASK
+
+    def absorb(lane, word):
+        return rotate(lane + word * P2, 31) * P1 & MASK
+
+    def word(at, size):
+        return int.from_bytes(data[at : at + size], "little")
+
+    h, at = P5, 0
+    if len(data) >= 32:
+        lanes = [P1 + P2, P2, 0, -P1]
+        while at + 32 <= len(data):
+            lanes = [absorb(lane, word(at + 8 * i, 8)) for i, lane in enumerate(lanes)]
+            at += 32
+        h = sum(rotate(lane, bits) for lane, bits in zip(lanes, (1, 7, 12, 18)))
+        for lane in lanes:
+            h = (h ^ absorb(0, lane)) * P1 + P4
+    h += len(data)
+    while at + 8 <= len(data):
+        h = rotate(h ^ absorb(0, word(at, 8)), 27) * P1 + P4
+        at += 8
+    if at + 4 <= len(data):
+        h = rotate(h ^ word(at, 4) * P1, 23) * P2 + P3
+        at += 4
+    for byte in data[at:]:
+        h = rotate(h ^ byte * P5, 11) * P1
+    h &= MASK
+    h = (h ^ h >> 33) * P2 & MASK
+    h = (h ^ h >> 29) * P3 & MASK
+    return h ^ h >> 32
+
+
+def mix(z):
+    z = (z ^ z >> 30) * 0xBF58476D1CE4E5B9 & MASK
+    z = (z ^ z >> 27) * 0x94D049BB133111EB & MASK
+    return z ^ z >> 31
+
+
+def count_up(name):
+    def next_number(digits):
+        return str(int(digits[0]) + 1).zfill(len(digits[0]))
+
+    return re.sub(r"[0-9]+(?=[^0-9]*\Z)", next_number, name)
+
+
+class Mapping:
+    """A snapshot's first version. `changes` has the changes that lead to the later ones."""
+
+    def __init__(self, snapshot):
+        assert snapshot[:5] == b"BKTS\x01"
+        assert zlib.crc32(snapshot[:-4]) == int.from_bytes(snapshot[-4:], "little")
+        body = iter(snapshot[5:-4])
+
+        def number():
+            byte = next(body)
+            return byte if byte < 128 else byte - 128 + 128 * number()
+
+        def read_name():
+            return bytes([next(body) for _ in range(number())]).decode()
+
+        self.version, count = number(), number()
+        self.vacancies = [number() for _ in range(number())]
+        self.names = [None] * count
+        followers = 0
+        for slot in range(count):
+            if followers > 0:
+                name, followers = count_up(name), followers - 1
+            elif slot not in self.vacancies:
+                name, followers = read_name(), number()
+            if slot not in self.vacancies:
+                self.names[slot] = name
+        self.changes = [(chr(next(body)), read_name()) for _ in range(number())]
+        assert next(body, None) is None
+
+    def apply(self, kind, name):
+        self.version += 1
+        if kind == "+" and self.vacancies:
+            self.names[self.vacancies.pop()] = name
+        elif kind == "+":
+            self.names.append(name)
+        elif not self.vacancies and self.names[-1] == name:
+            self.names.pop()
+        else:
+            self.vacancies.append(self.names.index(name))
+            self.names[self.vacancies[-1]] = None
+
+    def lookup(self, key):
+        state = key_hash = xxh64(key)
+        following = 0
+        while following < len(self.names):
+            slot = following
+            state = state * 2862933555777941757 + 1 & MASK
+            following = (slot + 1) * 2**31 // ((state >> 33) + 1)
+
+        row = list(range(len(self.names)))
+        for vacancy in self.vacancies:
+            row[row.index(vacancy)] = row[-1]
+            row.pop()
+            if vacancy == slot:
+                slot = row[mix(key_hash + (slot + 1) * 0x9E3779B97F4A7C15 & MASK) % len(row)]
+        return self.names[slot]
+
+
+def main():
+    vectors = pathlib.Path(__file__).parent / "data" / "vectors.txt"
+    snapshot, *lines = [line for line in vectors.read_text("utf-8").splitlines() if line[0] != "#"]
+    mapping = Mapping(bytes.fromhex(snapshot))
+    owners = {line.split(" ")[0]: [] for line in lines}
+
+    def look_up_every_key():
+        for key, tenures in owners.items():
+            owner = mapping.lookup(key.encode())
+            if not tenures or tenures[-1][1] != owner:
+                tenures.append((mapping.version, owner))
+
+    look_up_every_key()
+    for change in mapping.changes:
+        mapping.apply(*change)
+        look_up_every_key()
+
+    assert lines
+    for line, (key, tenures) in zip(lines, owners.items()):
+        found = " ".join([key] + [f"{version}:{owner}" for version, owner in tenures])
+        assert found == line, f"expected {line}, found {found}"
+
+
+if __name__ == "__main__":
+    main()

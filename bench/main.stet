@@ -1,0 +1,63 @@
+// Times the package with a million buckets, or with as many as its argument says.
+import buckets { Buckets }
+import random
+
+const lookup_count = 1_000_000
+
+data Usage {}
+
+Usage is Shown {
+  fn text(self) -> Text { "give a number of buckets that's at least 1000" }
+}
+
+fn main() {
+  count = match Env.args() {
+    [] => 1_000_000
+    [arg] if arg.to_int() is some(n) and n >= 1000 => n
+    else => fail Usage {}
+  }
+
+  names = List.filled_by(count, n => "shard-{n}")
+  var shuffled = copy names, rng = random.new(1)
+  rng.shuffle(edit shuffled)
+
+  measure("none removed", names, [])
+  measure("0.1% removed", names, shuffled[..count / 1000])
+  measure("half removed", names, shuffled[..count / 2])
+  measure("all but 10 removed", names, shuffled[10..])
+
+  // Each of these takes over the same seat, which is the worst order for a chain of replacements.
+  measure("the first and then all but 10 from the end", names, names[..1] + names[11..].reversed())
+}
+
+fn measure(title: Str, names: [Text], removed: [Text]) {
+  Console.print("{names.size.with_commas()} buckets, {title}")
+  keys = List.filled_by(lookup_count, n => "user:{n}")
+
+  var buckets = timed("new", 1, () => Buckets.new(names))
+  timed("remove", removed.size, () => for name in removed { buckets.remove(name) })
+  found = timed("lookup", keys.size, () => keys.sum(key => buckets.lookup(key).size))
+  past = timed("owner_at", keys.size, () => keys.sum(key => buckets.owner_at(key, 0).size))
+  tenures = timed("owners", keys.size / 10, () => {
+    keys[..keys.size / 10].sum(key => buckets.owners(key).size)
+  })
+
+  snapshot = timed("snapshot", 1, () => buckets.snapshot())
+  client = timed("from_snapshot", 1, () => Buckets.from_snapshot(snapshot))
+  timed("add", removed.size, () => for name in reverse removed { buckets.add(name) })
+
+  // The totals are printed so that the compiler can't drop the work.
+  Console.print("  a snapshot has {snapshot.size.with_commas()} bytes")
+  Console.print("  totals: {found} {past} {tenures} {client.count()}")
+}
+
+fn timed<R: Owned, E>(call: Str, calls: Size, work: fn() -> R fails E) -> R fails E {
+  start = Clock.monotonic()
+  answer = work()
+  if calls > 0 {
+    nanoseconds = (Clock.monotonic() - start).micros() * 1000 / calls
+    Console.print("  {call.pad_end(14)}{nanoseconds.with_commas().pad_start(15)} ns a call")
+  }
+
+  answer
+}

@@ -1,0 +1,50 @@
+// Takes a million buckets down to ten and back, through a snapshot.
+import buckets { Buckets }
+import random
+
+fn lookups(buckets: Buckets, keys: [Text]) -> List<Text> {
+  keys.map(key => copy buckets.lookup(key))
+}
+
+fn check(holds: Bool, rule: Str) {
+  if not holds { panic("broken: {rule}") }
+}
+
+fn down_and_back(names: [Text], removed: [Text]) {
+  keys = List.filled_by(50_000, n => "user:{n}")
+  var service = Buckets.new(names)
+  at_first = lookups(service, keys)
+  check(service.snapshot().size < 32, "a snapshot of numbered buckets is tiny")
+
+  for name in removed { service.remove(name) }
+  at_last = lookups(service, keys)
+  var shares = Map<Text, Int>()
+  for at, key in keys {
+    shares.increment(at_last[at])
+    tenures = service.owners(key)
+    check(tenures[0].bucket == at_first[at], "a key's first owner is remembered")
+    check(tenures[tenures.size - 1].bucket == at_last[at], "a key's last owner is its current one")
+  }
+
+  // Each share should be 5000, with a standard deviation of 67.
+  check(Set.of(shares.keys()) == Set.of(service.names()), "keys go to the live buckets")
+  check(shares.all((_, share) => 4730 <= share <= 5270), "the survivors get equal shares")
+
+  snapshot = service.snapshot()
+  check(snapshot.size < 32 + 3 * removed.size, "a removal costs at most 3 bytes")
+
+  var client = Buckets.from_snapshot(snapshot)
+  check(lookups(client, keys) == at_last, "a client agrees with the service")
+  for name in reverse removed { client.add(name) }
+  check(lookups(client, keys) == at_first, "restoring the buckets brings back the mapping")
+}
+
+fn main() {
+  names = List.filled_by(1_000_000, n => "shard-{n}")
+  var shuffled = copy names, rng = random.new(1)
+  rng.shuffle(edit shuffled)
+  down_and_back(names, shuffled[10..])
+
+  // All of these removals are from one seat. Walking through them for each key would take minutes.
+  down_and_back(names, names[..1] + names[11..].reversed())
+}

@@ -18,18 +18,72 @@ pub data Landing {
 // Lamping and Veach's jump hash, with an exact division in place of their floats. As the count
 // grows, a key only ever moves to the slot that's new.
 pub fn jump(hash: u64, slot_count: Count) -> Landing {
-  var state = hash, slot = 0, next_slot = 0
-  while next_slot < slot_count {
-    slot = next_slot
-    state = state *% 2_862_933_555_777_941_757 +% 1
-    next_slot = (slot + 1) * max_slots / (Int(state >> 33) + 1)
-  }
+  claim terminates
+  claim result.slot == jumped_to(hash, slot_count)
 
-  Landing { slot, next_slot }
+  var state = hash, slot = 0
+  loop {
+    invariant 0 <= slot < slot_count
+    invariant last_slot(state, slot, slot_count) == jumped_to(hash, slot_count)
+    decreases slot_count - slot
+
+    state = next_state(state)
+    next_slot = slot_after(slot, state)
+    if next_slot >= slot_count { return Landing { slot, next_slot } }
+    slot = next_slot
+  }
+}
+
+fn next_state(state: u64) -> u64 { state *% 2_862_933_555_777_941_757 +% 1 }
+
+fn slot_after(slot: Int, state: u64) -> Int {
+  require 0 <= slot < max_slots
+  claim result > slot
+
+  (slot + 1) * max_slots / (Int(state >> 33) + 1)
 }
 
 // Picks one of `seat_count` seats for a key that has to leave a vacant slot. The slot is mixed in
 // so that a key's picks are independent of each other, and of its jumps.
 pub fn pick_seat(hash: u64, vacant_slot: Int, seat_count: Count) -> Int {
+  require 0 <= vacant_slot < max_slots
+  claim 0 <= result < seat_count
+
   Int(splitmix.mix(hash +% u64(vacant_slot + 1) *% splitmix.increment) % u64(seat_count))
+}
+
+// The slot that `jump` returns.
+pub spec fn jumped_to(hash: u64, slot_count: Int) -> Int {
+  claim if slot_count >= 1 { 0 <= result < slot_count }
+
+  last_slot(hash, 0, slot_count)
+}
+
+spec fn last_slot(state: u64, slot: Int, slot_count: Int) -> Int {
+  decreases slot_count - slot
+  claim result == slot or slot < result < slot_count
+
+  if not 0 <= slot < max_slots { return slot }
+  next_slot = slot_after(slot, next_state(state))
+  if next_slot >= slot_count { slot } else { last_slot(next_state(state), next_slot, slot_count) }
+}
+
+// One more slot only takes keys for itself.
+pub proof fn jumps_only_to_new_slot(hash: u64, slot_count: Int) {
+  require slot_count >= 1
+  claim jumped_to(hash, slot_count + 1) == jumped_to(hash, slot_count)
+    or jumped_to(hash, slot_count + 1) == slot_count
+
+  ends_alike(hash, 0, slot_count)
+}
+
+proof fn ends_alike(state: u64, slot: Int, slot_count: Int) {
+  require 0 <= slot < slot_count
+  decreases slot_count - slot
+  claim last_slot(state, slot, slot_count + 1) == last_slot(state, slot, slot_count)
+    or last_slot(state, slot, slot_count + 1) == slot_count
+
+  if slot < max_slots and slot_after(slot, next_state(state)) < slot_count {
+    ends_alike(next_state(state), slot_after(slot, next_state(state)), slot_count)
+  }
 }

@@ -79,3 +79,73 @@ pub proof fn owner_is_live(count: Int, vacancies: [Vacancy], hash: u64) {
     seat_is_taken(count, vacancies, pick_seat(hash, before, last.survivors))
   }
 }
+
+// The vacancies that changed a seat, in order.
+pub spec fn at_seat(vacancies: [Vacancy], seat: Int) -> [Vacancy] {
+  last = vacancies.last() else return []
+  before = at_seat(earlier(vacancies), seat)
+  if last.seat == seat { before + [last] } else { before }
+}
+
+// A binary search of a seat's vacancies finds who was in it when there were `seat_count` seats.
+pub proof fn search_finds_occupant(
+  count: Int,
+  vacancies: [Vacancy],
+  seat: Int,
+  seat_count: Int,
+  found: Int,
+) {
+  spec changes = at_seat(vacancies, seat)
+
+  require is_sound(count, vacancies), count - vacancies.size <= seat_count <= count
+  require 0 <= found <= changes.size
+  require found == 0 or changes[found - 1].survivors >= seat_count
+  require found == changes.size or changes[found].survivors < seat_count
+  decreases vacancies.size
+
+  claim occupant(vacancies[..count - seat_count], seat)
+    == if found == 0 { seat } else { changes[found - 1].substitute }
+
+  seat_changes(count, vacancies, seat)
+  if seat_count > count - vacancies.size {
+    search_finds_occupant(count, earlier(vacancies), seat, seat_count, found)
+  }
+}
+
+proof fn seat_changes(count: Int, vacancies: [Vacancy], seat: Int) {
+  spec changes = at_seat(vacancies, seat)
+
+  require is_sound(count, vacancies)
+  decreases vacancies.size
+
+  claim every change in changes { change.survivors >= count - vacancies.size }
+  claim occupant(vacancies, seat)
+    == if changes.last() is some(last) { last.substitute } else { seat }
+
+  if vacancies.size > 0 { seat_changes(count, earlier(vacancies), seat) }
+}
+
+// A slot that owned a hash after some of the removals keeps it until that slot is removed. So a
+// lookup can skip all the removals in between.
+pub proof fn owner_stays(count: Int, vacancies: [Vacancy], hash: u64, done: Int) {
+  spec slot = owner(count, vacancies[..done], hash)
+
+  require is_sound(count, vacancies), 0 <= done <= vacancies.size
+  decreases vacancies.size
+
+  claim 0 <= slot < count
+  claim if survivors_of(vacancies, slot) is some(survivors) {
+    done < count - survivors <= vacancies.size
+      and owner(count, vacancies[..count - survivors], hash)
+        == occupant(vacancies[..count - survivors], pick_seat(hash, slot, survivors))
+  } else {
+    owner(count, vacancies, hash) == slot
+  }
+
+  if done == vacancies.size {
+    owner_is_live(count, vacancies, hash)
+  } else {
+    owner_stays(count, earlier(vacancies), hash, done)
+    seat_is_taken(count, earlier(vacancies), vacancies[vacancies.size - 1].seat)
+  }
+}

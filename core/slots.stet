@@ -10,6 +10,7 @@
 // This is MementoHash (Coluzzi and others), except that a seat's past is found by binary search.
 // Following a chain of replacements can take a step for every removal.
 import ./hashing { Count, jump, max_slots, pick_seat }
+import ./model
 
 // What removing a slot does to the row of seats. Adding the slot undoes it.
 pub data Vacancy {
@@ -28,12 +29,24 @@ pub type Slots {
   vacancies_by_seat: Map<Int, List<Vacancy>> = Map(),
   seat_by_substitute: Map<Int, Int> = Map(),
 }
+  claim model.is_sound(@count, @vacancies)
+  claim every slot: Int {
+    @survivors_by_slot.get(slot) == model.survivors_of(@vacancies, slot)
+  }
+  claim every seat: Int {
+    (@vacancies_by_seat.get(seat) else []) == model.at_seat(@vacancies, seat)
+  }
+  claim every slot: Int {
+    (@seat_by_substitute.get(slot) else slot) == model.seat_of(@vacancies, slot)
+  }
 
 pub fn Slots.new(count: Count) -> Slots { Slots { count } }
 
 pub fn Slots.live_count(self) -> Int { @count - @vacancies.size }
 
 pub fn Slots.is_live(self, slot: Int) -> Bool {
+  claim result == model.is_live(@count, @vacancies, slot)
+
   0 <= slot < @count and not @survivors_by_slot.has(slot)
 }
 
@@ -41,9 +54,19 @@ pub fn Slots.is_full(self) -> Bool { @live_count() == max_slots }
 
 // Returns the live slot that owns a hash.
 pub fn Slots.owner(self, hash: u64) -> Int {
+  claim terminates
+  claim result == model.owner(@count, @vacancies, hash)
+
   var slot = jump(hash, @count).slot
-  while @redirect(hash, slot) is some(next) { slot = next }
-  slot
+  spec var done = 0
+  loop {
+    invariant 0 <= done <= @vacancies.size and slot == model.owner(@count, @vacancies[..done], hash)
+    decreases @vacancies.size - done
+
+    proof model.owner_stays(@count, @vacancies, hash, done)
+    spec done = @count - (model.survivors_of(@vacancies, slot) else 0)
+    slot = @redirect(hash, slot) else return slot
+  }
 }
 
 // Returns where a vacant slot sends a hash, or none if the slot is live.
@@ -54,14 +77,29 @@ pub fn Slots.redirect(self, hash: u64, slot: Int) -> Int? {
 
 // Returns the slot that was in a seat when the vacancies had left `seat_count` seats.
 pub fn Slots.occupant(self, seat: Int, seat_count: Int) -> Int {
-  vacancies = @vacancies_by_seat.get(seat) else return seat
+  require @live_count() <= seat_count <= @count
+  claim result == model.occupant(@vacancies[..@count - seat_count], seat)
+
+  vacancies = @vacancies_by_seat.get(seat) else {
+    proof model.search_finds_occupant(@count, @vacancies, seat, seat_count, 0)
+    return seat
+  }
+
   made_by_then = vacancies.partition_point(vacancy => vacancy.survivors >= seat_count)
+  proof model.search_finds_occupant(@count, @vacancies, seat, seat_count, made_by_then)
   if made_by_then == 0 { seat } else { vacancies[made_by_then - 1].substitute }
 }
 
 pub fn Slots.remove(edit self, slot: Int) -> Vacancy {
   require @is_live(slot), @live_count() > 1
+  claim result.slot == slot
+  claim if (old @vacancies).is_empty() and slot == old @count - 1 {
+    @count == slot and @vacancies.is_empty()
+  } else {
+    @count == old @count and @vacancies == old @vacancies + [result]
+  }
 
+  proof model.slot_is_seated(@count, @vacancies, slot)
   survivors = @live_count() - 1
   seat = @seat_by_substitute.get(slot) else slot
   vacancy = Vacancy { slot, seat, substitute: @occupant(survivors, survivors + 1), survivors }
@@ -83,6 +121,11 @@ pub fn Slots.remove(edit self, slot: Int) -> Vacancy {
 // that slot again would return.
 pub fn Slots.add(edit self) -> Vacancy {
   require not @is_full()
+  claim if (old @vacancies).is_empty() {
+    result.slot == old @count and @count == old @count + 1 and @vacancies.is_empty()
+  } else {
+    @count == old @count and @vacancies + [result] == old @vacancies
+  }
 
   vacancy = @vacancies.pop() else {
     slot = @count
@@ -91,6 +134,8 @@ pub fn Slots.add(edit self) -> Vacancy {
   }
 
   Vacancy { slot, seat, substitute, survivors } = vacancy
+  proof model.seat_is_taken(@count, @vacancies, seat)
+  proof model.seat_is_taken(@count, @vacancies, survivors)
   @survivors_by_slot.swap_remove(slot)
   _ = @vacancies_by_seat[seat].pop()
   if @vacancies_by_seat[seat].is_empty() { @vacancies_by_seat.swap_remove(seat) }

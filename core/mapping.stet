@@ -1,5 +1,6 @@
 // One version of the mapping: the slots, and the name of the bucket in each live one.
-import ./hashing { Count, max_slots }
+import ./hashing { Count, jumps_only_to_new_slot, max_slots }
+import ./model
 import ./slots { Slots, Vacancy }
 
 pub type Refusal =
@@ -26,8 +27,20 @@ pub type Mapping {
   pub readonly names: List<Text?>,  // Each slot has an item, which is none if it's vacant.
   slot_by_name: Map<Text, Int>,
 }
+  claim @names.size == @slots.count
+  claim every slot, item in @names {
+    (item is not none) == model.is_live(@slots.count, @slots.vacancies, slot)
+  }
+  claim every slot, item in @names {
+    if item is some(name) { @slot_by_name.get(name) == slot }
+  }
+  claim every name, slot in @slot_by_name { 0 <= slot < @names.size and @names[slot] == name }
 
 pub fn Mapping.new(take names: List<Text>) -> Mapping fails Refusal {
+  claim if succeeds {
+    every name: Text { result.has(name) == (old names).has(name) }
+  }
+
   if names.is_empty() { fail :no_buckets }
   count = Count.of(names.size) else fail :too_many_buckets
   Mapping.of(Slots.new(count), names.map(name => some(name)))
@@ -36,9 +49,18 @@ pub fn Mapping.new(take names: List<Text>) -> Mapping fails Refusal {
 pub fn Mapping.of(take slots: Slots, take names: List<Text?>) -> Mapping fails Refusal {
   require names.size == slots.count
   require every slot, name in names { (name is not none) == slots.is_live(slot) }
+  claim if succeeds {
+    every name: Text { result.has(name) == (old names).has(some(name)) }
+  }
 
   var slot_by_name = Map<Text, Int>()
   for slot, item in names {
+    invariant every done in 0..slot {
+      if names[done] is some(name) { slot_by_name.get(name) == done }
+    }
+
+    invariant every name, done in slot_by_name { 0 <= done < slot and names[done] == name }
+
     name = item else continue
     if slot_by_name.put(name, slot) is not none { fail :already_live(name) }
   }
@@ -48,13 +70,30 @@ pub fn Mapping.of(take slots: Slots, take names: List<Text?>) -> Mapping fails R
 
 pub fn Mapping.has(self, name: Str) -> Bool { @slot_by_name.has(name) }
 
-pub fn Mapping.owner(self, hash: u64) -> Str { @name_in(@slots.owner(hash)) }
+pub fn Mapping.owner(self, hash: u64) -> Str {
+  claim terminates
+  claim never panics
+  claim @has(result)
+
+  proof model.owner_is_live(@slots.count, @slots.vacancies, hash)
+  @name_in(@slots.owner(hash))
+}
 
 pub fn Mapping.name_in(self, slot: Int) -> Str { @names[slot] else panic("a live slot has a name") }
 
 pub fn Mapping.add(edit self, name: Str) -> Vacancy fails Refusal {
+  claim fails == ((old self).has(name) or (old @slots).is_full())
+  claim if succeeds { @is_after_adding(old self, name) } else { identical(self, old self) }
+  claim if succeeds {
+    every other: Text { @has(other) == (other == name or (old self).has(other)) }
+  }
+
   if @has(name) { fail :already_live(name) }
   if @slots.is_full() { fail :too_many_buckets }
+
+  if @slots.vacancies.last() is some(last) {
+    proof model.seat_is_taken(@slots.count, model.earlier(@slots.vacancies), last.seat)
+  }
 
   vacancy = @slots.add()
   if vacancy.slot == @names.size { @names.push(name) } else { @names[vacancy.slot] = name }
@@ -63,6 +102,12 @@ pub fn Mapping.add(edit self, name: Str) -> Vacancy fails Refusal {
 }
 
 pub fn Mapping.remove(edit self, name: Str) -> Vacancy fails Refusal {
+  claim fails == (not (old self).has(name) or (old @slots).live_count() == 1)
+  claim if succeeds { (old self).is_after_adding(self, name) } else { identical(self, old self) }
+  claim if succeeds {
+    every other: Text { @has(other) == (other != name and (old self).has(other)) }
+  }
+
   slot = @slot_by_name.get(name) else fail :not_live(name)
   if @slots.live_count() == 1 { fail :no_buckets }
 
@@ -71,4 +116,24 @@ pub fn Mapping.remove(edit self, name: Str) -> Vacancy fails Refusal {
   @names.truncate(@slots.count)
   @slot_by_name.swap_remove(name)
   vacancy
+}
+
+// Whether this mapping is `smaller` with one more bucket. Removing a bucket is the same relation
+// backward, which is why adding it again undoes that.
+pub spec fn Mapping.is_after_adding(self, smaller: Mapping, name: Str) -> Bool {
+  slot = smaller.slots.vacancies.last()?.slot else smaller.slots.count
+  @slots.count == max(smaller.slots.count, slot + 1)
+    and @slots.vacancies == model.earlier(smaller.slots.vacancies)
+    and 0 <= slot < @names.size
+    and @names[slot] == name
+    and every other, item in smaller.names { other == slot or @names[other] == item }
+}
+
+pub proof fn only_one_buckets_keys_differ(larger: Mapping, smaller: Mapping, name: Str, hash: u64) {
+  require larger.is_after_adding(smaller, name)
+  claim larger.owner(hash) == smaller.owner(hash) or larger.owner(hash) == name
+
+  jumps_only_to_new_slot(hash, smaller.slots.count)
+  model.owner_is_live(larger.slots.count, larger.slots.vacancies, hash)
+  model.owner_is_live(smaller.slots.count, smaller.slots.vacancies, hash)
 }

@@ -7,10 +7,12 @@
 
 pub module
 
+part proved
+
 import system
-import ./core/hashing { hash_of }
+import ./core/hashing { hash_of, max_slots }
 import ./core/history { Change, History }
-import ./core/mapping { Mapping }
+import ./core/mapping { Mapping, only_one_buckets_keys_differ }
 import ./core/snapshot
 
 // Why a change was refused. A refused change leaves everything as it was.
@@ -33,6 +35,10 @@ pub type Buckets { current: Mapping, past: History }
 
 // The order of the names decides which keys each bucket gets.
 pub fn Buckets.new(take names: List<Text>) -> Buckets fails Refusal {
+  claim if succeeds {
+    every name: Text { result.has(name) == (old names).has(name) }
+  }
+
   Buckets { current: Mapping.new(names), past: History.new(0) }
 }
 
@@ -40,15 +46,58 @@ pub fn Buckets.new(take names: List<Text>) -> Buckets fails Refusal {
 pub fn Buckets.lookup(self, key: [u8]) -> Str {
   from self
 
+  // Every lookup returns a live bucket.
+  claim @has(result)
+  claim never panics
+  claim terminates
+
   @current.owner(hash_of(key))
 }
 
 // Adds a bucket, whether it's new or returning. It takes the place of the bucket that was removed
 // last, if that's still vacant, so buckets that return in reverse order get their own keys back.
-pub fn Buckets.add(edit self, name: Str) fails Refusal { @apply(:add, name) }
+pub fn Buckets.add(edit self, name: Str) fails Refusal {
+  // Keys only move into the added bucket.
+  claim every key: List<u8> {
+    @lookup(key) == (old self).lookup(key) or @lookup(key) == name
+  }
+
+  claim fails == ((old self).has(name) or (old self).count() == max_slots or (old @past).is_full())
+  claim if fails { identical(self, old self) }
+  claim if succeeds {
+    every other: Text { @has(other) == (other == name or (old self).has(other)) }
+  }
+
+  spec before = @current
+  @apply(:add, name)
+  prove every key: List<u8> {
+    @lookup(key) == before.owner(hash_of(key)) or @lookup(key) == name
+  } by {
+    only_one_buckets_keys_differ(@current, before, name, hash_of(key))
+  }
+}
 
 // Removes any bucket but the only one, and shares its keys equally among the others.
-pub fn Buckets.remove(edit self, name: Str) fails Refusal { @apply(:remove, name) }
+pub fn Buckets.remove(edit self, name: Str) fails Refusal {
+  // Only the removed bucket's keys move.
+  claim every key: List<u8> {
+    @lookup(key) == (old self).lookup(key) or (old self).lookup(key) == name
+  }
+
+  claim fails == (not (old self).has(name) or (old self).count() == 1 or (old @past).is_full())
+  claim if fails { identical(self, old self) }
+  claim if succeeds {
+    every other: Text { @has(other) == (other != name and (old self).has(other)) }
+  }
+
+  spec before = @current
+  @apply(:remove, name)
+  prove every key: List<u8> {
+    @lookup(key) == before.owner(hash_of(key)) or before.owner(hash_of(key)) == name
+  } by {
+    only_one_buckets_keys_differ(before, @current, name, hash_of(key))
+  }
+}
 
 fn Buckets.apply(edit self, action: history.Action, name: Str) fails Refusal {
   if @past.is_full() { fail :out_of_versions }
@@ -99,6 +148,8 @@ pub fn Buckets.owners(self, key: [u8]) -> List<Tenure> {
 // Frees the memory of the versions before this one, in time proportional to the history's length.
 // It doesn't affect lookups, or what a returning bucket gets.
 pub fn Buckets.forget_before(edit self, version: Int) fails UnknownVersion {
+  claim identical(@current, old @current)
+
   if version > @oldest_version() { @past = @past.since(@past.kept(version)) }
 }
 

@@ -35,7 +35,7 @@ pub type History {
   // These list the versions at which a change was made to each slot and each seat, in order.
   versions_by_slot: Map<Int, List<Version>> = Map(),
   versions_by_seat: Map<Int, List<Version>> = Map(),
-}
+} where changes.size <= Int.max_value() - oldest
 
 pub fn History.new(oldest: Version) -> History { History { oldest } }
 

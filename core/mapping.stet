@@ -137,3 +137,10 @@ pub proof fn only_one_buckets_keys_differ(larger: Mapping, smaller: Mapping, nam
   model.owner_is_live(larger.slots.count, larger.slots.vacancies, hash)
   model.owner_is_live(smaller.slots.count, smaller.slots.vacancies, hash)
 }
+
+// Whether two mappings have the same slots and names, however they got them.
+pub spec fn Mapping.is_same_as(self, other: Mapping) -> Bool {
+  @slots.count == other.slots.count
+    and @slots.vacancies == other.slots.vacancies
+    and every slot, item in @names { other.names[slot] == item }
+}

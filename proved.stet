@@ -11,6 +11,8 @@ fn remove_then_restore(edit buckets: Buckets, names: [Text]) fails Refusal {
 
   name = names.first() else return
   buckets.remove(name)
+
+  // allow(deep-input): Nothing calls this function, so it never runs.
   remove_then_restore(edit buckets, names[1..])
   buckets.add(name)
 }

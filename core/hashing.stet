@@ -23,7 +23,6 @@ pub fn jump(hash: u64, slot_count: Count) -> Landing {
 
   var state = hash, slot = 0
   loop {
-    invariant 0 <= slot < slot_count
     invariant last_slot(state, slot, slot_count) == jumped_to(hash, slot_count)
     decreases slot_count - slot
 

@@ -17,3 +17,17 @@
 6. A client that reads a snapshot gets the same answers as the service that wrote it, and still does
    after both make the same changes.
 7. A key's owner in a past version is what a lookup returned in that version.
+
+## Other rules
+- Names are compared byte for byte, and any text is a name, even an empty one.
+- Adding a live bucket, or removing one that isn't live, is refused and makes no new version.
+- A version number is never used again: restoring a bucket makes a new version with an old mapping.
+  Changes are refused once the version is 2^63 - 1.
+- `forget_before` does nothing for a version that's already forgotten, and refuses a future one.
+- A snapshot of just the current mapping doesn't have the names of removed buckets, so a caller that
+  means to restore them in order has to keep that list.
+- `memory_limit` counts 160 bytes and twice its name's size for each slot, live or vacant, in the
+  snapshot's first version. Vacancies and later changes take memory in proportion to the snapshot's
+  own size, and aren't counted. There's no limit by default.
+- A snapshot's checksum only detects accidents, and the hashes have no secret. So someone who can
+  choose keys can aim them all at one bucket.

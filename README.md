@@ -1,4 +1,82 @@
 # Buckets That Come and Go
+A Stet package that maps keys to equal buckets, such as shards or caches, without a ring or a table
+of keys. It uses jump hashing, and remembers only removals, so any bucket can leave and later
+return. The mapping for a million numbered buckets fits in 26 bytes, plus about 3 for each removal.
 
-A Stet package that maps keys to equal buckets without a ring or a key table, remembering only
-removals so that any bucket can leave and later return.
+Add it to your project with `stet add PATH/TO/THIS/FOLDER local/buckets`, and then:
+
+```stet
+import local/buckets { Buckets }
+
+fn main() {
+  var shards = Buckets.new(["ash", "birch", "cedar"])
+  Console.print(shards.lookup("user:7"))  // birch
+
+  shards.remove("birch")  // Only birch's keys move.
+  Console.print(shards.lookup("user:7"))  // ash
+
+  shards.add("birch")  // They all move back.
+  Console.print("{shards.owners("user:7").map(tenure => tenure.bucket)}")  // ["birch", "ash", "birch"]
+
+  // Send these bytes to each client.
+  snapshot = shards.snapshot()
+  client = Buckets.from_snapshot(snapshot, memory_limit: 100_000_000)
+  Console.print(client.lookup("user:7"))  // birch
+}
+```
+
+demo/main.stet is a longer example. To run it: `stet build demo/main.stet -o tmp/demo && tmp/demo`.
+
+| Call | What it does |
+|-|-|
+| `Buckets.new(names)` | Makes version 0, from one or more different names. Their order matters. |
+| `lookup(key)` | Returns the name of the bucket that owns a key, which is text or bytes. |
+| `add(name)` | Adds a new or returning bucket, and makes the next version. |
+| `remove(name)` | Removes any bucket but the only one, and makes the next version. |
+| `has(name)`, `count()`, `names()` | Say which buckets are live. |
+| `version()`, `oldest_version()` | Return the range of versions that can be asked about. |
+| `owner_at(key, version)` | Returns what `lookup` returned in that version. |
+| `owners(key)` | Lists a key's owners, oldest first, each with its first and last version. |
+| `forget_before(version)` | Frees the history, which otherwise grows with every change. |
+| `snapshot()` | Returns the current mapping as bytes. |
+| `snapshot_since(version)` | The same, with the history from that version on. |
+| `Buckets.from_snapshot(bytes, memory_limit)` | Reads either kind. Give the limit if you don't trust the sender. |
+
+A call that can't be done fails with a `Refusal`, an `UnknownVersion` or a `SnapshotError`, and
+changes nothing. FORMAT.md describes snapshots and lookups, for clients in other languages.
+
+**Bring buckets back in reverse order of removal** if they should get their own keys again. Any
+added bucket takes the place of the one that was removed last, whatever its name.
+
+## What's proved
+For any keys and names, and whatever has come and gone before:
+- A lookup always finishes without a panic, and returns a live bucket.
+- The live buckets are the ones that `new` was given, and `add` and `remove` only change whether
+  their own bucket is live. One that's refused changes nothing.
+- Removing a bucket moves only the keys that it held.
+- Adding a bucket moves keys only into it.
+- Removing any buckets and then restoring them in reverse order brings back every key's owner.
+- Forgetting old versions doesn't change the current mapping.
+
+## What's only tested
+- Buckets get equal shares of the keys.
+- Past owners are what lookups returned at the time.
+- A snapshot's reader gets the same answers as its writer, and so does a Python client that follows
+  FORMAT.md. Damaged and malformed snapshots are refused.
+- `count` and `names` agree with `has`, and `new` accepts names that are all different.
+- Calls other than `lookup` finish without a panic. They keep some checks of their own indexes at
+  run time.
+
+## Speed and size
+These are from bench/main.stet, on one core, starting from a million numbered buckets.
+
+| Removed at random | `lookup` | `owners` | Snapshot | Reading it |
+|-|-:|-:|-:|-:|
+| None | 0.2 µs | 0.4 µs | 26 bytes | 0.2 s |
+| 1,000 | 0.2 µs | 0.4 µs | 3 KB | 0.2 s |
+| Half | 0.6 µs | 1.3 µs | 1.5 MB | 0.4 s |
+| All but 10 | 5 µs | 16 µs | 3 MB | 0.6 s |
+
+Adding or removing a bucket takes 1 to 2 µs. In memory, each bucket with a short name takes about
+110 bytes. In a snapshot, a name costs nothing if it counts up from the one before, as `shard-10`
+does from `shard-9`, and otherwise it's written in full. There can be up to 2^31 buckets.

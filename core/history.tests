@@ -90,3 +90,6 @@ test "a bucket gets its keys back after its removal is forgotten" {
   buckets.add("birch")
   expect lookups(buckets) == lookups(six_trees())
 }
+
+expect "{UnknownVersion { asked: 1, oldest: 2, latest: 3 }}"
+  == "version 1 isn't kept, only versions 2 to 3"

@@ -85,6 +85,21 @@ test "other data and later formats are refused" {
   expect Buckets.from_snapshot(concat(["BKTS", [2]])) fails :unknown_format(2)
 }
 
+fn message_for(snapshot: [u8]) -> Text {
+  _ = Buckets.from_snapshot(snapshot, memory_limit: 1000) catch e { return "{e}" }
+  "none"
+}
+
+test "a refusal says what's wrong with the snapshot" {
+  expect message_for("<html>") == "this isn't a snapshot of buckets"
+  expect message_for(concat(["BKTS", [2]])) == "the snapshot is in format 2, and not 1"
+  expect message_for("BKTS") == "the snapshot is damaged or cut short"
+  expect message_for(sealed([0, 3, 1, 3]))
+    == "the snapshot is malformed: slot 3 isn't there to remove"
+  expect message_for(numbered(100).snapshot())
+    == "the snapshot needs more than its memory_limit of 1000 bytes"
+}
+
 fn fault_in(body: [u8]) -> Text {
   _ = Buckets.from_snapshot(sealed(body)) catch :malformed(reason) { return reason }
   "none"

@@ -1,6 +1,7 @@
 # The snapshot format, and how to look up a key in one
 This is all that a client in another language needs. test/client.py is one such client, and
-test/data/vectors.txt has a snapshot and its answers, to check yours against.
+test/data/vectors.txt has a snapshot and its answers, to check yours against. Its last seven keys
+are for rare slips: four have a jump that divides exactly, and three are over 128 bytes long.
 
 ## Bytes
 A *number* is an unsigned LEB128 varint. A *name* is a number of bytes, and then that much UTF-8.

@@ -8,7 +8,11 @@ pub const max_slots = 1 << 31
 
 pub type Count = Int where 1 <= it <= max_slots
 
-pub fn hash_of(key: [u8]) -> u64 { xxh.xxh64(key, 0) }
+pub fn hash_of(key: [u8]) -> u64 {
+  claim result == xxh.xxh64_spec(key, 0)
+
+  xxh.xxh64(key, 0)
+}
 
 pub data Landing {
   slot: Int,
@@ -36,8 +40,13 @@ pub fn jump(hash: u64, slot_count: Count) -> Landing {
 fn next_state(state: u64) -> u64 { state *% 2_862_933_555_777_941_757 +% 1 }
 
 fn slot_after(slot: Int, state: u64) -> Int {
+  spec divisor = Int(state >> 33) + 1
+
   require 0 <= slot < max_slots
   claim result > slot
+
+  // The quotient is rounded down, as FORMAT.md says, and so an exact one isn't rounded at all.
+  claim result * divisor <= (slot + 1) * max_slots < (result + 1) * divisor
 
   (slot + 1) * max_slots / (Int(state >> 33) + 1)
 }

@@ -13,6 +13,26 @@ fn published_jump(hash: u64, slot_count: Int) -> Int {
 test "keys are hashed by XXH64 with a seed of 0" {
   expect hash_of("") == 0xef46_db37_51d8_e999
   expect hash_of("abc") == 0x44bc_2cf5_ad77_0999
+
+  // This answer is from test/client.py.
+  expect hash_of(List.filled_by(100_000, n => u8(n % 251))) == 0x4cf7_5ee7_2cd8_f4cc
+}
+
+// Hardly one jump in a billion divides exactly, so this key was made by running the hash backward.
+test "a jump that divides exactly isn't rounded" {
+  hash = hash_of("LrwLNpjh")
+  expect (next_state(hash) >> 33) + 1 == 1 << 24
+  expect jump(hash, 128) == Landing { slot: 0, next_slot: 128 }
+  expect jump(hash, 129).slot == 128
+}
+
+test slot_after {
+  0, 0                           => max_slots
+  0, u64.max_value()             => 1
+  2, 0xbfff_ffff_ffff_ffff       => 4
+  2, 0xc000_0000_0000_0000       => 3
+  max_slots - 1, 0               => 0x4000_0000_0000_0000
+  max_slots - 1, u64.max_value() => max_slots
 }
 
 // The paper's floats can round the other way, but not on any of these.

@@ -80,3 +80,10 @@ kkkkkkkkkkkkkkkkkkkkkkkkkkkkkkkkkkkkkkkkkk76 130:n89.x 133:n44.x 148:m7 158:m17 
 kkkkkkkkkkkkkkkkkkkkkkkkkkkkkkkkkkkkkkkkkkkkkkkkk77 130:n52.x 132:n118.x 149:m8 183:m42 282:m141
 kkkkkkkkkkkkkkkkkkkkkkkkkkkkkkkkkkkkkkkkkkkkkkkkkkkkkkkk78 130:n87.x 137:n46.x 144:m3 173:m32 202:m61 254:m113
 kkkkkkkkkkkkkkkkkkkkkkkkkkkkkkkkkkkkkkkkkkkkkkkkkkkkkkkkkkkkkkk79 130:n120.x 160:m19 169:m28
+or4rZRlG 130:n44.x 154:m13
+J0xgeKoz 130:ash 152:m11 161:m20 165:m24 169:m28
+LrwLNpjh 130:n87.x 137:ash 144:m3 252:m111 353:m143
+73mS6bhN 130:n87.x 137:n122.x 144:m3 173:m32 280:m139
+long/long/long/long/long/long/long/long/long/long/long/long/long/long/long/long/long/long/long/long/long/long/long/long/long/long/1 130:n50.x 136:n122.x 145:m4 169:m28 244:m103
+long/long/long/long/long/long/long/long/long/long/long/long/long/long/long/long/long/long/long/long/long/long/long/long/long/long/2 130:n44.x 180:m39 187:m46 237:m96 248:m107
+long/long/long/long/long/long/long/long/long/long/long/long/long/long/long/long/long/long/long/long/long/long/long/long/long/long/long/long/long/long/long/long/long/long/long/long/long/long/long/long/long/long/long/long/long/long/long/long/long/long/long/long/long/long/long/long/long/long/long/long/3 130:n48.x 140:ёлка 141:m0 151:m10 181:m40 281:m140

@@ -58,6 +58,29 @@ test "the bytes of a small snapshot" {
     == sealed([0, 4, 0, 2, 'n', '8', 2, 3, 'a', 's', 'h', 0, 1, '-', 2, 'n', '9'])
 }
 
+// A snapshot of the buckets "1" and "2".
+fn two_buckets_in(version: Version, changes: [u8]) -> List<u8> {
+  var body = List<u8>()
+  leb128.put(edit body, u64(version))
+  sealed(concat([body, [2, 0, 1, '1', 1], changes]))
+}
+
+test "a version of any size is read and written whole" {
+  version = each(127, 1 << 31, 1 << 32, (1 << 56) + 1, Int.max_value() - 1)
+  var buckets = Buckets.from_snapshot(two_buckets_in(version, [0]))
+  expect buckets.version() == version and buckets.snapshot() == two_buckets_in(version, [0])
+
+  buckets.add("3")
+  expect buckets.snapshot_since(version) == two_buckets_in(version, [1, '+', 1, '3'])
+  expect Buckets.from_snapshot(buckets.snapshot()).version() == version + 1
+}
+
+test "a snapshot's changes can't pass the last version" {
+  expect Buckets.from_snapshot(two_buckets_in(Int.max_value(), [1, '+', 1, '3'])) fails :malformed(
+    "the version number can't go any higher"
+  )
+}
+
 test "numbered buckets cost nothing each, and a removal costs only its slot's number" {
   var buckets = numbered(10_000)
   expect buckets.snapshot().size == 24
@@ -128,6 +151,25 @@ test "a small snapshot can't take more memory than it's allowed" {
   bomb = sealed(concat([[0], most, [0, 1, '0', 255, 255, 255, 255, 7]]))
   expect Buckets.from_snapshot(bomb, memory_limit: 100_000) fails :over_memory_limit(100_000)
   expect Buckets.from_snapshot(numbered(500).snapshot(), memory_limit: 100_000).count() == 500
+}
+
+test "the memory limit counts each name in a run, though it's only written once" {
+  long_name = "{"x".repeat(10_000)}0"
+  bomb = sealed(concat([[0, 100, 0, 0x91, 0x4e], long_name, [99, 0]]))
+  expect Buckets.from_snapshot(bomb, memory_limit: 100_000) fails :over_memory_limit(100_000)
+  expect Buckets.from_snapshot(bomb).count() == 100
+}
+
+test "each slot, live or vacant, counts as 160 bytes and twice its name" {
+  var buckets = Buckets.new(["n8", "n9", "n10", "birch"])
+  if each(false, true) { buckets.remove("n10") }
+
+  needed = 4 * 160 + 2 * (2 + 2 + 3 + 5)
+  expect Buckets.from_snapshot(buckets.snapshot(), memory_limit: needed) succeeds
+  expect Buckets.from_snapshot(
+    buckets.snapshot(),
+    memory_limit: needed - 1,
+  ) fails :over_memory_limit(_)
 }
 
 // Random bytes would stop at the checksum, so this edits a real body and seals it again.

@@ -35,6 +35,8 @@ pub type Buckets { current: Mapping, past: History }
 
 // The order of the names decides which keys each bucket gets.
 pub fn Buckets.new(take names: List<Text>) -> Buckets fails Refusal {
+  claim succeeds == (1 <= old names.size <= max_slots and (old names).all_distinct(name => name))
+  claim if succeeds { result.count() == old names.size and result.version() == 0 }
   claim if succeeds {
     every name: Text { result.has(name) == (old names).has(name) }
   }
@@ -62,8 +64,14 @@ pub fn Buckets.add(edit self, name: Str) fails Refusal {
     @lookup(key) == (old self).lookup(key) or @lookup(key) == name
   }
 
-  claim fails == ((old self).has(name) or (old self).count() == max_slots or (old @past).is_full())
+  claim fails
+    == ((old self).has(name) or old @count() == max_slots or old @version() == Int.max_value())
+
   claim if fails { identical(self, old self) }
+  claim if succeeds {
+    @count() == old @count() + 1 and @version() == old @version() + 1
+  }
+
   claim if succeeds {
     every other: Text { @has(other) == (other == name or (old self).has(other)) }
   }
@@ -84,8 +92,14 @@ pub fn Buckets.remove(edit self, name: Str) fails Refusal {
     @lookup(key) == (old self).lookup(key) or (old self).lookup(key) == name
   }
 
-  claim fails == (not (old self).has(name) or (old self).count() == 1 or (old @past).is_full())
+  claim fails
+    == (not (old self).has(name) or old @count() == 1 or old @version() == Int.max_value())
+
   claim if fails { identical(self, old self) }
+  claim if succeeds {
+    @count() == old @count() - 1 and @version() == old @version() + 1
+  }
+
   claim if succeeds {
     every other: Text { @has(other) == (other != name and (old self).has(other)) }
   }
@@ -119,7 +133,14 @@ pub fn Buckets.count(self) -> Int { @current.slots.live_count() }
 
 // Lists the live buckets. Once there's been a removal, these names aren't enough to rebuild the
 // mapping, so send a snapshot.
-pub fn Buckets.names(self) -> List<Text> { @current.names.filter_map(name => name) }
+pub fn Buckets.names(self) -> List<Text> {
+  // It has each live bucket once, and `count` says how many that is.
+  claim every name: Text { result.has(name) == @has(name) }
+  claim result.all_distinct(name => name)
+  claim result.size == @count()
+
+  @current.live_names()
+}
 
 pub fn Buckets.version(self) -> Version { @past.latest() }
 
@@ -148,7 +169,10 @@ pub fn Buckets.owners(self, key: [u8]) -> List<Tenure> {
 // Frees the memory of the versions before this one, in time proportional to the history's length.
 // It doesn't affect lookups, or what a returning bucket gets.
 pub fn Buckets.forget_before(edit self, version: Int) fails UnknownVersion {
-  claim identical(@current, old @current)
+  claim identical(@current, old @current) and @version() == old @version()
+  claim fails == (version > @version())
+  claim if fails { identical(self, old self) }
+  claim if succeeds { @oldest_version() == max(version, old @oldest_version()) }
 
   if version > @oldest_version() { @past = @past.since(@past.kept(version)) }
 }

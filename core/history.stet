@@ -68,8 +68,15 @@ pub fn History.changes_since(self, version: Version) -> [Change] { @changes[vers
 
 // Returns the history without the versions before this one.
 pub fn History.since(self, version: Version) -> History {
+  claim result.oldest == version and result.changes == @changes_since(version)
+
   var recent = History.new(version)
-  for change in @changes_since(version) { recent.record(change) }
+  for done, change in @changes_since(version) {
+    invariant recent.oldest == version and recent.changes == @changes_since(version)[..done]
+
+    recent.record(change)
+  }
+
   recent
 }
 

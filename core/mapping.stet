@@ -37,6 +37,8 @@ pub type Mapping {
   claim every name, slot in @slot_by_name { 0 <= slot < @names.size and @names[slot] == name }
 
 pub fn Mapping.new(take names: List<Text>) -> Mapping fails Refusal {
+  claim succeeds == (1 <= old names.size <= max_slots and (old names).all_distinct(name => name))
+  claim if succeeds { result.slots.live_count() == old names.size }
   claim if succeeds {
     every name: Text { result.has(name) == (old names).has(name) }
   }
@@ -49,6 +51,11 @@ pub fn Mapping.new(take names: List<Text>) -> Mapping fails Refusal {
 pub fn Mapping.of(take slots: Slots, take names: List<Text?>) -> Mapping fails Refusal {
   require names.size == slots.count
   require every slot, name in names { (name is not none) == slots.is_live(slot) }
+  claim succeeds == are_distinct(old names)
+  claim if succeeds {
+    identical(result.slots, old slots) and result.names == old names
+  }
+
   claim if succeeds {
     every name: Text { result.has(name) == (old names).has(some(name)) }
   }
@@ -69,6 +76,15 @@ pub fn Mapping.of(take slots: Slots, take names: List<Text?>) -> Mapping fails R
 }
 
 pub fn Mapping.has(self, name: Str) -> Bool { @slot_by_name.has(name) }
+
+pub fn Mapping.live_names(self) -> List<Text> {
+  claim every name: Text { result.has(name) == @has(name) }
+  claim result.all_distinct(name => name)
+  claim result.size == @slots.live_count()
+
+  proof model.live_slots_add_up(@slots.count, @slots.vacancies)
+  @names.filter_map(name => name)
+}
 
 pub fn Mapping.owner(self, hash: u64) -> Str {
   claim terminates
@@ -116,6 +132,13 @@ pub fn Mapping.remove(edit self, name: Str) -> Vacancy fails Refusal {
   @names.truncate(@slots.count)
   @slot_by_name.swap_remove(name)
   vacancy
+}
+
+// No two live slots have the same name.
+pub spec fn are_distinct(names: [Text?]) -> Bool {
+  every slot, name in names {
+    name is none or every lower in 0..slot { names[lower] != name }
+  }
 }
 
 // Whether this mapping is `smaller` with one more bucket. Removing a bucket is the same relation

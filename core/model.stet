@@ -68,6 +68,26 @@ pub proof fn slot_is_seated(count: Int, vacancies: [Vacancy], slot: Int) {
   if vacancies.size > 0 { slot_is_seated(count, earlier(vacancies), slot) }
 }
 
+pub proof fn live_slots_add_up(count: Int, vacancies: [Vacancy]) {
+  spec slots = range_list(0, count)
+
+  require is_sound(count, vacancies)
+  decreases vacancies.size
+
+  claim slots.count(slot => is_live(count, vacancies, slot)) == count - vacancies.size
+
+  if vacancies.last() is some(last) {
+    live_slots_add_up(count, earlier(vacancies))
+    seat_is_taken(count, earlier(vacancies), last.seat)
+    count_differs_at(
+      slots,
+      last.slot,
+      slot => is_live(count, vacancies, slot),
+      slot => is_live(count, earlier(vacancies), slot),
+    )
+  }
+}
+
 pub proof fn owner_is_live(count: Int, vacancies: [Vacancy], hash: u64) {
   require is_sound(count, vacancies)
   decreases vacancies.size

@@ -12,6 +12,7 @@ part proved
 import system
 import ./core/hashing { hash_of, max_slots }
 import ./core/history { Change, History }
+import ./core/layout
 import ./core/mapping { Mapping, only_one_buckets_keys_differ }
 import ./core/snapshot
 

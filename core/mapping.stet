@@ -1,5 +1,6 @@
 // One version of the mapping: the slots, and the name of the bucket in each live one.
 import ./hashing { Count, jumps_only_to_new_slot, max_slots }
+import ./layout { Layout, are_distinct }
 import ./model
 import ./slots { Slots, Vacancy }
 
@@ -90,6 +91,7 @@ pub fn Mapping.owner(self, hash: u64) -> Str {
   claim terminates
   claim never panics
   claim @has(result)
+  claim @layout().owner(hash) == result
 
   proof model.owner_is_live(@slots.count, @slots.vacancies, hash)
   @name_in(@slots.owner(hash))
@@ -99,7 +101,8 @@ pub fn Mapping.name_in(self, slot: Int) -> Str { @names[slot] else panic("a live
 
 pub fn Mapping.add(edit self, name: Str) -> Vacancy fails Refusal {
   claim fails == ((old self).has(name) or (old @slots).is_full())
-  claim if succeeds { @is_after_adding(old self, name) } else { identical(self, old self) }
+  claim if fails { identical(self, old self) }
+  claim if succeeds { @layout().is_after_adding(old @layout(), name) }
   claim if succeeds {
     every other: Text { @has(other) == (other == name or (old self).has(other)) }
   }
@@ -119,7 +122,8 @@ pub fn Mapping.add(edit self, name: Str) -> Vacancy fails Refusal {
 
 pub fn Mapping.remove(edit self, name: Str) -> Vacancy fails Refusal {
   claim fails == (not (old self).has(name) or (old @slots).live_count() == 1)
-  claim if succeeds { (old self).is_after_adding(self, name) } else { identical(self, old self) }
+  claim if fails { identical(self, old self) }
+  claim if succeeds { (old @layout()).is_after_adding(@layout(), name) }
   claim if succeeds {
     every other: Text { @has(other) == (other != name and (old self).has(other)) }
   }
@@ -134,36 +138,18 @@ pub fn Mapping.remove(edit self, name: Str) -> Vacancy fails Refusal {
   vacancy
 }
 
-// No two live slots have the same name.
-pub spec fn are_distinct(names: [Text?]) -> Bool {
-  every slot, name in names {
-    name is none or every lower in 0..slot { names[lower] != name }
-  }
-}
+pub spec fn Mapping.layout(self) -> Layout {
+  claim result.is_valid()
+  claim every name: Text { result.has(name) == @has(name) }
 
-// Whether this mapping is `smaller` with one more bucket. Removing a bucket is the same relation
-// backward, which is why adding it again undoes that.
-pub spec fn Mapping.is_after_adding(self, smaller: Mapping, name: Str) -> Bool {
-  slot = smaller.slots.vacancies.last()?.slot else smaller.slots.count
-  @slots.count == max(smaller.slots.count, slot + 1)
-    and @slots.vacancies == model.earlier(smaller.slots.vacancies)
-    and 0 <= slot < @names.size
-    and @names[slot] == name
-    and every other, item in smaller.names { other == slot or @names[other] == item }
+  Layout { names: @names, vacancies: @slots.vacancies }
 }
 
 pub proof fn only_one_buckets_keys_differ(larger: Mapping, smaller: Mapping, name: Str, hash: u64) {
-  require larger.is_after_adding(smaller, name)
+  require larger.layout().is_after_adding(smaller.layout(), name)
   claim larger.owner(hash) == smaller.owner(hash) or larger.owner(hash) == name
 
   jumps_only_to_new_slot(hash, smaller.slots.count)
   model.owner_is_live(larger.slots.count, larger.slots.vacancies, hash)
   model.owner_is_live(smaller.slots.count, smaller.slots.vacancies, hash)
-}
-
-// Whether two mappings have the same slots and names, however they got them.
-pub spec fn Mapping.is_same_as(self, other: Mapping) -> Bool {
-  @slots.count == other.slots.count
-    and @slots.vacancies == other.slots.vacancies
-    and every slot, item in @names { other.names[slot] == item }
 }

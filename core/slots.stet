@@ -30,6 +30,7 @@ pub type Slots {
   seat_by_substitute: Map<Int, Int> = Map(),
 }
   claim model.is_sound(@count, @vacancies)
+  claim @vacancies.first()?.slot != @count - 1
   claim every slot: Int {
     @survivors_by_slot.get(slot) == model.survivors_of(@vacancies, slot)
   }

@@ -1,0 +1,77 @@
+// All that there is to a mapping, without its indexes. Two mappings with the same layout give the
+// same answers, and still do after the same changes. This is only for proofs.
+import ./model { earlier }
+import ./slots { Vacancy }
+
+pub spec data Layout {
+  names: List<Text?>,  // Each slot has an item, which is none if it's vacant.
+  vacancies: List<Vacancy>,
+}
+
+pub spec fn Layout.is_valid(self) -> Bool {
+  model.is_sound(@names.size, @vacancies)
+    and @vacancies.first()?.slot != @names.size - 1
+    and are_distinct(@names)
+    and every slot, item in @names {
+      (item is not none) == model.is_live(@names.size, @vacancies, slot)
+    }
+}
+
+// No two live slots have the same name.
+pub spec fn are_distinct(names: [Text?]) -> Bool {
+  every slot, name in names {
+    name is none or every lower in 0..slot { names[lower] != name }
+  }
+}
+
+pub spec fn Layout.live_count(self) -> Int { @names.size - @vacancies.size }
+
+pub spec fn Layout.has(self, name: Text) -> Bool { @names.has(some(name)) }
+
+pub spec fn Layout.owner(self, hash: u64) -> Text? {
+  slot = model.owner(@names.size, @vacancies, hash)
+  if 0 <= slot < @names.size { @names[slot] } else { none }
+}
+
+// The slot that an added bucket would take.
+pub spec fn Layout.free_slot(self) -> Int { @vacancies.last()?.slot else @names.size }
+
+// Whether this layout is `smaller` with one more bucket. Removing a bucket is the same relation
+// backward, which is why adding it again undoes that.
+pub spec fn Layout.is_after_adding(self, smaller: Layout, name: Text) -> Bool {
+  slot = smaller.free_slot()
+  not smaller.has(name)
+    and @names.size == max(smaller.names.size, slot + 1)
+    and @vacancies == earlier(smaller.vacancies)
+    and 0 <= slot <= smaller.names.size
+    and @names[slot] == name
+    and every other in 0..smaller.names.size {
+      other == slot or @names[other] == smaller.names[other]
+    }
+}
+
+pub proof fn adding_has_one_outcome(smaller: Layout, name: Text, a: Layout, b: Layout) {
+  require smaller.is_valid(), a.is_after_adding(smaller, name), b.is_after_adding(smaller, name)
+  claim a == b
+}
+
+// A first vacancy can't be the highest slot, or that slot could be removed in two ways.
+pub proof fn removing_has_one_outcome(larger: Layout, name: Text, a: Layout, b: Layout) {
+  require larger.is_valid(), a.is_valid(), b.is_valid()
+  require larger.is_after_adding(a, name), larger.is_after_adding(b, name)
+  claim a == b
+
+  prove a.free_slot() == b.free_slot()
+  prove a.names.size == b.names.size and a.vacancies.size == b.vacancies.size
+
+  if a.vacancies.last() is some(last) {
+    model.seat_is_taken(larger.names.size, larger.vacancies, last.seat)
+  }
+
+  if b.vacancies.last() is some(last) {
+    model.seat_is_taken(larger.names.size, larger.vacancies, last.seat)
+  }
+
+  prove a.vacancies == b.vacancies
+  prove a.names == b.names
+}

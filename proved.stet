@@ -1,22 +1,6 @@
 // This file is only here for its proofs. A rule about several calls is a function that makes them.
 part of buckets
 
-// Restoring buckets in reverse order of removal brings back the earlier mapping exactly.
-fn remove_then_restore(edit buckets: Buckets, names: [Text]) fails Refusal {
-  claim terminates
-  claim if succeeds { buckets.current.layout() == (old buckets).current.layout() }
-  claim if succeeds {
-    every key: List<u8> { buckets.lookup(key) == (old buckets).lookup(key) }
-  }
-
-  name = names.first() else return
-  buckets.remove(name)
-
-  // allow(deep-input): Nothing calls this function, so it never runs.
-  remove_then_restore(edit buckets, names[1..])
-  buckets.add(name)
-}
-
 // Two values agree if they have the same mapping, whatever their versions and their pasts.
 pub spec fn Buckets.agrees_with(self, other: Buckets) -> Bool {
   @current.layout() == other.current.layout()
@@ -54,5 +38,77 @@ fn change_both(edit a: Buckets, edit b: Buckets, action: history.Action, name: S
         }
       }
     }
+  }
+}
+
+// Restoring buckets in reverse order of removal brings back the earlier mapping exactly.
+fn remove_then_restore(edit buckets: Buckets, names: [Text]) fails Refusal {
+  claim terminates
+  claim if succeeds { buckets.agrees_with(old buckets) }
+  claim if succeeds {
+    every key: List<u8> { buckets.lookup(key) == (old buckets).lookup(key) }
+  }
+
+  // Any live buckets can leave and return, as long as one stays and there are versions to spare.
+  claim succeeds
+    == (names.all_distinct(name => name)
+      and names.all(name => (old buckets).has(name))
+      and names.size < old buckets.count()
+      and old buckets.version() + 2 * names.size <= Int.max_value())
+
+  claim if succeeds { buckets.version() == old buckets.version() + 2 * names.size }
+
+  name = names.first() else return
+  spec before = buckets.current.layout()
+  buckets.remove(name)
+  spec without = buckets.current.layout()
+
+  // allow(deep-input): Nothing calls this function, so it never runs.
+  remove_then_restore(edit buckets, names[1..])
+  buckets.add(name)
+  proof layout.adding_has_one_outcome(without, name, before, buckets.current.layout())
+}
+
+// What a service may do between a bucket's removal and its return. Calls that only read aren't
+// listed, since they can't change anything.
+type Detour =
+  | leave(Text, List<Detour>)  // A bucket is removed, and returns after more detours.
+  | visit(Text, List<Detour>)  // A bucket is added, and is removed after more detours.
+  | forget_before(Int)
+
+// The mapping comes back whatever is done in between, if that's undone in reverse order too. A call
+// that begins a detour may be refused. The one that ends it is only refused for lack of versions.
+fn take_detour(edit buckets: Buckets, detour: Detour) fails Refusal {
+  claim terminates
+  claim if succeeds { buckets.agrees_with(old buckets) }
+  claim if fails { buckets.version() == Int.max_value() }
+
+  spec before = buckets.current.layout()
+  match detour {
+    :leave(name, meanwhile) => {
+      buckets.remove(name) catch _ { return }
+      spec without = buckets.current.layout()
+      for inner in meanwhile {
+        invariant buckets.current.layout() == without
+
+        take_detour(edit buckets, inner)
+      }
+
+      buckets.add(name)
+      proof layout.adding_has_one_outcome(without, name, before, buckets.current.layout())
+    }
+    :visit(name, meanwhile) => {
+      buckets.add(name) catch _ { return }
+      spec larger = buckets.current.layout()
+      for inner in meanwhile {
+        invariant buckets.current.layout() == larger
+
+        take_detour(edit buckets, inner)
+      }
+
+      buckets.remove(name)
+      proof layout.removing_has_one_outcome(larger, name, before, buckets.current.layout())
+    }
+    :forget_before(version) => buckets.forget_before(version) catch _ {}
   }
 }

@@ -33,6 +33,7 @@ pub type SnapshotError = snapshot.SnapshotError
 
 // One or more named buckets, which share all the keys equally.
 pub type Buckets { current: Mapping, past: History }
+  claim @past.ends_with(@current)
 
 // The order of the names decides which keys each bucket gets.
 pub fn Buckets.new(take names: List<Text>) -> Buckets fails Refusal {
@@ -42,7 +43,11 @@ pub fn Buckets.new(take names: List<Text>) -> Buckets fails Refusal {
     every name: Text { result.has(name) == (old names).has(name) }
   }
 
-  Buckets { current: Mapping.new(names), past: History.new(0) }
+  Buckets.starting_with(Mapping.new(names), 0)
+}
+
+fn Buckets.starting_with(take current: Mapping, version: Version) -> Buckets {
+  Buckets { past: History.new(version, proof_only(current.layout())), current }
 }
 
 // Returns the name of the live bucket that owns a key, which may be text or bytes.
@@ -123,7 +128,7 @@ fn Buckets.apply(edit self, action: history.Action, name: Str) fails Refusal {
     :remove => @current.remove(name)
   }
 
-  @past.record(Change { action, name, vacancy, slot_count_before })
+  @past.record(Change { action, name, vacancy, slot_count_before }, proof_only(@current.layout()))
 }
 
 // Returns whether a bucket is live.
@@ -194,7 +199,7 @@ pub fn Buckets.from_snapshot(
   memory_limit: Size = system.default_decode_limit,
 ) -> Buckets fails SnapshotError {
   snapshot.Contents { version, mapping: oldest, changes } = snapshot.decode(bytes, memory_limit)
-  var buckets = Buckets { current: oldest, past: History.new(version) }
+  var buckets = Buckets.starting_with(oldest, version)
   for (action, name) in changes {
     buckets.apply(action, name) catch refusal { fail :malformed("{refusal}") }
   }

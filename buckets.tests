@@ -68,11 +68,12 @@ test "a refused change leaves everything as it was" {
   expect buckets.add("birch") fails :already_live("birch")
   expect buckets.remove("ash") fails :not_live("ash")
   expect buckets.remove("birch") fails :no_buckets
-  expect buckets == before
+  expect buckets.current == before.current and buckets.past.changes == before.past.changes
+  expect keys.all(key => buckets.owners(key) == before.owners(key))
 }
 
 test "the version number never wraps around" {
-  var buckets = Buckets { ..six_trees(), past: History.new(Int.max_value() - 1) }
+  var buckets = Buckets.starting_with(six_trees().current, Int.max_value() - 1)
   buckets.remove("ash")
   expect buckets.add("ash") fails :out_of_versions
   expect not buckets.has("ash")

@@ -2,7 +2,11 @@
 //
 // No old mapping is stored. The first change to a slot or a seat since some version says
 // what it held in that version, and if there's none, the current mapping does.
+
+part history_proofs
+
 import ./hashing { Count, jump, pick_seat }
+import ./layout { Layout }
 import ./mapping { Mapping }
 import ./slots { Vacancy }
 
@@ -15,6 +19,14 @@ pub data Change {
   name: Text,
   vacancy: Vacancy,  // The one that it made or filled.
   slot_count_before: Count,
+}
+
+// Whether this change turns one layout into the other.
+pub spec fn Change.turns(self, before: Layout, after: Layout) -> Bool {
+  @slot_count_before == before.names.size and match @action {
+    :add => after.is_after_adding(before, @name) and before.is_next_vacancy(@vacancy)
+    :remove => before.is_after_adding(after, @name) and after.is_next_vacancy(@vacancy)
+  }
 }
 
 // A run of versions in which a key had the same owner. It includes both ends.
@@ -32,12 +44,38 @@ pub type History {
   pub readonly oldest: Version,
   pub readonly changes: List<Change> = [],  // The first was made to the oldest version.
 
+  // The mapping as it was in each version. Only proofs see these, so they take no memory.
+  pub readonly layouts: ProofOnly<List<Layout>>,
+
   // These list the versions at which a change was made to each slot and each seat, in order.
   versions_by_slot: Map<Int, List<Version>> = Map(),
   versions_by_seat: Map<Int, List<Version>> = Map(),
 } where changes.size <= Int.max_value() - oldest
+  claim @layouts.size == @changes.size + 1
+  claim every layout in @layouts { layout.is_valid() }
+  claim every at, change in @changes { change.turns(@layouts[at], @layouts[at + 1]) }
+  claim every slot: Int {
+    (@versions_by_slot.get(slot) else []) == versions_touching(@oldest, @changes, :slot(slot))
+  }
+  claim every seat: Int {
+    (@versions_by_seat.get(seat) else []) == versions_touching(@oldest, @changes, :seat(seat))
+  }
 
-pub fn History.new(oldest: Version) -> History { History { oldest } }
+pub fn History.new(oldest: Version, layout: ProofOnly<Layout>) -> History {
+  proved require layout.is_valid()
+
+  History { oldest, layouts: proof_only([layout]) }
+}
+
+pub spec fn History.layout_in(self, version: Int) -> Layout {
+  require @oldest <= version <= @latest()
+
+  @layouts[version - @oldest]
+}
+
+pub spec fn History.ends_with(self, current: Mapping) -> Bool {
+  @layouts[@changes.size] == current.layout()
+}
 
 pub fn History.latest(self) -> Version { @oldest + @changes.size }
 
@@ -48,8 +86,11 @@ pub fn History.kept(self, version: Int) -> Version fails UnknownVersion {
   fail UnknownVersion { asked: version, oldest: @oldest, latest: @latest() }
 }
 
-pub fn History.record(edit self, take change: Change) {
+pub fn History.record(edit self, take change: Change, after: ProofOnly<Layout>) {
   require not @is_full()
+  proved require after.is_valid() and change.turns(@layouts[@changes.size], after)
+  claim @oldest == old @oldest and @changes == old @changes + [old change]
+  claim @layouts == old @layouts + [after]
 
   version = @latest()
   Vacancy { slot, seat, survivors, .. } = change.vacancy
@@ -62,19 +103,25 @@ pub fn History.record(edit self, take change: Change) {
   }
 
   @changes.push(change)
+  @layouts = proof_only(@layouts + [after])
 }
 
 pub fn History.changes_since(self, version: Version) -> [Change] { @changes[version - @oldest..] }
 
 // Returns the history without the versions before this one.
 pub fn History.since(self, version: Version) -> History {
-  claim result.oldest == version and result.changes == @changes_since(version)
+  spec layouts = @layouts[version - @oldest..]
 
-  var recent = History.new(version)
+  require @oldest <= version <= @latest()
+  claim result.oldest == version and result.changes == @changes_since(version)
+  claim result.layouts == layouts
+
+  var recent = History.new(version, proof_only(layouts[0]))
   for done, change in @changes_since(version) {
     invariant recent.oldest == version and recent.changes == @changes_since(version)[..done]
+    invariant recent.layouts == layouts[..done + 1]
 
-    recent.record(change)
+    recent.record(change, proof_only(layouts[done + 1]))
   }
 
   recent
@@ -82,13 +129,26 @@ pub fn History.since(self, version: Version) -> History {
 
 // Rebuilds the whole mapping of a version, by undoing the later changes on a copy of the latest.
 pub fn History.mapping_at(self, current: Mapping, version: Version) -> Mapping {
+  require @oldest <= version <= @latest()
+  proved require @ends_with(current)
+  claim result.layout() == @layout_in(version)
+
   var mapping = copy current
-  for change in reverse @changes_since(version) {
+  for at, change in reverse @changes_since(version) {
+    invariant mapping.layout() == @layout_in(version + at)
+
     _ = match change.action {
       :add => mapping.remove(change.name)
       :remove => mapping.add(change.name)
     } catch _ {
       panic("the latest change can always be undone")
+    }
+
+    spec (before, after) = (@layout_in(version + at), @layout_in(version + at + 1))
+    proof if change.action == :add {
+      layout.removing_has_one_outcome(after, change.name, before, mapping.layout())
+    } else {
+      layout.adding_has_one_outcome(after, change.name, before, mapping.layout())
     }
   }
 

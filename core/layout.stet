@@ -9,6 +9,8 @@ pub spec data Layout {
 }
 
 pub spec fn Layout.is_valid(self) -> Bool {
+  opaque
+
   model.is_sound(@names.size, @vacancies)
     and @vacancies.first()?.slot != @names.size - 1
     and are_distinct(@names)
@@ -35,6 +37,14 @@ pub spec fn Layout.owner(self, hash: u64) -> Text? {
 
 // The slot that an added bucket would take.
 pub spec fn Layout.free_slot(self) -> Int { @vacancies.last()?.slot else @names.size }
+
+// Whether this is the vacancy that an added bucket would fill. Past the last slot, it's the one
+// that removing that bucket again would make.
+pub spec fn Layout.is_next_vacancy(self, vacancy: Vacancy) -> Bool {
+  if @vacancies.last() is some(last) { return vacancy == last }
+  Vacancy { slot, seat, substitute, survivors } = vacancy
+  slot == @names.size and seat == slot and substitute == slot and survivors == slot
+}
 
 // Whether this layout is `smaller` with one more bucket. Removing a bucket is the same relation
 // backward, which is why adding it again undoes that.

@@ -103,6 +103,7 @@ pub fn Mapping.add(edit self, name: Str) -> Vacancy fails Refusal {
   claim fails == ((old self).has(name) or (old @slots).is_full())
   claim if fails { identical(self, old self) }
   claim if succeeds { @layout().is_after_adding(old @layout(), name) }
+  claim if succeeds { (old @layout()).is_next_vacancy(result) }
   claim if succeeds {
     every other: Text { @has(other) == (other == name or (old self).has(other)) }
   }
@@ -124,6 +125,7 @@ pub fn Mapping.remove(edit self, name: Str) -> Vacancy fails Refusal {
   claim fails == (not (old self).has(name) or (old @slots).live_count() == 1)
   claim if fails { identical(self, old self) }
   claim if succeeds { (old @layout()).is_after_adding(@layout(), name) }
+  claim if succeeds { @layout().is_next_vacancy(result) }
   claim if succeeds {
     every other: Text { @has(other) == (other != name and (old self).has(other)) }
   }

@@ -24,10 +24,12 @@ pub data Landing {
 pub fn jump(hash: u64, slot_count: Count) -> Landing {
   claim terminates
   claim result.slot == jumped_to(hash, slot_count)
+  claim result.next_slot == next_jump(hash, slot_count)
 
   var state = hash, slot = 0
   loop {
     invariant last_slot(state, slot, slot_count) == jumped_to(hash, slot_count)
+    invariant first_slot_past(state, slot, slot_count) == next_jump(hash, slot_count)
     decreases slot_count - slot
 
     state = next_state(state)
@@ -74,6 +76,49 @@ spec fn last_slot(state: u64, slot: Int, slot_count: Int) -> Int {
   if not 0 <= slot < max_slots { return slot }
   next_slot = slot_after(slot, next_state(state))
   if next_slot >= slot_count { slot } else { last_slot(next_state(state), next_slot, slot_count) }
+}
+
+// The `next_slot` that `jump` returns.
+pub spec fn next_jump(hash: u64, slot_count: Int) -> Int {
+  claim if slot_count <= max_slots { result >= slot_count }
+
+  first_slot_past(hash, 0, slot_count)
+}
+
+spec fn first_slot_past(state: u64, slot: Int, slot_count: Int) -> Int {
+  decreases slot_count - slot
+  claim if slot >= 0 and slot_count <= max_slots { result >= slot_count }
+
+  if not 0 <= slot < min(slot_count, max_slots) { return slot }
+  first_slot_past(next_state(state), slot_after(slot, next_state(state)), slot_count)
+}
+
+// A new slot takes a key if it's the key's next jump, and otherwise makes no difference to it.
+pub proof fn new_slot_takes_next_jumps(hash: u64, slot_count: Int) {
+  require 1 <= slot_count < max_slots
+  claim if next_jump(hash, slot_count) == slot_count {
+    jumped_to(hash, slot_count + 1) == slot_count
+  } else {
+    jumped_to(hash, slot_count + 1) == jumped_to(hash, slot_count)
+      and next_jump(hash, slot_count + 1) == next_jump(hash, slot_count)
+  }
+
+  takes_next_jumps(hash, 0, slot_count)
+}
+
+proof fn takes_next_jumps(state: u64, slot: Int, slot_count: Int) {
+  require 0 <= slot < slot_count < max_slots
+  decreases slot_count - slot
+  claim if first_slot_past(state, slot, slot_count) == slot_count {
+    last_slot(state, slot, slot_count + 1) == slot_count
+  } else {
+    last_slot(state, slot, slot_count + 1) == last_slot(state, slot, slot_count)
+      and first_slot_past(state, slot, slot_count + 1) == first_slot_past(state, slot, slot_count)
+  }
+
+  if slot_after(slot, next_state(state)) < slot_count {
+    takes_next_jumps(next_state(state), slot_after(slot, next_state(state)), slot_count)
+  }
 }
 
 // One more slot only takes keys for itself.

@@ -32,3 +32,55 @@ spec fn is_rising(versions: [Int]) -> Bool {
     every i in 0..j { versions[i] < versions[j] }
   }
 }
+
+spec fn History.changed_slot(self, version: Int) -> Int {
+  require @oldest <= version < @latest()
+
+  @changes[version - @oldest].vacancy.slot
+}
+
+// Whether the changes from `first` up to `last` leave alone the slots that a key then depended on.
+spec fn History.leaves_alone(self, hash: u64, first: Int, last: Int) -> Bool {
+  require @oldest <= first <= last <= @latest()
+
+  every version in first..last {
+    not @layout_in(first).depends_on(hash, @changed_slot(version))
+  }
+}
+
+// A key keeps its owner until the first change to a slot that it depends on, and no longer.
+pub proof fn History.key_stays(self, hash: u64, first: Int, last: Int) {
+  spec start = @layout_in(first)
+
+  require @oldest <= first <= last <= @latest(), @leaves_alone(hash, first, last)
+  decreases last - first
+
+  claim every version in first..=last { @layout_in(version).owner(hash) == start.owner(hash) }
+  claim every slot: Int {
+    @layout_in(last).depends_on(hash, slot) == start.depends_on(hash, slot)
+  }
+
+  if first < last {
+    @key_stays(hash, first, last - 1)
+    @change_moves_key(hash, last - 1)
+  }
+}
+
+proof fn History.change_moves_key(self, hash: u64, version: Int) {
+  spec (before, after) = (@layout_in(version), @layout_in(version + 1))
+
+  require @oldest <= version < @latest()
+
+  claim (before.owner(hash) != after.owner(hash)) == before.depends_on(hash, @changed_slot(version))
+  claim if before.owner(hash) == after.owner(hash) {
+    every slot: Int {
+      before.depends_on(hash, slot) == after.depends_on(hash, slot)
+    }
+  }
+
+  change = @changes[version - @oldest]
+  match change.action {
+    :add => layout.what_moves_a_key(after, before, change.name, hash)
+    :remove => layout.what_moves_a_key(before, after, change.name, hash)
+  }
+}

@@ -1,5 +1,6 @@
 // All that there is to a mapping, without its indexes. Two mappings with the same layout give the
 // same answers, and still do after the same changes. This is only for proofs.
+import ./hashing
 import ./model { earlier }
 import ./slots { Vacancy }
 
@@ -33,6 +34,10 @@ pub spec fn Layout.has(self, name: Text) -> Bool { @names.has(some(name)) }
 pub spec fn Layout.owner(self, hash: u64) -> Text? {
   slot = model.owner(@names.size, @vacancies, hash)
   if 0 <= slot < @names.size { @names[slot] } else { none }
+}
+
+pub spec fn Layout.depends_on(self, hash: u64, slot: Int) -> Bool {
+  model.depends_on(@names.size, @vacancies, hash, slot)
 }
 
 // The slot that an added bucket would take.
@@ -84,4 +89,29 @@ pub proof fn removing_has_one_outcome(larger: Layout, name: Text, a: Layout, b: 
 
   prove a.vacancies == b.vacancies
   prove a.names == b.names
+}
+
+// A change moves a key just when it's to a slot that the key's lookup depends on. Otherwise the
+// lookup goes on depending on the same slots.
+pub proof fn what_moves_a_key(larger: Layout, smaller: Layout, name: Text, hash: u64) {
+  spec changed = smaller.free_slot()
+  spec moves = larger.owner(hash) != smaller.owner(hash)
+
+  require larger.is_valid(), smaller.is_valid(), larger.is_after_adding(smaller, name)
+
+  claim moves == larger.depends_on(hash, changed), moves == smaller.depends_on(hash, changed)
+  claim if not moves {
+    every slot: Int {
+      larger.depends_on(hash, slot) == smaller.depends_on(hash, slot)
+    }
+  }
+
+  spec larger_owner = model.owner(larger.names.size, larger.vacancies, hash)
+  spec smaller_owner = model.owner(smaller.names.size, smaller.vacancies, hash)
+  model.owner_is_live(larger.names.size, larger.vacancies, hash)
+  model.owner_is_live(smaller.names.size, smaller.vacancies, hash)
+  model.only_owner_is_live(larger.names.size, larger.vacancies, hash, changed)
+  if smaller.vacancies.is_empty() { hashing.new_slot_takes_next_jumps(hash, smaller.names.size) }
+  prove (larger_owner == changed) == (larger_owner != smaller_owner)
+  prove moves == (larger_owner == changed)
 }

@@ -1,6 +1,6 @@
 // The mapping as a slow definition, which replays the vacancies one at a time, and the reasons why
 // it keeps the rules. This is only for proofs. slots.stet claims to get the same answers.
-import ./hashing { jumped_to, max_slots, pick_seat }
+import ./hashing { jumped_to, max_slots, next_jump, pick_seat }
 import ./slots { Vacancy }
 
 pub spec fn is_live(count: Int, vacancies: [Vacancy], slot: Int) -> Bool {
@@ -168,4 +168,22 @@ pub proof fn owner_stays(count: Int, vacancies: [Vacancy], hash: u64, done: Int)
     owner_stays(count, earlier(vacancies), hash, done)
     seat_is_taken(count, earlier(vacancies), vacancies[vacancies.size - 1].seat)
   }
+}
+
+// Whether a lookup visits this slot, or would jump to it next.
+pub spec fn depends_on(count: Int, vacancies: [Vacancy], hash: u64, slot: Int) -> Bool {
+  if slot == owner(count, vacancies, hash) { return true }
+  if vacancies.is_empty() { return slot == next_jump(hash, count) }
+  depends_on(count, earlier(vacancies), hash, slot)
+}
+
+// The other slots that a lookup depends on are vacant, or don't exist yet.
+pub proof fn only_owner_is_live(count: Int, vacancies: [Vacancy], hash: u64, slot: Int) {
+  require is_sound(count, vacancies)
+  decreases vacancies.size
+  claim if depends_on(count, vacancies, hash, slot) and is_live(count, vacancies, slot) {
+    slot == owner(count, vacancies, hash)
+  }
+
+  if vacancies.size > 0 { only_owner_is_live(count, earlier(vacancies), hash, slot) }
 }

@@ -8,6 +8,7 @@ part history_proofs
 import ./hashing { Count, jump, pick_seat }
 import ./layout { Layout }
 import ./mapping { Mapping }
+import ./model
 import ./slots { Vacancy }
 
 pub type Version = Int where 0 <= it
@@ -158,15 +159,45 @@ pub fn History.mapping_at(self, current: Mapping, version: Version) -> Mapping {
 // Returns who owned a hash in a version, and for how long after that. `current` has to be the
 // mapping of the latest version.
 pub fn History.tenure_from(self, current: Mapping, hash: u64, version: Version) -> Tenure {
+  spec then = @layout_in(version)
+
+  require @oldest <= version <= @latest()
+  proved require @ends_with(current)
+  claim terminates
+  claim result.first_version == version and version <= result.last_version <= @latest()
+  claim then.owner(hash) == result.bucket
+  claim @leaves_alone(hash, version, result.last_version)
+  claim result.last_version == @latest()
+    or then.depends_on(hash, @changed_slot(result.last_version))
+
   slot_count = @changes_since(version).first()?.slot_count_before else current.slots.count
+  prove slot_count == then.names.size and model.is_sound(slot_count, then.vacancies)
   landing = jump(hash, slot_count)
+  proof model.depends_on_next_jump(slot_count, then.vacancies, hash)
 
   // The key moves at the first change to a slot that it visits, or to the one it would jump to
   // next.
   var slot = landing.slot
-  var last_version = next_change(@versions_by_slot, landing.next_slot, version) else @latest()
+  var last_version = @next_slot_change(landing.next_slot, version) else @latest()
+  spec var done = 0
   loop {
-    changed_at = next_change(@versions_by_slot, slot, version) else {
+    invariant 0 <= done <= then.vacancies.size
+    invariant slot == model.owner(slot_count, then.vacancies[..done], hash)
+    invariant version <= last_version <= @latest()
+    invariant last_version == @latest() or then.depends_on(hash, @changed_slot(last_version))
+    invariant every earlier in version..last_version {
+      @changed_slot(earlier) == slot
+        or not model.depends_on(slot_count, then.vacancies[..done], hash, @changed_slot(earlier))
+    }
+
+    decreases then.vacancies.size - done
+
+    proof model.owner_stays(slot_count, then.vacancies, hash, done)
+    proof model.path_grows(slot_count, then.vacancies, hash, done)
+    proof @slot_stays(slot, version, @untouched_until(:slot(slot), version))
+    spec done = slot_count - (model.survivors_of(then.vacancies, slot) else 0)
+
+    changed_at = @next_slot_change(slot, version) else {
       slot = current.slots.redirect(hash, slot)
         else return Tenure { bucket: current.name_in(slot), first_version: version, last_version }
 
@@ -175,21 +206,34 @@ pub fn History.tenure_from(self, current: Mapping, hash: u64, version: Version) 
 
     last_version = min(last_version, changed_at)
     change = @change_at(changed_at)
+    prove change.turns(@layout_in(changed_at), @layout_in(changed_at + 1))
+    prove @layout_in(changed_at).is_valid() and @layout_in(changed_at + 1).is_valid()
     if change.action == :remove {
       return Tenure { bucket: change.name, first_version: version, last_version }
     }
 
     // The slot was vacant. Vacancies are filled in reverse order, so the seats were the same just
     // before this one was filled as just after it was made.
+    prove model.survivors_of(then.vacancies, slot) == Int(change.vacancy.survivors)
+    prove change.vacancy.survivors == @layout_in(changed_at).live_count()
+    prove then.vacancies[..done] == @layout_in(changed_at).vacancies
     slot = @occupant(current, pick_seat(hash, slot, change.vacancy.survivors), changed_at)
   }
 }
 
 // Returns the slot that was in a seat in a version.
 fn History.occupant(self, current: Mapping, seat: Int, version: Version) -> Int {
-  changed_at = next_change(@versions_by_seat, seat, version)
+  proved require @oldest <= version <= @latest() and @ends_with(current)
+  proved require 0 <= seat < @layout_in(version).live_count()
+  claim terminates
+  claim result == model.occupant(@layout_in(version).vacancies, seat)
+
+  proof @seat_stays(seat, version, @untouched_until(:seat(seat), version))
+  changed_at = @next_seat_change(seat, version)
     else return current.slots.occupant(seat, current.slots.live_count())
 
+  prove @changes[changed_at - @oldest].turns(@layout_in(changed_at), @layout_in(changed_at + 1))
+  prove @layout_in(changed_at).is_valid() and @layout_in(changed_at + 1).is_valid()
   Change { action, vacancy, .. } = @change_at(changed_at)
   if action == :remove and seat == vacancy.seat { vacancy.slot } else { vacancy.substitute }
 }
@@ -197,8 +241,30 @@ fn History.occupant(self, current: Mapping, seat: Int, version: Version) -> Int 
 // Returns the change that turned a version into the next one.
 fn History.change_at(self, version: Version) -> read Change { @changes[version - @oldest] }
 
+fn History.next_slot_change(self, slot: Int, since: Version) -> Version? {
+  proved require @oldest <= since <= @latest()
+  claim @is_next_change(result, :slot(slot), since)
+
+  found = next_change(@versions_by_slot, slot, since)
+  proof @index_finds_change(:slot(slot), since, found)
+  found
+}
+
+fn History.next_seat_change(self, seat: Int, since: Version) -> Version? {
+  proved require @oldest <= since <= @latest()
+  claim @is_next_change(result, :seat(seat), since)
+
+  found = next_change(@versions_by_seat, seat, since)
+  proof @index_finds_change(:seat(seat), since, found)
+  found
+}
+
 // Returns the first version, from `since` on, at which a change was made to a slot or a seat.
 fn next_change(index: Map<Int, List<Version>>, place: Int, since: Version) -> Version? {
+  spec listed = index.get(place) else []
+
+  claim if is_rising(listed) { is_first_since(result, listed, since) }
+
   versions = try index.get(place)
   versions.get(versions.partition_point(version => version < since))
 }

@@ -84,3 +84,81 @@ proof fn History.change_moves_key(self, hash: u64, version: Int) {
     :remove => layout.what_moves_a_key(before, after, change.name, hash)
   }
 }
+
+// The first version from `since` on at which a change was made to a place, or else the latest.
+spec fn History.untouched_until(self, place: Place, since: Int) -> Int {
+  require @oldest <= since <= @latest()
+  decreases @latest() - since
+  claim since <= result <= @latest()
+  claim every version in since..result { not @changes[version - @oldest].touches(place) }
+  claim result == @latest() or @changes[result - @oldest].touches(place)
+
+  if since == @latest() or @changes[since - @oldest].touches(place) { return since }
+  @untouched_until(place, since + 1)
+}
+
+spec fn History.is_next_change(self, found: Version?, place: Place, since: Int) -> Bool {
+  require @oldest <= since <= @latest()
+
+  until = @untouched_until(place, since)
+  if found is some(version) { version == until < @latest() } else { until == @latest() }
+}
+
+// Whether this is the first of some versions that's `since` or later.
+spec fn is_first_since(found: Version?, versions: [Int], since: Int) -> Bool {
+  version = found else return every other in versions { other < since }
+  since <= version
+    and versions.has(version)
+    and every other in versions { other < since or version <= other }
+}
+
+proof fn History.index_finds_change(self, place: Place, since: Int, found: Version?) {
+  require @oldest <= since <= @latest()
+  require is_first_since(found, versions_touching(@oldest, @changes, place), since)
+  claim @is_next_change(found, place, since)
+
+  until = @untouched_until(place, since)
+  prove until == @latest() or versions_touching(@oldest, @changes, place).has(until)
+}
+
+proof fn History.slot_stays(self, slot: Int, first: Int, last: Int) {
+  spec start = @layout_in(first)
+
+  require @oldest <= first <= @latest(), first <= last <= @untouched_until(:slot(slot), first)
+  require 0 <= slot < start.names.size
+  decreases last - first
+
+  claim start.shares_slot(@layout_in(last), slot)
+
+  if first == last {
+    model.survivors_are_in_range(start.names.size, start.vacancies, slot)
+  } else {
+    @slot_stays(slot, first, last - 1)
+    (before, after) = (@layout_in(last - 1), @layout_in(last))
+    change = @changes[last - 1 - @oldest]
+    prove not change.touches(:slot(slot))
+    match change.action {
+      :add => layout.other_slots_are_shared(after, before, change.name, slot)
+      :remove => layout.other_slots_are_shared(before, after, change.name, slot)
+    }
+  }
+}
+
+proof fn History.seat_stays(self, seat: Int, first: Int, last: Int) {
+  spec (start, end) = (@layout_in(first), @layout_in(last))
+
+  require @oldest <= first <= @latest(), first <= last <= @untouched_until(:seat(seat), first)
+  require 0 <= seat < start.live_count()
+  decreases last - first
+
+  claim seat < end.live_count()
+  claim model.occupant(end.vacancies, seat) == model.occupant(start.vacancies, seat)
+
+  if first < last {
+    @seat_stays(seat, first, last - 1)
+    change = @changes[last - 1 - @oldest]
+    prove not change.touches(:seat(seat))
+    prove change.turns(@layout_in(last - 1), end)
+    prove @layout_in(last - 1).is_valid() and end.is_valid()
+  }
+}

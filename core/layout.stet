@@ -40,6 +40,21 @@ pub spec fn Layout.depends_on(self, hash: u64, slot: Int) -> Bool {
   model.depends_on(@names.size, @vacancies, hash, slot)
 }
 
+// Whether a slot is in another layout too, and either has the same name there or sends its keys to
+// the same slots.
+pub spec fn Layout.shares_slot(self, other: Layout, slot: Int) -> Bool {
+  survivors = model.survivors_of(@vacancies, slot)
+  0 <= slot < min(@names.size, other.names.size)
+    and other.names[slot] == @names[slot]
+    and model.survivors_of(other.vacancies, slot) == survivors
+    and if survivors is some(left) {
+      made = @names.size - left
+      other.names.size == @names.size
+        and 0 <= made <= min(@vacancies.size, other.vacancies.size)
+        and other.vacancies[..made] == @vacancies[..made]
+    }
+}
+
 // The slot that an added bucket would take.
 pub spec fn Layout.free_slot(self) -> Int { @vacancies.last()?.slot else @names.size }
 
@@ -114,4 +129,12 @@ pub proof fn what_moves_a_key(larger: Layout, smaller: Layout, name: Text, hash:
   if smaller.vacancies.is_empty() { hashing.new_slot_takes_next_jumps(hash, smaller.names.size) }
   prove (larger_owner == changed) == (larger_owner != smaller_owner)
   prove moves == (larger_owner == changed)
+}
+
+pub proof fn other_slots_are_shared(larger: Layout, smaller: Layout, name: Text, slot: Int) {
+  require larger.is_valid(), smaller.is_valid(), larger.is_after_adding(smaller, name)
+  require 0 <= slot < larger.names.size, slot != smaller.free_slot()
+  claim larger.shares_slot(smaller, slot), smaller.shares_slot(larger, slot)
+
+  model.survivors_are_in_range(larger.names.size, larger.vacancies, slot)
 }

@@ -88,6 +88,14 @@ pub proof fn live_slots_add_up(count: Int, vacancies: [Vacancy]) {
   }
 }
 
+pub proof fn survivors_are_in_range(count: Int, vacancies: [Vacancy], slot: Int) {
+  require is_sound(count, vacancies)
+  decreases vacancies.size
+  claim if survivors_of(vacancies, slot) is some(left) { count - vacancies.size <= left < count }
+
+  if vacancies.size > 0 { survivors_are_in_range(count, earlier(vacancies), slot) }
+}
+
 pub proof fn owner_is_live(count: Int, vacancies: [Vacancy], hash: u64) {
   require is_sound(count, vacancies)
   decreases vacancies.size
@@ -186,4 +194,39 @@ pub proof fn only_owner_is_live(count: Int, vacancies: [Vacancy], hash: u64, slo
   }
 
   if vacancies.size > 0 { only_owner_is_live(count, earlier(vacancies), hash, slot) }
+}
+
+// The removals that a lookup skips add nothing to the slots that it depends on.
+pub proof fn path_grows(count: Int, vacancies: [Vacancy], hash: u64, done: Int) {
+  spec slot = owner(count, vacancies[..done], hash)
+
+  require is_sound(count, vacancies), 0 <= done <= vacancies.size
+  decreases vacancies.size
+
+  claim depends_on(count, vacancies, hash, slot)
+  claim if survivors_of(vacancies, slot) is some(survivors) {
+    done < count - survivors <= vacancies.size and every other: Int {
+      depends_on(count, vacancies[..count - survivors], hash, other)
+        == (depends_on(count, vacancies[..done], hash, other)
+          or other == owner(count, vacancies[..count - survivors], hash))
+    }
+  } else {
+    every other: Int {
+      depends_on(count, vacancies, hash, other) == depends_on(count, vacancies[..done], hash, other)
+    }
+  }
+
+  owner_stays(count, vacancies, hash, done)
+  if done < vacancies.size {
+    path_grows(count, earlier(vacancies), hash, done)
+    owner_stays(count, earlier(vacancies), hash, done)
+    seat_is_taken(count, earlier(vacancies), vacancies[vacancies.size - 1].seat)
+  }
+}
+
+pub proof fn depends_on_next_jump(count: Int, vacancies: [Vacancy], hash: u64) {
+  decreases vacancies.size
+  claim depends_on(count, vacancies, hash, next_jump(hash, count))
+
+  if vacancies.size > 0 { depends_on_next_jump(count, earlier(vacancies), hash) }
 }

@@ -155,15 +155,46 @@ pub fn Buckets.oldest_version(self) -> Version { @past.oldest }
 
 // Returns what `lookup` returned in a version. That bucket may have been removed since.
 pub fn Buckets.owner_at(self, key: [u8], version: Int) -> Text fails UnknownVersion {
+  claim succeeds == (@oldest_version() <= version <= @version())
+  claim if succeeds { @past.owner_in(version, hash_of(key)) == result }
+  claim never panics
+  claim terminates
+
   @past.tenure_from(@current, hash_of(key), @past.kept(version)).bucket
 }
 
 // Lists a key's owners from the oldest version that's kept to the current one. Its time depends on
 // how often this key moved, and hardly at all on how many versions there are.
 pub fn Buckets.owners(self, key: [u8]) -> List<Tenure> {
+  // The tenures cover each version that's kept, in order, and a new one has a new owner.
+  claim result.first()?.first_version == @oldest_version()
+  claim result.last()?.last_version == @version()
+  claim every at in 1..result.size {
+    result[at].first_version == result[at - 1].last_version + 1
+      and result[at].bucket != result[at - 1].bucket
+  }
+
+  // In each of a tenure's versions, its bucket owned the key.
+  claim every tenure in result { @past.is_true(tenure, hash_of(key)) }
+  claim terminates
+
   hash = hash_of(key)
   var tenures = List<Tenure>(), version = @oldest_version()
   loop {
+    invariant @oldest_version() <= version <= @version()
+    invariant (tenures.first()?.first_version else version) == @oldest_version()
+    invariant if tenures.last() is some(last) {
+      last.last_version + 1 == version and @past.owner_in(version, hash) != last.bucket
+    }
+
+    invariant every at in 1..tenures.size {
+      tenures[at].first_version == tenures[at - 1].last_version + 1
+        and tenures[at].bucket != tenures[at - 1].bucket
+    }
+
+    invariant every tenure in tenures { @past.is_true(tenure, hash) }
+    decreases @version() - version
+
     tenure = @past.tenure_from(@current, hash, version)
     last_version = tenure.last_version
     tenures.push(tenure)

@@ -112,3 +112,36 @@ fn take_detour(edit buckets: Buckets, detour: Detour) fails Refusal {
     :forget_before(version) => buckets.forget_before(version) catch _ {}
   }
 }
+
+type Call = add(Text) | remove(Text) | forget_before(Int)
+
+// A key's owner in a past version is what a lookup returned in that version, whatever calls have
+// been made or refused since, for as long as that version is kept.
+fn look_back(edit buckets: Buckets, calls: [Call], key: [u8]) -> Text fails UnknownVersion {
+  claim succeeds == (buckets.oldest_version() <= old buckets.version())
+  claim if succeeds { result == (old buckets).lookup(key) }
+
+  // Only `forget_before` forgets.
+  claim if calls.all(made => made is not :forget_before(_)) {
+    buckets.oldest_version() == old buckets.oldest_version()
+  }
+
+  then = buckets.version()
+  for done, call in calls {
+    invariant then <= buckets.version()
+    invariant buckets.oldest_version() > then
+      or buckets.past.layout_in(then) == (old buckets).current.layout()
+
+    invariant if calls[..done].all(made => made is not :forget_before(_)) {
+      buckets.oldest_version() == old buckets.oldest_version()
+    }
+
+    match call {
+      :add(name) => buckets.add(name) catch _ {}
+      :remove(name) => buckets.remove(name) catch _ {}
+      :forget_before(version) => buckets.forget_before(version) catch _ {}
+    }
+  }
+
+  buckets.owner_at(key, then)
+}

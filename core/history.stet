@@ -74,6 +74,19 @@ pub spec fn History.layout_in(self, version: Int) -> Layout {
   @layouts[version - @oldest]
 }
 
+// Who owned a hash in a version, or none if that version isn't kept.
+pub spec fn History.owner_in(self, version: Int, hash: u64) -> Text? {
+  if @oldest <= version <= @latest() { @layout_in(version).owner(hash) } else { none }
+}
+
+// Whether the tenure's bucket owned a hash in each of its versions.
+pub spec fn History.is_true(self, tenure: Tenure, hash: u64) -> Bool {
+  tenure.first_version <= tenure.last_version
+    and every version in tenure.first_version..=tenure.last_version {
+      @owner_in(version, hash) == tenure.bucket
+    }
+}
+
 pub spec fn History.ends_with(self, current: Mapping) -> Bool {
   @layouts[@changes.size] == current.layout()
 }
@@ -159,6 +172,19 @@ pub fn History.mapping_at(self, current: Mapping, version: Version) -> Mapping {
 // Returns who owned a hash in a version, and for how long after that. `current` has to be the
 // mapping of the latest version.
 pub fn History.tenure_from(self, current: Mapping, hash: u64, version: Version) -> Tenure {
+  require @oldest <= version <= @latest()
+  proved require @ends_with(current)
+  claim result.first_version == version and result.last_version <= @latest()
+  claim @is_true(result, hash) and @owner_in(result.last_version + 1, hash) != result.bucket
+
+  tenure = @follow_key(current, hash, version)
+  proof @key_stays(hash, version, tenure.last_version)
+  proof if tenure.last_version < @latest() { @change_moves_key(hash, tenure.last_version) }
+  tenure
+}
+
+// Looks a hash up as `Slots.owner` did in a version, and notes the first change that affects that.
+fn History.follow_key(self, current: Mapping, hash: u64, version: Version) -> Tenure {
   spec then = @layout_in(version)
 
   require @oldest <= version <= @latest()

@@ -49,7 +49,7 @@ spec fn History.leaves_alone(self, hash: u64, first: Int, last: Int) -> Bool {
 }
 
 // A key keeps its owner until the first change to a slot that it depends on, and no longer.
-pub proof fn History.key_stays(self, hash: u64, first: Int, last: Int) {
+proof fn History.key_stays(self, hash: u64, first: Int, last: Int) {
   spec start = @layout_in(first)
 
   require @oldest <= first <= last <= @latest(), @leaves_alone(hash, first, last)

@@ -10,6 +10,7 @@ pub module
 part proved
 
 import system
+import ./core/format
 import ./core/hashing { hash_of, max_slots }
 import ./core/history { Change, History }
 import ./core/layout
@@ -215,12 +216,26 @@ pub fn Buckets.forget_before(edit self, version: Int) fails UnknownVersion {
 }
 
 // Returns the current mapping and its version, as bytes that are the same on every platform.
-pub fn Buckets.snapshot(self) -> List<u8> { snapshot.encode(@version(), @current, []) }
+pub fn Buckets.snapshot(self) -> List<u8> {
+  claim result == @bytes_since(@version())
+
+  snapshot.encode(@version(), @current, [])
+}
 
 // Returns a snapshot whose reader can also ask about the versions from this one on.
 pub fn Buckets.snapshot_since(self, version: Int) -> List<u8> fails UnknownVersion {
+  claim succeeds == (@oldest_version() <= version <= @version())
+  claim if succeeds { result == @bytes_since(version) }
+
   first = @past.kept(version)
   snapshot.encode(first, @past.mapping_at(@current, first), @past.changes_since(first))
+}
+
+// The snapshot that FORMAT.md defines for the versions from this one on.
+pub spec fn Buckets.bytes_since(self, version: Int) -> [u8] {
+  require @oldest_version() <= version <= @version()
+
+  format.snapshot_bytes(version, @past.layout_in(version), @past.changes[version - @past.oldest..])
 }
 
 // A few bytes can describe two billion buckets, so if you don't trust their sender, give a

@@ -1,28 +1,26 @@
 // Groups the slots' names into runs that count up, such as "shard-8", "shard-9", "shard-10". A huge
 // number of buckets is nearly always named that way, so a snapshot needs only a few runs.
-import ./hashing { max_slots }
 
 // A live slot's name, and how many of the slots after it count up from there.
 pub data Run { first: Str, followers: Size }
 
 // A vacant slot uses up a number without ending its run, so removals add no runs.
 pub fn runs_of(names: [Text?]) -> List<Run> {
-  proved require names.size <= max_slots
-  claim result == runs_from(names, 0)
+  claim result.map(as_spec) == runs_from(names, 0)
 
   var runs = List<Run>(), expected = List<u8>()
   for slot, name in names {
     invariant expected == name_of(names, slot - 1)
     invariant runs.is_empty() == not has_run_before(names, slot)
-    invariant if runs.last() is some(run) {
-      run.followers <= slot
-        and runs_from(names, 0)
-          == runs[..runs.size - 1]
-            + [Run { first: run.first, followers: run.followers + followers_from(names, slot) }]
-            + runs_from(names, slot)
-    } else {
-      runs_from(names, 0) == runs_from(names, slot)
-    }
+    invariant runs_from(names, 0)
+      == if runs.last() is some(run) {
+        followers = run.followers + followers_from(names, slot)
+        runs[..runs.size - 1].map(as_spec)
+          + [SpecRun { first: run.first, followers }]
+          + runs_from(names, slot)
+      } else {
+        runs_from(names, slot)
+      }
 
     count_up(edit expected)
     if name is some(first) and (runs.is_empty() or first.bytes != expected) {
@@ -61,6 +59,11 @@ pub fn count_up(edit name: List<u8>) {
 }
 
 // The rest is only for proofs. It defines the runs as FORMAT.md does.
+
+// A Run, without the limits on code's numbers and texts.
+pub spec data SpecRun { first: List<u8>, followers: Int }
+
+pub spec fn as_spec(run: Run) -> SpecRun { SpecRun { first: run.first, followers: run.followers } }
 
 pub spec fn next_name(name: [u8]) -> [u8] {
   last = name.last() else return []
@@ -124,14 +127,13 @@ pub spec fn followers_from(names: [Text?], slot: Int) -> Int {
 }
 
 // The runs that start at this slot or a later one.
-pub spec fn runs_from(names: [Text?], slot: Int) -> [Run] {
-  require names.size <= max_slots
+pub spec fn runs_from(names: [Text?], slot: Int) -> [SpecRun] {
   decreases names.size - slot
 
   if slot >= names.size { return [] }
   later = runs_from(names, slot + 1)
   if starts_run(names, slot) and names[slot] is some(first) {
-    [Run { first, followers: followers_from(names, slot + 1) }] + later
+    [SpecRun { first, followers: followers_from(names, slot + 1) }] + later
   } else {
     later
   }

@@ -2,10 +2,11 @@
 import crc
 import cursor { Cursor }
 import leb128
+import ./format
 import ./hashing { Count }
 import ./history { Action, Change, Version }
 import ./mapping { Mapping }
-import ./name_runs { count_up, runs_of }
+import ./name_runs { as_spec, count_up, runs_of }
 import ./slots { Slots }
 
 const magic = "BKTS"
@@ -38,21 +39,52 @@ SnapshotError is Shown {
 pub data Contents { version: Version, mapping: Mapping, changes: List<(Action, Text)> }
 
 pub fn encode(version: Version, mapping: Mapping, changes: [Change]) -> List<u8> {
+  claim result == format.snapshot_bytes(version, mapping.layout(), changes)
+
   var out = copy magic.bytes
   out.push(format_number)
   leb128.put(edit out, u64(version))
+  write_slots(edit out, mapping)
+  write_names(edit out, mapping)
+  write_changes(edit out, changes)
+  prove out == "BKTS".bytes + [1] + format.body_bytes(version, mapping.layout(), changes)
+  out.put_le32(crc.crc32(0, out))
+  out
+}
+
+fn write_slots(edit out: List<u8>, mapping: Mapping) {
+  claim out == old out + format.slots_bytes(mapping.layout())
 
   leb128.put(edit out, u64(mapping.slots.count))
   leb128.put(edit out, u64(mapping.slots.vacancies.size))
-  for vacancy in mapping.slots.vacancies { leb128.put(edit out, u64(vacancy.slot)) }
+  spec start = out
+  for done, vacancy in mapping.slots.vacancies {
+    invariant out == start + mapping.slots.vacancies[..done].flat_map(format.vacancy_bytes)
 
-  for run in runs_of(mapping.names) {
+    leb128.put(edit out, u64(vacancy.slot))
+  }
+}
+
+fn write_names(edit out: List<u8>, mapping: Mapping) {
+  claim out == old out + format.runs_bytes(mapping.names, 0)
+
+  runs = runs_of(mapping.names)
+  for done, run in runs {
+    invariant out == old out + runs.map(as_spec)[..done].flat_map(format.run_bytes)
+
     cursor.put_length_prefixed(edit out, run.first)
     leb128.put(edit out, u64(run.followers))
   }
+}
+
+fn write_changes(edit out: List<u8>, changes: [Change]) {
+  claim out == old out + format.changes_bytes(changes)
 
   leb128.put(edit out, u64(changes.size))
-  for change in changes {
+  spec start = out
+  for done, change in changes {
+    invariant out == start + changes[..done].flat_map(format.change_bytes)
+
     out.push(match change.action {
       :add => '+'
       :remove => '-'
@@ -60,9 +92,6 @@ pub fn encode(version: Version, mapping: Mapping, changes: [Change]) -> List<u8>
 
     cursor.put_length_prefixed(edit out, change.name)
   }
-
-  out.put_le32(crc.crc32(0, out))
-  out
 }
 
 pub fn decode(snapshot: [u8], memory_limit: Size) -> Contents fails SnapshotError {

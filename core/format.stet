@@ -1,0 +1,51 @@
+// The bytes of a snapshot, as FORMAT.md describes them. This is only for proofs. In snapshot.stet,
+// each writer claims to append these bytes, and each reader claims to get back what they hold.
+import crc
+import leb128
+import ./history { Change }
+import ./layout { Layout }
+import ./name_runs { SpecRun, runs_from }
+import ./slots { Vacancy }
+
+pub spec fn snapshot_bytes(version: Int, layout: Layout, changes: [Change]) -> [u8] {
+  sealed(body_bytes(version, layout, changes))
+}
+
+// Puts the header before a body, and the checksum after it.
+pub spec fn sealed(body: [u8]) -> [u8] {
+  checked = "BKTS".bytes + [1] + body
+  sum = crc.crc32_of(0, checked)
+  checked + [u8.wrap(sum), u8.wrap(sum >> 8), u8.wrap(sum >> 16), u8.wrap(sum >> 24)]
+}
+
+pub spec fn body_bytes(version: Int, layout: Layout, changes: [Change]) -> [u8] {
+  number_bytes(version) + slots_bytes(layout) + runs_bytes(layout.names, 0) + changes_bytes(changes)
+}
+
+pub spec fn number_bytes(number: Int) -> [u8] { leb128.encoding(max(number, 0)) }
+
+pub spec fn name_bytes(name: [u8]) -> [u8] { number_bytes(name.size) + name }
+
+pub spec fn slots_bytes(layout: Layout) -> [u8] {
+  number_bytes(layout.names.size)
+    + number_bytes(layout.vacancies.size)
+    + layout.vacancies.flat_map(vacancy_bytes)
+}
+
+pub spec fn vacancy_bytes(vacancy: Vacancy) -> [u8] { number_bytes(vacancy.slot) }
+
+// The runs that start at this slot or a later one.
+pub spec fn runs_bytes(names: [Text?], slot: Int) -> [u8] {
+  runs_from(names, slot).flat_map(run_bytes)
+}
+
+pub spec fn run_bytes(run: SpecRun) -> [u8] { name_bytes(run.first) + number_bytes(run.followers) }
+
+pub spec fn changes_bytes(changes: [Change]) -> [u8] {
+  number_bytes(changes.size) + changes.flat_map(change_bytes)
+}
+
+pub spec fn change_bytes(change: Change) -> [u8] {
+  kind: u8 = if change.action == :add { '+' } else { '-' }
+  [kind] + name_bytes(change.name)
+}

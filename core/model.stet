@@ -88,6 +88,26 @@ pub proof fn live_slots_add_up(count: Int, vacancies: [Vacancy]) {
   }
 }
 
+// A vacancy's slot decides the rest of it, so a snapshot only needs the slots.
+pub spec fn is_next_removal(count: Int, vacancies: [Vacancy], next: Vacancy) -> Bool {
+  is_live(count, vacancies, next.slot)
+    and next.seat == seat_of(vacancies, next.slot)
+    and next.survivors == count - vacancies.size - 1
+    and next.substitute == occupant(vacancies, next.survivors)
+}
+
+pub proof fn vacancy_follows_from_slot(count: Int, vacancies: [Vacancy], at: Int) {
+  require is_sound(count, vacancies), 0 <= at < vacancies.size
+  decreases vacancies.size
+  claim is_next_removal(count, vacancies[..at], vacancies[at])
+
+  if at == vacancies.size - 1 {
+    seat_is_taken(count, earlier(vacancies), vacancies[at].seat)
+  } else {
+    vacancy_follows_from_slot(count, earlier(vacancies), at)
+  }
+}
+
 pub proof fn survivors_are_in_range(count: Int, vacancies: [Vacancy], slot: Int) {
   require is_sound(count, vacancies)
   decreases vacancies.size

@@ -91,9 +91,15 @@ pub fn Slots.occupant(self, seat: Int, seat_count: Int) -> Int {
   if made_by_then == 0 { seat } else { vacancies[made_by_then - 1].substitute }
 }
 
+// Whether removing the vacancy's slot would put just this vacancy on the end of `vacancies`.
+pub spec fn Slots.can_record(self, vacancy: Vacancy) -> Bool {
+  model.is_next_removal(@count, @vacancies, vacancy)
+    and not (@vacancies.is_empty() and vacancy.slot == @count - 1)
+}
+
 pub fn Slots.remove(edit self, slot: Int) -> Vacancy {
   require @is_live(slot), @live_count() > 1
-  claim result.slot == slot
+  claim result.slot == slot and model.is_next_removal(old @count, old @vacancies, result)
   claim if (old @vacancies).is_empty() and slot == old @count - 1 {
     @count == slot and @vacancies.is_empty()
   } else {

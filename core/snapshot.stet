@@ -5,9 +5,11 @@ import leb128
 import ./format
 import ./hashing { Count }
 import ./history { Action, Change, Version }
+import ./layout { Layout }
 import ./mapping { Mapping }
+import ./model
 import ./name_runs { as_spec, count_up, runs_of }
-import ./slots { Slots }
+import ./slots { Slots, Vacancy }
 
 const magic = "BKTS"
 const format_number: u8 = 1
@@ -123,19 +125,66 @@ fn read_contents(edit input: Cursor, memory_limit: Size) -> Contents {
 }
 
 fn read_slots(edit input: Cursor) -> Slots {
+  claim every layout: Layout {
+    if layout.is_valid() and (old input.rest).starts_with(format.slots_bytes(layout)) {
+      succeeds
+        and result.count == layout.names.size
+        and result.vacancies == layout.vacancies
+        and old input.rest == format.slots_bytes(layout) + input.rest
+    }
+  }
+
   count = Count.of(input.varint_size()) else fail malformed("the slot count is out of range")
   var slots = Slots.new(count)
-  for _ in 0..input.varint_size() {
-    slot = input.varint_size()
-    if not slots.is_live(slot) { fail malformed("slot {slot} isn't there to remove") }
-    if slots.live_count() == 1 { fail malformed("every slot is vacant") }
-    _ = slots.remove(slot)
+  vacancy_count = input.varint_size()
+  for done in 0..vacancy_count {
+    invariant every layout: Layout {
+      if layout.is_valid() and (old input.rest).starts_with(format.slots_bytes(layout)) {
+        slots.count == layout.names.size
+          and vacancy_count == layout.vacancies.size
+          and slots.vacancies == layout.vacancies[..done]
+          and old input.rest
+            == format.number_bytes(slots.count)
+              + format.number_bytes(vacancy_count)
+              + layout.vacancies[..done].flat_map(format.vacancy_bytes)
+              + input.rest
+      }
+    }
 
-    // A reader that kept this as a vacancy would send keys to other buckets than we do.
-    if slots.count != count { fail malformed("the first vacancy is the highest slot") }
+    prove every layout: Layout {
+      if layout.is_valid() and (old input.rest).starts_with(format.slots_bytes(layout)) {
+        slots.can_record(layout.vacancies[done])
+          and input.rest.starts_with(format.vacancy_bytes(layout.vacancies[done]))
+      }
+    } by {
+      model.vacancy_follows_from_slot(layout.names.size, layout.vacancies, done)
+    }
+
+    read_vacancy(edit input, edit slots)
   }
 
   slots
+}
+
+fn read_vacancy(edit input: Cursor, edit slots: Slots) {
+  claim every vacancy: Vacancy {
+    if (old slots).can_record(vacancy)
+        and (old input.rest).starts_with(format.vacancy_bytes(vacancy)) {
+      succeeds
+        and slots.count == old slots.count
+        and slots.vacancies == old slots.vacancies + [vacancy]
+        and old input.rest == format.vacancy_bytes(vacancy) + input.rest
+    }
+  }
+
+  slot = input.varint_size()
+  if not slots.is_live(slot) { fail malformed("slot {slot} isn't there to remove") }
+  if slots.live_count() == 1 { fail malformed("every slot is vacant") }
+  count = slots.count
+  _ = slots.remove(slot)
+
+  // A reader that kept this as a vacancy would send keys to other buckets than we do.
+  if slots.count != count { fail malformed("the first vacancy is the highest slot") }
 }
 
 fn read_names(edit input: Cursor, slots: Slots, memory_limit: Size) -> List<Text?> {
@@ -161,18 +210,56 @@ fn read_names(edit input: Cursor, slots: Slots, memory_limit: Size) -> List<Text
 }
 
 fn read_changes(edit input: Cursor) -> List<(Action, Text)> {
-  var changes = List<(Action, Text)>()
-  for _ in 0..input.varint_size() {
-    action: Action = match input.u8() {
-      '+' => :add
-      '-' => :remove
-      else => fail malformed("a change is of an unknown kind")
+  claim every changes: List<Change> {
+    if (old input.rest).starts_with(format.changes_bytes(changes)) {
+      succeeds
+        and are_calls_of(result, changes)
+        and old input.rest == format.changes_bytes(changes) + input.rest
     }
-
-    changes.push((action, text_of(input.length_prefixed())))
   }
 
-  changes
+  count = input.varint_size()
+  var calls = List<(Action, Text)>()
+  for done in 0..count {
+    invariant every changes: List<Change> {
+      if (old input.rest).starts_with(format.changes_bytes(changes)) {
+        count == changes.size
+          and are_calls_of(calls, changes[..done])
+          and old input.rest
+            == format.number_bytes(count)
+              + changes[..done].flat_map(format.change_bytes)
+              + input.rest
+      }
+    }
+
+    calls.push(read_change(edit input))
+  }
+
+  calls
+}
+
+fn read_change(edit input: Cursor) -> (Action, Text) {
+  claim every change: Change {
+    if (old input.rest).starts_with(format.change_bytes(change)) {
+      succeeds
+        and result == (change.action, change.name)
+        and old input.rest == format.change_bytes(change) + input.rest
+    }
+  }
+
+  action: Action = match input.u8() {
+    '+' => :add
+    '-' => :remove
+    else => fail malformed("a change is of an unknown kind")
+  }
+
+  (action, text_of(input.length_prefixed()))
+}
+
+// Whether these are the calls that made the changes.
+pub spec fn are_calls_of(calls: [(Action, Text)], changes: [Change]) -> Bool {
+  calls.size == changes.size
+    and every at in 0..calls.size { calls[at] == (changes[at].action, changes[at].name) }
 }
 
 fn text_of(name: [u8]) -> Text { name.utf8() else fail malformed("a name isn't UTF-8") }

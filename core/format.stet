@@ -4,7 +4,7 @@ import crc
 import leb128
 import ./history { Change }
 import ./layout { Layout }
-import ./name_runs { SpecRun, runs_from }
+import ./name_runs { SpecRun, name_of, runs_from }
 import ./slots { Vacancy }
 
 pub spec fn snapshot_bytes(version: Int, layout: Layout, changes: [Change]) -> [u8] {
@@ -48,4 +48,23 @@ pub spec fn changes_bytes(changes: [Change]) -> [u8] {
 pub spec fn change_bytes(change: Change) -> [u8] {
   kind: u8 = if change.action == :add { '+' } else { '-' }
   [kind] + name_bytes(change.name)
+}
+
+// What the first slots count as against a `memory_limit`.
+pub spec fn memory_for(names: [Text?], slot_count: Int) -> Int {
+  decreases slot_count
+
+  if slot_count <= 0 { return 0 }
+  memory_for(names, slot_count - 1) + 160 + 2 * name_of(names, slot_count - 1).size
+}
+
+// What the slots and the names that they keep take, whatever snapshot they came from.
+pub spec fn memory_held(names: [Text?]) -> Int { names.sum(name => 160 + 2 * (name?.size else 0)) }
+
+pub proof fn more_slots_need_more(names: [Text?], fewer: Int, more: Int) {
+  require 0 <= fewer <= more
+  decreases more
+  claim memory_for(names, fewer) <= memory_for(names, more)
+
+  if fewer < more { more_slots_need_more(names, fewer, more - 1) }
 }

@@ -132,9 +132,9 @@ pub spec fn runs_from(names: [Text?], slot: Int) -> [SpecRun] {
 
   if slot >= names.size { return [] }
   later = runs_from(names, slot + 1)
-  if starts_run(names, slot) and names[slot] is some(first) {
-    [SpecRun { first, followers: followers_from(names, slot + 1) }] + later
-  } else {
-    later
-  }
+  if starts_run(names, slot) { [run_at(names, slot)] + later } else { later }
+}
+
+pub spec fn run_at(names: [Text?], slot: Int) -> SpecRun {
+  SpecRun { first: name_of(names, slot), followers: followers_from(names, slot + 1) }
 }

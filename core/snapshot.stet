@@ -3,12 +3,14 @@ import crc
 import cursor { Cursor }
 import leb128
 import ./format
-import ./hashing { Count }
+import ./hashing { Count, max_slots }
 import ./history { Action, Change, Version }
 import ./layout { Layout }
 import ./mapping { Mapping }
 import ./model
-import ./name_runs { as_spec, count_up, runs_of }
+import ./name_runs {
+  SpecRun, as_spec, count_up, followers_from, has_run_before, name_of, run_at, runs_of, starts_run,
+}
 import ./slots { Slots, Vacancy }
 
 const magic = "BKTS"
@@ -188,15 +190,71 @@ fn read_vacancy(edit input: Cursor, edit slots: Slots) {
 }
 
 fn read_names(edit input: Cursor, slots: Slots, memory_limit: Size) -> List<Text?> {
+  claim if succeeds { format.memory_held(result) <= memory_limit }
+  claim every layout: Layout {
+    if are_names_next(old input.rest, slots, layout) {
+      if format.memory_for(layout.names, slots.count) <= memory_limit {
+        succeeds
+          and result == layout.names
+          and old input.rest == format.runs_bytes(layout.names, 0) + input.rest
+      } else {
+        fails SnapshotError.over_memory_limit(_)
+      }
+    }
+  }
+
   var names = List<Text?>(), name = List<u8>(), followers = 0, memory_left: Int = memory_limit
   for slot in 0..slots.count {
+    invariant names.size == slot and memory_left >= 0
+    invariant every done, item in names { (item is not none) == slots.is_live(done) }
+    invariant format.memory_held(names) + memory_left <= memory_limit
+    invariant every layout: Layout {
+      if are_names_next(old input.rest, slots, layout) {
+        names == layout.names[..slot]
+          and name == name_of(layout.names, slot - 1)
+          and followers
+            == (if has_run_before(layout.names, slot) {
+              followers_from(layout.names, slot)
+            } else {
+              0
+            })
+          and memory_left == memory_limit - format.memory_for(layout.names, slot)
+          and input.rest
+            == format.runs_bytes(layout.names, slot)
+              + (old input.rest)[format.runs_bytes(layout.names, 0).size..]
+      }
+    }
+
     is_live = slots.is_live(slot)
+    prove every layout: Layout {
+      if are_names_next(old input.rest, slots, layout) {
+        is_live == (layout.names[slot] is not none)
+          and starts_run(layout.names, slot) == (followers == 0 and is_live)
+          and format.memory_for(layout.names, slot + 1)
+            <= format.memory_for(layout.names, slots.count)
+      }
+    } by {
+      format.more_slots_need_more(layout.names, slot + 1, slots.count)
+    }
+
     if followers > 0 {
       count_up(edit name)
       followers -= 1
     } else if is_live {
-      name = copy input.length_prefixed()
-      followers = input.varint_size()
+      prove every layout: Layout {
+        if are_names_next(old input.rest, slots, layout) {
+          format.runs_bytes(layout.names, slot)
+              == format.run_bytes(run_at(layout.names, slot))
+                + format.runs_bytes(layout.names, slot + 1)
+            and input.rest.starts_with(format.run_bytes(run_at(layout.names, slot)))
+        }
+      }
+
+      (name, followers) = read_run(edit input)
+    }
+
+    prove every layout: Layout {
+      if are_names_next(old input.rest, slots, layout) { name == name_of(layout.names, slot) }
     }
 
     // A vacant slot is charged for a name too, since counting up takes time.
@@ -207,6 +265,30 @@ fn read_names(edit input: Cursor, slots: Slots, memory_limit: Size) -> List<Text
 
   if followers > 0 { fail malformed("there are more names than slots") }
   names
+}
+
+// Whether the names of a layout with these slots come next in the input.
+spec fn are_names_next(input: [u8], slots: Slots, layout: Layout) -> Bool {
+  layout.is_valid()
+    and layout.names.size == slots.count
+    and layout.vacancies == slots.vacancies
+    and input.starts_with(format.runs_bytes(layout.names, 0))
+}
+
+fn read_run(edit input: Cursor) -> (List<u8>, Size) {
+  claim every run: SpecRun {
+    if run.followers >= 0
+        and run.followers <= max_slots
+        and (old input.rest).starts_with(format.run_bytes(run)) {
+      succeeds
+        and result.0 == run.first
+        and result.1 == run.followers
+        and old input.rest == format.run_bytes(run) + input.rest
+    }
+  }
+
+  first = copy input.length_prefixed()
+  (first, input.varint_size())
 }
 
 fn read_changes(edit input: Cursor) -> List<(Action, Text)> {

@@ -13,7 +13,7 @@ import system
 import ./core/format
 import ./core/hashing { hash_of, max_slots }
 import ./core/history { Change, History }
-import ./core/layout
+import ./core/layout { Layout }
 import ./core/mapping { Mapping, only_one_buckets_keys_differ }
 import ./core/snapshot
 
@@ -244,11 +244,85 @@ pub fn Buckets.from_snapshot(
   bytes: [u8],
   memory_limit: Size = system.default_decode_limit,
 ) -> Buckets fails SnapshotError {
+  // The limit holds for any bytes at all.
+  claim if succeeds {
+    format.memory_held(result.past.layouts[0].names) <= memory_limit
+  }
+
+  // A service's snapshot is only refused for its size, and gives a copy of each version in it.
+  claim every service: Buckets, first: Version {
+    if service.wrote(bytes, first) {
+      if format.fits(service.past.layout_in(first), memory_limit) {
+        succeeds and result.is_copy_of(service, first, service.version())
+      } else {
+        fails :over_memory_limit(_)
+      }
+    }
+  }
+
   snapshot.Contents { version, mapping: oldest, changes } = snapshot.decode(bytes, memory_limit)
   var buckets = Buckets.starting_with(oldest, version)
-  for (action, name) in changes {
-    buckets.apply(action, name) catch refusal { fail :malformed("{refusal}") }
+  for done, (action, name) in changes {
+    invariant format.memory_held(buckets.past.layouts[0].names) <= memory_limit
+    invariant every service: Buckets, first: Version {
+      if service.wrote(bytes, first) {
+        first + changes.size == service.version()
+          and buckets.is_copy_of(service, first, first + done)
+      }
+    }
+
+    prove every service: Buckets, first: Version {
+      if service.wrote(bytes, first) {
+        history.leads_to(
+          buckets.current.layout(),
+          action,
+          name,
+          service.past.layout_in(first + done + 1),
+        )
+      }
+    }
+
+    buckets.replay(action, name) catch refusal { fail :malformed("{refusal}") }
   }
 
   buckets
+}
+
+fn Buckets.replay(edit self, action: history.Action, name: Str) fails Refusal {
+  claim every next: Layout {
+    if history.leads_to(old @current.layout(), action, name, next)
+        and old @version() < Int.max_value() {
+      succeeds and @current.layout() == next
+    }
+  }
+
+  claim @past.oldest == old @past.oldest
+  claim if succeeds { @past.layouts == old @past.layouts + [@current.layout()] }
+
+  spec before = @current.layout()
+  @apply(action, name)
+  prove every next: Layout {
+    if history.leads_to(before, action, name, next) { @current.layout() == next }
+  } by {
+    if action == :add {
+      layout.adding_has_one_outcome(before, name, next, @current.layout())
+    } else {
+      layout.removing_has_one_outcome(before, name, next, @current.layout())
+    }
+  }
+}
+
+// Whether these bytes are this value's snapshot of the versions from `first` on.
+pub spec fn Buckets.wrote(self, bytes: [u8], first: Int) -> Bool {
+  @oldest_version() <= first <= @version() and bytes == @bytes_since(first)
+}
+
+// Whether this value has just the versions from `first` to `last`, each as it was in the original.
+pub spec fn Buckets.is_copy_of(self, original: Buckets, first: Int, last: Int) -> Bool {
+  original.oldest_version() <= first <= last <= original.version()
+    and @oldest_version() == first
+    and @version() == last
+    and every version in first..=last {
+      @past.layout_in(version) == original.past.layout_in(version)
+    }
 }

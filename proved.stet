@@ -145,3 +145,39 @@ fn look_back(edit buckets: Buckets, calls: [Call], key: [u8]) -> Text fails Unkn
 
   buckets.owner_at(key, then)
 }
+
+// A client that reads a snapshot gets the same answers as the service that wrote it.
+fn send_snapshot(service: Buckets, memory_limit: Size) -> Buckets fails SnapshotError {
+  claim succeeds == format.fits(service.current.layout(), memory_limit)
+  claim if succeeds {
+    result.agrees_with(service) and result.version() == service.version()
+  }
+
+  bytes = service.snapshot()
+  prove service.wrote(bytes, service.version())
+  Buckets.from_snapshot(bytes, memory_limit)
+}
+
+// It also gets the same past owners, for the versions that it was sent.
+fn send_history(service: Buckets, first: Version, memory_limit: Size) -> Buckets
+    fails UnknownVersion | SnapshotError {
+  claim succeeds
+    == (service.oldest_version() <= first <= service.version()
+      and format.fits(service.past.layout_in(first), memory_limit))
+  claim if succeeds {
+    result.agrees_with(service) and result.version() == service.version()
+  }
+
+  claim if succeeds { result.oldest_version() == first }
+  claim if succeeds {
+    every version in first..=service.version() {
+      every key: List<u8> {
+        result.owner_at(key, version) == service.owner_at(key, version)
+      }
+    }
+  }
+
+  bytes = service.snapshot_since(first)
+  prove service.wrote(bytes, first)
+  Buckets.from_snapshot(bytes, memory_limit)
+}

@@ -50,6 +50,10 @@ pub spec fn change_bytes(change: Change) -> [u8] {
   [kind] + name_bytes(change.name)
 }
 
+pub spec fn fits(layout: Layout, memory_limit: Int) -> Bool {
+  memory_for(layout.names, layout.names.size) <= memory_limit
+}
+
 // What the first slots count as against a `memory_limit`.
 pub spec fn memory_for(names: [Text?], slot_count: Int) -> Int {
   decreases slot_count

@@ -30,6 +30,14 @@ pub spec fn Change.turns(self, before: Layout, after: Layout) -> Bool {
   }
 }
 
+// Whether adding or removing this bucket takes one layout to the other.
+pub spec fn leads_to(before: Layout, action: Action, name: Text, after: Layout) -> Bool {
+  after.is_valid() and match action {
+    :add => after.is_after_adding(before, name)
+    :remove => before.is_after_adding(after, name)
+  }
+}
+
 // A run of versions in which a key had the same owner. It includes both ends.
 pub data Tenure { bucket: Text, first_version: Version, last_version: Version }
 

@@ -42,6 +42,11 @@ SnapshotError is Shown {
 // The mapping of one version, and the changes that were made after it.
 pub data Contents { version: Version, mapping: Mapping, changes: List<(Action, Text)> }
 
+// Whether this is what was written.
+pub spec fn Contents.are(self, version: Int, layout: Layout, changes: [Change]) -> Bool {
+  @version == version and @mapping.layout() == layout and are_calls_of(@changes, changes)
+}
+
 pub fn encode(version: Version, mapping: Mapping, changes: [Change]) -> List<u8> {
   claim result == format.snapshot_bytes(version, mapping.layout(), changes)
 
@@ -99,6 +104,17 @@ fn write_changes(edit out: List<u8>, changes: [Change]) {
 }
 
 pub fn decode(snapshot: [u8], memory_limit: Size) -> Contents fails SnapshotError {
+  claim if succeeds { format.memory_held(result.mapping.names) <= memory_limit }
+  claim every version: Version, layout: Layout, changes: List<Change> {
+    if layout.is_valid() and snapshot == format.snapshot_bytes(version, layout, changes) {
+      if format.fits(layout, memory_limit) {
+        succeeds and result.are(version, layout, changes)
+      } else {
+        fails :over_memory_limit(_)
+      }
+    }
+  }
+
   var input = cursor.new(body_of(snapshot))
   read_contents(edit input, memory_limit) catch cursor.Error(e) {
     fail SnapshotError.malformed("{e}")
@@ -107,6 +123,12 @@ pub fn decode(snapshot: [u8], memory_limit: Size) -> Contents fails SnapshotErro
 
 // Checks the header and the checksum, and returns what's between them.
 fn body_of(snapshot: [u8]) -> [u8] fails SnapshotError {
+  // It accepts just the bytes that have the right header and checksum.
+  claim if succeeds { snapshot == format.sealed(result) }
+  claim every body: List<u8> {
+    if snapshot == format.sealed(body) { succeeds and result == body }
+  }
+
   if not snapshot.starts_with(magic) { fail :not_a_snapshot }
   number = snapshot.get(magic.size) else fail :damaged
   if number != format_number { fail :unknown_format(number) }
@@ -117,6 +139,17 @@ fn body_of(snapshot: [u8]) -> [u8] fails SnapshotError {
 }
 
 fn read_contents(edit input: Cursor, memory_limit: Size) -> Contents {
+  claim if succeeds { format.memory_held(result.mapping.names) <= memory_limit }
+  claim every version: Version, layout: Layout, changes: List<Change> {
+    if layout.is_valid() and old input.rest == format.body_bytes(version, layout, changes) {
+      if format.fits(layout, memory_limit) {
+        succeeds and result.are(version, layout, changes)
+      } else {
+        fails SnapshotError.over_memory_limit(_)
+      }
+    }
+  }
+
   version = Int.of(input.varint()) else fail malformed("the version is too high")
   slots = read_slots(edit input)
   names = read_names(edit input, slots, memory_limit)
@@ -193,7 +226,7 @@ fn read_names(edit input: Cursor, slots: Slots, memory_limit: Size) -> List<Text
   claim if succeeds { format.memory_held(result) <= memory_limit }
   claim every layout: Layout {
     if are_names_next(old input.rest, slots, layout) {
-      if format.memory_for(layout.names, slots.count) <= memory_limit {
+      if format.fits(layout, memory_limit) {
         succeeds
           and result == layout.names
           and old input.rest == format.runs_bytes(layout.names, 0) + input.rest

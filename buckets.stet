@@ -44,6 +44,9 @@ pub fn Buckets.new(take names: List<Text>) -> Buckets fails Refusal {
     every name: Text { result.has(name) == (old names).has(name) }
   }
 
+  claim never panics
+  claim terminates
+
   Buckets.starting_with(Mapping.new(names), 0)
 }
 
@@ -83,6 +86,9 @@ pub fn Buckets.add(edit self, name: Str) fails Refusal {
     every other: Text { @has(other) == (other == name or (old self).has(other)) }
   }
 
+  claim never panics
+  claim terminates
+
   spec before = @current
   @apply(:add, name)
   prove every key: List<u8> {
@@ -110,6 +116,9 @@ pub fn Buckets.remove(edit self, name: Str) fails Refusal {
   claim if succeeds {
     every other: Text { @has(other) == (other != name and (old self).has(other)) }
   }
+
+  claim never panics
+  claim terminates
 
   spec before = @current
   @apply(:remove, name)
@@ -145,6 +154,8 @@ pub fn Buckets.names(self) -> List<Text> {
   claim every name: Text { result.has(name) == @has(name) }
   claim result.all_distinct(name => name)
   claim result.size == @count()
+  claim never panics
+  claim terminates
 
   @current.live_names()
 }
@@ -177,6 +188,7 @@ pub fn Buckets.owners(self, key: [u8]) -> List<Tenure> {
 
   // In each of a tenure's versions, its bucket owned the key.
   claim every tenure in result { @past.is_true(tenure, hash_of(key)) }
+  claim never panics
   claim terminates
 
   hash = hash_of(key)
@@ -211,6 +223,8 @@ pub fn Buckets.forget_before(edit self, version: Int) fails UnknownVersion {
   claim fails == (version > @version())
   claim if fails { identical(self, old self) }
   claim if succeeds { @oldest_version() == max(version, old @oldest_version()) }
+  claim never panics
+  claim terminates
 
   if version > @oldest_version() { @past = @past.since(@past.kept(version)) }
 }
@@ -218,6 +232,8 @@ pub fn Buckets.forget_before(edit self, version: Int) fails UnknownVersion {
 // Returns the current mapping and its version, as bytes that are the same on every platform.
 pub fn Buckets.snapshot(self) -> List<u8> {
   claim result == @bytes_since(@version())
+  claim never panics
+  claim terminates
 
   snapshot.encode(@version(), @current, [])
 }
@@ -226,6 +242,8 @@ pub fn Buckets.snapshot(self) -> List<u8> {
 pub fn Buckets.snapshot_since(self, version: Int) -> List<u8> fails UnknownVersion {
   claim succeeds == (@oldest_version() <= version <= @version())
   claim if succeeds { result == @bytes_since(version) }
+  claim never panics
+  claim terminates
 
   first = @past.kept(version)
   snapshot.encode(first, @past.mapping_at(@current, first), @past.changes_since(first))
@@ -259,6 +277,9 @@ pub fn Buckets.from_snapshot(
       }
     }
   }
+
+  claim never panics
+  claim terminates
 
   snapshot.Contents { version, mapping: oldest, changes } = snapshot.decode(bytes, memory_limit)
   var buckets = Buckets.starting_with(oldest, version)

@@ -70,6 +70,7 @@ fn write_slots(edit out: List<u8>, mapping: Mapping) {
   for done, vacancy in mapping.slots.vacancies {
     invariant out == start + mapping.slots.vacancies[..done].flat_map(format.vacancy_bytes)
 
+    proof model.vacancy_follows_from_slot(mapping.slots.count, mapping.slots.vacancies, done)
     leb128.put(edit out, u64(vacancy.slot))
   }
 }

@@ -194,7 +194,6 @@ pub fn Buckets.owners(self, key: [u8]) -> List<Tenure> {
   hash = hash_of(key)
   var tenures = List<Tenure>(), version = @oldest_version()
   loop {
-    invariant @oldest_version() <= version <= @version()
     invariant (tenures.first()?.first_version else version) == @oldest_version()
     invariant if tenures.last() is some(last) {
       last.last_version + 1 == version and @past.owner_in(version, hash) != last.bucket
@@ -205,7 +204,6 @@ pub fn Buckets.owners(self, key: [u8]) -> List<Tenure> {
         and tenures[at].bucket != tenures[at - 1].bucket
     }
 
-    invariant every tenure in tenures { @past.is_true(tenure, hash) }
     decreases @version() - version
 
     tenure = @past.tenure_from(@current, hash, version)
@@ -309,6 +307,7 @@ pub fn Buckets.from_snapshot(
   buckets
 }
 
+// Makes a change that was read from a snapshot.
 fn Buckets.replay(edit self, action: history.Action, name: Str) fails Refusal {
   claim every next: Layout {
     if history.leads_to(old @current.layout(), action, name, next)
@@ -322,6 +321,8 @@ fn Buckets.replay(edit self, action: history.Action, name: Str) fails Refusal {
 
   spec before = @current.layout()
   @apply(action, name)
+
+  // The call can only end in one layout, so it's the one that the writer had.
   prove every next: Layout {
     if history.leads_to(before, action, name, next) { @current.layout() == next }
   } by {

@@ -23,6 +23,8 @@ fn change_both(edit a: Buckets, edit b: Buckets, action: history.Action, name: S
     :add => {
       a.add(name) catch _ {}
       b.add(name) catch _ {}
+
+      // Both started from the same layout, so they end in the same one.
       prove a.agrees_with(b) by {
         if a.version() > old a.version() {
           layout.adding_has_one_outcome(before, name, a.current.layout(), b.current.layout())
@@ -127,14 +129,10 @@ fn look_back(edit buckets: Buckets, calls: [Call], key: [u8]) -> Text fails Unkn
   }
 
   then = buckets.version()
-  for done, call in calls {
+  for call in calls {
     invariant then <= buckets.version()
     invariant buckets.oldest_version() > then
       or buckets.past.layout_in(then) == (old buckets).current.layout()
-
-    invariant if calls[..done].all(made => made is not :forget_before(_)) {
-      buckets.oldest_version() == old buckets.oldest_version()
-    }
 
     match call {
       :add(name) => buckets.add(name) catch _ {}
@@ -154,7 +152,6 @@ fn send_snapshot(service: Buckets, memory_limit: Size) -> Buckets fails Snapshot
   }
 
   bytes = service.snapshot()
-  prove service.wrote(bytes, service.version())
   Buckets.from_snapshot(bytes, memory_limit)
 }
 

@@ -266,7 +266,6 @@ fn History.occupant(self, current: Mapping, seat: Int, version: Version) -> Int 
   changed_at = @next_seat_change(seat, version)
     else return current.slots.occupant(seat, current.slots.live_count())
 
-  prove @changes[changed_at - @oldest].turns(@layout_in(changed_at), @layout_in(changed_at + 1))
   prove @layout_in(changed_at).is_valid() and @layout_in(changed_at + 1).is_valid()
   Change { action, vacancy, .. } = @change_at(changed_at)
   if action == :remove and seat == vacancy.seat { vacancy.slot } else { vacancy.substitute }
@@ -279,18 +278,14 @@ fn History.next_slot_change(self, slot: Int, since: Version) -> Version? {
   proved require @oldest <= since <= @latest()
   claim @is_next_change(result, :slot(slot), since)
 
-  found = next_change(@versions_by_slot, slot, since)
-  proof @index_finds_change(:slot(slot), since, found)
-  found
+  next_change(@versions_by_slot, slot, since)
 }
 
 fn History.next_seat_change(self, seat: Int, since: Version) -> Version? {
   proved require @oldest <= since <= @latest()
   claim @is_next_change(result, :seat(seat), since)
 
-  found = next_change(@versions_by_seat, seat, since)
-  proof @index_finds_change(:seat(seat), since, found)
-  found
+  next_change(@versions_by_seat, seat, since)
 }
 
 // Returns the first version, from `since` on, at which a change was made to a slot or a seat.

@@ -112,15 +112,6 @@ spec fn is_first_since(found: Version?, versions: [Int], since: Int) -> Bool {
     and every other in versions { other < since or version <= other }
 }
 
-proof fn History.index_finds_change(self, place: Place, since: Int, found: Version?) {
-  require @oldest <= since <= @latest()
-  require is_first_since(found, versions_touching(@oldest, @changes, place), since)
-  claim @is_next_change(found, place, since)
-
-  until = @untouched_until(place, since)
-  prove until == @latest() or versions_touching(@oldest, @changes, place).has(until)
-}
-
 proof fn History.slot_stays(self, slot: Int, first: Int, last: Int) {
   spec start = @layout_in(first)
 
@@ -136,7 +127,6 @@ proof fn History.slot_stays(self, slot: Int, first: Int, last: Int) {
     @slot_stays(slot, first, last - 1)
     (before, after) = (@layout_in(last - 1), @layout_in(last))
     change = @changes[last - 1 - @oldest]
-    prove not change.touches(:slot(slot))
     match change.action {
       :add => layout.other_slots_are_shared(after, before, change.name, slot)
       :remove => layout.other_slots_are_shared(before, after, change.name, slot)

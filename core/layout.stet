@@ -91,9 +91,6 @@ pub proof fn removing_has_one_outcome(larger: Layout, name: Text, a: Layout, b: 
   require larger.is_after_adding(a, name), larger.is_after_adding(b, name)
   claim a == b
 
-  prove a.free_slot() == b.free_slot()
-  prove a.names.size == b.names.size and a.vacancies.size == b.vacancies.size
-
   if a.vacancies.last() is some(last) {
     model.seat_is_taken(larger.names.size, larger.vacancies, last.seat)
   }
@@ -101,9 +98,6 @@ pub proof fn removing_has_one_outcome(larger: Layout, name: Text, a: Layout, b: 
   if b.vacancies.last() is some(last) {
     model.seat_is_taken(larger.names.size, larger.vacancies, last.seat)
   }
-
-  prove a.vacancies == b.vacancies
-  prove a.names == b.names
 }
 
 // A change moves a key just when it's to a slot that the key's lookup depends on. Otherwise the

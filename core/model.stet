@@ -239,7 +239,6 @@ pub proof fn path_grows(count: Int, vacancies: [Vacancy], hash: u64, done: Int) 
   owner_stays(count, vacancies, hash, done)
   if done < vacancies.size {
     path_grows(count, earlier(vacancies), hash, done)
-    owner_stays(count, earlier(vacancies), hash, done)
     seat_is_taken(count, earlier(vacancies), vacancies[vacancies.size - 1].seat)
   }
 }

@@ -56,7 +56,6 @@ pub fn encode(version: Version, mapping: Mapping, changes: [Change]) -> List<u8>
   write_slots(edit out, mapping)
   write_names(edit out, mapping)
   write_changes(edit out, changes)
-  prove out == "BKTS".bytes + [1] + format.body_bytes(version, mapping.layout(), changes)
   out.put_le32(crc.crc32(0, out))
   out
 }

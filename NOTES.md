@@ -5,6 +5,9 @@
   earlier mapping for returns in reverse order of removal. Here any added bucket, new or returning,
   takes the place of the one that was removed last. So after removing a and then b, adding a gives it
   the place that b had. Keys still move only into the bucket that's added.
+- **Should the mapping come back if another bucket arrived in the meantime?** Here it does if that
+  bucket leaves again first. Otherwise it has the absent bucket's place. So removing a, adding x,
+  adding a and removing x leaves the same buckets with another mapping.
 - **What does a lookup return when there are no buckets?** SPEC.md says that every lookup returns a
   live bucket, so there's always at least one: the last bucket can't be removed.
 
@@ -17,6 +20,9 @@
 6. A client that reads a snapshot gets the same answers as the service that wrote it, and still does
    after both make the same changes.
 7. A key's owner in a past version is what a lookup returned in that version.
+8. `count` and `names` agree with `has`, and each change that's accepted makes the next version.
+9. No bytes make `from_snapshot` panic, or get it past its `memory_limit`.
+10. The hashes and the snapshot format never change, since other clients follow FORMAT.md.
 
 ## Other rules
 - Names are compared byte for byte, and any text is a name, even an empty one.

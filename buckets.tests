@@ -48,6 +48,19 @@ test "any added bucket takes the place of the one that was removed last" {
   expect lookups(buckets) == before.map(owner => owner.replace("cedar", name))
 }
 
+test "a bucket that arrives while another is away takes its place" {
+  var buckets = six_trees()
+  buckets.remove("ash")
+  buckets.add("oak")
+  expect lookups(buckets) == lookups(six_trees()).map(owner => owner.replace("ash", "oak"))
+
+  // Oak outstays ash's return, so the same six buckets end up with another mapping.
+  buckets.add("ash")
+  buckets.remove("oak")
+  expect Set.of(buckets.names()) == Set.of(six_trees().names())
+  expect lookups(buckets) != lookups(six_trees())
+}
+
 test "buckets get equal shares after many have come and gone" {
   var buckets = Buckets.new(List.filled_by(40, n => "old-{n}"))
   for n in 0..36 { buckets.remove("old-{n * 7 % 40}") }

@@ -123,6 +123,11 @@ fn look_back(edit buckets: Buckets, calls: [Call], key: [u8]) -> Text fails Unkn
   claim succeeds == (buckets.oldest_version() <= old buckets.version())
   claim if succeeds { result == (old buckets).lookup(key) }
 
+  // The answers for earlier versions don't change either, even if they came from a snapshot.
+  claim every version in buckets.oldest_version()..=old buckets.version() {
+    buckets.owner_at(key, version) == (old buckets).owner_at(key, version)
+  }
+
   // Only `forget_before` forgets.
   claim if calls.all(made => made is not :forget_before(_)) {
     buckets.oldest_version() == old buckets.oldest_version()
@@ -130,9 +135,10 @@ fn look_back(edit buckets: Buckets, calls: [Call], key: [u8]) -> Text fails Unkn
 
   then = buckets.version()
   for call in calls {
-    invariant then <= buckets.version()
-    invariant buckets.oldest_version() > then
-      or buckets.past.layout_in(then) == (old buckets).current.layout()
+    invariant then <= buckets.version() and old buckets.oldest_version() <= buckets.oldest_version()
+    invariant every version in buckets.oldest_version()..=then {
+      buckets.past.layout_in(version) == (old buckets).past.layout_in(version)
+    }
 
     match call {
       :add(name) => buckets.add(name) catch _ {}

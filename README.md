@@ -50,22 +50,45 @@ added bucket takes the place of the one that was removed last, whatever its name
 
 ## What's proved
 For any keys and names, and whatever has come and gone before:
-- A lookup always finishes without a panic, and returns a live bucket.
+- A lookup returns a live bucket.
 - The live buckets are the ones that `new` was given, and `add` and `remove` only change whether
-  their own bucket is live. One that's refused changes nothing.
+  their own bucket is live. `names` lists each of them once, and `count` says how many there are.
+- `new`, `add` and `remove` are only refused for a name that's repeated or missing, for too few or
+  too many buckets, or for lack of version numbers. An accepted change makes the next version, and
+  a refused one changes nothing.
 - Removing a bucket moves only the keys that it held.
 - Adding a bucket moves keys only into it.
-- Removing any buckets and then restoring them in reverse order brings back every key's owner.
-- Forgetting old versions doesn't change the current mapping.
+- Removing buckets and then restoring them in reverse order brings back every key's owner. It's
+  never refused, if one bucket stays and version numbers last. In between, old versions may be
+  forgotten, and other buckets may come and go, if those changes are undone in reverse order too.
+- For each version that's kept, `owner_at` returns what `lookup` returned at the time. `owners`
+  covers all those versions with the same answers, and only starts a new tenure for a new owner.
+- `forget_before` forgets just the versions before the one it's given, and changes no other answer.
+  No other call forgets any.
+- A snapshot is read back unless it's over the memory limit. Its reader has the same version,
+  buckets and lookups as its writer, and the same past owners for the versions that were sent. After
+  both make the same changes, their lookups still agree.
+- Whatever bytes `from_snapshot` accepts, the first version's slots and names are within
+  `memory_limit`, at 160 bytes for each slot and twice the size of each name.
+- A key's hash is the XXH64 of all of it, and a jump's division is rounded down exactly.
+- Every call finishes without a panic, even `from_snapshot` on hostile bytes. This leaves out the
+  one-line getters `has`, `count`, `version` and `oldest_version`.
+
+The proofs assume that memory doesn't run out, and that Stet's own libraries keep their claims. The
+rules about several calls are in proved.stet, and `stet prove --list-claims` lists the rest.
 
 ## What's only tested
-- Buckets get equal shares of the keys.
-- Past owners are what lookups returned at the time.
-- A snapshot's reader gets the same answers as its writer, and so does a Python client that follows
-  FORMAT.md. Damaged and malformed snapshots are refused.
-- `count` and `names` agree with `has`, and `new` accepts names that are all different.
-- Calls other than `lookup` finish without a panic. They keep some checks of their own indexes at
-  run time.
+- Buckets get equal shares of the keys, which depends on how well the hashes mix.
+- The package agrees with FORMAT.md, and with a Python client that follows it. A snapshot is proved
+  to have the bytes that core/format.stet defines, but only tests tie that file, and the constants
+  in core/hashing.stet, to the document.
+- Damaged and malformed snapshots are refused. The proofs only say that whatever is accepted keeps
+  the rules above.
+- Snapshots of numbered buckets are small.
+- Which reason a refusal gives, and its wording.
+
+Time and real memory are only measured, as below. The memory limit is an estimate, and leaves out
+vacancies and later changes, which take memory in proportion to the snapshot's own size.
 
 ## Speed and size
 These are from bench/main.stet, on one core, starting from a million numbered buckets.

@@ -53,7 +53,7 @@ pub type History {
   pub readonly oldest: Version,
   pub readonly changes: List<Change> = [],  // The first was made to the oldest version.
 
-  // The mapping as it was in each version. Only proofs see these, so they take no memory.
+  // The mapping as it was in each version. Only proofs see these, and a build drops them.
   pub readonly layouts: ProofOnly<List<Layout>>,
 
   // These list the versions at which a change was made to each slot and each seat, in order.

@@ -1,4 +1,5 @@
 import codec
+import tasks
 import ../buckets { Buckets, UnknownVersion }
 import ./scenarios { Tree, after_toggling, keys, lookups, toggle }
 
@@ -170,6 +171,29 @@ test "each slot, live or vacant, counts as 160 bytes and twice its name" {
     buckets.snapshot(),
     memory_limit: needed - 1,
   ) fails :over_memory_limit(_)
+}
+
+// The runtime hands out memory in pages, so even the smallest snapshot takes some.
+const runtime_slack = 64_000
+
+// Returns whether a snapshot is within a limit. The test fails if reading it really takes more.
+fn is_read_within(snapshot: [u8], memory_limit: Size) -> Bool {
+  tasks.isolated(limits: tasks.Limits { memory: memory_limit + runtime_slack }, () => {
+    _ = Buckets.from_snapshot(snapshot, memory_limit) catch :over_memory_limit(_) { return false }
+    true
+  })
+}
+
+test "a long history can't get past the memory limit" {
+  var service = numbered(1)
+  for _ in 0..10_000 { _ = toggle(edit service, "") }
+  expect not is_read_within(service.snapshot_since(0), 1000)
+}
+
+test "many vacancies are refused before they take the memory" {
+  var service = numbered(5000)
+  for n in 0..4999 { service.remove("shard-{n}") }
+  expect not is_read_within(service.snapshot(), 1000)
 }
 
 // Random bytes would stop at the checksum, so this edits a real body and seals it again.

@@ -262,7 +262,7 @@ pub fn Buckets.from_snapshot(
 ) -> Buckets fails SnapshotError {
   // The limit holds for any bytes at all.
   claim if succeeds {
-    format.memory_held(result.past.layouts[0].names) <= memory_limit
+    format.memory_held(result.past.layouts[0], result.past.changes) <= memory_limit
   }
 
   // A service's snapshot is only refused for its size, and gives a copy of each version in it.
@@ -282,7 +282,7 @@ pub fn Buckets.from_snapshot(
   snapshot.Contents { version, mapping: oldest, changes } = snapshot.decode(bytes, memory_limit)
   var buckets = Buckets.starting_with(oldest, version)
   for done, (action, name) in changes {
-    invariant format.memory_held(buckets.past.layouts[0].names) <= memory_limit
+    invariant format.names_memory(buckets.past.layouts[0].names) <= memory_limit
     invariant every service: Buckets, first: Version {
       if service.wrote(bytes, first) {
         first + changes.size == service.version()

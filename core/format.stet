@@ -62,8 +62,20 @@ pub spec fn memory_for(names: [Text?], slot_count: Int) -> Int {
   memory_for(names, slot_count - 1) + 160 + 2 * name_of(names, slot_count - 1).size
 }
 
-// What the slots and the names that they keep take, whatever snapshot they came from.
-pub spec fn memory_held(names: [Text?]) -> Int { names.sum(name => 160 + 2 * (name?.size else 0)) }
+// What a first version and the changes after it take, whatever snapshot they came from.
+pub spec fn memory_held(layout: Layout, changes: [Change]) -> Int {
+  vacancies_memory(layout.vacancies) + names_memory(layout.names) + changes_memory(changes)
+}
+
+pub spec fn vacancies_memory(vacancies: [Vacancy]) -> Int { 256 * vacancies.size }
+
+pub spec fn names_memory(names: [Text?]) -> Int { names.sum(name => 160 + 2 * (name?.size else 0)) }
+
+pub spec fn changes_memory(changes: [Change]) -> Int {
+  changes.sum(change => change_memory(change.name))
+}
+
+pub spec fn change_memory(name: [u8]) -> Int { 1000 + 4 * name.size }
 
 pub proof fn more_slots_need_more(names: [Text?], fewer: Int, more: Int) {
   require 0 <= fewer <= more

@@ -104,7 +104,7 @@ fn write_changes(edit out: List<u8>, changes: [Change]) {
 }
 
 pub fn decode(snapshot: [u8], memory_limit: Size) -> Contents fails SnapshotError {
-  claim if succeeds { format.memory_held(result.mapping.names) <= memory_limit }
+  claim if succeeds { format.names_memory(result.mapping.names) <= memory_limit }
   claim every version: Version, layout: Layout, changes: List<Change> {
     if layout.is_valid() and snapshot == format.snapshot_bytes(version, layout, changes) {
       if format.fits(layout, memory_limit) {
@@ -139,7 +139,7 @@ fn body_of(snapshot: [u8]) -> [u8] fails SnapshotError {
 }
 
 fn read_contents(edit input: Cursor, memory_limit: Size) -> Contents {
-  claim if succeeds { format.memory_held(result.mapping.names) <= memory_limit }
+  claim if succeeds { format.names_memory(result.mapping.names) <= memory_limit }
   claim every version: Version, layout: Layout, changes: List<Change> {
     if layout.is_valid() and old input.rest == format.body_bytes(version, layout, changes) {
       if format.fits(layout, memory_limit) {
@@ -223,7 +223,7 @@ fn read_vacancy(edit input: Cursor, edit slots: Slots) {
 }
 
 fn read_names(edit input: Cursor, slots: Slots, memory_limit: Size) -> List<Text?> {
-  claim if succeeds { format.memory_held(result) <= memory_limit }
+  claim if succeeds { format.names_memory(result) <= memory_limit }
   claim every layout: Layout {
     if are_names_next(old input.rest, slots, layout) {
       if format.fits(layout, memory_limit) {
@@ -240,7 +240,7 @@ fn read_names(edit input: Cursor, slots: Slots, memory_limit: Size) -> List<Text
   for slot in 0..slots.count {
     invariant names.size == slot and memory_left >= 0
     invariant every done, item in names { (item is not none) == slots.is_live(done) }
-    invariant format.memory_held(names) + memory_left <= memory_limit
+    invariant format.names_memory(names) + memory_left <= memory_limit
     invariant every layout: Layout {
       if are_names_next(old input.rest, slots, layout) {
         names == layout.names[..slot]

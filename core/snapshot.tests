@@ -173,12 +173,10 @@ test "each slot, live or vacant, counts as 160 bytes and twice its name" {
   ) fails :over_memory_limit(_)
 }
 
-// The runtime hands out memory in pages, so even the smallest snapshot takes some.
-const runtime_slack = 64_000
-
-// Returns whether a snapshot is within a limit. The test fails if reading it really takes more.
+// Returns whether a snapshot is within a limit. The test fails if reading it really takes much
+// more. The runtime rounds each size up, and hands out whole pages even for a tiny snapshot.
 fn is_read_within(snapshot: [u8], memory_limit: Size) -> Bool {
-  tasks.isolated(limits: tasks.Limits { memory: memory_limit + runtime_slack }, () => {
+  tasks.isolated(limits: tasks.Limits { memory: memory_limit * 5 / 4 + 64_000 }, () => {
     _ = Buckets.from_snapshot(snapshot, memory_limit) catch :over_memory_limit(_) { return false }
     true
   })
@@ -194,6 +192,37 @@ test "many vacancies are refused before they take the memory" {
   var service = numbered(5000)
   for n in 0..4999 { service.remove("shard-{n}") }
   expect not is_read_within(service.snapshot(), 1000)
+}
+
+type Bulk = slots | vacancies | additions | removals | flapping
+type BulkSize = Int where 1 <= it <= 600
+type Padding = Int where 0 <= it <= 300
+
+// Returns a snapshot that's mostly one kind of thing.
+fn snapshot_of(bulk: Bulk, size: BulkSize, padding: Padding) -> List<u8> {
+  names = List.filled_by(2 * size, n => "{"x".repeat(padding)}{n}")
+  var service = Buckets.new(if bulk is :additions | :flapping { ["first"] } else { names })
+  for name in names[..size] {
+    match bulk {
+      :slots => {}
+      :vacancies | :removals => service.remove(name)
+      :additions => service.add(name)
+      :flapping => _ = toggle(edit service, names[0])
+    }
+  }
+
+  if bulk == :vacancies { service.snapshot() } else { service.snapshot_since(0) }
+}
+
+// Lists and maps have the most room to spare just after they've doubled, as they have at 513.
+test "a snapshot of any shape stays near the limit, whether or not it's accepted" {
+  snapshot = snapshot_of(each(Bulk.all), each(1, 400, 513), each(0, 30, 130))
+  var memory_limit = 1000
+  while not is_read_within(snapshot, memory_limit) { memory_limit += memory_limit / 8 }
+}
+
+test "a snapshot stays near any limit" (bulk: Bulk, size: BulkSize, padding: Padding, limit: u16) {
+  _ = is_read_within(snapshot_of(bulk, size, padding), 16 * Int(limit))
 }
 
 // Random bytes would stop at the checksum, so this edits a real body and seals it again.

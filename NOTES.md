@@ -33,7 +33,7 @@
 - A snapshot of just the current mapping doesn't have the names of removed buckets, so a caller that
   means to restore them in order has to keep that list.
 - `memory_limit` counts 160 bytes and twice its name's size for each slot, live or vacant, in the
-  snapshot's first version. Vacancies and later changes take memory in proportion to the snapshot's
-  own size, and aren't counted. There's no limit by default.
+  snapshot's first version. It counts 256 more for each vacancy, and 1,000 and four times its name's
+  size for each later change. There's no limit by default.
 - A snapshot's checksum only detects accidents, and the hashes have no secret. So someone who can
   choose keys can aim them all at one bucket.

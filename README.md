@@ -68,8 +68,8 @@ For any keys and names, and whatever has come and gone before:
 - A snapshot is read back unless it's over the memory limit. Its reader has the same version,
   buckets and lookups as its writer, and the same past owners for the versions that were sent. After
   both make the same changes, their lookups still agree.
-- Whatever bytes `from_snapshot` accepts, the first version's slots and names are within
-  `memory_limit`, at 160 bytes for each slot and twice the size of each name.
+- Whatever bytes `from_snapshot` accepts, their buckets, removals and history are within
+  `memory_limit`, by the estimate that NOTES.md gives.
 - A key's hash is the XXH64 of all of it, and a jump's division is rounded down exactly.
 - Every call finishes without a panic, even `from_snapshot` on hostile bytes. This leaves out the
   one-line getters `has`, `count`, `version` and `oldest_version`.
@@ -84,11 +84,10 @@ rules about several calls are in proved.stet, and `stet prove --list-claims` lis
   in core/hashing.stet, to the document.
 - Damaged and malformed snapshots are refused. The proofs only say that whatever is accepted keeps
   the rules above.
+- Reading a snapshot really takes at most a quarter more than `memory_limit`, even if it's refused.
+  That leaves out 64 KB for the runtime, and a few working copies of the longest name.
 - Snapshots of numbered buckets are small.
 - Which reason a refusal gives, and its wording.
-
-Time and real memory are only measured, as below. The memory limit is an estimate, and leaves out
-vacancies and later changes, which take memory in proportion to the snapshot's own size.
 
 ## Speed and size
 These are from bench/main.stet, on one core, starting from a million numbered buckets.

@@ -255,7 +255,7 @@ pub spec fn Buckets.bytes_since(self, version: Int) -> [u8] {
 }
 
 // A few bytes can describe two billion buckets, so if you don't trust their sender, give a
-// `memory_limit` for the buckets and their names, in bytes.
+// `memory_limit` for the mapping and its history, in bytes.
 pub fn Buckets.from_snapshot(
   bytes: [u8],
   memory_limit: Size = system.default_decode_limit,
@@ -268,7 +268,7 @@ pub fn Buckets.from_snapshot(
   // A service's snapshot is only refused for its size, and gives a copy of each version in it.
   claim every service: Buckets, first: Version {
     if service.wrote(bytes, first) {
-      if format.fits(service.past.layout_in(first), memory_limit) {
+      if service.fits(first, memory_limit) {
         succeeds and result.is_copy_of(service, first, service.version())
       } else {
         fails :over_memory_limit(_)
@@ -282,7 +282,9 @@ pub fn Buckets.from_snapshot(
   snapshot.Contents { version, mapping: oldest, changes } = snapshot.decode(bytes, memory_limit)
   var buckets = Buckets.starting_with(oldest, version)
   for done, (action, name) in changes {
-    invariant format.names_memory(buckets.past.layouts[0].names) <= memory_limit
+    invariant format.memory_held(buckets.past.layouts[0], buckets.past.changes)
+        + snapshot.calls_memory(changes[done..])
+      <= memory_limit
     invariant every service: Buckets, first: Version {
       if service.wrote(bytes, first) {
         first + changes.size == service.version()
@@ -317,6 +319,11 @@ fn Buckets.replay(edit self, action: history.Action, name: Str) fails Refusal {
   }
 
   claim @past.oldest == old @past.oldest
+  claim if succeeds {
+    format.changes_memory(@past.changes)
+      == format.changes_memory(old @past.changes) + format.change_memory(name)
+  }
+
   claim if succeeds { @past.layouts == old @past.layouts + [@current.layout()] }
 
   spec before = @current.layout()
@@ -337,6 +344,13 @@ fn Buckets.replay(edit self, action: history.Action, name: Str) fails Refusal {
 // Whether these bytes are this value's snapshot of the versions from `first` on.
 pub spec fn Buckets.wrote(self, bytes: [u8], first: Int) -> Bool {
   @oldest_version() <= first <= @version() and bytes == @bytes_since(first)
+}
+
+// Whether this value's snapshot of the versions from `first` on is within a `memory_limit`.
+pub spec fn Buckets.fits(self, first: Int, memory_limit: Int) -> Bool {
+  require @oldest_version() <= first <= @version()
+
+  format.fits(@past.layout_in(first), @past.changes[first - @past.oldest..], memory_limit)
 }
 
 // Whether this value has just the versions from `first` to `last`, each as it was in the original.

@@ -152,7 +152,7 @@ fn look_back(edit buckets: Buckets, calls: [Call], key: [u8]) -> Text fails Unkn
 
 // A client that reads a snapshot gets the same answers as the service that wrote it.
 fn send_snapshot(service: Buckets, memory_limit: Size) -> Buckets fails SnapshotError {
-  claim succeeds == format.fits(service.current.layout(), memory_limit)
+  claim succeeds == service.fits(service.version(), memory_limit)
   claim if succeeds {
     result.agrees_with(service) and result.version() == service.version()
   }
@@ -166,7 +166,7 @@ fn send_history(service: Buckets, first: Version, memory_limit: Size) -> Buckets
     fails UnknownVersion | SnapshotError {
   claim succeeds
     == (service.oldest_version() <= first <= service.version()
-      and format.fits(service.past.layout_in(first), memory_limit))
+      and service.fits(first, memory_limit))
   claim if succeeds {
     result.agrees_with(service) and result.version() == service.version()
   }

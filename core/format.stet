@@ -50,13 +50,17 @@ pub spec fn change_bytes(change: Change) -> [u8] {
   [kind] + name_bytes(change.name)
 }
 
-pub spec fn fits(layout: Layout, memory_limit: Int) -> Bool {
-  memory_for(layout.names, layout.names.size) <= memory_limit
+pub spec fn fits(layout: Layout, changes: [Change], memory_limit: Int) -> Bool {
+  vacancies_memory(layout.vacancies)
+      + memory_for(layout.names, layout.names.size)
+      + changes_memory(changes)
+    <= memory_limit
 }
 
 // What the first slots count as against a `memory_limit`.
 pub spec fn memory_for(names: [Text?], slot_count: Int) -> Int {
   decreases slot_count
+  claim result >= 0
 
   if slot_count <= 0 { return 0 }
   memory_for(names, slot_count - 1) + 160 + 2 * name_of(names, slot_count - 1).size

@@ -17,8 +17,10 @@ const magic = "BKTS"
 const format_number: u8 = 1
 const checksum_size = 4
 
-// About how much memory a slot takes, apart from the two copies of its name.
+// About how much memory each of these takes at most, apart from the copies of its name.
 const slot_overhead = 160
+const vacancy_overhead = 256
+const change_overhead = 1000
 
 pub type SnapshotError =
   | not_a_snapshot
@@ -39,12 +41,25 @@ SnapshotError is Shown {
   }
 }
 
+// What's left of a `memory_limit`. A reader pays for each thing before it stores it.
+type Budget { limit: Size, left: Size }
+
+fn Budget.spend(edit self, bytes: Int) fails SnapshotError {
+  require bytes >= 0
+
+  @left = Size.of(@left - bytes) else fail :over_memory_limit(@limit)
+}
+
 // The mapping of one version, and the changes that were made after it.
 pub data Contents { version: Version, mapping: Mapping, changes: List<(Action, Text)> }
 
 // Whether this is what was written.
 pub spec fn Contents.are(self, version: Int, layout: Layout, changes: [Change]) -> Bool {
   @version == version and @mapping.layout() == layout and are_calls_of(@changes, changes)
+}
+
+pub spec fn Contents.memory_held(self) -> Int {
+  format.memory_held(@mapping.layout(), []) + calls_memory(@changes)
 }
 
 pub fn encode(version: Version, mapping: Mapping, changes: [Change]) -> List<u8> {
@@ -104,10 +119,10 @@ fn write_changes(edit out: List<u8>, changes: [Change]) {
 }
 
 pub fn decode(snapshot: [u8], memory_limit: Size) -> Contents fails SnapshotError {
-  claim if succeeds { format.names_memory(result.mapping.names) <= memory_limit }
+  claim if succeeds { result.memory_held() <= memory_limit }
   claim every version: Version, layout: Layout, changes: List<Change> {
     if layout.is_valid() and snapshot == format.snapshot_bytes(version, layout, changes) {
-      if format.fits(layout, memory_limit) {
+      if format.fits(layout, changes, memory_limit) {
         succeeds and result.are(version, layout, changes)
       } else {
         fails :over_memory_limit(_)
@@ -139,10 +154,10 @@ fn body_of(snapshot: [u8]) -> [u8] fails SnapshotError {
 }
 
 fn read_contents(edit input: Cursor, memory_limit: Size) -> Contents {
-  claim if succeeds { format.names_memory(result.mapping.names) <= memory_limit }
+  claim if succeeds { result.memory_held() <= memory_limit }
   claim every version: Version, layout: Layout, changes: List<Change> {
     if layout.is_valid() and old input.rest == format.body_bytes(version, layout, changes) {
-      if format.fits(layout, memory_limit) {
+      if format.fits(layout, changes, memory_limit) {
         succeeds and result.are(version, layout, changes)
       } else {
         fails SnapshotError.over_memory_limit(_)
@@ -151,21 +166,30 @@ fn read_contents(edit input: Cursor, memory_limit: Size) -> Contents {
   }
 
   version = Int.of(input.varint()) else fail malformed("the version is too high")
-  slots = read_slots(edit input)
-  names = read_names(edit input, slots, memory_limit)
+  var budget = Budget { limit: memory_limit, left: memory_limit }
+  slots = read_slots(edit input, edit budget)
+  names = read_names(edit input, slots, edit budget)
   mapping = Mapping.of(slots, names) catch refusal { fail malformed("{refusal}") }
-  changes = read_changes(edit input)
+  changes = read_changes(edit input, edit budget)
   if not input.is_at_end() { fail malformed("there are bytes left over") }
   Contents { version, mapping, changes }
 }
 
-fn read_slots(edit input: Cursor) -> Slots {
+fn read_slots(edit input: Cursor, edit budget: Budget) -> Slots {
+  claim if succeeds {
+    budget.left == old budget.left - format.vacancies_memory(result.vacancies)
+  }
+
   claim every layout: Layout {
     if layout.is_valid() and (old input.rest).starts_with(format.slots_bytes(layout)) {
-      succeeds
-        and result.count == layout.names.size
-        and result.vacancies == layout.vacancies
-        and old input.rest == format.slots_bytes(layout) + input.rest
+      if format.vacancies_memory(layout.vacancies) <= old budget.left {
+        succeeds
+          and result.count == layout.names.size
+          and result.vacancies == layout.vacancies
+          and old input.rest == format.slots_bytes(layout) + input.rest
+      } else {
+        fails SnapshotError.over_memory_limit(_)
+      }
     }
   }
 
@@ -173,6 +197,7 @@ fn read_slots(edit input: Cursor) -> Slots {
   var slots = Slots.new(count)
   vacancy_count = input.varint_size()
   for done in 0..vacancy_count {
+    invariant budget.left == old budget.left - format.vacancies_memory(slots.vacancies)
     invariant every layout: Layout {
       if layout.is_valid() and (old input.rest).starts_with(format.slots_bytes(layout)) {
         slots.count == layout.names.size
@@ -195,6 +220,7 @@ fn read_slots(edit input: Cursor) -> Slots {
       model.vacancy_follows_from_slot(layout.names.size, layout.vacancies, done)
     }
 
+    budget.spend(vacancy_overhead)
     read_vacancy(edit input, edit slots)
   }
 
@@ -202,6 +228,7 @@ fn read_slots(edit input: Cursor) -> Slots {
 }
 
 fn read_vacancy(edit input: Cursor, edit slots: Slots) {
+  claim if succeeds { slots.vacancies.size == old slots.vacancies.size + 1 }
   claim every vacancy: Vacancy {
     if (old slots).can_record(vacancy)
         and (old input.rest).starts_with(format.vacancy_bytes(vacancy)) {
@@ -222,13 +249,14 @@ fn read_vacancy(edit input: Cursor, edit slots: Slots) {
   if slots.count != count { fail malformed("the first vacancy is the highest slot") }
 }
 
-fn read_names(edit input: Cursor, slots: Slots, memory_limit: Size) -> List<Text?> {
-  claim if succeeds { format.names_memory(result) <= memory_limit }
+fn read_names(edit input: Cursor, slots: Slots, edit budget: Budget) -> List<Text?> {
+  claim if succeeds { budget.left <= old budget.left - format.names_memory(result) }
   claim every layout: Layout {
     if are_names_next(old input.rest, slots, layout) {
-      if format.fits(layout, memory_limit) {
+      if format.memory_for(layout.names, slots.count) <= old budget.left {
         succeeds
           and result == layout.names
+          and budget.left == old budget.left - format.memory_for(layout.names, slots.count)
           and old input.rest == format.runs_bytes(layout.names, 0) + input.rest
       } else {
         fails SnapshotError.over_memory_limit(_)
@@ -236,11 +264,11 @@ fn read_names(edit input: Cursor, slots: Slots, memory_limit: Size) -> List<Text
     }
   }
 
-  var names = List<Text?>(), name = List<u8>(), followers = 0, memory_left: Int = memory_limit
+  var names = List<Text?>(), name = List<u8>(), followers = 0
   for slot in 0..slots.count {
-    invariant names.size == slot and memory_left >= 0
+    invariant names.size == slot
     invariant every done, item in names { (item is not none) == slots.is_live(done) }
-    invariant format.names_memory(names) + memory_left <= memory_limit
+    invariant budget.left <= old budget.left - format.names_memory(names)
     invariant every layout: Layout {
       if are_names_next(old input.rest, slots, layout) {
         names == layout.names[..slot]
@@ -251,7 +279,7 @@ fn read_names(edit input: Cursor, slots: Slots, memory_limit: Size) -> List<Text
             } else {
               0
             })
-          and memory_left == memory_limit - format.memory_for(layout.names, slot)
+          and budget.left == old budget.left - format.memory_for(layout.names, slot)
           and input.rest
             == format.runs_bytes(layout.names, slot)
               + (old input.rest)[format.runs_bytes(layout.names, 0).size..]
@@ -291,8 +319,7 @@ fn read_names(edit input: Cursor, slots: Slots, memory_limit: Size) -> List<Text
     }
 
     // A vacant slot is charged for a name too, since counting up takes time.
-    memory_left -= slot_overhead + 2 * name.size
-    if memory_left < 0 { fail SnapshotError.over_memory_limit(memory_limit) }
+    budget.spend(slot_overhead + 2 * name.size)
     names.push(if is_live { text_of(name) } else { none })
   }
 
@@ -324,22 +351,29 @@ fn read_run(edit input: Cursor) -> (List<u8>, Size) {
   (first, input.varint_size())
 }
 
-fn read_changes(edit input: Cursor) -> List<(Action, Text)> {
+fn read_changes(edit input: Cursor, edit budget: Budget) -> List<(Action, Text)> {
+  claim if succeeds { budget.left == old budget.left - calls_memory(result) }
   claim every changes: List<Change> {
     if (old input.rest).starts_with(format.changes_bytes(changes)) {
-      succeeds
-        and are_calls_of(result, changes)
-        and old input.rest == format.changes_bytes(changes) + input.rest
+      if format.changes_memory(changes) <= old budget.left {
+        succeeds
+          and are_calls_of(result, changes)
+          and old input.rest == format.changes_bytes(changes) + input.rest
+      } else {
+        fails SnapshotError.over_memory_limit(_)
+      }
     }
   }
 
   count = input.varint_size()
   var calls = List<(Action, Text)>()
   for done in 0..count {
+    invariant budget.left == old budget.left - calls_memory(calls)
     invariant every changes: List<Change> {
       if (old input.rest).starts_with(format.changes_bytes(changes)) {
         count == changes.size
           and are_calls_of(calls, changes[..done])
+          and budget.left == old budget.left - format.changes_memory(changes[..done])
           and old input.rest
             == format.number_bytes(count)
               + changes[..done].flat_map(format.change_bytes)
@@ -347,7 +381,11 @@ fn read_changes(edit input: Cursor) -> List<(Action, Text)> {
       }
     }
 
-    calls.push(read_change(edit input))
+    (action, name) = read_change(edit input)
+
+    // This also pays for making the change, which puts its name in the mapping and the history.
+    budget.spend(change_overhead + 4 * name.size)
+    calls.push((action, name))
   }
 
   calls
@@ -375,6 +413,10 @@ fn read_change(edit input: Cursor) -> (Action, Text) {
 pub spec fn are_calls_of(calls: [(Action, Text)], changes: [Change]) -> Bool {
   calls.size == changes.size
     and every at in 0..calls.size { calls[at] == (changes[at].action, changes[at].name) }
+}
+
+pub spec fn calls_memory(calls: [(Action, Text)]) -> Int {
+  calls.sum(call => format.change_memory(call.1))
 }
 
 fn text_of(name: [u8]) -> Text { name.utf8() else fail malformed("a name isn't UTF-8") }

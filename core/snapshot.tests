@@ -161,16 +161,19 @@ test "the memory limit counts each name in a run, though it's only written once"
   expect Buckets.from_snapshot(bomb).count() == 100
 }
 
-test "each slot, live or vacant, counts as 160 bytes and twice its name" {
+test "the memory limit counts each slot, vacancy and change to the byte" {
   var buckets = Buckets.new(["n8", "n9", "n10", "birch"])
-  if each(false, true) { buckets.remove("n10") }
+  is_removed = each(false, true)
+  if is_removed { buckets.remove("n10") }
 
-  needed = 4 * 160 + 2 * (2 + 2 + 3 + 5)
-  expect Buckets.from_snapshot(buckets.snapshot(), memory_limit: needed) succeeds
-  expect Buckets.from_snapshot(
-    buckets.snapshot(),
-    memory_limit: needed - 1,
-  ) fails :over_memory_limit(_)
+  slots = 4 * 160 + 2 * (2 + 2 + 3 + 5)
+  (snapshot, needed) = each(
+    (buckets.snapshot(), slots + if is_removed { 256 } else { 0 }),
+    (buckets.snapshot_since(0), slots + if is_removed { 1000 + 4 * 3 } else { 0 }),
+  )
+
+  expect Buckets.from_snapshot(snapshot, memory_limit: needed) succeeds
+  expect Buckets.from_snapshot(snapshot, memory_limit: needed - 1) fails :over_memory_limit(_)
 }
 
 // Returns whether a snapshot is within a limit. The test fails if reading it really takes much
@@ -218,11 +221,15 @@ fn snapshot_of(bulk: Bulk, size: BulkSize, padding: Padding) -> List<u8> {
 test "a snapshot of any shape stays near the limit, whether or not it's accepted" {
   snapshot = snapshot_of(each(Bulk.all), each(1, 400, 513), each(0, 30, 130))
   var memory_limit = 1000
-  while not is_read_within(snapshot, memory_limit) { memory_limit += memory_limit / 8 }
+  while not is_read_within(snapshot, memory_limit) {
+    expect memory_limit < 1_500_000
+    memory_limit += memory_limit / 8
+  }
 }
 
 test "a snapshot stays near any limit" (bulk: Bulk, size: BulkSize, padding: Padding, limit: u16) {
-  _ = is_read_within(snapshot_of(bulk, size, padding), 16 * Int(limit))
+  snapshot = snapshot_of(bulk, size, padding)
+  if is_read_within(snapshot, 16 * Int(limit)) { expect is_read_within(snapshot, 32 * Int(limit)) }
 }
 
 // Random bytes would stop at the checksum, so this edits a real body and seals it again.

@@ -1,4 +1,5 @@
 import random
+import tasks
 import ../buckets { Buckets }
 import ./scenarios { Tree, keys, lookups, six_trees, toggle }
 
@@ -89,6 +90,17 @@ test "a bucket gets its keys back after its removal is forgotten" {
   buckets.forget_before(buckets.version())
   buckets.add("birch")
   expect lookups(buckets) == lookups(six_trees())
+}
+
+fn numbered(count: Size) -> Buckets { Buckets.new(List.filled_by(count, n => "shard-{n}")) }
+
+// A test counts CPU time in steps, so these limits don't depend on the machine or its load.
+fn cpu_for(calls: Int) -> tasks.Limits { tasks.Limits { cpu: :total(5us * calls) } }
+
+test "listing a key's owners is quick after it has brought down one bucket after another" {
+  var buckets = numbered(2001)
+  for _ in 0..2000 { buckets.remove(copy buckets.lookup("hot")) }
+  expect tasks.isolated(limits: cpu_for(2001), () => buckets.owners("hot").size) == 2001
 }
 
 expect "{UnknownVersion { asked: 1, oldest: 2, latest: 3 }}"

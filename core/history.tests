@@ -3,6 +3,14 @@ import tasks
 import ../buckets { Buckets }
 import ./scenarios { Tree, keys, lookups, six_trees, toggle }
 
+fn extend_tenures(edit tenures: List<Tenure>, bucket: Str, version: Version) {
+  if edit tenures.last() is some(last) and last.bucket == bucket {
+    last.last_version = version
+  } else {
+    tenures.push(Tenure { bucket, first_version: version, last_version: version })
+  }
+}
+
 // `seen` has what each lookup returned in each version, from version 0 on.
 fn check_past(buckets: Buckets, seen: [List<Text>]) {
   expect buckets.version() == seen.size - 1
@@ -11,11 +19,7 @@ fn check_past(buckets: Buckets, seen: [List<Text>]) {
     for version in buckets.oldest_version()..seen.size {
       bucket = seen[version][at]
       expect buckets.owner_at(key, version) == bucket
-      if edit tenures.last() is some(last) and last.bucket == bucket {
-        last.last_version = version
-      } else {
-        tenures.push(Tenure { bucket, first_version: version, last_version: version })
-      }
+      extend_tenures(edit tenures, bucket, version)
     }
 
     expect buckets.owners(key) == tenures
@@ -101,6 +105,30 @@ test "listing a key's owners is quick after it has brought down one bucket after
   var buckets = numbered(2001)
   for _ in 0..2000 { buckets.remove(copy buckets.lookup("hot")) }
   expect tasks.isolated(limits: cpu_for(2001), () => buckets.owners("hot").size) == 2001
+}
+
+type Wave = strike | restore | flap | strike_others
+type WaveSize = Int where 1 <= it <= 80
+
+// Removing a key's owner again and again gives that key the longest lookups that there can be.
+test "a key's owners cost the same each, whatever its history" (waves: [(Wave, WaveSize); 5]) {
+  var buckets = numbered(401), tenures = List<Tenure>()
+  extend_tenures(edit tenures, buckets.lookup("hot"), 0)
+  for (wave, size) in waves {
+    for n in 0..size {
+      version = buckets.version() + 1
+      match wave {
+        :strike => buckets.remove(copy buckets.lookup("hot"))
+        :flap if n % 2 == 0 => buckets.remove(copy buckets.lookup("hot"))
+        :flap | :restore => buckets.add("new-{version}")
+        :strike_others => buckets.remove(copy buckets.lookup("key {version}"))
+      }
+
+      extend_tenures(edit tenures, buckets.lookup("hot"), version)
+    }
+  }
+
+  expect tasks.isolated(limits: cpu_for(tenures.size), () => buckets.owners("hot")) == tenures
 }
 
 expect "{UnknownVersion { asked: 1, oldest: 2, latest: 3 }}"

@@ -12,7 +12,7 @@ part proved
 import system
 import ./core/format
 import ./core/hashing { hash_of, max_slots }
-import ./core/history { Change, History }
+import ./core/history { Change, History, Stop }
 import ./core/layout { Layout }
 import ./core/mapping { Mapping, only_one_buckets_keys_differ }
 import ./core/snapshot
@@ -172,11 +172,12 @@ pub fn Buckets.owner_at(self, key: [u8], version: Int) -> Text fails UnknownVers
   claim never panics
   claim terminates
 
-  @past.tenure_from(@current, hash_of(key), @past.kept(version)).bucket
+  var trail = List<Stop>()
+  @past.tenure_from(@current, hash_of(key), @past.kept(version), edit trail).bucket
 }
 
-// Lists a key's owners from the oldest version that's kept to the current one. Its time depends on
-// how often this key moved, and hardly at all on how many versions there are.
+// Lists a key's owners from the oldest version that's kept to the current one. Beyond one lookup,
+// its time is in proportion to how often this key moved, however many versions there are.
 pub fn Buckets.owners(self, key: [u8]) -> List<Tenure> {
   // The tenures cover each version that's kept, in order, and a new one has a new owner.
   claim result.first()?.first_version == @oldest_version()
@@ -192,8 +193,9 @@ pub fn Buckets.owners(self, key: [u8]) -> List<Tenure> {
   claim terminates
 
   hash = hash_of(key)
-  var tenures = List<Tenure>(), version = @oldest_version()
+  var tenures = List<Tenure>(), trail = List<Stop>(), version = @oldest_version()
   loop {
+    invariant @past.is_trail(trail, hash, version)
     invariant (tenures.first()?.first_version else version) == @oldest_version()
     invariant if tenures.last() is some(last) {
       last.last_version + 1 == version and @past.owner_in(version, hash) != last.bucket
@@ -206,7 +208,7 @@ pub fn Buckets.owners(self, key: [u8]) -> List<Tenure> {
 
     decreases @version() - version
 
-    tenure = @past.tenure_from(@current, hash, version)
+    tenure = @past.tenure_from(@current, hash, version, edit trail)
     last_version = tenure.last_version
     tenures.push(tenure)
     if last_version == @version() { return tenures }

@@ -41,6 +41,13 @@ pub spec fn leads_to(before: Layout, action: Action, name: Text, after: Layout) 
 // A run of versions in which a key had the same owner. It includes both ends.
 pub data Tenure { bucket: Text, first_version: Version, last_version: Version }
 
+// A slot that a key's lookup gets to, by a way that stays the same until `last_version`.
+pub type Stop {
+  slot: Int,
+  last_version: Version,
+  done: ProofOnly<Int>,  // How many of the vacancies it took to send the key here.
+}
+
 pub data UnknownVersion { asked: Int, oldest: Version, latest: Version }
 
 UnknownVersion is Shown {
@@ -178,26 +185,42 @@ pub fn History.mapping_at(self, current: Mapping, version: Version) -> Mapping {
 }
 
 // Returns who owned a hash in a version, and for how long after that. `current` has to be the
-// mapping of the latest version.
-pub fn History.tenure_from(self, current: Mapping, hash: u64, version: Version) -> Tenure {
+// mapping of the latest version. `trail` starts empty, and collects the vacant slots that the key
+// passes, so that the search for its next tenure can carry on from them.
+pub fn History.tenure_from(
+  self,
+  current: Mapping,
+  hash: u64,
+  version: Version,
+  edit trail: List<Stop>,
+) -> Tenure {
   require @oldest <= version <= @latest()
-  proved require @ends_with(current)
+  proved require @ends_with(current) and @is_trail(trail, hash, version)
+  claim @is_trail(trail, hash, result.last_version + 1)
   claim result.first_version == version and result.last_version <= @latest()
   claim @is_true(result, hash) and @owner_in(result.last_version + 1, hash) != result.bucket
 
-  tenure = @follow_key(current, hash, version)
+  tenure = @follow_key(current, hash, version, edit trail)
+  proof @trail_lasts(trail, hash, version, tenure.last_version + 1)
   proof @key_stays(hash, version, tenure.last_version)
   proof if tenure.last_version < @latest() { @change_moves_key(hash, tenure.last_version) }
   tenure
 }
 
 // Looks a hash up as `Slots.owner` did in a version, and notes the first change that affects that.
-fn History.follow_key(self, current: Mapping, hash: u64, version: Version) -> Tenure {
+fn History.follow_key(
+  self,
+  current: Mapping,
+  hash: u64,
+  version: Version,
+  edit trail: List<Stop>,
+) -> Tenure {
   spec then = @layout_in(version)
 
   require @oldest <= version <= @latest()
-  proved require @ends_with(current)
+  proved require @ends_with(current) and @is_trail(trail, hash, version)
   claim terminates
+  claim @is_trail(trail, hash, version)
   claim result.first_version == version and version <= result.last_version <= @latest()
   claim then.owner(hash) == result.bucket
   claim @leaves_alone(hash, version, result.last_version)
@@ -206,19 +229,19 @@ fn History.follow_key(self, current: Mapping, hash: u64, version: Version) -> Te
 
   slot_count = @changes_since(version).first()?.slot_count_before else current.slots.count
   prove slot_count == then.names.size and model.is_sound(slot_count, then.vacancies)
-  landing = jump(hash, slot_count)
-  proof model.depends_on_next_jump(slot_count, then.vacancies, hash)
 
   // The key moves at the first change to a slot that it visits, or to the one it would jump to
   // next.
-  var slot = landing.slot
-  var last_version = @next_slot_change(landing.next_slot, version) else @latest()
-  spec var done = 0
+  start = @first_stop(slot_count, hash, version, edit trail)
+  var slot = start.slot, last_version = start.last_version
+  spec var done = start.done
   loop {
+    invariant @is_trail(trail, hash, version)
     invariant 0 <= done <= then.vacancies.size
     invariant slot == model.owner(slot_count, then.vacancies[..done], hash)
     invariant version <= last_version <= @latest()
-    invariant last_version == @latest() or then.depends_on(hash, @changed_slot(last_version))
+    invariant last_version == @latest()
+      or model.depends_on(slot_count, then.vacancies[..done], hash, @changed_slot(last_version))
     invariant every earlier in version..last_version {
       @changed_slot(earlier) == slot
         or not model.depends_on(slot_count, then.vacancies[..done], hash, @changed_slot(earlier))
@@ -229,12 +252,15 @@ fn History.follow_key(self, current: Mapping, hash: u64, version: Version) -> Te
     proof model.owner_stays(slot_count, then.vacancies, hash, done)
     proof model.path_grows(slot_count, then.vacancies, hash, done)
     proof @slot_stays(slot, version, @untouched_until(:slot(slot), version))
+    spec reached = done
     spec done = slot_count - (model.survivors_of(then.vacancies, slot) else 0)
 
     changed_at = @next_slot_change(slot, version) else {
-      slot = current.slots.redirect(hash, slot)
+      next_slot = current.slots.redirect(hash, slot)
         else return Tenure { bucket: current.name_in(slot), first_version: version, last_version }
 
+      trail.push(Stop { slot, last_version, done: proof_only(reached) })
+      slot = next_slot
       continue
     }
 
@@ -251,8 +277,33 @@ fn History.follow_key(self, current: Mapping, hash: u64, version: Version) -> Te
     prove model.survivors_of(then.vacancies, slot) == Int(change.vacancy.survivors)
     prove change.vacancy.survivors == @layout_in(changed_at).live_count()
     prove then.vacancies[..done] == @layout_in(changed_at).vacancies
+    trail.push(Stop { slot, last_version, done: proof_only(reached) })
     slot = @occupant(current, pick_seat(hash, slot, change.vacancy.survivors), changed_at)
   }
+}
+
+// Returns where to begin a lookup: the trail's last stop that's still vacant, or else the slot that
+// the key jumps to. A key that has moved n times may pass n vacant slots, so starting afresh for
+// each tenure would take n² steps.
+fn History.first_stop(
+  self,
+  slot_count: Count,
+  hash: u64,
+  version: Version,
+  edit trail: List<Stop>,
+) -> Stop {
+  proved require @oldest <= version <= @latest() and @is_trail(trail, hash, version)
+  proved require slot_count == @layout_in(version).names.size
+  claim terminates
+  claim @is_trail(trail, hash, version) and @reaches(result, hash, version)
+
+  while trail.pop() is some(stop) {
+    if stop.last_version >= version { return stop }
+  }
+
+  landing = jump(hash, slot_count)
+  last_version = @next_slot_change(landing.next_slot, version) else @latest()
+  Stop { slot: landing.slot, last_version, done: proof_only(0) }
 }
 
 // Returns the slot that was in a seat in a version.

@@ -48,6 +48,69 @@ spec fn History.leaves_alone(self, hash: u64, first: Int, last: Int) -> Bool {
   }
 }
 
+// Whether a key's lookup in a version gets to a stop's slot, and the stop's last version is when
+// the way there first changes. A change to the stop's own slot may count or not.
+spec fn History.reaches(self, stop: Stop, hash: u64, version: Int) -> Bool {
+  require @oldest <= version <= @latest()
+
+  then = @layout_in(version)
+  0 <= stop.done <= then.vacancies.size
+    and stop.slot == model.owner(then.names.size, then.vacancies[..stop.done], hash)
+    and version <= stop.last_version <= @latest()
+    and (stop.last_version == @latest()
+      or model.depends_on(
+        then.names.size,
+        then.vacancies[..stop.done],
+        hash,
+        @changed_slot(stop.last_version),
+      ))
+    and every earlier in version..stop.last_version {
+      @changed_slot(earlier) == stop.slot
+        or not model.depends_on(
+          then.names.size,
+          then.vacancies[..stop.done],
+          hash,
+          @changed_slot(earlier),
+        )
+    }
+}
+
+// Whether the lookup also goes on from that slot, which stays vacant until the stop's last version.
+spec fn History.passes(self, stop: Stop, hash: u64, version: Int) -> Bool {
+  @oldest <= version <= @latest()
+    and @reaches(stop, hash, version)
+    and model.survivors_of(@layout_in(version).vacancies, stop.slot) is not none
+    and every earlier in version..stop.last_version { @changed_slot(earlier) != stop.slot }
+}
+
+// Whether a key passes each of these stops in a version, apart from those that are out of date.
+pub spec fn History.is_trail(self, trail: [Stop], hash: u64, version: Int) -> Bool {
+  every stop in trail { stop.last_version < version or @passes(stop, hash, version) }
+}
+
+proof fn History.trail_lasts(self, trail: [Stop], hash: u64, first: Int, last: Int) {
+  require first <= last, @is_trail(trail, hash, first)
+  claim @is_trail(trail, hash, last)
+
+  prove every stop in trail { stop.last_version < last or @passes(stop, hash, last) } by {
+    if last <= stop.last_version { @stop_lasts(stop, hash, first, last) }
+  }
+}
+
+// While a slot stays vacant, so do all those that were removed before it.
+proof fn History.stop_lasts(self, stop: Stop, hash: u64, first: Int, last: Int) {
+  spec start = @layout_in(first)
+
+  require @passes(stop, hash, first), first <= last <= stop.last_version
+
+  claim @passes(stop, hash, last)
+
+  prove model.is_sound(start.names.size, start.vacancies)
+  model.owner_stays(start.names.size, start.vacancies, hash, stop.done)
+  @slot_stays(stop.slot, first, last)
+  prove @layout_in(last).vacancies[..stop.done] == start.vacancies[..stop.done]
+}
+
 // A key keeps its owner until the first change to a slot that it depends on, and no longer.
 proof fn History.key_stays(self, hash: u64, first: Int, last: Int) {
   spec start = @layout_in(first)

@@ -242,10 +242,3 @@ pub proof fn path_grows(count: Int, vacancies: [Vacancy], hash: u64, done: Int) 
     seat_is_taken(count, earlier(vacancies), vacancies[vacancies.size - 1].seat)
   }
 }
-
-pub proof fn depends_on_next_jump(count: Int, vacancies: [Vacancy], hash: u64) {
-  decreases vacancies.size
-  claim depends_on(count, vacancies, hash, next_jump(hash, count))
-
-  if vacancies.size > 0 { depends_on_next_jump(count, earlier(vacancies), hash) }
-}

@@ -131,5 +131,19 @@ test "a key's owners cost the same each, whatever its history" (waves: [(Wave, W
   expect tasks.isolated(limits: cpu_for(tenures.size), () => buckets.owners("hot")) == tenures
 }
 
+test "keeping just the last thousand versions doesn't slow each change" {
+  oldest = tasks.isolated(limits: cpu_for(2 * 2000), () => {
+    var buckets = six_trees()
+    for version in 1..=2000 {
+      if buckets.has("ash") { buckets.remove("ash") } else { buckets.add("ash") }
+      buckets.forget_before(version - 1000)
+    }
+
+    buckets.oldest_version()
+  })
+
+  expect oldest == 1000
+}
+
 expect "{UnknownVersion { asked: 1, oldest: 2, latest: 3 }}"
   == "version 1 isn't kept, only versions 2 to 3"

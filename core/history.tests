@@ -145,5 +145,41 @@ test "keeping just the last thousand versions doesn't slow each change" {
   expect oldest == 1000
 }
 
+type Churn = flapping | growing | shrinking | replacing
+type Window = Int where 0 <= it <= 300
+type Period = Int where 1 <= it <= 8
+
+test "a service's calls stay cheap, however it trims its history" (
+  churn: Churn,
+  window: Window,
+  period: Period,
+) {
+  last = 840  // Every period divides this.
+  oldest = tasks.isolated(limits: cpu_for(2 * last), () => {
+    var buckets = numbered(if churn == :shrinking { last + 1 } else { 2 })
+    for version in 1..=last {
+      is_adding = match churn {
+        :growing => true
+        :shrinking => false
+        :flapping | :replacing => version % 2 == 0
+      }
+
+      if is_adding {
+        buckets.add(if churn == :flapping { "shard-0" } else { "new-{version}" })
+      } else {
+        buckets.remove(
+          if churn == :flapping { "shard-0" } else { copy buckets.lookup("{version}") }
+        )
+      }
+
+      if version % period == 0 { buckets.forget_before(version - window) }
+    }
+
+    buckets.oldest_version()
+  })
+
+  expect oldest == last - window
+}
+
 expect "{UnknownVersion { asked: 1, oldest: 2, latest: 3 }}"
   == "version 1 isn't kept, only versions 2 to 3"

@@ -29,7 +29,8 @@
 - Adding a live bucket, or removing one that isn't live, is refused and makes no new version.
 - A version number is never used again: restoring a bucket makes a new version with an old mapping.
   Changes are refused once the version is 2^63 - 1.
-- `forget_before` does nothing for a version that's already forgotten, and refuses a future one.
+- `forget_before` does nothing for a version that's already forgotten, and refuses a future one. It
+  frees memory in batches, so as many forgotten changes as kept ones may still be held.
 - A snapshot of just the current mapping doesn't have the names of removed buckets, so a caller that
   means to restore them in order has to keep that list.
 - `memory_limit` counts 160 bytes and twice its name's size for each slot, live or vacant, in the

@@ -33,8 +33,14 @@ pub type UnknownVersion = history.UnknownVersion
 pub type SnapshotError = snapshot.SnapshotError
 
 // One or more named buckets, which share all the keys equally.
-pub type Buckets { current: Mapping, past: History }
+pub type Buckets {
+  current: Mapping,
+  past: History,
+  oldest: Version,  // `past` may still have versions before this one, but they're forgotten.
+}
   claim @past.ends_with(@current)
+  // It never holds more forgotten changes than kept ones.
+  claim 0 <= @oldest - @past.oldest <= @past.latest() - @oldest
 
 // The order of the names decides which keys each bucket gets.
 pub fn Buckets.new(take names: List<Text>) -> Buckets fails Refusal {
@@ -51,7 +57,7 @@ pub fn Buckets.new(take names: List<Text>) -> Buckets fails Refusal {
 }
 
 fn Buckets.starting_with(take current: Mapping, version: Version) -> Buckets {
-  Buckets { past: History.new(version, proof_only(current.layout())), current }
+  Buckets { past: History.new(version, proof_only(current.layout())), current, oldest: version }
 }
 
 // Returns the name of the live bucket that owns a key, which may be text or bytes.
@@ -163,7 +169,12 @@ pub fn Buckets.names(self) -> List<Text> {
 pub fn Buckets.version(self) -> Version { @past.latest() }
 
 // Returns the first version that can still be asked about.
-pub fn Buckets.oldest_version(self) -> Version { @past.oldest }
+pub fn Buckets.oldest_version(self) -> Version { @oldest }
+
+fn Buckets.kept(self, version: Int) -> Version fails UnknownVersion {
+  if @oldest <= version <= @version() { return version }
+  fail UnknownVersion { asked: version, oldest: @oldest, latest: @version() }
+}
 
 // Returns what `lookup` returned in a version. That bucket may have been removed since.
 pub fn Buckets.owner_at(self, key: [u8], version: Int) -> Text fails UnknownVersion {
@@ -173,7 +184,7 @@ pub fn Buckets.owner_at(self, key: [u8], version: Int) -> Text fails UnknownVers
   claim terminates
 
   var trail = List<Stop>()
-  @past.tenure_from(@current, hash_of(key), @past.kept(version), edit trail).bucket
+  @past.tenure_from(@current, hash_of(key), @kept(version), edit trail).bucket
 }
 
 // Lists a key's owners from the oldest version that's kept to the current one. Beyond one lookup,
@@ -216,8 +227,8 @@ pub fn Buckets.owners(self, key: [u8]) -> List<Tenure> {
   }
 }
 
-// Frees the memory of the versions before this one, in time proportional to the history's length.
-// It doesn't affect lookups, or what a returning bucket gets.
+// Forgets the versions before this one. Their memory is freed in batches, so it's cheap on average
+// to call this after every change. It doesn't affect lookups, or what a returning bucket gets.
 pub fn Buckets.forget_before(edit self, version: Int) fails UnknownVersion {
   claim identical(@current, old @current) and @version() == old @version()
   claim fails == (version > @version())
@@ -226,7 +237,11 @@ pub fn Buckets.forget_before(edit self, version: Int) fails UnknownVersion {
   claim never panics
   claim terminates
 
-  if version > @oldest_version() { @past = @past.since(@past.kept(version)) }
+  if version <= @oldest { return }
+  @oldest = @kept(version)
+
+  // Freeing changes means copying the rest, so it waits until that's no more than it frees.
+  if @oldest - @past.oldest >= @past.latest() - @oldest { @past = @past.since(@oldest) }
 }
 
 // Returns the current mapping and its version, as bytes that are the same on every platform.
@@ -245,7 +260,7 @@ pub fn Buckets.snapshot_since(self, version: Int) -> List<u8> fails UnknownVersi
   claim never panics
   claim terminates
 
-  first = @past.kept(version)
+  first = @kept(version)
   snapshot.encode(first, @past.mapping_at(@current, first), @past.changes_since(first))
 }
 
@@ -320,7 +335,7 @@ fn Buckets.replay(edit self, action: history.Action, name: Str) fails Refusal {
     }
   }
 
-  claim @past.oldest == old @past.oldest
+  claim @oldest == old @oldest and @past.oldest == old @past.oldest
   claim if succeeds {
     format.changes_memory(@past.changes)
       == format.changes_memory(old @past.changes) + format.change_memory(name)

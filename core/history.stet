@@ -110,11 +110,6 @@ pub fn History.latest(self) -> Version { @oldest + @changes.size }
 
 pub fn History.is_full(self) -> Bool { @latest() == Int.max_value() }
 
-pub fn History.kept(self, version: Int) -> Version fails UnknownVersion {
-  if @oldest <= version <= @latest() { return version }
-  fail UnknownVersion { asked: version, oldest: @oldest, latest: @latest() }
-}
-
 pub fn History.record(edit self, take change: Change, after: ProofOnly<Layout>) {
   require not @is_full()
   proved require after.is_valid() and change.turns(@layouts[@changes.size], after)

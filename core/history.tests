@@ -88,6 +88,17 @@ test "a version that's forgotten or still to come is refused" {
   expect buckets.forget_before(4) fails UnknownVersion { asked: 4, oldest: 2, latest: 3 }
 }
 
+test "a forgotten version is refused even before its memory is freed" {
+  var buckets = six_trees()
+  for name in ["ash", "birch", "cedar"] { buckets.remove(name) }
+  buckets.forget_before(1)
+
+  expect buckets.past.oldest == 0
+  expect buckets.owner_at("key", 0) fails UnknownVersion { asked: 0, oldest: 1, latest: 3 }
+  expect buckets.snapshot_since(0) fails UnknownVersion { asked: 0, oldest: 1, latest: 3 }
+  expect buckets.owners("key")[0].first_version == 1
+}
+
 test "a bucket gets its keys back after its removal is forgotten" {
   var buckets = six_trees()
   buckets.remove("birch")
@@ -143,6 +154,20 @@ test "keeping just the last thousand versions doesn't slow each change" {
   })
 
   expect oldest == 1000
+}
+
+test "forgotten versions don't pile up in memory" {
+  oldest = tasks.isolated(limits: tasks.Limits { memory: 100_000 }, () => {
+    var buckets = six_trees()
+    for version in 1..=5000 {
+      _ = toggle(edit buckets, "ash")
+      buckets.forget_before(version - 10)
+    }
+
+    buckets.oldest_version()
+  })
+
+  expect oldest == 4990
 }
 
 type Churn = flapping | growing | shrinking | replacing

@@ -71,8 +71,7 @@ For any keys and names, and whatever has come and gone before:
 - Whatever bytes `from_snapshot` accepts, their buckets, removals and history are within
   `memory_limit`, by the estimate that NOTES.md gives.
 - A key's hash is the XXH64 of all of it, and a jump's division is rounded down exactly.
-- Every call finishes without a panic, even `from_snapshot` on hostile bytes. This leaves out the
-  one-line getters `has`, `count`, `version` and `oldest_version`.
+- Every call finishes without a panic, even `from_snapshot` on hostile bytes.
 
 The proofs assume that memory doesn't run out, and that Stet's own libraries keep their claims. The
 rules about several calls are in proved.stet, and `stet prove --list-claims` lists the rest.

@@ -148,10 +148,20 @@ fn Buckets.apply(edit self, action: history.Action, name: Str) fails Refusal {
 }
 
 // Returns whether a bucket is live.
-pub fn Buckets.has(self, name: Str) -> Bool { @current.has(name) }
+pub fn Buckets.has(self, name: Str) -> Bool {
+  claim never panics
+  claim terminates
+
+  @current.has(name)
+}
 
 // Returns how many buckets are live.
-pub fn Buckets.count(self) -> Int { @current.slots.live_count() }
+pub fn Buckets.count(self) -> Int {
+  claim never panics
+  claim terminates
+
+  @current.slots.live_count()
+}
 
 // Lists the live buckets. Once there's been a removal, these names aren't enough to rebuild the
 // mapping, so send a snapshot.
@@ -166,10 +176,20 @@ pub fn Buckets.names(self) -> List<Text> {
   @current.live_names()
 }
 
-pub fn Buckets.version(self) -> Version { @past.latest() }
+pub fn Buckets.version(self) -> Version {
+  claim never panics
+  claim terminates
+
+  @past.latest()
+}
 
 // Returns the first version that can still be asked about.
-pub fn Buckets.oldest_version(self) -> Version { @oldest }
+pub fn Buckets.oldest_version(self) -> Version {
+  claim never panics
+  claim terminates
+
+  @oldest
+}
 
 fn Buckets.kept(self, version: Int) -> Version fails UnknownVersion {
   if @oldest <= version <= @version() { return version }

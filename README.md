@@ -1,7 +1,8 @@
 # Buckets That Come and Go
 A Stet package that maps keys to equal buckets, such as shards or caches, without a ring or a table
 of keys. It uses jump hashing, and remembers only removals, so any bucket can leave and later
-return. The mapping for a million numbered buckets fits in 26 bytes, plus about 3 for each removal.
+return. The mapping for a million buckets named `shard-0`, `shard-1` and so on fits in 26 bytes,
+plus about 3 for each removal.
 
 Add it to your project with `stet add PATH/TO/THIS/FOLDER local/buckets`, and then:
 
@@ -46,7 +47,8 @@ A call that can't be done fails with a `Refusal`, an `UnknownVersion` or a `Snap
 changes nothing. FORMAT.md describes snapshots and lookups, for clients in other languages.
 
 **Bring buckets back in reverse order of removal** if they should get their own keys again. Any
-added bucket takes the place of the one that was removed last, whatever its name.
+added bucket takes the place of the one that was removed last, whatever its name. So two buckets
+that return in the order that they left swap all their keys.
 
 ## What's proved
 For any keys and names, and whatever has come and gone before:
@@ -86,6 +88,8 @@ rules about several calls are in proved.stet, and `stet prove --list-claims` lis
 - Reading a snapshot really takes at most a quarter more than `memory_limit`, even if it's refused.
   That leaves out 64 KB for the runtime, and a few working copies of the longest name.
 - Snapshots of numbered buckets are small.
+- `owners` stays quick for a key that has moved many times, and `forget_before` is cheap enough to
+  call after every change.
 - Which reason a refusal gives, and its wording.
 
 ## Speed and size
@@ -99,5 +103,9 @@ These are from bench/main.stet, on one core, starting from a million numbered bu
 | All but 10 | 5 µs | 16 µs | 3 MB | 0.6 s |
 
 Adding or removing a bucket takes 1 to 2 µs. In memory, each bucket with a short name takes about
-110 bytes. In a snapshot, a name costs nothing if it counts up from the one before, as `shard-10`
-does from `shard-9`, and otherwise it's written in full. There can be up to 2^31 buckets.
+110 bytes. In a snapshot, a name costs nothing if its last number counts up from the one before, as
+in `shard-9` and `shard-10`. Otherwise it's written in full, as `cache-10:6379` is, and a million of
+those take 19 MB. There can be up to 2^31 buckets.
+
+A `memory_limit` allows for the worst case. A million numbered buckets need about 184 MB of it, and
+256 bytes more for each one that's removed. Each version of history needs about 1 KB.

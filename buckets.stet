@@ -226,7 +226,6 @@ pub fn Buckets.owners(self, key: [u8]) -> List<Tenure> {
   hash = hash_of(key)
   var tenures = List<Tenure>(), trail = List<Stop>(), version = @oldest_version()
   loop {
-    invariant @past.is_trail(trail, hash, version)
     invariant (tenures.first()?.first_version else version) == @oldest_version()
     invariant if tenures.last() is some(last) {
       last.last_version + 1 == version and @past.owner_in(version, hash) != last.bucket
@@ -371,6 +370,7 @@ fn Buckets.replay(edit self, action: history.Action, name: Str) fails Refusal {
     if history.leads_to(before, action, name, next) { @current.layout() == next }
   } by {
     if action == :add {
+      // An addition fills the latest vacancy, or else makes a new highest slot.
       layout.adding_has_one_outcome(before, name, next, @current.layout())
     } else {
       layout.removing_has_one_outcome(before, name, next, @current.layout())

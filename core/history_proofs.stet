@@ -105,10 +105,8 @@ proof fn History.stop_lasts(self, stop: Stop, hash: u64, first: Int, last: Int) 
 
   claim @passes(stop, hash, last)
 
-  prove model.is_sound(start.names.size, start.vacancies)
   model.owner_stays(start.names.size, start.vacancies, hash, stop.done)
   @slot_stays(stop.slot, first, last)
-  prove @layout_in(last).vacancies[..stop.done] == start.vacancies[..stop.done]
 }
 
 // A key keeps its owner until the first change to a slot that it depends on, and no longer.

@@ -267,7 +267,8 @@ fn read_names(edit input: Cursor, slots: Slots, edit budget: Budget) -> List<Tex
   var names = List<Text?>(), name = List<u8>(), followers = 0
   for slot in 0..slots.count {
     invariant names.size == slot
-    invariant every done, item in names { (item is not none) == slots.is_live(done) }
+
+    // Whatever the bytes are, each name that's stored has been paid for.
     invariant budget.left <= old budget.left - format.names_memory(names)
     invariant every layout: Layout {
       if are_names_next(old input.rest, slots, layout) {

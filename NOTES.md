@@ -3,19 +3,19 @@
 ## Open questions
 - **Should a bucket that returns out of turn get its own keys back?** SPEC.md only promises the
   earlier mapping for returns in reverse order of removal. Here any added bucket, new or returning,
-  takes the place of the one that was removed last. So after removing a and then b, adding a gives it
-  the place that b had. Keys still move only into the bucket that's added. Once b is back too, the
-  two have swapped all their keys, so neither one's data is of use. Two overlapping restarts can do
-  this. Until it's decided, a caller has to keep a waiting for b. Giving a its own keys at once
+  takes the place of the one that was removed last. So after removing a and then b, adding a gives
+  it the place that b had. Keys still move only into the bucket that's added. Once b is back too,
+  the two have swapped all their keys, so neither one's data is of use. Two overlapping restarts can
+  do this. Until it's decided, a caller has to keep a waiting for b. Giving a its own keys at once
   would take another mapping, and so a new snapshot format.
 - **Should the mapping come back if another bucket arrived in the meantime?** Here it does if that
   bucket leaves again first. Otherwise it has the absent bucket's place. So removing a, adding x,
   adding a and removing x leaves the same buckets with another mapping. With 100 buckets, a gets
   back about 2% of its keys. A cure would take a new format here too.
 - **Should a snapshot be small for names like `cache-7:6379`?** Only a name's last number counts up,
-  so a port or a region after the bucket's number means that every name is written in full. A million
-  of those take 19 MB, and not 26 bytes. A new format could say which number counts. Until then, a
-  caller can number its buckets and work out their addresses from that.
+  so a port or a region after the bucket's number means that every name is written in full. A
+  million of those take 19 MB, and not 26 bytes. A new format could say which number counts. Until
+  then, a caller can number its buckets and work out their addresses from that.
 - **Will anyone hostile choose the keys?** The hashes have no secret, so with 1,000 buckets it takes
   about 1,000 tries to find each key for a chosen one. A seed would need a new format, and would be
   known to every client. Until then, a caller can pass a keyed hash of each key.

@@ -6,7 +6,7 @@
   takes the place of the one that was removed last. So after removing a and then b, adding a gives
   it the place that b had. Keys still move only into the bucket that's added. Once b is back too,
   the two have swapped all their keys, so neither one's data is of use. Two overlapping restarts can
-  do this. Until it's decided, a caller has to keep a waiting for b. Giving a its own keys at once
+  do this. Until it's decided, a caller has to bring b back first. Giving a its own keys at once
   would take another mapping, and so a new snapshot format.
 - **Should the mapping come back if another bucket arrived in the meantime?** Here it does if that
   bucket leaves again first. Otherwise it has the absent bucket's place. So removing a, adding x,

@@ -62,6 +62,16 @@ pub fn pick_seat(hash: u64, vacant_slot: Int, seat_count: Count) -> Int {
   Int(splitmix.mix(hash +% u64(vacant_slot + 1) *% splitmix.increment) % u64(seat_count))
 }
 
+// How many times a key tries for a bucket that isn't paused. It's only here so that every lookup is
+// sure to end. Even with one bucket live in 2^31, a key has one chance in e^128 of running out.
+pub const max_attempts = 1 << 38
+
+// The hash that a key is looked up by in each attempt. The first finds its home. The rest step
+// backward from the key's hash, as `pick_seat` steps forward, so that they're independent of it.
+pub fn attempt_hash(hash: u64, attempt: Size) -> u64 {
+  if attempt == 0 { hash } else { splitmix.mix(hash -% u64(attempt) *% splitmix.increment) }
+}
+
 // The slot that `jump` returns.
 pub spec fn jumped_to(hash: u64, slot_count: Int) -> Int {
   claim if slot_count >= 1 { 0 <= result < slot_count }

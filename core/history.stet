@@ -6,7 +6,7 @@
 part history_proofs
 
 import ./hashing { Count, jump, pick_seat }
-import ./layout { Layout }
+import ./layout { Layout, is_rising }
 import ./mapping { Mapping }
 import ./model
 import ./slots { Vacancy }
@@ -270,7 +270,7 @@ fn History.follow_key(
     // The slot was vacant. Vacancies are filled in reverse order, so the seats were the same just
     // before this one was filled as just after it was made.
     prove model.survivors_of(then.vacancies, slot) == Int(change.vacancy.survivors)
-    prove change.vacancy.survivors == @layout_in(changed_at).live_count()
+    prove change.vacancy.survivors == @layout_in(changed_at).seat_count()
     prove then.vacancies[..done] == @layout_in(changed_at).vacancies
     trail.push(Stop { slot, last_version, done: proof_only(reached) })
     slot = @occupant(current, pick_seat(hash, slot, change.vacancy.survivors), changed_at)
@@ -304,7 +304,7 @@ fn History.first_stop(
 // Returns the slot that was in a seat in a version.
 fn History.occupant(self, current: Mapping, seat: Int, version: Version) -> Int {
   proved require @oldest <= version <= @latest() and @ends_with(current)
-  proved require 0 <= seat < @layout_in(version).live_count()
+  proved require 0 <= seat < @layout_in(version).seat_count()
   claim terminates
   claim result == model.occupant(@layout_in(version).vacancies, seat)
 

@@ -27,12 +27,6 @@ spec fn versions_touching(oldest: Int, changes: [Change], place: Place) -> [Int]
   if last.touches(place) { before + [oldest + changes.size - 1] } else { before }
 }
 
-spec fn is_rising(versions: [Int]) -> Bool {
-  every j in 0..versions.size {
-    every i in 0..j { versions[i] < versions[j] }
-  }
-}
-
 spec fn History.changed_slot(self, version: Int) -> Int {
   require @oldest <= version < @latest()
 
@@ -199,10 +193,10 @@ proof fn History.seat_stays(self, seat: Int, first: Int, last: Int) {
   spec (start, end) = (@layout_in(first), @layout_in(last))
 
   require @oldest <= first <= @latest(), first <= last <= @untouched_until(:seat(seat), first)
-  require 0 <= seat < start.live_count()
+  require 0 <= seat < start.seat_count()
   decreases last - first
 
-  claim seat < end.live_count()
+  claim seat < end.seat_count()
   claim model.occupant(end.vacancies, seat) == model.occupant(start.vacancies, seat)
 
   if first < last {

@@ -1,12 +1,13 @@
 // All that there is to a mapping, without its indexes. Two mappings with the same layout give the
 // same answers, and still do after the same changes. This is only for proofs.
-import ./hashing
+import ./hashing { attempt_hash, max_attempts }
 import ./model { earlier }
 import ./slots { Vacancy }
 
 pub spec data Layout {
   names: List<Text?>,  // Each slot has an item, which is none if it's vacant.
   vacancies: List<Vacancy>,
+  paused: List<Int>,  // The slots of the paused buckets, lowest first.
 }
 
 pub spec fn Layout.is_valid(self) -> Bool {
@@ -15,25 +16,61 @@ pub spec fn Layout.is_valid(self) -> Bool {
   model.is_sound(@names.size, @vacancies)
     and @vacancies.first()?.slot != @names.size - 1
     and are_distinct(@names)
+    and is_rising(@paused)
+    and @paused.all(slot => @name_in(slot) is not none)
+    and @paused.size < @seat_count()
     and every slot, item in @names {
       (item is not none) == model.is_live(@names.size, @vacancies, slot)
     }
 }
 
-// No two live slots have the same name.
+// No two slots have the same name.
 pub spec fn are_distinct(names: [Text?]) -> Bool {
   every slot, name in names {
     name is none or every lower in 0..slot { names[lower] != name }
   }
 }
 
-pub spec fn Layout.live_count(self) -> Int { @names.size - @vacancies.size }
+pub spec fn is_rising(numbers: [Int]) -> Bool {
+  every j in 0..numbers.size {
+    every i in 0..j { numbers[i] < numbers[j] }
+  }
+}
 
+// How many buckets there are, whether live or paused.
+pub spec fn Layout.seat_count(self) -> Int { @names.size - @vacancies.size }
+
+// Whether there's a bucket with this name, whether live or paused.
 pub spec fn Layout.has(self, name: Text) -> Bool { @names.has(some(name)) }
 
-pub spec fn Layout.owner(self, hash: u64) -> Text? {
-  slot = model.owner(@names.size, @vacancies, hash)
+pub spec fn Layout.name_in(self, slot: Int) -> Text? {
   if 0 <= slot < @names.size { @names[slot] } else { none }
+}
+
+pub spec fn Layout.is_live(self, slot: Int) -> Bool {
+  @name_in(slot) is not none and not @paused.has(slot)
+}
+
+pub spec fn Layout.home_slot(self, hash: u64) -> Int { model.owner(@names.size, @vacancies, hash) }
+
+pub spec fn Layout.home(self, hash: u64) -> Text? { @name_in(@home_slot(hash)) }
+
+pub spec fn Layout.owner(self, hash: u64) -> Text? { @name_in(@owner_slot(hash, 0)) }
+
+// The first slot that isn't paused, of those that a key lands on from this attempt on.
+pub spec fn Layout.owner_slot(self, hash: u64, attempt: Int) -> Int {
+  decreases max_attempts - attempt
+
+  if not 0 <= attempt < max_attempts { return @first_live_slot(0) }
+  slot = @home_slot(attempt_hash(hash, attempt))
+  if @paused.has(slot) { @owner_slot(hash, attempt + 1) } else { slot }
+}
+
+// The first live slot from this one on, or else the slot count.
+pub spec fn Layout.first_live_slot(self, slot: Int) -> Int {
+  decreases @names.size - slot
+
+  if slot >= @names.size or @is_live(slot) { slot } else { @first_live_slot(slot + 1) }
 }
 
 pub spec fn Layout.depends_on(self, hash: u64, slot: Int) -> Bool {
@@ -73,10 +110,22 @@ pub spec fn Layout.is_after_adding(self, smaller: Layout, name: Text) -> Bool {
   not smaller.has(name)
     and @names.size == max(smaller.names.size, slot + 1)
     and @vacancies == earlier(smaller.vacancies)
+    and @paused == smaller.paused
     and 0 <= slot <= smaller.names.size
     and @names[slot] == name
     and every other in 0..smaller.names.size {
       other == slot or @names[other] == smaller.names[other]
+    }
+}
+
+// Whether this layout is `running` with the bucket in one more slot paused. Resuming a bucket is
+// the same relation backward.
+pub spec fn Layout.is_after_pausing(self, running: Layout, slot: Int) -> Bool {
+  running.is_live(slot)
+    and @names == running.names
+    and @vacancies == running.vacancies
+    and every other: Int {
+      @paused.has(other) == (other == slot or running.paused.has(other))
     }
 }
 
@@ -100,11 +149,11 @@ pub proof fn removing_has_one_outcome(larger: Layout, name: Text, a: Layout, b: 
   }
 }
 
-// A change moves a key just when it's to a slot that the key's lookup depends on. Otherwise the
+// A change moves a key's home just when it's to a slot that the lookup depends on. Otherwise the
 // lookup goes on depending on the same slots.
 pub proof fn what_moves_a_key(larger: Layout, smaller: Layout, name: Text, hash: u64) {
   spec changed = smaller.free_slot()
-  spec moves = larger.owner(hash) != smaller.owner(hash)
+  spec moves = larger.home(hash) != smaller.home(hash)
 
   require larger.is_valid(), smaller.is_valid(), larger.is_after_adding(smaller, name)
 

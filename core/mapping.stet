@@ -1,13 +1,20 @@
-// One version of the mapping: the slots, and the name of the bucket in each live one.
-import ./hashing { Count, jumps_only_to_new_slot, max_slots }
+// One version of the mapping: the slots, the name of the bucket in each, and which are paused.
+//
+// A paused bucket keeps its slot, so a pause changes no key's home. A key that lands on one tries
+// again with another hash, until it lands on a live one. Its attempts don't depend on what's
+// paused, so the order of pauses doesn't matter, and one that has ended leaves no trace.
+import ./hashing { Count, attempt_hash, jumps_only_to_new_slot, max_attempts, max_slots }
 import ./layout { Layout, are_distinct }
 import ./model
 import ./slots { Slots, Vacancy }
 
 pub type Refusal =
   | already_live(Text)
-  | not_live(Text)
-  | no_buckets
+  | not_live(Text)  // There's no such bucket, not even a paused one.
+  | already_paused(Text)
+  | not_paused(Text)
+  | paused(Text)  // It has to be resumed, and can't be added or removed until then.
+  | no_buckets    // None would be left live.
   | too_many_buckets
   | out_of_versions
 
@@ -16,6 +23,9 @@ Refusal is Shown {
     match self {
       :already_live(name) => "there's already a bucket named \"{name}\""
       :not_live(name) => "there's no bucket named \"{name}\""
+      :already_paused(name) => "the bucket named \"{name}\" is already paused"
+      :not_paused(name) => "there's no paused bucket named \"{name}\""
+      :paused(name) => "the bucket named \"{name}\" is paused, and has to be resumed first"
       :no_buckets => "there has to be at least one bucket"
       :too_many_buckets => "there can't be more than {max_slots.with_commas()} buckets"
       :out_of_versions => "the version number can't go any higher"
@@ -25,7 +35,8 @@ Refusal is Shown {
 
 pub type Mapping {
   pub readonly slots: Slots,
-  pub readonly names: List<Text?>,  // Each slot has an item, which is none if it's vacant.
+  pub readonly names: List<Text?>,        // Each slot has an item, which is none if it's vacant.
+  pub readonly paused: Set<Int> = Set(),  // The slots of the paused buckets.
   slot_by_name: Map<Text, Int>,
 }
   claim @names.size == @slots.count
@@ -36,10 +47,15 @@ pub type Mapping {
     if item is some(name) { @slot_by_name.get(name) == slot }
   }
   claim every name, slot in @slot_by_name { 0 <= slot < @names.size and @names[slot] == name }
+  claim every slot in @paused { 0 <= slot < @names.size and @names[slot] is not none }
+  claim @paused.size < @slots.live_count()
 
 pub fn Mapping.new(take names: List<Text>) -> Mapping fails Refusal {
   claim succeeds == (1 <= old names.size <= max_slots and (old names).all_distinct(name => name))
-  claim if succeeds { result.slots.live_count() == old names.size }
+  claim if succeeds {
+    result.live_count() == old names.size and result.paused.is_empty()
+  }
+
   claim if succeeds {
     every name: Text { result.has(name) == (old names).has(name) }
   }
@@ -54,7 +70,7 @@ pub fn Mapping.of(take slots: Slots, take names: List<Text?>) -> Mapping fails R
   require every slot, name in names { (name is not none) == slots.is_live(slot) }
   claim succeeds == are_distinct(old names)
   claim if succeeds {
-    identical(result.slots, old slots) and result.names == old names
+    identical(result.slots, old slots) and result.names == old names and result.paused.is_empty()
   }
 
   claim if succeeds {
@@ -76,15 +92,48 @@ pub fn Mapping.of(take slots: Slots, take names: List<Text?>) -> Mapping fails R
   Mapping { slots, names, slot_by_name }
 }
 
-pub fn Mapping.has(self, name: Str) -> Bool { @slot_by_name.has(name) }
+// Returns whether a bucket is live.
+pub fn Mapping.has(self, name: Str) -> Bool {
+  @slot_by_name.get(name) is some(slot) and not @paused.has(slot)
+}
+
+pub spec fn Mapping.is_paused(self, name: Str) -> Bool {
+  @slot_by_name.get(name) is some(slot) and @paused.has(slot)
+}
+
+pub fn Mapping.live_count(self) -> Int { @slots.live_count() - @paused.size }
 
 pub fn Mapping.live_names(self) -> List<Text> {
   claim every name: Text { result.has(name) == @has(name) }
   claim result.all_distinct(name => name)
-  claim result.size == @slots.live_count()
+  claim result.size == @live_count()
 
   proof model.live_slots_add_up(@slots.count, @slots.vacancies)
-  @names.filter_map(name => name)
+  var live = List<Text>()
+  for slot, item in @names {
+    if item is some(name) and not @paused.has(slot) { live.push(name) }
+  }
+
+  live
+}
+
+pub fn Mapping.paused_slots(self) -> List<Int> { @paused.keys().sorted() }
+
+pub fn Mapping.paused_names(self) -> List<Text> {
+  claim every name: Text { result.has(name) == @is_paused(name) }
+  claim result.all_distinct(name => name)
+
+  @paused_slots().map(slot => copy @name_in(slot))
+}
+
+pub fn Mapping.home(self, hash: u64) -> Str {
+  claim terminates
+  claim never panics
+  claim @has(result) or @is_paused(result)
+  claim @layout().home(hash) == result
+
+  proof model.owner_is_live(@slots.count, @slots.vacancies, hash)
+  @name_in(@slots.owner(hash))
 }
 
 pub fn Mapping.owner(self, hash: u64) -> Str {
@@ -93,14 +142,28 @@ pub fn Mapping.owner(self, hash: u64) -> Str {
   claim @has(result)
   claim @layout().owner(hash) == result
 
-  proof model.owner_is_live(@slots.count, @slots.vacancies, hash)
-  @name_in(@slots.owner(hash))
+  for attempt in 0..max_attempts {
+    slot = @slots.owner(attempt_hash(hash, attempt))
+    if not @paused.has(slot) { return @name_in(slot) }
+  }
+
+  @name_in(@first_live_slot())
 }
 
-pub fn Mapping.name_in(self, slot: Int) -> Str { @names[slot] else panic("a live slot has a name") }
+fn Mapping.first_live_slot(self) -> Int {
+  claim result == @layout().first_live_slot(0) and @layout().is_live(result)
+
+  for slot, name in @names {
+    if name is not none and not @paused.has(slot) { return slot }
+  }
+
+  panic("one bucket always stays live")
+}
+
+pub fn Mapping.name_in(self, slot: Int) -> Str { @names[slot] else panic("the slot isn't vacant") }
 
 pub fn Mapping.add(edit self, name: Str) -> Vacancy fails Refusal {
-  claim fails == ((old self).has(name) or (old @slots).is_full())
+  claim fails == ((old self).has(name) or (old self).is_paused(name) or (old @slots).is_full())
   claim if fails { identical(self, old self) }
   claim if succeeds { @layout().is_after_adding(old @layout(), name) }
   claim if succeeds { (old @layout()).is_next_vacancy(result) }
@@ -108,7 +171,10 @@ pub fn Mapping.add(edit self, name: Str) -> Vacancy fails Refusal {
     every other: Text { @has(other) == (other == name or (old self).has(other)) }
   }
 
-  if @has(name) { fail :already_live(name) }
+  if @slot_by_name.get(name) is some(slot) {
+    fail if @paused.has(slot) { :paused(name) } else { :already_live(name) }
+  }
+
   if @slots.is_full() { fail :too_many_buckets }
 
   if @slots.vacancies.last() is some(last) {
@@ -122,7 +188,7 @@ pub fn Mapping.add(edit self, name: Str) -> Vacancy fails Refusal {
 }
 
 pub fn Mapping.remove(edit self, name: Str) -> Vacancy fails Refusal {
-  claim fails == (not (old self).has(name) or (old @slots).live_count() == 1)
+  claim fails == (not (old self).has(name) or (old self).live_count() == 1)
   claim if fails { identical(self, old self) }
   claim if succeeds { (old @layout()).is_after_adding(@layout(), name) }
   claim if succeeds { @layout().is_next_vacancy(result) }
@@ -131,7 +197,8 @@ pub fn Mapping.remove(edit self, name: Str) -> Vacancy fails Refusal {
   }
 
   slot = @slot_by_name.get(name) else fail :not_live(name)
-  if @slots.live_count() == 1 { fail :no_buckets }
+  if @paused.has(slot) { fail :paused(name) }
+  if @live_count() == 1 { fail :no_buckets }
 
   vacancy = @slots.remove(slot)
   @names[slot] = none
@@ -140,11 +207,44 @@ pub fn Mapping.remove(edit self, name: Str) -> Vacancy fails Refusal {
   vacancy
 }
 
+// Returns the bucket's slot.
+pub fn Mapping.pause(edit self, name: Str) -> Int fails Refusal {
+  claim fails == (not (old self).has(name) or (old self).live_count() == 1)
+  claim if fails { identical(self, old self) }
+  claim if succeeds {
+    @layout().is_after_pausing(old @layout(), result) and @names[result] == name
+  }
+
+  slot = @slot_by_name.get(name) else fail :not_live(name)
+  if @paused.has(slot) { fail :already_paused(name) }
+  if @live_count() == 1 { fail :no_buckets }
+
+  @paused.add(slot)
+  slot
+}
+
+// Returns the bucket's slot.
+pub fn Mapping.resume(edit self, name: Str) -> Int fails Refusal {
+  claim fails == not (old self).is_paused(name)
+  claim if fails { identical(self, old self) }
+  claim if succeeds {
+    (old @layout()).is_after_pausing(@layout(), result) and @names[result] == name
+  }
+
+  slot = @slot_by_name.get(name) else fail :not_paused(name)
+  if not @paused.has(slot) { fail :not_paused(name) }
+
+  @paused.swap_remove(slot)
+  slot
+}
+
 pub spec fn Mapping.layout(self) -> Layout {
   claim result.is_valid()
-  claim every name: Text { result.has(name) == @has(name) }
+  claim every name: Text { result.has(name) == (@has(name) or @is_paused(name)) }
+  claim every slot: Int { result.paused.has(slot) == @paused.has(slot) }
+  claim result.paused.size == @paused.size
 
-  Layout { names: @names, vacancies: @slots.vacancies }
+  Layout { names: @names, vacancies: @slots.vacancies, paused: @paused_slots() }
 }
 
 pub proof fn only_one_buckets_keys_differ(larger: Mapping, smaller: Mapping, name: Str, hash: u64) {

@@ -1,5 +1,5 @@
 // Maps hashes to numbered slots, any of which can be removed. It stores nothing but a count and its
-// vacancies.
+// vacancies. It knows nothing of pauses, so here a slot is live even if its bucket is paused.
 //
 // A key jumps to a slot. If that's vacant, the key picks one of the slots that survived its
 // removal, and so on until it finds a live one. To make that pick, the live slots sit in a row of

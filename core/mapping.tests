@@ -1,0 +1,66 @@
+import random
+import ./hashing { hash_of }
+
+fn numbered(count: Size) -> Mapping { Mapping.new(List.filled_by(count, n => "shard-{n}")) }
+
+const hashes: List<u64> = List.filled_by(200, n => hash_of("key {n}"))
+
+fn Mapping.owners(self) -> List<Text> { hashes.map(hash => copy @owner(hash)) }
+
+test "a key goes to the first bucket that it lands on that isn't paused" (picks: [u8]) {
+  var mapping = numbered(8), paused = Set<Text>()
+  _ = mapping.remove("shard-2")
+  running = copy mapping
+  for pick in picks {
+    name = "shard-{3 + pick % 5}"
+    if paused.add(name) { _ = mapping.pause(name) }
+  }
+
+  expect mapping.paused_names() == running.live_names().filter(name => paused.has(name))
+  expect mapping.live_names() == running.live_names().filter(name => not paused.has(name))
+  expect mapping.live_count() == 7 - paused.size
+  for hash in hashes {
+    var attempt = 0
+    while paused.has(running.owner(attempt_hash(hash, attempt))) { attempt += 1 }
+    expect mapping.owner(hash) == running.owner(attempt_hash(hash, attempt))
+    expect mapping.home(hash) == running.owner(hash)
+  }
+}
+
+test "nothing is remembered of a pause that has ended" (seed: u64) {
+  var mapping = numbered(30), names = copy mapping.live_names()[1..]
+  var rng = random.new(seed)
+  rng.shuffle(edit names)
+  for name in names { _ = mapping.pause(name) }
+  expect mapping.owners().all(owner => owner == "shard-0")
+
+  rng.shuffle(edit names)
+  for name in names { _ = mapping.resume(name) }
+  expect mapping == numbered(30)
+}
+
+test "a paused bucket's keys are shared equally, also among vacancies" {
+  var mapping = numbered(40)
+  for n in 0..29 { _ = mapping.remove("shard-{n * 7 % 40}") }
+  paused = mapping.live_names()[each(0, 5, 10)]
+  _ = mapping.pause(paused)
+
+  var shares = Map<Text, Int>()
+  for n in 0..110_000 {
+    hash = hash_of("{n}")
+    if mapping.home(hash) == paused { shares.increment(mapping.owner(hash)) }
+  }
+
+  // Each share should be 1000, with a standard deviation of 31.
+  expect shares.size == 10 and shares.all((_, share) => 875 <= share <= 1125)
+}
+
+// No key can be found that gets this far, so it's tested by itself.
+test "a key that runs out of attempts would go to the first live bucket" {
+  var mapping = numbered(4)
+  expect mapping.first_live_slot() == 0
+
+  _ = mapping.remove("shard-1")
+  _ = mapping.pause("shard-0")
+  expect mapping.first_live_slot() == 2
+}

@@ -8,18 +8,26 @@ import ./name_runs { SpecRun, name_of, runs_from }
 import ./slots { Vacancy }
 
 pub spec fn snapshot_bytes(version: Int, layout: Layout, changes: [Change]) -> [u8] {
-  sealed(body_bytes(version, layout, changes))
+  sealed(has_pauses(layout, changes), body_bytes(version, layout, changes))
 }
 
+// Whether a bucket is paused in any of a snapshot's versions, which is when it's in format 2.
+pub spec fn has_pauses(layout: Layout, _changes: [Change]) -> Bool { layout.paused.size > 0 }
+
 // Puts the header before a body, and the checksum after it.
-pub spec fn sealed(body: [u8]) -> [u8] {
-  checked = "BKTS".bytes + [1] + body
+pub spec fn sealed(with_pauses: Bool, body: [u8]) -> [u8] {
+  number: u8 = if with_pauses { 2 } else { 1 }
+  checked = "BKTS".bytes + [number] + body
   sum = crc.crc32_of(0, checked)
   checked + [u8.wrap(sum), u8.wrap(sum >> 8), u8.wrap(sum >> 16), u8.wrap(sum >> 24)]
 }
 
 pub spec fn body_bytes(version: Int, layout: Layout, changes: [Change]) -> [u8] {
-  number_bytes(version) + slots_bytes(layout) + runs_bytes(layout.names, 0) + changes_bytes(changes)
+  number_bytes(version)
+    + slots_bytes(layout)
+    + runs_bytes(layout.names, 0)
+    + (if has_pauses(layout, changes) { paused_bytes(layout.paused) } else { [] })
+    + changes_bytes(changes)
 }
 
 pub spec fn number_bytes(number: Int) -> [u8] { leb128.encoding(max(number, 0)) }
@@ -41,6 +49,10 @@ pub spec fn runs_bytes(names: [Text?], slot: Int) -> [u8] {
 
 pub spec fn run_bytes(run: SpecRun) -> [u8] { name_bytes(run.first) + number_bytes(run.followers) }
 
+pub spec fn paused_bytes(paused: [Int]) -> [u8] {
+  number_bytes(paused.size) + paused.flat_map(number_bytes)
+}
+
 pub spec fn changes_bytes(changes: [Change]) -> [u8] {
   number_bytes(changes.size) + changes.flat_map(change_bytes)
 }
@@ -53,6 +65,7 @@ pub spec fn change_bytes(change: Change) -> [u8] {
 pub spec fn fits(layout: Layout, changes: [Change], memory_limit: Int) -> Bool {
   vacancies_memory(layout.vacancies)
       + memory_for(layout.names, layout.names.size)
+      + paused_memory(layout.paused.size)
       + changes_memory(changes)
     <= memory_limit
 }
@@ -68,12 +81,17 @@ pub spec fn memory_for(names: [Text?], slot_count: Int) -> Int {
 
 // What a first version and the changes after it take, whatever snapshot they came from.
 pub spec fn memory_held(layout: Layout, changes: [Change]) -> Int {
-  vacancies_memory(layout.vacancies) + names_memory(layout.names) + changes_memory(changes)
+  vacancies_memory(layout.vacancies)
+    + names_memory(layout.names)
+    + paused_memory(layout.paused.size)
+    + changes_memory(changes)
 }
 
 pub spec fn vacancies_memory(vacancies: [Vacancy]) -> Int { 256 * vacancies.size }
 
 pub spec fn names_memory(names: [Text?]) -> Int { names.sum(name => 160 + 2 * (name?.size else 0)) }
+
+pub spec fn paused_memory(paused_count: Int) -> Int { 64 * paused_count }
 
 pub spec fn changes_memory(changes: [Change]) -> Int {
   changes.sum(change => change_memory(change.name))

@@ -1,4 +1,4 @@
-// Writes and reads snapshots, in the format that FORMAT.md describes.
+// Writes and reads snapshots, in the formats that FORMAT.md describes.
 import crc
 import cursor { Cursor }
 import leb128
@@ -14,12 +14,14 @@ import ./name_runs {
 import ./slots { Slots, Vacancy }
 
 const magic = "BKTS"
-const format_number: u8 = 1
+const format_without_pauses: u8 = 1
+const format_with_pauses: u8 = 2
 const checksum_size = 4
 
 // About how much memory each of these takes at most, apart from the copies of its name.
 const slot_overhead = 160
 const vacancy_overhead = 256
+const paused_overhead = 64
 const change_overhead = 1000
 
 pub type SnapshotError =
@@ -33,7 +35,9 @@ SnapshotError is Shown {
   fn text(self) -> Text {
     match self {
       :not_a_snapshot => "this isn't a snapshot of buckets"
-      :unknown_format(number) => "the snapshot is in format {number}, and not {format_number}"
+      :unknown_format(number) => {
+        "the snapshot is in format {number}, and not {format_without_pauses} or {format_with_pauses}"
+      }
       :damaged => "the snapshot is damaged or cut short"
       :malformed(reason) => "the snapshot is malformed: {reason}"
       :over_memory_limit(limit) => "the snapshot needs more than its memory_limit of {limit} bytes"
@@ -65,11 +69,14 @@ pub spec fn Contents.memory_held(self) -> Int {
 pub fn encode(version: Version, mapping: Mapping, changes: [Change]) -> List<u8> {
   claim result == format.snapshot_bytes(version, mapping.layout(), changes)
 
+  // Clients that only know the first format get it whenever it can say everything.
+  has_pauses = not mapping.paused.is_empty()
   var out = copy magic.bytes
-  out.push(format_number)
+  out.push(if has_pauses { format_with_pauses } else { format_without_pauses })
   leb128.put(edit out, u64(version))
   write_slots(edit out, mapping)
   write_names(edit out, mapping)
+  if has_pauses { write_paused(edit out, mapping) }
   write_changes(edit out, changes)
   out.put_le32(crc.crc32(0, out))
   out
@@ -101,6 +108,14 @@ fn write_names(edit out: List<u8>, mapping: Mapping) {
   }
 }
 
+fn write_paused(edit out: List<u8>, mapping: Mapping) {
+  claim out == old out + format.paused_bytes(mapping.layout().paused)
+
+  paused = mapping.paused_slots()
+  leb128.put(edit out, u64(paused.size))
+  for slot in paused { leb128.put(edit out, u64(slot)) }
+}
+
 fn write_changes(edit out: List<u8>, changes: [Change]) {
   claim out == old out + format.changes_bytes(changes)
 
@@ -130,33 +145,40 @@ pub fn decode(snapshot: [u8], memory_limit: Size) -> Contents fails SnapshotErro
     }
   }
 
-  var input = cursor.new(body_of(snapshot))
-  read_contents(edit input, memory_limit) catch cursor.Error(e) {
+  (has_pauses, body) = unseal(snapshot)
+  var input = cursor.new(body)
+  read_contents(edit input, has_pauses, memory_limit) catch cursor.Error(e) {
     fail SnapshotError.malformed("{e}")
   }
 }
 
-// Checks the header and the checksum, and returns what's between them.
-fn body_of(snapshot: [u8]) -> [u8] fails SnapshotError {
+// Checks the header and the checksum. It returns whether the format has pauses, and the body.
+fn unseal(snapshot: [u8]) -> (Bool, [u8]) fails SnapshotError {
   // It accepts just the bytes that have the right header and checksum.
-  claim if succeeds { snapshot == format.sealed(result) }
-  claim every body: List<u8> {
-    if snapshot == format.sealed(body) { succeeds and result == body }
+  claim if succeeds { snapshot == format.sealed(result.0, result.1) }
+  claim every has_pauses: Bool, body: List<u8> {
+    if snapshot == format.sealed(has_pauses, body) {
+      succeeds and result.0 == has_pauses and result.1 == body
+    }
   }
 
   if not snapshot.starts_with(magic) { fail :not_a_snapshot }
   number = snapshot.get(magic.size) else fail :damaged
-  if number != format_number { fail :unknown_format(number) }
+  if number != format_without_pauses and number != format_with_pauses {
+    fail :unknown_format(number)
+  }
 
   end = snapshot.size - checksum_size
   if end <= magic.size or snapshot.le32(end) != crc.crc32(0, snapshot[..end]) { fail :damaged }
-  snapshot[magic.size + 1..end]
+  (number == format_with_pauses, snapshot[magic.size + 1..end])
 }
 
-fn read_contents(edit input: Cursor, memory_limit: Size) -> Contents {
+fn read_contents(edit input: Cursor, has_pauses: Bool, memory_limit: Size) -> Contents {
   claim if succeeds { result.memory_held() <= memory_limit }
   claim every version: Version, layout: Layout, changes: List<Change> {
-    if layout.is_valid() and old input.rest == format.body_bytes(version, layout, changes) {
+    if layout.is_valid()
+        and has_pauses == format.has_pauses(layout, changes)
+        and old input.rest == format.body_bytes(version, layout, changes) {
       if format.fits(layout, changes, memory_limit) {
         succeeds and result.are(version, layout, changes)
       } else {
@@ -169,7 +191,8 @@ fn read_contents(edit input: Cursor, memory_limit: Size) -> Contents {
   var budget = Budget { limit: memory_limit, left: memory_limit }
   slots = read_slots(edit input, edit budget)
   names = read_names(edit input, slots, edit budget)
-  mapping = Mapping.of(slots, names) catch refusal { fail malformed("{refusal}") }
+  var mapping = Mapping.of(slots, names) catch refusal { fail malformed("{refusal}") }
+  if has_pauses { read_paused(edit input, edit mapping, edit budget) }
   changes = read_changes(edit input, edit budget)
   if not input.is_at_end() { fail malformed("there are bytes left over") }
   Contents { version, mapping, changes }
@@ -350,6 +373,16 @@ fn read_run(edit input: Cursor) -> (List<u8>, Size) {
 
   first = copy input.length_prefixed()
   (first, input.varint_size())
+}
+
+fn read_paused(edit input: Cursor, edit mapping: Mapping, edit budget: Budget) {
+  count = input.varint_size()
+  for _ in 0..count {
+    budget.spend(paused_overhead)
+    slot = input.varint_size()
+    if not mapping.slots.is_live(slot) { fail malformed("slot {slot} isn't there to pause") }
+    _ = mapping.pause(copy mapping.name_in(slot)) catch refusal { fail malformed("{refusal}") }
+  }
 }
 
 fn read_changes(edit input: Cursor, edit budget: Budget) -> List<(Action, Text)> {

@@ -6,8 +6,8 @@ import ./scenarios { Tree, after_toggling, keys, lookups, toggle }
 fn numbered(count: Size) -> Buckets { Buckets.new(List.filled_by(count, n => "shard-{n}")) }
 
 // Wraps a body in a header and a checksum, as a faulty or hostile writer would.
-fn sealed(body: [u8]) -> List<u8> {
-  var out = concat(["BKTS", [1], body])
+fn sealed(body: [u8], format_number: u8 = 1) -> List<u8> {
+  var out = concat(["BKTS", [format_number], body])
   out.put_le32(crc.crc32(0, out))
   out
 }
@@ -59,6 +59,17 @@ test "the bytes of a small snapshot" {
     == sealed([0, 4, 0, 2, 'n', '8', 2, 3, 'a', 's', 'h', 0, 1, '-', 2, 'n', '9'])
 }
 
+test "paused buckets are written in format 2, lowest first" {
+  var mapping = Mapping.new(["n8", "n9", "n10", "ash"])
+  for name in ["ash", "n9"] { _ = mapping.pause(name) }
+  bytes = encode(2, mapping, [])
+  expect bytes == sealed([2, 4, 0, 2, 'n', '8', 2, 3, 'a', 's', 'h', 0, 2, 1, 3, 0], 2)
+
+  needed = 4 * 160 + 2 * (2 + 2 + 3 + 3) + 2 * 64
+  expect decode(bytes, needed).mapping == mapping
+  expect decode(bytes, needed - 1) fails :over_memory_limit(_)
+}
+
 // A snapshot of the buckets "1" and "2".
 fn two_buckets_in(version: Version, changes: [u8]) -> List<u8> {
   var body = List<u8>()
@@ -106,7 +117,8 @@ test "other data and later formats are refused" {
   expect Buckets.from_snapshot("") fails :not_a_snapshot
   expect Buckets.from_snapshot("<html>") fails :not_a_snapshot
   expect Buckets.from_snapshot("BKTS") fails :damaged
-  expect Buckets.from_snapshot(concat(["BKTS", [2]])) fails :unknown_format(2)
+  expect Buckets.from_snapshot(concat(["BKTS", [3]])) fails :unknown_format(3)
+  expect Buckets.from_snapshot(concat(["BKTS", [0]])) fails :unknown_format(0)
 }
 
 fn message_for(snapshot: [u8]) -> Text {
@@ -116,7 +128,7 @@ fn message_for(snapshot: [u8]) -> Text {
 
 test "a refusal says what's wrong with the snapshot" {
   expect message_for("<html>") == "this isn't a snapshot of buckets"
-  expect message_for(concat(["BKTS", [2]])) == "the snapshot is in format 2, and not 1"
+  expect message_for(concat(["BKTS", [3]])) == "the snapshot is in format 3, and not 1 or 2"
   expect message_for("BKTS") == "the snapshot is damaged or cut short"
   expect message_for(sealed([0, 3, 1, 3]))
     == "the snapshot is malformed: slot 3 isn't there to remove"
@@ -124,10 +136,12 @@ test "a refusal says what's wrong with the snapshot" {
     == "the snapshot needs more than its memory_limit of 1000 bytes"
 }
 
-fn fault_in(body: [u8]) -> Text {
-  _ = Buckets.from_snapshot(sealed(body)) catch :malformed(reason) { return reason }
+fn fault_of(snapshot: [u8]) -> Text {
+  _ = Buckets.from_snapshot(snapshot) catch :malformed(reason) { return reason }
   "none"
 }
+
+fn fault_in(body: [u8]) -> Text { fault_of(sealed(body)) }
 
 test fault_in {
   [0, 2, 0, 1, '1', 1, 0]                          => "none"
@@ -145,6 +159,21 @@ test fault_in {
   [0, 2, 0, 1, '1', 1, 1, '?', 1, '2']             => "a change is of an unknown kind"
   [0, 2, 0, 1, '1', 1, 1, '-', 1, '3']             => `there's no bucket named "3"`
   [0, 1, 0, 1, '1', 0, 1, '-', 1, '1']             => "there has to be at least one bucket"
+}
+
+// The slots are "1", a vacancy, "3" and "4".
+fn fault_in_pauses(rest: [u8]) -> Text {
+  fault_of(sealed(concat([[0, 4, 1, 1, 1, '1', 3], rest]), 2))
+}
+
+test fault_in_pauses {
+  [0, 0]          => "none"
+  [2, 0, 3, 0]    => "none"
+  [2, 3, 0, 0]    => "none"
+  [1, 1, 0]       => "slot 1 isn't there to pause"
+  [1, 4, 0]       => "slot 4 isn't there to pause"
+  [2, 2, 2, 0]    => `the bucket named "3" is already paused`
+  [3, 0, 2, 3, 0] => "there has to be at least one bucket"
 }
 
 test "a small snapshot can't take more memory than it's allowed" {
@@ -235,7 +264,7 @@ test "a snapshot stays near any limit" (bulk: Bulk, size: BulkSize, padding: Pad
 // Random bytes would stop at the checksum, so this edits a real body and seals it again.
 test "whatever passes as a snapshot is a sound mapping" (past: [Tree], at: u8, byte: u8) {
   service = after_toggling(past)
-  var body = copy body_of(service.snapshot_since(service.version() / 2))
+  var body = copy unseal(service.snapshot_since(service.version() / 2)).1
   body[Int(at) % body.size] = byte
   buckets = Buckets.from_snapshot(sealed(body), memory_limit: 100_000) catch _ { return }
 

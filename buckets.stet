@@ -3,6 +3,7 @@
 //     var shards = Buckets.new(["ash", "birch", "cedar"])
 //     shards.remove("birch")  // Only birch's keys move.
 //     shards.add("birch")  // They all move back.
+//     shards.pause("ash")  // It keeps its place, and gets its keys back whenever it's resumed.
 //     shard = shards.lookup("user:42")
 
 pub module
@@ -12,7 +13,7 @@ part proved
 import system
 import ./core/format
 import ./core/hashing { hash_of, max_slots }
-import ./core/history { Change, History, Stop }
+import ./core/history { Change, Effect, History, Stop }
 import ./core/layout { Layout }
 import ./core/mapping { Mapping, only_one_buckets_keys_differ }
 import ./core/snapshot
@@ -20,7 +21,7 @@ import ./core/snapshot
 // Why a change was refused. A refused change leaves everything as it was.
 pub type Refusal = mapping.Refusal
 
-// Versions start at 0, and each bucket that's added or removed makes the next one.
+// Versions start at 0, and each bucket that's added, removed, paused or resumed makes the next one.
 pub type Version = history.Version
 
 // A key's `bucket` from `first_version` to `last_version`, including both.
@@ -32,7 +33,7 @@ pub type UnknownVersion = history.UnknownVersion
 // Why a snapshot couldn't be read.
 pub type SnapshotError = snapshot.SnapshotError
 
-// One or more named buckets, which share all the keys equally.
+// Named buckets, of which one or more are live. The live ones share all the keys equally.
 pub type Buckets {
   current: Mapping,
   past: History,
@@ -72,8 +73,21 @@ pub fn Buckets.lookup(self, key: [u8]) -> Str {
   @current.owner(hash_of(key))
 }
 
+// Returns the bucket that would own a key if none were paused. If that's live, it does own the key.
+pub fn Buckets.home(self, key: [u8]) -> Str {
+  from self
+
+  claim @has(result) or @is_paused(result)
+  claim if @has(result) { @lookup(key) == result }
+  claim never panics
+  claim terminates
+
+  @current.home(hash_of(key))
+}
+
 // Adds a bucket, whether it's new or returning. It takes the place of the bucket that was removed
-// last, if that's still vacant, so buckets that return in reverse order get their own keys back.
+// last, if that's still vacant, so buckets that return in reverse order get their own keys back. It
+// never takes a paused bucket's place.
 pub fn Buckets.add(edit self, name: Str) fails Refusal {
   // Keys only move into the added bucket.
   claim every key: List<u8> {
@@ -104,7 +118,7 @@ pub fn Buckets.add(edit self, name: Str) fails Refusal {
   }
 }
 
-// Removes any bucket but the only one, and shares its keys equally among the others.
+// Removes any live bucket but the only one, and shares its keys equally among the others.
 pub fn Buckets.remove(edit self, name: Str) fails Refusal {
   // Only the removed bucket's keys move.
   claim every key: List<u8> {
@@ -135,19 +149,29 @@ pub fn Buckets.remove(edit self, name: Str) fails Refusal {
   }
 }
 
+// Shares a live bucket's keys equally among the other live ones, until it's resumed. It keeps its
+// name and its place.
+pub fn Buckets.pause(edit self, name: Str) fails Refusal { @apply(:pause, name) }
+
+// Makes a paused bucket live again. Whatever has happened since, each key is then where it would be
+// if this bucket had never been paused.
+pub fn Buckets.resume(edit self, name: Str) fails Refusal { @apply(:resume, name) }
+
 fn Buckets.apply(edit self, action: history.Action, name: Str) fails Refusal {
   if @past.is_full() { fail :out_of_versions }
 
   slot_count_before = @current.slots.count
-  vacancy = match action {
-    :add => @current.add(name)
-    :remove => @current.remove(name)
+  effect: Effect = match action {
+    :add => :added(@current.add(name))
+    :remove => :removed(@current.remove(name))
+    :pause => :paused(@current.pause(name))
+    :resume => :resumed(@current.resume(name))
   }
 
-  @past.record(Change { action, name, vacancy, slot_count_before }, proof_only(@current.layout()))
+  @past.record(Change { name, effect, slot_count_before }, proof_only(@current.layout()))
 }
 
-// Returns whether a bucket is live.
+// Returns whether a bucket is live, which a paused one isn't.
 pub fn Buckets.has(self, name: Str) -> Bool {
   claim never panics
   claim terminates
@@ -155,16 +179,18 @@ pub fn Buckets.has(self, name: Str) -> Bool {
   @current.has(name)
 }
 
+pub spec fn Buckets.is_paused(self, name: Str) -> Bool { @current.is_paused(name) }
+
 // Returns how many buckets are live.
 pub fn Buckets.count(self) -> Int {
   claim never panics
   claim terminates
 
-  @current.slots.live_count()
+  @current.live_count()
 }
 
-// Lists the live buckets. Once there's been a removal, these names aren't enough to rebuild the
-// mapping, so send a snapshot.
+// Lists the live buckets. Once there's been a removal or a pause, these names aren't enough to
+// rebuild the mapping, so send a snapshot.
 pub fn Buckets.names(self) -> List<Text> {
   // It has each live bucket once, and `count` says how many that is.
   claim every name: Text { result.has(name) == @has(name) }
@@ -174,6 +200,16 @@ pub fn Buckets.names(self) -> List<Text> {
   claim terminates
 
   @current.live_names()
+}
+
+// Lists the paused buckets, in the order that `names` would if they were live.
+pub fn Buckets.paused(self) -> List<Text> {
+  claim every name: Text { result.has(name) == @is_paused(name) }
+  claim result.all_distinct(name => name)
+  claim never panics
+  claim terminates
+
+  @current.paused_names()
 }
 
 pub fn Buckets.version(self) -> Version {
@@ -196,15 +232,15 @@ fn Buckets.kept(self, version: Int) -> Version fails UnknownVersion {
   fail UnknownVersion { asked: version, oldest: @oldest, latest: @version() }
 }
 
-// Returns what `lookup` returned in a version. That bucket may have been removed since.
+// Returns what `lookup` returned in a version. That bucket may have been removed or paused since.
 pub fn Buckets.owner_at(self, key: [u8], version: Int) -> Text fails UnknownVersion {
   claim succeeds == (@oldest_version() <= version <= @version())
   claim if succeeds { @past.owner_in(version, hash_of(key)) == result }
   claim never panics
   claim terminates
 
-  var trail = List<Stop>()
-  @past.tenure_from(@current, hash_of(key), @kept(version), edit trail).bucket
+  var trails = List<List<Stop>>()
+  @past.tenure_from(@current, hash_of(key), @kept(version), edit trails).bucket
 }
 
 // Lists a key's owners from the oldest version that's kept to the current one. Beyond one lookup,
@@ -224,12 +260,10 @@ pub fn Buckets.owners(self, key: [u8]) -> List<Tenure> {
   claim terminates
 
   hash = hash_of(key)
-  var tenures = List<Tenure>(), trail = List<Stop>(), version = @oldest_version()
+  var tenures = List<Tenure>(), trails = List<List<Stop>>(), version = @oldest_version()
   loop {
     invariant (tenures.first()?.first_version else version) == @oldest_version()
-    invariant if tenures.last() is some(last) {
-      last.last_version + 1 == version and @past.owner_in(version, hash) != last.bucket
-    }
+    invariant if tenures.last() is some(last) { last.last_version + 1 == version }
 
     invariant every at in 1..tenures.size {
       tenures[at].first_version == tenures[at - 1].last_version + 1
@@ -238,16 +272,22 @@ pub fn Buckets.owners(self, key: [u8]) -> List<Tenure> {
 
     decreases @version() - version
 
-    tenure = @past.tenure_from(@current, hash, version, edit trail)
+    tenure = @past.tenure_from(@current, hash, version, edit trails)
     last_version = tenure.last_version
-    tenures.push(tenure)
+    if edit tenures.last() is some(last) and last.bucket == tenure.bucket {
+      last.last_version = last_version
+    } else {
+      tenures.push(tenure)
+    }
+
     if last_version == @version() { return tenures }
     version = last_version + 1
   }
 }
 
 // Forgets the versions before this one. Their memory is freed in batches, so it's cheap on average
-// to call this after every change. It doesn't affect lookups, or what a returning bucket gets.
+// to call this after every change. It doesn't affect lookups, what's paused, or what a returning
+// bucket gets.
 pub fn Buckets.forget_before(edit self, version: Int) fails UnknownVersion {
   claim identical(@current, old @current) and @version() == old @version()
   claim fails == (version > @version())

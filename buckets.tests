@@ -1,30 +1,31 @@
-import ./core/scenarios { Tree, after_toggling, keys, lookups, six_trees, toggle }
+import ./core/scenarios { Event, Tree, after_events, happen, keys, lookups, six_trees }
 
-test "every lookup returns a bucket that was added and not removed" (trees: List<Tree>) {
+test "every lookup returns a bucket that's neither removed nor paused" (events: List<Event>) {
   var buckets = six_trees(), live = Set.of(buckets.names())
-  for tree in trees {
-    if not toggle(edit buckets, tree.name) { continue }
-    if live.has(tree.name) { live.swap_remove(tree.name) } else { live.add(tree.name) }
+  for event in events {
+    if not happen(edit buckets, event) { continue }
+    name = event.bucket()
+    if live.has(name) { live.swap_remove(name) } else { live.add(name) }
 
     expect Set.of(buckets.names()) == live and buckets.count() == live.size
     expect lookups(buckets).all(owner => live.has(owner))
   }
 }
 
-test "keys only move out of a removed bucket, or into an added one" (trees: List<Tree>) {
+test "keys only move out of a bucket that goes, or into one that comes" (events: List<Event>) {
   var buckets = six_trees()
-  for tree in trees {
+  for event in events {
     before = lookups(buckets)
-    _ = toggle(edit buckets, tree.name)
+    _ = happen(edit buckets, event)
     for at, now in lookups(buckets) {
       if now == before[at] { continue }
-      expect tree.name == if buckets.has(tree.name) { now } else { before[at] }
+      expect event.bucket() == if buckets.has(event.bucket()) { now } else { before[at] }
     }
   }
 }
 
-test "restoring in reverse order brings back each mapping" (past: List<Tree>, trees: List<Tree>) {
-  var buckets = after_toggling(past), removals = List<(Tree, List<Text>)>()
+test "restoring in reverse order brings back each mapping" (past: List<Event>, trees: List<Tree>) {
+  var buckets = after_events(past), removals = List<(Tree, List<Text>)>()
   for tree in trees {
     if not buckets.has(tree.name) or buckets.count() == 1 { continue }
     removals.push((tree, lookups(buckets)))

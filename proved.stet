@@ -40,6 +40,14 @@ fn change_both(edit a: Buckets, edit b: Buckets, action: history.Action, name: S
         }
       }
     }
+    :pause => {
+      a.pause(name) catch _ {}
+      b.pause(name) catch _ {}
+    }
+    :resume => {
+      a.resume(name) catch _ {}
+      b.resume(name) catch _ {}
+    }
   }
 }
 

@@ -12,7 +12,9 @@ pub spec fn snapshot_bytes(version: Int, layout: Layout, changes: [Change]) -> [
 }
 
 // Whether a bucket is paused in any of a snapshot's versions, which is when it's in format 2.
-pub spec fn has_pauses(layout: Layout, _changes: [Change]) -> Bool { layout.paused.size > 0 }
+pub spec fn has_pauses(layout: Layout, changes: [Change]) -> Bool {
+  layout.paused.size > 0 or changes.any(change => change.action() is :pause | :resume)
+}
 
 // Puts the header before a body, and the checksum after it.
 pub spec fn sealed(with_pauses: Bool, body: [u8]) -> [u8] {
@@ -58,7 +60,13 @@ pub spec fn changes_bytes(changes: [Change]) -> [u8] {
 }
 
 pub spec fn change_bytes(change: Change) -> [u8] {
-  kind: u8 = if change.action == :add { '+' } else { '-' }
+  kind: u8 = match change.action() {
+    :add => '+'
+    :remove => '-'
+    :pause => 'p'
+    :resume => 'r'
+  }
+
   [kind] + name_bytes(change.name)
 }
 

@@ -1,11 +1,12 @@
 // The changes that led to the current mapping, indexed so that a lookup can see past them.
 //
 // No old mapping is stored. The first change to a slot or a seat since some version says
-// what it held in that version, and if there's none, the current mapping does.
+// what it held in that version, and if there's none, the current mapping does. The same goes for
+// whether a slot was paused.
 
 part history_proofs
 
-import ./hashing { Count, jump, pick_seat }
+import ./hashing { Count, attempt_hash, jump, max_attempts, pick_seat }
 import ./layout { Layout, is_rising }
 import ./mapping { Mapping }
 import ./model
@@ -13,33 +14,47 @@ import ./slots { Vacancy }
 
 pub type Version = Int where 0 <= it
 
-pub type Action = add | remove
+pub type Action = add | remove | pause | resume
 
-pub data Change {
-  action: Action,
-  name: Text,
-  vacancy: Vacancy,  // The one that it made or filled.
-  slot_count_before: Count,
+// What an action did. It holds the vacancy that was filled or made, or else the bucket's slot.
+pub type Effect = added(Vacancy) | removed(Vacancy) | paused(Int) | resumed(Int)
+
+pub data Change { name: Text, effect: Effect, slot_count_before: Count }
+
+pub fn Change.action(self) -> Action {
+  match @effect {
+    :added(_) => :add
+    :removed(_) => :remove
+    :paused(_) => :pause
+    :resumed(_) => :resume
+  }
 }
 
 // Whether this change turns one layout into the other.
 pub spec fn Change.turns(self, before: Layout, after: Layout) -> Bool {
-  @slot_count_before == before.names.size and match @action {
-    :add => after.is_after_adding(before, @name) and before.is_next_vacancy(@vacancy)
-    :remove => before.is_after_adding(after, @name) and after.is_next_vacancy(@vacancy)
+  @slot_count_before == before.names.size and match @effect {
+    :added(vacancy) => after.is_after_adding(before, @name) and before.is_next_vacancy(vacancy)
+    :removed(vacancy) => before.is_after_adding(after, @name) and after.is_next_vacancy(vacancy)
+    :paused(slot) => after.is_after_pausing(before, @name) and before.name_in(slot) == @name
+    :resumed(slot) => before.is_after_pausing(after, @name) and before.name_in(slot) == @name
   }
 }
 
-// Whether adding or removing this bucket takes one layout to the other.
+// Whether an action on this bucket takes one layout to the other.
 pub spec fn leads_to(before: Layout, action: Action, name: Text, after: Layout) -> Bool {
   after.is_valid() and match action {
     :add => after.is_after_adding(before, name)
     :remove => before.is_after_adding(after, name)
+    :pause => after.is_after_pausing(before, name)
+    :resume => before.is_after_pausing(after, name)
   }
 }
 
 // A run of versions in which a key had the same owner. It includes both ends.
 pub data Tenure { bucket: Text, first_version: Version, last_version: Version }
+
+// The bucket that's a hash's home until `last_version`, whether or not it's paused.
+type Stay { slot: Int, bucket: Text, last_version: Version }
 
 // A slot that a key's lookup gets to, by a way that stays the same until `last_version`.
 pub type Stop {
@@ -63,9 +78,11 @@ pub type History {
   // The mapping as it was in each version. Only proofs see these, and a build drops them.
   pub readonly layouts: ProofOnly<List<Layout>>,
 
-  // These list the versions at which a change was made to each slot and each seat, in order.
+  // These list the versions at which an addition or a removal changed each slot and each seat, and
+  // at which each slot was paused or resumed, in order.
   versions_by_slot: Map<Int, List<Version>> = Map(),
   versions_by_seat: Map<Int, List<Version>> = Map(),
+  pauses_by_slot: Map<Int, List<Version>> = Map(),
 } where changes.size <= Int.max_value() - oldest
   claim @layouts.size == @changes.size + 1
   claim every layout in @layouts { layout.is_valid() }
@@ -75,6 +92,9 @@ pub type History {
   }
   claim every seat: Int {
     (@versions_by_seat.get(seat) else []) == versions_touching(@oldest, @changes, :seat(seat))
+  }
+  claim every slot: Int {
+    (@pauses_by_slot.get(slot) else []) == versions_touching(@oldest, @changes, :pause_of(slot))
   }
 
 pub fn History.new(oldest: Version, layout: ProofOnly<Layout>) -> History {
@@ -117,13 +137,18 @@ pub fn History.record(edit self, take change: Change, after: ProofOnly<Layout>) 
   claim @layouts == old @layouts + [after]
 
   version = @latest()
-  Vacancy { slot, seat, survivors, .. } = change.vacancy
-  @versions_by_slot.get_or_insert(slot, []).push(version)
-  @versions_by_seat.get_or_insert(seat, []).push(version)
+  match change.effect {
+    :added(vacancy) | :removed(vacancy) => {
+      Vacancy { slot, seat, survivors, .. } = vacancy
+      @versions_by_slot.get_or_insert(slot, []).push(version)
+      @versions_by_seat.get_or_insert(seat, []).push(version)
 
-  // A removal also takes away the last seat.
-  if change.action == :remove and seat != survivors {
-    @versions_by_seat.get_or_insert(survivors, []).push(version)
+      // A removal also takes away the last seat.
+      if change.action() == :remove and seat != survivors {
+        @versions_by_seat.get_or_insert(survivors, []).push(version)
+      }
+    }
+    :paused(slot) | :resumed(slot) => @pauses_by_slot.get_or_insert(slot, []).push(version)
   }
 
   @changes.push(change)
@@ -161,15 +186,17 @@ pub fn History.mapping_at(self, current: Mapping, version: Version) -> Mapping {
   for at, change in reverse @changes_since(version) {
     invariant mapping.layout() == @layout_in(version + at)
 
-    _ = match change.action {
-      :add => mapping.remove(change.name)
-      :remove => mapping.add(change.name)
+    match change.action() {
+      :add => _ = mapping.remove(change.name)
+      :remove => _ = mapping.add(change.name)
+      :pause => _ = mapping.resume(change.name)
+      :resume => _ = mapping.pause(change.name)
     } catch _ {
       panic("the latest change can always be undone")
     }
 
     spec (before, after) = (@layout_in(version + at), @layout_in(version + at + 1))
-    proof if change.action == :add {
+    proof if change.action() == :add {
       layout.removing_has_one_outcome(after, change.name, before, mapping.layout())
     } else {
       layout.adding_has_one_outcome(after, change.name, before, mapping.layout())
@@ -180,26 +207,70 @@ pub fn History.mapping_at(self, current: Mapping, version: Version) -> Mapping {
 }
 
 // Returns who owned a hash in a version, and for how long after that. `current` has to be the
-// mapping of the latest version. `trail` starts empty, and collects the vacant slots that the key
-// passes, so that the search for its next tenure can carry on from them.
+// mapping of the latest version. `trails` starts empty, and gets a trail for each attempt.
 pub fn History.tenure_from(
   self,
   current: Mapping,
   hash: u64,
   version: Version,
-  edit trail: List<Stop>,
+  edit trails: List<List<Stop>>,
 ) -> Tenure {
+  require @oldest <= version <= @latest()
+  proved require @ends_with(current)
+  claim result.first_version == version and result.last_version <= @latest()
+  claim @is_true(result, hash)
+
+  var last_version = @latest()
+  for attempt in 0..max_attempts {
+    if attempt == trails.size { trails.push([]) }
+    stay = @home_from(current, attempt_hash(hash, attempt), version, edit trails[attempt])
+    (is_paused, unchanged_until) = @pause_from(current, stay.slot, version)
+    last_version = min(last_version, min(stay.last_version, unchanged_until))
+    if not is_paused {
+      return Tenure { bucket: stay.bucket, first_version: version, last_version }
+    }
+  }
+
+  // No key is expected to get this far, so it's done the plain way, a version at a time.
+  bucket = copy @mapping_at(current, version).owner(hash)
+  Tenure { bucket, first_version: version, last_version: version }
+}
+
+// Returns whether a slot was paused in a version, and the last version before that changed.
+fn History.pause_from(self, current: Mapping, slot: Int, version: Version) -> (Bool, Version) {
+  changed_at =
+    next_change(@pauses_by_slot, slot, version) else return (current.paused.has(slot), @latest())
+
+  (@change_at(changed_at).action() == :resume, changed_at)
+}
+
+// Returns a hash's home in a version, and how long it stayed there. `trail` starts empty, and
+// collects the vacant slots that the hash passes, so that the search for its next home can carry on
+// from them.
+fn History.home_from(
+  self,
+  current: Mapping,
+  hash: u64,
+  version: Version,
+  edit trail: List<Stop>,
+) -> Stay {
   require @oldest <= version <= @latest()
   proved require @ends_with(current) and @is_trail(trail, hash, version)
   claim @is_trail(trail, hash, result.last_version + 1)
-  claim result.first_version == version and result.last_version <= @latest()
-  claim @is_true(result, hash) and @owner_in(result.last_version + 1, hash) != result.bucket
+  claim version <= result.last_version <= @latest()
+  claim every later in version..=result.last_version {
+    @layout_in(later).home_slot(hash) == result.slot
+      and @layout_in(later).home(hash) == result.bucket
+  }
 
-  tenure = @follow_key(current, hash, version, edit trail)
-  proof @trail_lasts(trail, hash, version, tenure.last_version + 1)
-  proof @key_stays(hash, version, tenure.last_version)
-  proof if tenure.last_version < @latest() { @change_moves_key(hash, tenure.last_version) }
-  tenure
+  claim result.last_version == @latest()
+    or @layout_in(result.last_version + 1).home(hash) != result.bucket
+
+  stay = @follow_key(current, hash, version, edit trail)
+  proof @trail_lasts(trail, hash, version, stay.last_version + 1)
+  proof @key_stays(hash, version, stay.last_version)
+  proof if stay.last_version < @latest() { @change_moves_key(hash, stay.last_version) }
+  stay
 }
 
 // Looks a hash up as `Slots.owner` did in a version, and notes the first change that affects that.
@@ -209,15 +280,15 @@ fn History.follow_key(
   hash: u64,
   version: Version,
   edit trail: List<Stop>,
-) -> Tenure {
+) -> Stay {
   spec then = @layout_in(version)
 
   require @oldest <= version <= @latest()
   proved require @ends_with(current) and @is_trail(trail, hash, version)
   claim terminates
   claim @is_trail(trail, hash, version)
-  claim result.first_version == version and version <= result.last_version <= @latest()
-  claim then.owner(hash) == result.bucket
+  claim version <= result.last_version <= @latest()
+  claim then.home_slot(hash) == result.slot and then.home(hash) == result.bucket
   claim @leaves_alone(hash, version, result.last_version)
   claim result.last_version == @latest()
     or then.depends_on(hash, @changed_slot(result.last_version))
@@ -252,7 +323,7 @@ fn History.follow_key(
 
     changed_at = @next_slot_change(slot, version) else {
       next_slot = current.slots.redirect(hash, slot)
-        else return Tenure { bucket: current.name_in(slot), first_version: version, last_version }
+        else return Stay { slot, bucket: current.name_in(slot), last_version }
 
       trail.push(Stop { slot, last_version, done: proof_only(reached) })
       slot = next_slot
@@ -263,17 +334,15 @@ fn History.follow_key(
     change = @change_at(changed_at)
     prove change.turns(@layout_in(changed_at), @layout_in(changed_at + 1))
     prove @layout_in(changed_at).is_valid() and @layout_in(changed_at + 1).is_valid()
-    if change.action == :remove {
-      return Tenure { bucket: change.name, first_version: version, last_version }
-    }
+    :added(vacancy) = change.effect else return Stay { slot, bucket: change.name, last_version }
 
     // The slot was vacant. Vacancies are filled in reverse order, so the seats were the same just
     // before this one was filled as just after it was made.
-    prove model.survivors_of(then.vacancies, slot) == Int(change.vacancy.survivors)
-    prove change.vacancy.survivors == @layout_in(changed_at).seat_count()
+    prove model.survivors_of(then.vacancies, slot) == Int(vacancy.survivors)
+    prove vacancy.survivors == @layout_in(changed_at).seat_count()
     prove then.vacancies[..done] == @layout_in(changed_at).vacancies
     trail.push(Stop { slot, last_version, done: proof_only(reached) })
-    slot = @occupant(current, pick_seat(hash, slot, change.vacancy.survivors), changed_at)
+    slot = @occupant(current, pick_seat(hash, slot, vacancy.survivors), changed_at)
   }
 }
 
@@ -313,8 +382,11 @@ fn History.occupant(self, current: Mapping, seat: Int, version: Version) -> Int 
     else return current.slots.occupant(seat, current.slots.live_count())
 
   prove @layout_in(changed_at).is_valid() and @layout_in(changed_at + 1).is_valid()
-  Change { action, vacancy, .. } = @change_at(changed_at)
-  if action == :remove and seat == vacancy.seat { vacancy.slot } else { vacancy.substitute }
+  match @change_at(changed_at).effect {
+    :removed(vacancy) if seat == vacancy.seat => vacancy.slot
+    :removed(vacancy) | :added(vacancy) => vacancy.substitute
+    :paused(_) | :resumed(_) => panic("a pause changes no seat")
+  }
 }
 
 // Returns the change that turned a version into the next one.

@@ -1,7 +1,7 @@
 import random
 import tasks
 import ../buckets { Buckets }
-import ./scenarios { Tree, keys, lookups, six_trees, toggle }
+import ./scenarios { Event, happen, keys, lookups, numbered, six_trees, toggle }
 
 fn extend_tenures(edit tenures: List<Tenure>, bucket: Str, version: Version) {
   if edit tenures.last() is some(last) and last.bucket == bucket {
@@ -26,13 +26,13 @@ fn check_past(buckets: Buckets, seen: [List<Text>]) {
   }
 }
 
-type Step = toggle(Tree) | keep_last(u8)
+type Step = event(Event) | keep_last(u8)
 
 test "past owners are what lookups returned at the time" (steps: List<Step>) {
   var buckets = six_trees(), seen: List<List<Text>> = [lookups(buckets)], oldest = 0
   for step in steps {
     match step {
-      :toggle(tree) => if toggle(edit buckets, tree.name) { seen.push(lookups(buckets)) }
+      :event(event) => if happen(edit buckets, event) { seen.push(lookups(buckets)) }
       :keep_last(count) => {
         buckets.forget_before(buckets.version() - Int(count))
         oldest = max(oldest, seen.size - 1 - Int(count))
@@ -106,8 +106,6 @@ test "a bucket gets its keys back after its removal is forgotten" {
   buckets.add("birch")
   expect lookups(buckets) == lookups(six_trees())
 }
-
-fn numbered(count: Size) -> Buckets { Buckets.new(List.filled_by(count, n => "shard-{n}")) }
 
 // A test counts CPU time in steps, so these limits don't depend on the machine or its load.
 fn cpu_for(calls: Int) -> tasks.Limits { tasks.Limits { cpu: :total(5us * calls) } }

@@ -1,16 +1,20 @@
 // Why the history's indexes give the right answers. This is only for proofs.
 part of history
 
-spec type Place = slot(Int) | seat(Int)
+spec type Place = slot(Int) | seat(Int) | pause_of(Int)
 
 spec fn Change.touches(self, place: Place) -> Bool {
-  match place {
-    :slot(slot) => slot == @vacancy.slot
-    :seat(seat) => seat == @vacancy.seat or (@action == :remove and seat == @vacancy.survivors)
+  match @effect {
+    :added(vacancy) | :removed(vacancy) => match place {
+      :slot(slot) => slot == vacancy.slot
+      :seat(seat) => seat == vacancy.seat or (@action() == :remove and seat == vacancy.survivors)
+      :pause_of(_) => false
+    }
+    :paused(slot) | :resumed(slot) => place == :pause_of(slot)
   }
 }
 
-// The versions at which a change was made to a slot or a seat.
+// The versions at which a change was made to a place.
 spec fn versions_touching(oldest: Int, changes: [Change], place: Place) -> [Int] {
   claim every version in result {
     oldest <= version < oldest + changes.size and changes[version - oldest].touches(place)
@@ -27,10 +31,14 @@ spec fn versions_touching(oldest: Int, changes: [Change], place: Place) -> [Int]
   if last.touches(place) { before + [oldest + changes.size - 1] } else { before }
 }
 
+// The slot that was filled or vacated. A pause or a resume gives -1, which no lookup depends on.
 spec fn History.changed_slot(self, version: Int) -> Int {
   require @oldest <= version < @latest()
 
-  @changes[version - @oldest].vacancy.slot
+  match @changes[version - @oldest].effect {
+    :added(vacancy) | :removed(vacancy) => vacancy.slot
+    :paused(_) | :resumed(_) => -1
+  }
 }
 
 // Whether the changes from `first` up to `last` leave alone the slots that a key then depended on.
@@ -103,14 +111,14 @@ proof fn History.stop_lasts(self, stop: Stop, hash: u64, first: Int, last: Int) 
   @slot_stays(stop.slot, first, last)
 }
 
-// A key keeps its owner until the first change to a slot that it depends on, and no longer.
+// A key keeps its home until the first change to a slot that it depends on, and no longer.
 proof fn History.key_stays(self, hash: u64, first: Int, last: Int) {
   spec start = @layout_in(first)
 
   require @oldest <= first <= last <= @latest(), @leaves_alone(hash, first, last)
   decreases last - first
 
-  claim every version in first..=last { @layout_in(version).owner(hash) == start.owner(hash) }
+  claim every version in first..=last { @layout_in(version).home(hash) == start.home(hash) }
   claim every slot: Int {
     @layout_in(last).depends_on(hash, slot) == start.depends_on(hash, slot)
   }
@@ -126,17 +134,18 @@ proof fn History.change_moves_key(self, hash: u64, version: Int) {
 
   require @oldest <= version < @latest()
 
-  claim (before.owner(hash) != after.owner(hash)) == before.depends_on(hash, @changed_slot(version))
-  claim if before.owner(hash) == after.owner(hash) {
+  claim (before.home(hash) != after.home(hash)) == before.depends_on(hash, @changed_slot(version))
+  claim if before.home(hash) == after.home(hash) {
     every slot: Int {
       before.depends_on(hash, slot) == after.depends_on(hash, slot)
     }
   }
 
   change = @changes[version - @oldest]
-  match change.action {
+  match change.action() {
     :add => layout.what_moves_a_key(after, before, change.name, hash)
     :remove => layout.what_moves_a_key(before, after, change.name, hash)
+    :pause | :resume => {}
   }
 }
 
@@ -182,9 +191,10 @@ proof fn History.slot_stays(self, slot: Int, first: Int, last: Int) {
     @slot_stays(slot, first, last - 1)
     (before, after) = (@layout_in(last - 1), @layout_in(last))
     change = @changes[last - 1 - @oldest]
-    match change.action {
+    match change.action() {
       :add => layout.other_slots_are_shared(after, before, change.name, slot)
       :remove => layout.other_slots_are_shared(before, after, change.name, slot)
+      :pause | :resume => {}
     }
   }
 }

@@ -118,12 +118,14 @@ pub spec fn Layout.is_after_adding(self, smaller: Layout, name: Text) -> Bool {
     }
 }
 
-// Whether this layout is `running` with the bucket in one more slot paused. Resuming a bucket is
-// the same relation backward.
-pub spec fn Layout.is_after_pausing(self, running: Layout, slot: Int) -> Bool {
-  running.is_live(slot)
+// Whether this layout is `running` with one more bucket paused. Resuming a bucket is the same
+// relation backward.
+pub spec fn Layout.is_after_pausing(self, running: Layout, name: Text) -> Bool {
+  slot = running.names.find(some(name)) else return false
+  not running.paused.has(slot)
     and @names == running.names
     and @vacancies == running.vacancies
+    and @paused.size == running.paused.size + 1
     and every other: Int {
       @paused.has(other) == (other == slot or running.paused.has(other))
     }

@@ -212,7 +212,7 @@ pub fn Mapping.pause(edit self, name: Str) -> Int fails Refusal {
   claim fails == (not (old self).has(name) or (old self).live_count() == 1)
   claim if fails { identical(self, old self) }
   claim if succeeds {
-    @layout().is_after_pausing(old @layout(), result) and @names[result] == name
+    @layout().is_after_pausing(old @layout(), name) and @names[result] == name
   }
 
   slot = @slot_by_name.get(name) else fail :not_live(name)
@@ -228,7 +228,7 @@ pub fn Mapping.resume(edit self, name: Str) -> Int fails Refusal {
   claim fails == not (old self).is_paused(name)
   claim if fails { identical(self, old self) }
   claim if succeeds {
-    (old @layout()).is_after_pausing(@layout(), result) and @names[result] == name
+    (old @layout()).is_after_pausing(@layout(), name) and @names[result] == name
   }
 
   slot = @slot_by_name.get(name) else fail :not_paused(name)

@@ -8,17 +8,51 @@ pub const keys: List<Text> = List.filled_by(60, n => "key {n}")
 
 pub fn six_trees() -> Buckets { Buckets.new(Tree.all[..6].map(tree => tree.name)) }
 
-// Removes a bucket if it's live, and adds it if it isn't. It returns false for the only bucket.
+pub fn numbered(count: Size) -> Buckets { Buckets.new(List.filled_by(count, n => "shard-{n}")) }
+
+// Removes a bucket if it's live, and adds it if it isn't. It returns false for the only live bucket
+// or a paused one.
 pub fn toggle(edit buckets: Buckets, name: Str) -> Bool {
-  if buckets.names() == [name] { return false }
+  if buckets.names() == [name] or buckets.paused().has(name) { return false }
   if buckets.has(name) { buckets.remove(name) } else { buckets.add(name) }
   true
 }
 
-pub fn after_toggling(trees: [Tree]) -> Buckets {
+// Pauses a bucket if it's live, and resumes it if it's paused. It returns false for the only live
+// bucket or an unknown one.
+pub fn toggle_pause(edit buckets: Buckets, name: Str) -> Bool {
+  if buckets.paused().has(name) {
+    buckets.resume(name)
+    return true
+  }
+
+  if buckets.names() == [name] or not buckets.has(name) { return false }
+  buckets.pause(name)
+  true
+}
+
+pub type Event = toggle(Tree) | toggle_pause(Tree)
+
+pub fn Event.bucket(self) -> Str {
+  match self {
+    :toggle(tree) | :toggle_pause(tree) => tree.name
+  }
+}
+
+// Returns whether the event made a change.
+pub fn happen(edit buckets: Buckets, event: Event) -> Bool {
+  match event {
+    :toggle(tree) => toggle(edit buckets, tree.name)
+    :toggle_pause(tree) => toggle_pause(edit buckets, tree.name)
+  }
+}
+
+pub fn after_events(events: [Event]) -> Buckets {
   var buckets = six_trees()
-  for tree in trees { _ = toggle(edit buckets, tree.name) }
+  for event in events { _ = happen(edit buckets, event) }
   buckets
 }
 
 pub fn lookups(buckets: Buckets) -> List<Text> { keys.map(key => copy buckets.lookup(key)) }
+
+pub fn homes(buckets: Buckets) -> List<Text> { keys.map(key => copy buckets.home(key)) }

@@ -70,7 +70,8 @@ pub fn encode(version: Version, mapping: Mapping, changes: [Change]) -> List<u8>
   claim result == format.snapshot_bytes(version, mapping.layout(), changes)
 
   // Clients that only know the first format get it whenever it can say everything.
-  has_pauses = not mapping.paused.is_empty()
+  has_pauses =
+    not mapping.paused.is_empty() or changes.any(change => change.action() is :pause | :resume)
   var out = copy magic.bytes
   out.push(if has_pauses { format_with_pauses } else { format_without_pauses })
   leb128.put(edit out, u64(version))
@@ -124,9 +125,11 @@ fn write_changes(edit out: List<u8>, changes: [Change]) {
   for done, change in changes {
     invariant out == start + changes[..done].flat_map(format.change_bytes)
 
-    out.push(match change.action {
+    out.push(match change.action() {
       :add => '+'
       :remove => '-'
+      :pause => 'p'
+      :resume => 'r'
     })
 
     cursor.put_length_prefixed(edit out, change.name)
@@ -193,7 +196,7 @@ fn read_contents(edit input: Cursor, has_pauses: Bool, memory_limit: Size) -> Co
   names = read_names(edit input, slots, edit budget)
   var mapping = Mapping.of(slots, names) catch refusal { fail malformed("{refusal}") }
   if has_pauses { read_paused(edit input, edit mapping, edit budget) }
-  changes = read_changes(edit input, edit budget)
+  changes = read_changes(edit input, has_pauses, edit budget)
   if not input.is_at_end() { fail malformed("there are bytes left over") }
   Contents { version, mapping, changes }
 }
@@ -385,7 +388,7 @@ fn read_paused(edit input: Cursor, edit mapping: Mapping, edit budget: Budget) {
   }
 }
 
-fn read_changes(edit input: Cursor, edit budget: Budget) -> List<(Action, Text)> {
+fn read_changes(edit input: Cursor, has_pauses: Bool, edit budget: Budget) -> List<(Action, Text)> {
   claim if succeeds { budget.left == old budget.left - calls_memory(result) }
   claim every changes: List<Change> {
     if (old input.rest).starts_with(format.changes_bytes(changes)) {
@@ -415,7 +418,7 @@ fn read_changes(edit input: Cursor, edit budget: Budget) -> List<(Action, Text)>
       }
     }
 
-    (action, name) = read_change(edit input)
+    (action, name) = read_change(edit input, has_pauses)
 
     // This also pays for making the change, which puts its name in the mapping and the history.
     budget.spend(change_overhead + 4 * name.size)
@@ -425,11 +428,11 @@ fn read_changes(edit input: Cursor, edit budget: Budget) -> List<(Action, Text)>
   calls
 }
 
-fn read_change(edit input: Cursor) -> (Action, Text) {
+fn read_change(edit input: Cursor, has_pauses: Bool) -> (Action, Text) {
   claim every change: Change {
     if (old input.rest).starts_with(format.change_bytes(change)) {
       succeeds
-        and result == (change.action, change.name)
+        and result == (change.action(), change.name)
         and old input.rest == format.change_bytes(change) + input.rest
     }
   }
@@ -437,6 +440,8 @@ fn read_change(edit input: Cursor) -> (Action, Text) {
   action: Action = match input.u8() {
     '+' => :add
     '-' => :remove
+    'p' if has_pauses => :pause
+    'r' if has_pauses => :resume
     else => fail malformed("a change is of an unknown kind")
   }
 
@@ -446,7 +451,7 @@ fn read_change(edit input: Cursor) -> (Action, Text) {
 // Whether these are the calls that made the changes.
 pub spec fn are_calls_of(calls: [(Action, Text)], changes: [Change]) -> Bool {
   calls.size == changes.size
-    and every at in 0..calls.size { calls[at] == (changes[at].action, changes[at].name) }
+    and every at in 0..calls.size { calls[at] == (changes[at].action(), changes[at].name) }
 }
 
 pub spec fn calls_memory(calls: [(Action, Text)]) -> Int {

@@ -1,9 +1,7 @@
 import codec
 import tasks
 import ../buckets { Buckets, UnknownVersion }
-import ./scenarios { Tree, after_toggling, keys, lookups, toggle }
-
-fn numbered(count: Size) -> Buckets { Buckets.new(List.filled_by(count, n => "shard-{n}")) }
+import ./scenarios { Event, after_events, happen, homes, keys, lookups, numbered, toggle }
 
 // Wraps a body in a header and a checksum, as a faulty or hostile writer would.
 fn sealed(body: [u8], format_number: u8 = 1) -> List<u8> {
@@ -12,21 +10,22 @@ fn sealed(body: [u8], format_number: u8 = 1) -> List<u8> {
   out
 }
 
-test "a client agrees with the service, also after more changes" (past: [Tree], later: [Tree]) {
-  var service = after_toggling(past), client = Buckets.from_snapshot(service.snapshot())
+test "a client agrees with the service, also after more changes" (past: [Event], later: [Event]) {
+  var service = after_events(past), client = Buckets.from_snapshot(service.snapshot())
   expect lookups(client) == lookups(service) and client.version() == service.version()
   expect client.oldest_version() == service.version()
 
-  for tree in later {
-    expect toggle(edit client, tree.name) == toggle(edit service, tree.name)
-    expect lookups(client) == lookups(service)
+  for event in later {
+    expect happen(edit client, event) == happen(edit service, event)
+    expect lookups(client) == lookups(service) and homes(client) == homes(service)
+    expect client.paused() == service.paused()
   }
 
   expect client.snapshot() == service.snapshot()
 }
 
-test "a client can be given the past too" (past: [Tree], pick: u8) {
-  var service = after_toggling(past)
+test "a client can be given the past too" (past: [Event], pick: u8) {
+  var service = after_events(past)
   since = Int(pick) % (service.version() + 1)
   client = Buckets.from_snapshot(service.snapshot_since(since))
 
@@ -102,7 +101,7 @@ test "numbered buckets cost nothing each, and a removal costs only its slot's nu
 }
 
 test "a flipped bit or a missing end is noticed" {
-  good = after_toggling([:birch, :elm]).snapshot()
+  good = after_events([:toggle(:birch), each(:toggle(:elm), :toggle_pause(:elm))]).snapshot()
   for at in magic.size + 1..good.size {
     expect Buckets.from_snapshot(good[..at]) fails :damaged
     for bit in 0..8 {
@@ -262,11 +261,17 @@ test "a snapshot stays near any limit" (bulk: Bulk, size: BulkSize, padding: Pad
 }
 
 // Random bytes would stop at the checksum, so this edits a real body and seals it again.
-test "whatever passes as a snapshot is a sound mapping" (past: [Tree], at: u8, byte: u8) {
-  service = after_toggling(past)
-  var body = copy unseal(service.snapshot_since(service.version() / 2)).1
+test "whatever passes as a snapshot is a sound mapping" (past: [Event], at: u8, byte: u8) {
+  service = after_events(past)
+  snapshot = service.snapshot_since(service.version() / 2)
+  var body = copy unseal(snapshot).1
   body[Int(at) % body.size] = byte
-  buckets = Buckets.from_snapshot(sealed(body), memory_limit: 100_000) catch _ { return }
+  buckets = Buckets.from_snapshot(
+    sealed(body, snapshot[magic.size]),
+    memory_limit: 100_000,
+  ) catch _ {
+    return
+  }
 
   expect lookups(buckets).all(owner => buckets.has(owner))
   expect lookups(Buckets.from_snapshot(buckets.snapshot())) == lookups(buckets)

@@ -1,4 +1,6 @@
-import ./core/scenarios { Event, Tree, after_events, happen, keys, lookups, six_trees }
+import ./core/scenarios {
+  Event, Tree, after_events, happen, homes, keys, lookups, numbered, six_trees, toggle,
+}
 
 test "every lookup returns a bucket that's neither removed nor paused" (events: List<Event>) {
   var buckets = six_trees(), live = Set.of(buckets.names())
@@ -90,7 +92,8 @@ test "the version number never wraps around" {
   var buckets = Buckets.starting_with(six_trees().current, Int.max_value() - 1)
   buckets.remove("ash")
   expect buckets.add("ash") fails :out_of_versions
-  expect not buckets.has("ash")
+  expect buckets.pause("birch") fails :out_of_versions
+  expect not buckets.has("ash") and buckets.has("birch")
   expect buckets.owners("key").last()?.last_version == Int.max_value()
 }
 
@@ -105,4 +108,130 @@ test "a name is any text, and a key is any bytes" {
   expect Buckets.new(["ash"]).lookup("") == "ash"
 }
 
-expect "{Refusal.not_live("ash")}" == `there's no bucket named "ash"`
+test "a key's owner doesn't depend on past pauses, and its home on any" (events: List<Event>) {
+  var service = six_trees(), never_paused = six_trees()
+  for event in events {
+    if happen(edit service, event) and event is :toggle(tree) {
+      expect toggle(edit never_paused, tree.name)
+    }
+
+    expect homes(service) == lookups(never_paused)
+    expect service.paused() == never_paused.names().filter(name => not service.has(name))
+
+    var paused_last = copy never_paused
+    for name in reverse service.paused() { paused_last.pause(name) }
+    expect lookups(service) == lookups(paused_last)
+    for key in keys {
+      if service.has(service.home(key)) { expect service.lookup(key) == service.home(key) }
+    }
+  }
+}
+
+test "a key waits with a stand-in until its home is resumed" {
+  var buckets = Buckets.new(["ash", "birch", "cedar"])
+  buckets.pause("cedar")
+  buckets.pause("birch")
+  expect buckets.count() == 1 and buckets.names() == ["ash"] and not buckets.has("birch")
+  expect buckets.paused() == ["birch", "cedar"]
+  expect buckets.lookup("user:7") == "ash" and buckets.home("user:7") == "birch"
+
+  buckets.resume("birch")
+  buckets.resume("cedar")
+  expect buckets.owners("user:7") == [
+    Tenure { bucket: "birch", first_version: 0, last_version: 1 },
+    Tenure { bucket: "ash", first_version: 2, last_version: 2 },
+    Tenure { bucket: "birch", first_version: 3, last_version: 4 },
+  ]
+}
+
+fn users_owners(buckets: Buckets) -> List<Text> {
+  List.filled_by(100_000, n => copy buckets.lookup("user:{n}"))
+}
+
+// Counts a bucket's former keys by where they are now.
+fn moved_from(bucket: Str, before: [Text], now: [Text]) -> Map<Text, Int> {
+  var counts = Map<Text, Int>()
+  for at, owner in before {
+    if owner == bucket { counts.increment(now[at]) }
+  }
+
+  counts
+}
+
+test "buckets that are resumed in the order that they were paused get their own keys" {
+  var service = numbered(100), only_seven = numbered(100)
+  at_first = users_owners(service)
+  service.pause("shard-3")
+  service.pause("shard-7")
+
+  var moved = 0
+  for at, owner in users_owners(service) {
+    expect (owner != at_first[at]) == (at_first[at] is "shard-3" | "shard-7")
+    if owner != at_first[at] { moved += 1 }
+  }
+
+  expect moved == 1955
+
+  service.resume("shard-3")
+  only_seven.pause("shard-7")
+  expect users_owners(service) == users_owners(only_seven)
+
+  service.resume("shard-7")
+  expect users_owners(service) == at_first
+}
+
+test "a bucket that's added during a pause doesn't take the paused one's place" {
+  var service = numbered(100), never_paused = numbered(100)
+  at_first = users_owners(service)
+  service.pause("shard-7")
+  service.add("shard-100")
+  service.resume("shard-7")
+  never_paused.add("shard-100")
+
+  at_last = users_owners(service)
+  expect at_last == users_owners(never_paused)
+  expect moved_from("shard-7", at_first, at_last)
+    == Map.of_pairs([("shard-7", 935), ("shard-100", 12)])
+}
+
+test "a removal during a pause is as if there had been no pause" {
+  var service = numbered(100), never_paused = numbered(100)
+  service.pause("shard-7")
+  service.remove("shard-20")
+  service.resume("shard-7")
+  never_paused.remove("shard-20")
+  expect users_owners(service) == users_owners(never_paused)
+}
+
+test "the last ten of a hundred buckets get equal shares" {
+  var service = numbered(100), shares = Map<Text, Int>()
+  for n in 0..90 { service.pause("shard-{n}") }
+  for owner in users_owners(service) { shares.increment(owner) }
+  expect shares.size == 10 and shares.all((_, share) => 9500 <= share <= 10_500)
+}
+
+test "each refusal around a pause has its own reason, and changes nothing" {
+  var buckets = Buckets.new(["ash", "birch"])
+  buckets.pause("ash")
+  before = copy buckets
+
+  expect buckets.pause("ash") fails :already_paused("ash")
+  expect buckets.pause("birch") fails :no_buckets
+  expect buckets.pause("oak") fails :not_live("oak")
+  expect buckets.resume("birch") fails :not_paused("birch")
+  expect buckets.resume("oak") fails :not_paused("oak")
+  expect buckets.add("ash") fails :paused("ash")
+  expect buckets.remove("ash") fails :paused("ash")
+  expect buckets.remove("birch") fails :no_buckets
+  expect buckets.version() == 1
+  expect buckets.current == before.current and buckets.past.changes == before.past.changes
+}
+
+fn wording(refusal: Refusal) -> Text { "{refusal}" }
+
+test wording {
+  :not_live("ash")       => `there's no bucket named "ash"`
+  :already_paused("ash") => `the bucket named "ash" is already paused`
+  :not_paused("ash")     => `there's no paused bucket named "ash"`
+  :paused("ash")         => `the bucket named "ash" is paused, and has to be resumed first`
+}

@@ -1,7 +1,7 @@
 import random
 import tasks
 import ../buckets { Buckets }
-import ./scenarios { Event, happen, keys, lookups, numbered, six_trees, toggle }
+import ./scenarios { Event, happen, keys, lookups, numbered, six_trees, toggle, toggle_pause }
 
 fn extend_tenures(edit tenures: List<Tenure>, bucket: Str, version: Version) {
   if edit tenures.last() is some(last) and last.bucket == bucket {
@@ -64,6 +64,25 @@ test "past owners are right through long waves of growing and shrinking" {
   check_past(buckets, seen)
 }
 
+test "past owners are right when buckets come and go among paused ones" (seed: u64) {
+  var rng = random.new(seed), buckets = six_trees(), seen: List<List<Text>> = [lookups(buckets)]
+  for n in 0..100 {
+    names = buckets.names() + buckets.paused()
+    name = if rng.chance(0.2) { "bucket {n}" } else { names[rng.below(names.size)] }
+    is_changed = if buckets.has(name) and rng.chance(0.6) {
+      toggle_pause(edit buckets, name)
+    } else {
+      toggle(edit buckets, name) or toggle_pause(edit buckets, name)
+    }
+
+    if is_changed { seen.push(lookups(buckets)) }
+  }
+
+  check_past(buckets, seen)
+  buckets.forget_before(buckets.version() * 2 / 3)
+  check_past(buckets, seen)
+}
+
 test "a bucket that leaves and returns has two tenures" {
   var buckets = Buckets.new(["ash"])
   buckets.add("birch")
@@ -105,6 +124,18 @@ test "a bucket gets its keys back after its removal is forgotten" {
   buckets.forget_before(buckets.version())
   buckets.add("birch")
   expect lookups(buckets) == lookups(six_trees())
+}
+
+test "a bucket stays paused after its pause is forgotten" {
+  var buckets = six_trees()
+  buckets.pause("birch")
+  during = lookups(buckets)
+  buckets.forget_before(buckets.version())
+  expect buckets.past.changes.is_empty() and buckets.paused() == ["birch"]
+
+  buckets.resume("birch")
+  expect lookups(buckets) == lookups(six_trees())
+  expect keys.map(key => buckets.owner_at(key, 1)) == during
 }
 
 // A test counts CPU time in steps, so these limits don't depend on the machine or its load.

@@ -1,7 +1,10 @@
 import codec
+import random
 import tasks
 import ../buckets { Buckets, UnknownVersion }
-import ./scenarios { Event, after_events, happen, homes, keys, lookups, numbered, toggle }
+import ./scenarios {
+  Event, after_events, happen, homes, keys, lookups, numbered, toggle, toggle_pause,
+}
 
 // Wraps a body in a header and a checksum, as a faulty or hostile writer would.
 fn sealed(body: [u8], format_number: u8 = 1) -> List<u8> {
@@ -69,6 +72,76 @@ test "paused buckets are written in format 2, lowest first" {
   expect decode(bytes, needed - 1) fails :over_memory_limit(_)
 }
 
+test "pauses and resumes travel in the history, and format 1 is back once they're left out" {
+  var buckets = Buckets.new(["1", "2"])
+  buckets.pause("1")
+  buckets.resume("1")
+  expect buckets.snapshot_since(0)
+    == sealed([0, 2, 0, 1, '1', 1, 0, 2, 'p', 1, '1', 'r', 1, '1'], 2)
+  expect buckets.snapshot_since(1) == sealed([1, 2, 0, 1, '1', 1, 1, 0, 1, 'r', 1, '1'], 2)
+  expect buckets.snapshot_since(2) == sealed([2, 2, 0, 1, '1', 1, 0])
+}
+
+test "a snapshot is in format 2 just when one of its versions has a paused bucket" (
+  events: [Event],
+) {
+  var service = after_events([]), last_paused = -1
+  for event in events {
+    _ = happen(edit service, event)
+    if not service.paused().is_empty() { last_paused = service.version() }
+  }
+
+  for first in 0..=service.version() {
+    expect service.snapshot_since(first)[magic.size] == if first <= last_paused { 2 } else { 1 }
+  }
+}
+
+fn agree_on_users(a: Buckets, b: Buckets) -> Bool {
+  users = List.filled_by(100_000, n => "user:{n}")
+  users.all(user => a.lookup(user) == b.lookup(user) and a.home(user) == b.home(user))
+}
+
+test "a client can resume a bucket whose pause the service has forgotten" {
+  var service = numbered(100)
+  service.remove("shard-20")
+  service.pause("shard-7")
+  service.pause("shard-3")
+  service.forget_before(service.version())
+
+  var client = Buckets.from_snapshot(service.snapshot())
+  expect client.paused() == ["shard-3", "shard-7"] and agree_on_users(client, service)
+
+  service.add("oak")
+  client.add("oak")
+  expect agree_on_users(client, service)
+
+  service.resume("shard-7")
+  client.resume("shard-7")
+  expect agree_on_users(client, service)
+}
+
+test "short outages leave nothing in a snapshot of the current mapping" {
+  var service = numbered(100_000), rng = random.new(1)
+  for _ in 0..1000 {
+    while service.count() > 100_000 - 5 {
+      name = "shard-{rng.below(100_000)}"
+      if service.has(name) { service.pause(name) }
+    }
+
+    var paused = service.paused()
+    rng.shuffle(edit paused)
+    for name in paused { service.resume(name) }
+  }
+
+  snapshot = service.snapshot()
+  expect snapshot.size == 27 and snapshot[magic.size] == 1
+
+  client = Buckets.from_snapshot(service.snapshot_since(0))
+  users = List.filled_by(100_000, n => "user:{n}")
+  expect users.all(user => client.owners(user) == service.owners(user))
+  expect users.count(user => client.owners(user).size > 1) > 4000
+}
+
 // A snapshot of the buckets "1" and "2".
 fn two_buckets_in(version: Version, changes: [u8]) -> List<u8> {
   var body = List<u8>()
@@ -98,6 +171,12 @@ test "numbered buckets cost nothing each, and a removal costs only its slot's nu
 
   for n in 0..100 { buckets.remove("shard-{200 + n * 97}") }
   expect buckets.snapshot().size == 24 + 100 * 2
+}
+
+test "a paused bucket costs only its slot's number" {
+  var buckets = numbered(10_000)
+  for n in 0..100 { buckets.pause("shard-{200 + n * 97}") }
+  expect buckets.snapshot().size == 24 + 1 + 100 * 2
 }
 
 test "a flipped bit or a missing end is noticed" {
@@ -156,6 +235,8 @@ test fault_in {
   [0, 1, 0, 1, 0xff, 0]                            => "a name isn't UTF-8"
   [0, 2, 0, 1, '1', 1, 0, 0]                       => "there are bytes left over"
   [0, 2, 0, 1, '1', 1, 1, '?', 1, '2']             => "a change is of an unknown kind"
+  [0, 2, 0, 1, '1', 1, 1, 'p', 1, '2']             => "a change is of an unknown kind"
+  [0, 2, 0, 1, '1', 1, 1, 'r', 1, '2']             => "a change is of an unknown kind"
   [0, 2, 0, 1, '1', 1, 1, '-', 1, '3']             => `there's no bucket named "3"`
   [0, 1, 0, 1, '1', 0, 1, '-', 1, '1']             => "there has to be at least one bucket"
 }
@@ -166,13 +247,17 @@ fn fault_in_pauses(rest: [u8]) -> Text {
 }
 
 test fault_in_pauses {
-  [0, 0]          => "none"
-  [2, 0, 3, 0]    => "none"
-  [2, 3, 0, 0]    => "none"
-  [1, 1, 0]       => "slot 1 isn't there to pause"
-  [1, 4, 0]       => "slot 4 isn't there to pause"
-  [2, 2, 2, 0]    => `the bucket named "3" is already paused`
-  [3, 0, 2, 3, 0] => "there has to be at least one bucket"
+  [0, 0]                 => "none"
+  [2, 0, 3, 0]           => "none"
+  [2, 3, 0, 0]           => "none"
+  [1, 1, 0]              => "slot 1 isn't there to pause"
+  [1, 4, 0]              => "slot 4 isn't there to pause"
+  [2, 2, 2, 0]           => `the bucket named "3" is already paused`
+  [1, 0, 1, 'r', 1, '1'] => "none"
+  [1, 0, 1, 'r', 1, '3'] => `there's no paused bucket named "3"`
+  [1, 0, 1, '-', 1, '1'] => `the bucket named "1" is paused, and has to be resumed first`
+  [1, 0, 1, 'p', 1, '2'] => `there's no bucket named "2"`
+  [3, 0, 2, 3, 0]        => "there has to be at least one bucket"
 }
 
 test "a small snapshot can't take more memory than it's allowed" {
@@ -189,15 +274,19 @@ test "the memory limit counts each name in a run, though it's only written once"
   expect Buckets.from_snapshot(bomb).count() == 100
 }
 
-test "the memory limit counts each slot, vacancy and change to the byte" {
+test "the memory limit counts each slot, vacancy, pause and change to the byte" {
   var buckets = Buckets.new(["n8", "n9", "n10", "birch"])
-  is_removed = each(false, true)
+  (is_removed, is_paused) = (each(false, true), each(false, true))
   if is_removed { buckets.remove("n10") }
+  if is_paused { buckets.pause("n8") }
 
   slots = 4 * 160 + 2 * (2 + 2 + 3 + 5)
   (snapshot, needed) = each(
-    (buckets.snapshot(), slots + if is_removed { 256 } else { 0 }),
-    (buckets.snapshot_since(0), slots + if is_removed { 1000 + 4 * 3 } else { 0 }),
+    (buckets.snapshot(), slots + Int(is_removed) * 256 + Int(is_paused) * 64),
+    (
+      buckets.snapshot_since(0),
+      slots + Int(is_removed) * (1000 + 4 * 3) + Int(is_paused) * (1000 + 4 * 2),
+    ),
   )
 
   expect Buckets.from_snapshot(snapshot, memory_limit: needed) succeeds
@@ -219,13 +308,24 @@ test "a long history can't get past the memory limit" {
   expect not is_read_within(service.snapshot_since(0), 1000)
 }
 
+test "a long history of pauses can't get past the memory limit" {
+  var service = Buckets.new(["ash", "birch"])
+  for _ in 0..100_000 {
+    service.pause("ash")
+    service.resume("ash")
+  }
+
+  expect is_read_within(service.snapshot(), 10_000)
+  expect not is_read_within(service.snapshot_since(0), 10_000)
+}
+
 test "many vacancies are refused before they take the memory" {
   var service = numbered(5000)
   for n in 0..4999 { service.remove("shard-{n}") }
   expect not is_read_within(service.snapshot(), 1000)
 }
 
-type Bulk = slots | vacancies | additions | removals | flapping
+type Bulk = slots | vacancies | additions | removals | flapping | paused | pauses | blinking
 type BulkSize = Int where 1 <= it <= 600
 type Padding = Int where 0 <= it <= 300
 
@@ -239,10 +339,12 @@ fn snapshot_of(bulk: Bulk, size: BulkSize, padding: Padding) -> List<u8> {
       :vacancies | :removals => service.remove(name)
       :additions => service.add(name)
       :flapping => _ = toggle(edit service, names[0])
+      :paused | :pauses => service.pause(name)
+      :blinking => _ = toggle_pause(edit service, names[0])
     }
   }
 
-  if bulk == :vacancies { service.snapshot() } else { service.snapshot_since(0) }
+  if bulk is :vacancies | :paused { service.snapshot() } else { service.snapshot_since(0) }
 }
 
 // Lists and maps have the most room to spare just after they've doubled, as they have at 513.

@@ -13,7 +13,7 @@ part proved
 import system
 import ./core/format
 import ./core/hashing { hash_of, max_slots }
-import ./core/history { Change, Effect, History, Stop }
+import ./core/history { Change, Effect, History, Search }
 import ./core/layout { Layout }
 import ./core/mapping { Mapping, only_one_buckets_keys_differ }
 import ./core/snapshot
@@ -239,12 +239,13 @@ pub fn Buckets.owner_at(self, key: [u8], version: Int) -> Text fails UnknownVers
   claim never panics
   claim terminates
 
-  var trails = List<List<Stop>>()
-  @past.tenure_from(@current, hash_of(key), @kept(version), edit trails).bucket
+  var search = Search.new()
+  @past.tenure_from(@current, hash_of(key), @kept(version), edit search).bucket
 }
 
 // Lists a key's owners from the oldest version that's kept to the current one. Beyond one lookup,
-// its time is in proportion to how often this key moved, however many versions there are.
+// its time is in proportion to how often this key moved and how many paused buckets it passed on
+// those moves, however many versions there are.
 pub fn Buckets.owners(self, key: [u8]) -> List<Tenure> {
   // The tenures cover each version that's kept, in order, and a new one has a new owner.
   claim result.first()?.first_version == @oldest_version()
@@ -260,7 +261,7 @@ pub fn Buckets.owners(self, key: [u8]) -> List<Tenure> {
   claim terminates
 
   hash = hash_of(key)
-  var tenures = List<Tenure>(), trails = List<List<Stop>>(), version = @oldest_version()
+  var tenures = List<Tenure>(), search = Search.new(), version = @oldest_version()
   loop {
     invariant (tenures.first()?.first_version else version) == @oldest_version()
     invariant if tenures.last() is some(last) { last.last_version + 1 == version }
@@ -272,7 +273,7 @@ pub fn Buckets.owners(self, key: [u8]) -> List<Tenure> {
 
     decreases @version() - version
 
-    tenure = @past.tenure_from(@current, hash, version, edit trails)
+    tenure = @past.tenure_from(@current, hash, version, edit search)
     last_version = tenure.last_version
     if edit tenures.last() is some(last) and last.bucket == tenure.bucket {
       last.last_version = last_version

@@ -57,11 +57,23 @@ pub data Tenure { bucket: Text, first_version: Version, last_version: Version }
 type Stay { slot: Int, bucket: Text, last_version: Version }
 
 // A slot that a key's lookup gets to, by a way that stays the same until `last_version`.
-pub type Stop {
+type Stop {
   slot: Int,
   last_version: Version,
   done: ProofOnly<Int>,  // How many of the vacancies it took to send the key here.
 }
+
+// What the search for one of a key's owners leaves for the search for the next. Starting afresh
+// would take n² steps for a key that has brought down n buckets.
+pub type Search {
+  trails: List<List<Stop>> = [],  // There's one for each attempt that has been made.
+
+  // For each of the first attempts, the version until which it and all those before it are known
+  // to land on paused buckets.
+  paused_until: List<Version> = [],
+}
+
+pub fn Search.new() -> Search { Search {} }
 
 pub data UnknownVersion { asked: Int, oldest: Version, latest: Version }
 
@@ -207,28 +219,37 @@ pub fn History.mapping_at(self, current: Mapping, version: Version) -> Mapping {
 }
 
 // Returns who owned a hash in a version, and for how long after that. `current` has to be the
-// mapping of the latest version. `trails` starts empty, and gets a trail for each attempt.
+// mapping of the latest version. `search` is new, or was last used for the tenure before this one.
 pub fn History.tenure_from(
   self,
   current: Mapping,
   hash: u64,
   version: Version,
-  edit trails: List<List<Stop>>,
+  edit search: Search,
 ) -> Tenure {
   require @oldest <= version <= @latest()
   proved require @ends_with(current)
   claim result.first_version == version and result.last_version <= @latest()
   claim @is_true(result, hash)
 
-  var last_version = @latest()
-  for attempt in 0..max_attempts {
-    if attempt == trails.size { trails.push([]) }
-    stay = @home_from(current, attempt_hash(hash, attempt), version, edit trails[attempt])
+  while search.paused_until.last() is some(until) and until < version {
+    _ = search.paused_until.pop()
+  }
+
+  while search.paused_until.size < max_attempts {
+    attempt = search.paused_until.size
+    if attempt == search.trails.size { search.trails.push([]) }
+    stay = @home_from(current, attempt_hash(hash, attempt), version, edit search.trails[attempt])
     (is_paused, unchanged_until) = @pause_from(current, stay.slot, version)
-    last_version = min(last_version, min(stay.last_version, unchanged_until))
+
+    // The key moves when this attempt or an earlier one has another outcome.
+    last_version =
+      min(min(stay.last_version, unchanged_until), search.paused_until.last() else @latest())
     if not is_paused {
       return Tenure { bucket: stay.bucket, first_version: version, last_version }
     }
+
+    search.paused_until.push(last_version)
   }
 
   // No key is expected to get this far, so it's done the plain way, a version at a time.

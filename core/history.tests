@@ -171,6 +171,53 @@ test "a key's owners cost the same each, whatever its history" (waves: [(Wave, W
   expect tasks.isolated(limits: cpu_for(tenures.size), () => buckets.owners("hot")) == tenures
 }
 
+test "listing a key's owners is quick after one stand-in after another has been paused" {
+  var buckets = numbered(4001), paused = List<Text>()
+  for _ in 0..2000 {
+    paused.push(buckets.lookup("hot"))
+    buckets.pause(paused[paused.size - 1])
+  }
+
+  for name in reverse paused { buckets.resume(name) }
+  expect tasks.isolated(limits: cpu_for(4001), () => buckets.owners("hot").size) == 4001
+}
+
+test "listing a key's owners is quick when its home blinks and its stand-ins were removed" {
+  var buckets = numbered(4001)
+  home = copy buckets.home("hot")
+  buckets.pause(home)
+  for _ in 0..1000 { buckets.remove(copy buckets.lookup("hot")) }
+  for _ in 0..1000 { _ = toggle_pause(edit buckets, home) }
+  expect tasks.isolated(limits: cpu_for(2002), () => buckets.owners("hot").size) == 2002
+}
+
+test "listing a key's owners isn't slowed by pauses of buckets that it never met" {
+  var buckets = numbered(1000)
+  home = copy buckets.home("key")
+  buckets.pause(home)
+  stand_in = copy buckets.lookup("key")
+  others = buckets.names().filter(name => name != stand_in)
+  for _ in 0..21 {
+    for name in others[..499] { _ = toggle_pause(edit buckets, name) }
+  }
+
+  expect buckets.count() == 500
+  tenures = tasks.isolated(limits: cpu_for(2), () => buckets.owners("key"))
+  expect tenures.map(tenure => tenure.bucket) == [home, stand_in]
+}
+
+test "with up to half the buckets paused, each call takes a few steps" {
+  count = tasks.isolated(limits: cpu_for(2 * 4000), () => {
+    var buckets = numbered(4000)
+    for n in 0..2000 { buckets.pause("shard-{2 * n}") }
+    for n in 0..2000 { _ = buckets.lookup("user:{n}") }
+    for n in 0..2000 { buckets.resume("shard-{2 * n}") }
+    buckets.count()
+  })
+
+  expect count == 4000
+}
+
 test "keeping just the last thousand versions doesn't slow each change" {
   oldest = tasks.isolated(limits: cpu_for(2 * 2000), () => {
     var buckets = six_trees()

@@ -86,7 +86,7 @@ spec fn History.passes(self, stop: Stop, hash: u64, version: Int) -> Bool {
 }
 
 // Whether a key passes each of these stops in a version, apart from those that are out of date.
-pub spec fn History.is_trail(self, trail: [Stop], hash: u64, version: Int) -> Bool {
+spec fn History.is_trail(self, trail: [Stop], hash: u64, version: Int) -> Bool {
   every stop in trail { stop.last_version < version or @passes(stop, hash, version) }
 }
 

@@ -66,7 +66,9 @@ type Stop {
 // What the search for one of a key's owners leaves for the search for the next. Starting afresh
 // would take n² steps for a key that has brought down n buckets.
 pub type Search {
-  trails: List<List<Stop>> = [],  // There's one for each attempt that has been made.
+  // Each attempt has a trail. The first is kept apart, so a key at home needs no list of them.
+  first_trail: List<Stop> = [],
+  later_trails: List<List<Stop>> = [],
 
   // For each of the first attempts, the version until which it and all those before it are known
   // to land on paused buckets.
@@ -238,8 +240,9 @@ pub fn History.tenure_from(
 
   while search.paused_until.size < max_attempts {
     attempt = search.paused_until.size
-    if attempt == search.trails.size { search.trails.push([]) }
-    stay = @home_from(current, attempt_hash(hash, attempt), version, edit search.trails[attempt])
+    if attempt > search.later_trails.size { search.later_trails.push([]) }
+    edit trail = if attempt == 0 { search.first_trail } else { search.later_trails[attempt - 1] }
+    stay = @home_from(current, attempt_hash(hash, attempt), version, edit trail)
     (is_paused, unchanged_until) = @pause_from(current, stay.slot, version)
 
     // The key moves when this attempt or an earlier one has another outcome.

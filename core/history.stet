@@ -234,6 +234,12 @@ pub fn History.tenure_from(
   claim result.first_version == version and result.last_version <= @latest()
   claim @is_true(result, hash)
 
+  // A service that doesn't pause skips the rest, which would take it a quarter more instructions.
+  if @pauses_by_slot.is_empty() and current.paused.is_empty() {
+    stay = @home_from(current, hash, version, edit search.first_trail)
+    return Tenure { bucket: stay.bucket, first_version: version, last_version: stay.last_version }
+  }
+
   while search.paused_until.last() is some(until) and until < version {
     _ = search.paused_until.pop()
   }

@@ -1,7 +1,10 @@
-# The snapshot format, and how to look up a key in one
+# The snapshot formats, and how to look up a key in one
 This is all that a client in another language needs. test/client.py is one such client, and
 test/data/vectors.txt has a snapshot and its answers, to check yours against. Its last seven keys
 are for rare slips: four have a jump that divides exactly, and three are over 128 bytes long.
+
+There are two formats. Everything up to "Format 2" describes format 1, which has no paused buckets.
+A client has to refuse a format that it doesn't know.
 
 ## Bytes
 A *number* is an unsigned LEB128 varint. A *name* is a number of bytes, and then that much UTF-8.
@@ -55,3 +58,49 @@ Each change adds 1 to the version.
   down by 1. Otherwise its slot goes on the end of the vacancies.
 - **Add.** The bucket takes the slot at the end of the vacancies. If there are none, it takes a new
   highest slot.
+
+## Format 2
+A snapshot is written in this format if a bucket is paused in any of its versions, and otherwise in
+format 1. test/data/pause_vectors.txt has one, with owners and homes to check yours against.
+
+A paused bucket keeps its slot and its name. Its slot isn't a vacancy, so wherever the sections
+above speak of a live slot, that includes a paused one.
+
+### Bytes
+| Field | What it holds |
+|-|-|
+| Header | `BKTS`, and then the byte 2 |
+| Version, Slot count, Vacancies, Names | The same as in format 1 |
+| Paused | A number, and then that many slot numbers. These buckets are paused in that version |
+| Changes | The same as in format 1, but each may also be `p` (pause) or `r` (resume), and a name |
+| Checksum | The same as in format 1 |
+
+The paused slots are all different, are below the slot count, aren't vacant, and leave at least one
+bucket that isn't paused. They're written lowest first, which is the order that they're listed in.
+Their order makes no difference to a lookup.
+
+### Lookups
+Let `slot_of(h)` be the slot that format 1's lookup ends on if `hash` is `h`. It uses `h` both for
+the jumps and for the vacancies, and takes no notice of what's paused.
+
+    hash = XXH64(key, seed 0)
+
+    for attempt = 0, 1, ..., 2^38 - 1:
+      h = hash if attempt is 0, or else mix(hash - attempt * 0x9e3779b97f4a7c15)
+      if slot_of(h) isn't paused:
+        return slot_of(h)
+    return the lowest slot that's neither vacant nor paused
+
+The key's owner is the name of that slot. Its **home** is the name of `slot_of(hash)`, whether or
+not that's paused.
+
+On average, a key takes as many attempts as there are buckets for each one that isn't paused. The
+last line makes sure that a lookup ends, but no key is known to reach it, so no vector does.
+
+### Changes
+Each change adds 1 to the version.
+- **Pause.** The bucket's slot becomes paused. It has to be a bucket that isn't paused already.
+- **Resume.** The bucket's slot stops being paused. It has to be a bucket that's paused.
+- **Remove** and **Add** are the same as in format 1, and can't name a paused bucket.
+
+Neither a pause nor a removal can take the only bucket that isn't paused.

@@ -109,6 +109,7 @@ test "a client can resume a bucket whose pause the service has forgotten" {
   service.forget_before(service.version())
 
   var client = Buckets.from_snapshot(service.snapshot())
+  expect service.snapshot().starts_with(concat(["BKTS", [2]]))  // Format 1's clients refuse this.
   expect client.paused() == ["shard-3", "shard-7"] and agree_on_users(client, service)
 
   service.add("oak")
@@ -409,5 +410,41 @@ test "the format and the mapping haven't changed" {
   for line in lines[2..] {
     (key, _) = line.cut(' ')
     expect vector_line(service, key) == line and vector_line(client, key) == line
+  }
+}
+
+// It starts with vacancies and paused buckets, and has buckets come and go among them. Then all but
+// one are paused, so that a key needs many attempts, and most of them are resumed in another order.
+fn service_of_the_pause_vectors() -> Buckets {
+  var service = Buckets.new(List.filled_by(140, n => "n{n}") + ["ёлка"])
+  for n in 0..110 { service.remove("n{n * 37 % 140}") }
+  for n in 110..120 { service.pause("n{n * 37 % 140}") }
+  service.pause("ёлка")
+  service.forget_before(service.version())
+
+  for n in 0..12 { service.add("m{n}") }
+  for n in 120..126 { service.remove("n{n * 37 % 140}") }
+  for name in service.names()[1..] { service.pause(name) }
+  service.add("oak")
+  paused = service.paused()
+  for n in 0..24 { service.resume(paused[n * 7 % paused.size]) }
+  service.remove("oak")
+  service
+}
+
+const pause_vectors: [u8] = embed "../test/data/pause_vectors.txt"
+
+// These answers came from test/client.py, which still checks them.
+test "format 2 and its stand-ins haven't changed" {
+  lines = (try pause_vectors.utf8()).lines()
+  saved = try codec.from_hex(lines[1])
+  service = service_of_the_pause_vectors()
+  expect service.snapshot_since(121) == saved
+
+  for buckets in [service, Buckets.from_snapshot(saved)] {
+    for line in lines[2..] {
+      (key, _) = line.cut(' ')
+      expect "{vector_line(buckets, key)} home:{buckets.home(key)}" == line
+    }
   }
 }

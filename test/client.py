@@ -1,7 +1,7 @@
 #!/usr/bin/env python3
 """A plain client in another language, which follows FORMAT.md and checks the shared vectors.
 
-core/snapshot.tests checks the package against the same file, so the two have to agree.
+core/snapshot.tests checks the package against the same files, so the two have to agree.
 """
 import pathlib
 import re
@@ -10,6 +10,7 @@ import zlib
 MASK = 2**64 - 1
 P1, P2, P3 = 0x9E3779B185EBCA87, 0xC2B2AE3D27D4EB4F, 0x165667B19E3779F9
 P4, P5 = 0x85EBCA77C2B2AE63, 0x27D4EB2F165667C5
+STEP = 0x9E3779B97F4A7C15
 
 
 def xxh64(data):
@@ -64,7 +65,7 @@ class Mapping:
     """A snapshot's first version. `changes` has the changes that lead to the later ones."""
 
     def __init__(self, snapshot):
-        assert snapshot[:5] == b"BKTS\x01"
+        assert snapshot[:5] in (b"BKTS\x01", b"BKTS\x02")
         assert zlib.crc32(snapshot[:-4]) == int.from_bytes(snapshot[-4:], "little")
         body = iter(snapshot[5:-4])
 
@@ -86,12 +87,17 @@ class Mapping:
                 name, followers = read_name(), number()
             if slot not in self.vacancies:
                 self.names[slot] = name
+        self.paused = {number() for _ in range(number())} if snapshot[4] == 2 else set()
         self.changes = [(chr(next(body)), read_name()) for _ in range(number())]
         assert next(body, None) is None
 
     def apply(self, kind, name):
         self.version += 1
-        if kind == "+" and self.vacancies:
+        if kind == "p":
+            self.paused.add(self.names.index(name))
+        elif kind == "r":
+            self.paused.remove(self.names.index(name))
+        elif kind == "+" and self.vacancies:
             self.names[self.vacancies.pop()] = name
         elif kind == "+":
             self.names.append(name)
@@ -101,8 +107,8 @@ class Mapping:
             self.vacancies.append(self.names.index(name))
             self.names[self.vacancies[-1]] = None
 
-    def lookup(self, key):
-        state = key_hash = xxh64(key)
+    def slot_of(self, key_hash):
+        state = key_hash
         following = 0
         while following < len(self.names):
             slot = following
@@ -114,12 +120,23 @@ class Mapping:
             row[row.index(vacancy)] = row[-1]
             row.pop()
             if vacancy == slot:
-                slot = row[mix(key_hash + (slot + 1) * 0x9E3779B97F4A7C15 & MASK) % len(row)]
-        return self.names[slot]
+                slot = row[mix(key_hash + (slot + 1) * STEP & MASK) % len(row)]
+        return slot
+
+    def home(self, key):
+        return self.names[self.slot_of(xxh64(key))]
+
+    def lookup(self, key):
+        key_hash = xxh64(key)
+        for attempt in range(2**38):
+            slot = self.slot_of(mix(key_hash - attempt * STEP & MASK) if attempt else key_hash)
+            if slot not in self.paused:
+                return self.names[slot]
+        return next(n for at, n in enumerate(self.names) if n is not None and at not in self.paused)
 
 
-def main():
-    vectors = pathlib.Path(__file__).parent / "data" / "vectors.txt"
+def check(file_name, has_homes):
+    vectors = pathlib.Path(__file__).parent / "data" / file_name
     snapshot, *lines = [line for line in vectors.read_text("utf-8").splitlines() if line[0] != "#"]
     mapping = Mapping(bytes.fromhex(snapshot))
     owners = {line.split(" ")[0]: [] for line in lines}
@@ -138,8 +155,11 @@ def main():
     assert lines
     for line, (key, tenures) in zip(lines, owners.items()):
         found = " ".join([key] + [f"{version}:{owner}" for version, owner in tenures])
+        if has_homes:
+            found += f" home:{mapping.home(key.encode())}"
         assert found == line, f"expected {line}, found {found}"
 
 
 if __name__ == "__main__":
-    main()
+    check("vectors.txt", has_homes=False)
+    check("pause_vectors.txt", has_homes=True)

@@ -28,6 +28,12 @@ fn main() {
 
   // Each of these takes over the same seat, which is the worst order for a chain of replacements.
   measure("the first and then all but 10 from the end", names, names[..1] + names[11..].reversed())
+
+  measure_pauses("0.1% paused", names, shuffled[..count / 1000])
+  measure_pauses("half paused", names, shuffled[..count / 2])
+  measure_pauses("99% paused", names, shuffled[count / 100..])
+  measure_pauses("all but 10 paused", names, shuffled[10..])
+  measure_pauses("all but 1 paused", names, shuffled[1..])
 }
 
 fn measure(title: Str, names: [Text], removed: [Text]) {
@@ -49,6 +55,26 @@ fn measure(title: Str, names: [Text], removed: [Text]) {
   // The totals are printed so that the compiler can't drop the work.
   Console.print("  a snapshot has {snapshot.size.with_commas()} bytes")
   Console.print("  totals: {found} {past} {tenures} {client.count()}")
+}
+
+fn measure_pauses(title: Str, names: [Text], paused: [Text]) {
+  Console.print("{names.size.with_commas()} buckets, {title}")
+
+  // Lookups get slower as fewer buckets are live, so fewer are timed.
+  keys =
+    List.filled_by(20 + lookup_count * (names.size - paused.size) / names.size, n => "user:{n}")
+
+  var buckets = Buckets.new(names)
+  timed("pause", paused.size, () => for name in paused { buckets.pause(name) })
+  found = timed("lookup", keys.size, () => keys.sum(key => buckets.lookup(key).size))
+  homes = timed("home", keys.size, () => keys.sum(key => buckets.home(key).size))
+  tenures = timed("owners", keys.size, () => keys.sum(key => buckets.owners(key).size))
+  snapshot = timed("snapshot", 1, () => buckets.snapshot())
+  client = timed("from_snapshot", 1, () => Buckets.from_snapshot(snapshot))
+  timed("resume", paused.size, () => for name in paused { buckets.resume(name) })
+
+  Console.print("  a snapshot has {snapshot.size.with_commas()} bytes")
+  Console.print("  totals: {found} {homes} {tenures} {client.count()}")
 }
 
 fn timed<R: Owned, E>(call: Str, calls: Size, work: fn() -> R fails E) -> R fails E {

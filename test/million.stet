@@ -1,4 +1,4 @@
-// Takes a million buckets down to ten and back, through a snapshot.
+// Takes a million buckets down to a few and back, through a snapshot, by removals and by pauses.
 import buckets { Buckets }
 import random
 
@@ -39,6 +39,31 @@ fn down_and_back(names: [Text], removed: [Text]) {
   check(lookups(client, keys) == at_first, "restoring the buckets brings back the mapping")
 }
 
+fn pause_and_resume(names: [Text], paused: [Text], key_count: Size) {
+  keys = List.filled_by(key_count, n => "user:{n}")
+  var service = Buckets.new(names)
+  at_first = lookups(service, keys)
+
+  for name in paused { service.pause(name) }
+  check(service.count() == names.size - paused.size, "paused buckets aren't counted")
+  at_last = lookups(service, keys)
+  for at, key in keys {
+    check(service.has(at_last[at]), "keys go to the live buckets")
+    check(service.home(key) == at_first[at], "a pause changes no key's home")
+    tenures = service.owners(key)
+    check(tenures[0].bucket == at_first[at], "a key's first owner is remembered")
+    check(tenures[tenures.size - 1].bucket == at_last[at], "a key's last owner is its stand-in")
+  }
+
+  snapshot = service.snapshot()
+  check(snapshot.size < 40 + 3 * paused.size, "a pause costs at most 3 bytes")
+
+  var client = Buckets.from_snapshot(snapshot)
+  check(lookups(client, keys) == at_last, "a client agrees with the service")
+  for name in paused { client.resume(name) }
+  check(lookups(client, keys) == at_first, "resuming the buckets brings back the mapping")
+}
+
 fn main() {
   names = List.filled_by(1_000_000, n => "shard-{n}")
   var shuffled = copy names, rng = random.new(1)
@@ -47,4 +72,7 @@ fn main() {
 
   // All of these removals are from one seat. Walking through them for each key would take minutes.
   down_and_back(names, names[..1] + names[11..].reversed())
+
+  pause_and_resume(names, shuffled[500_000..], 50_000)
+  pause_and_resume(names, shuffled[1..], 3)
 }

@@ -48,7 +48,9 @@ pub fn Buckets.new(take names: List<Text>) -> Buckets fails Refusal {
   claim succeeds == (1 <= old names.size <= max_slots and (old names).all_distinct(name => name))
   claim if succeeds { result.count() == old names.size and result.version() == 0 }
   claim if succeeds {
-    every name: Text { result.has(name) == (old names).has(name) }
+    every name: Text {
+      result.has(name) == (old names).has(name) and not result.is_paused(name)
+    }
   }
 
   claim never panics
@@ -95,7 +97,10 @@ pub fn Buckets.add(edit self, name: Str) fails Refusal {
   }
 
   claim fails
-    == ((old self).has(name) or old @count() == max_slots or old @version() == Int.max_value())
+    == ((old self).has(name)
+      or (old self).is_paused(name)
+      or old @count() + (old self).paused().size == max_slots
+      or old @version() == Int.max_value())
 
   claim if fails { identical(self, old self) }
   claim if succeeds {
@@ -106,6 +111,7 @@ pub fn Buckets.add(edit self, name: Str) fails Refusal {
     every other: Text { @has(other) == (other == name or (old self).has(other)) }
   }
 
+  claim every other: Text { @is_paused(other) == (old self).is_paused(other) }
   claim never panics
   claim terminates
 
@@ -137,6 +143,7 @@ pub fn Buckets.remove(edit self, name: Str) fails Refusal {
     every other: Text { @has(other) == (other != name and (old self).has(other)) }
   }
 
+  claim every other: Text { @is_paused(other) == (old self).is_paused(other) }
   claim never panics
   claim terminates
 
@@ -151,13 +158,82 @@ pub fn Buckets.remove(edit self, name: Str) fails Refusal {
 
 // Shares a live bucket's keys equally among the other live ones, until it's resumed. It keeps its
 // name and its place.
-pub fn Buckets.pause(edit self, name: Str) fails Refusal { @apply(:pause, name) }
+pub fn Buckets.pause(edit self, name: Str) fails Refusal {
+  // Only the paused bucket's keys move, and no key's home does.
+  claim every key: List<u8> {
+    @lookup(key) == (old self).lookup(key) or (old self).lookup(key) == name
+  }
+
+  claim every key: List<u8> { @home(key) == (old self).home(key) }
+  claim fails
+    == (not (old self).has(name) or old @count() == 1 or old @version() == Int.max_value())
+
+  claim if fails { identical(self, old self) }
+  claim if succeeds {
+    @count() == old @count() - 1 and @version() == old @version() + 1
+  }
+
+  claim if succeeds {
+    every other: Text {
+      @has(other) == (other != name and (old self).has(other))
+        and @is_paused(other) == (other == name or (old self).is_paused(other))
+    }
+  }
+
+  claim never panics
+  claim terminates
+
+  spec before = @current
+  @apply(:pause, name)
+  prove every key: List<u8> {
+    @lookup(key) == before.owner(hash_of(key)) or before.owner(hash_of(key)) == name
+  } by {
+    only_one_buckets_keys_differ(before, @current, name, hash_of(key))
+  }
+}
 
 // Makes a paused bucket live again. Whatever has happened since, each key is then where it would be
 // if this bucket had never been paused.
-pub fn Buckets.resume(edit self, name: Str) fails Refusal { @apply(:resume, name) }
+pub fn Buckets.resume(edit self, name: Str) fails Refusal {
+  // Keys only move into the resumed bucket, and no key's home moves.
+  claim every key: List<u8> {
+    @lookup(key) == (old self).lookup(key) or @lookup(key) == name
+  }
+
+  claim every key: List<u8> { @home(key) == (old self).home(key) }
+  claim fails == (not (old self).is_paused(name) or old @version() == Int.max_value())
+  claim if fails { identical(self, old self) }
+  claim if succeeds {
+    @count() == old @count() + 1 and @version() == old @version() + 1
+  }
+
+  claim if succeeds {
+    every other: Text {
+      @has(other) == (other == name or (old self).has(other))
+        and @is_paused(other) == (other != name and (old self).is_paused(other))
+    }
+  }
+
+  claim never panics
+  claim terminates
+
+  spec before = @current
+  @apply(:resume, name)
+  prove every key: List<u8> {
+    @lookup(key) == before.owner(hash_of(key)) or @lookup(key) == name
+  } by {
+    only_one_buckets_keys_differ(@current, before, name, hash_of(key))
+  }
+}
 
 fn Buckets.apply(edit self, action: history.Action, name: Str) fails Refusal {
+  claim if fails { identical(self, old self) }
+  claim if succeeds {
+    history.leads_to(old @current.layout(), action, name, @current.layout())
+  }
+
+  claim if succeeds { @version() == old @version() + 1 }
+
   if @past.is_full() { fail :out_of_versions }
 
   slot_count_before = @current.slots.count
@@ -271,6 +347,8 @@ pub fn Buckets.owners(self, key: [u8]) -> List<Tenure> {
         and tenures[at].bucket != tenures[at - 1].bucket
     }
 
+    invariant @past.can_resume(search, hash, version)
+    invariant every tenure in tenures { @past.is_true(tenure, hash) }
     decreases @version() - version
 
     tenure = @past.tenure_from(@current, hash, version, edit search)
@@ -410,12 +488,7 @@ fn Buckets.replay(edit self, action: history.Action, name: Str) fails Refusal {
   prove every next: Layout {
     if history.leads_to(before, action, name, next) { @current.layout() == next }
   } by {
-    if action == :add {
-      // An addition fills the latest vacancy, or else makes a new highest slot.
-      layout.adding_has_one_outcome(before, name, next, @current.layout())
-    } else {
-      layout.removing_has_one_outcome(before, name, next, @current.layout())
-    }
+    history.action_has_one_outcome(before, action, name, next, @current.layout())
   }
 }
 

@@ -8,9 +8,12 @@ pub spec fn Buckets.agrees_with(self, other: Buckets) -> Bool {
 
 pub proof fn agreeing_buckets_answer_alike(a: Buckets, b: Buckets) {
   require a.agrees_with(b)
-  claim every key: List<u8> { a.lookup(key) == b.lookup(key) }
+  claim every key: List<u8> {
+    a.lookup(key) == b.lookup(key) and a.home(key) == b.home(key)
+  }
+
   claim every name: Text { a.has(name) == b.has(name) }
-  claim a.count() == b.count() and a.names() == b.names()
+  claim a.count() == b.count() and a.names() == b.names() and a.paused() == b.paused()
 }
 
 // If two values agree, they accept the same changes, and still agree afterward.
@@ -43,10 +46,20 @@ fn change_both(edit a: Buckets, edit b: Buckets, action: history.Action, name: S
     :pause => {
       a.pause(name) catch _ {}
       b.pause(name) catch _ {}
+      prove a.agrees_with(b) by {
+        if a.version() > old a.version() {
+          layout.paused_slots_are_equal(a.current.layout(), b.current.layout())
+        }
+      }
     }
     :resume => {
       a.resume(name) catch _ {}
       b.resume(name) catch _ {}
+      prove a.agrees_with(b) by {
+        if a.version() > old a.version() {
+          layout.paused_slots_are_equal(a.current.layout(), b.current.layout())
+        }
+      }
     }
   }
 }
@@ -104,6 +117,7 @@ fn take_detour(edit buckets: Buckets, detour: Detour) fails Refusal {
         take_detour(edit buckets, inner)
       }
 
+      proof layout.added_bucket_is_live(before, without, name)
       buckets.add(name)
       proof layout.adding_has_one_outcome(without, name, before, buckets.current.layout())
     }
@@ -116,6 +130,7 @@ fn take_detour(edit buckets: Buckets, detour: Detour) fails Refusal {
         take_detour(edit buckets, inner)
       }
 
+      proof layout.added_bucket_is_live(larger, before, name)
       buckets.remove(name)
       proof layout.removing_has_one_outcome(larger, name, before, buckets.current.layout())
     }
@@ -123,7 +138,7 @@ fn take_detour(edit buckets: Buckets, detour: Detour) fails Refusal {
   }
 }
 
-type Call = add(Text) | remove(Text) | forget_before(Int)
+type Call = add(Text) | remove(Text) | pause(Text) | resume(Text) | forget_before(Int)
 
 // A key's owner in a past version is what a lookup returned in that version, whatever calls have
 // been made or refused since, for as long as that version is kept.
@@ -151,11 +166,79 @@ fn look_back(edit buckets: Buckets, calls: [Call], key: [u8]) -> Text fails Unkn
     match call {
       :add(name) => buckets.add(name) catch _ {}
       :remove(name) => buckets.remove(name) catch _ {}
+      :pause(name) => buckets.pause(name) catch _ {}
+      :resume(name) => buckets.resume(name) catch _ {}
       :forget_before(version) => buckets.forget_before(version) catch _ {}
     }
   }
 
   buckets.owner_at(key, then)
+}
+
+// Whether `twin` has this value's buckets in the same places, with none of them paused.
+pub spec fn Buckets.has_twin(self, twin: Buckets) -> Bool {
+  @current.layout().without_pauses() == twin.current.layout()
+}
+
+// A pause that has ended leaves no trace. Whatever calls a service makes, it keeps a twin that only
+// makes the additions and removals that were accepted. The twin's owners are the service's homes.
+fn skip_pauses(edit service: Buckets, edit twin: Buckets, calls: [Call]) fails Refusal {
+  proved require service.has_twin(twin) and twin.version() <= service.version()
+  claim succeeds and service.has_twin(twin)
+  claim every key: List<u8> { service.home(key) == twin.lookup(key) }
+  claim if service.paused().is_empty() { service.agrees_with(twin) }
+
+  for call in calls {
+    invariant service.has_twin(twin) and twin.version() <= service.version()
+
+    spec before = twin.current.layout()
+    match call {
+      :add(name) => {
+        service.add(name) catch _ { continue }
+        prove service.current.layout().without_pauses().is_after_adding(before, name)
+        prove not twin.has(name) and not twin.is_paused(name) and not twin.current.slots.is_full()
+        twin.add(name)
+        proof layout.adding_has_one_outcome(
+          before,
+          name,
+          service.current.layout().without_pauses(),
+          twin.current.layout(),
+        )
+      }
+      :remove(name) => {
+        service.remove(name) catch _ { continue }
+        prove before.is_after_adding(service.current.layout().without_pauses(), name)
+        prove twin.has(name) and twin.count() > 1
+        twin.remove(name)
+        proof layout.removing_has_one_outcome(
+          before,
+          name,
+          service.current.layout().without_pauses(),
+          twin.current.layout(),
+        )
+      }
+      :pause(name) => service.pause(name) catch _ {}
+      :resume(name) => service.resume(name) catch _ {}
+      :forget_before(version) => service.forget_before(version) catch _ {}
+    }
+  }
+}
+
+// So services with the same start and the same additions and removals agree whenever they have the
+// same buckets paused.
+pub proof fn only_current_pauses_matter(a: Buckets, b: Buckets, twin: Buckets) {
+  require a.has_twin(twin), b.has_twin(twin)
+  require every name: Text { a.is_paused(name) == b.is_paused(name) }
+  claim a.agrees_with(b)
+
+  prove every slot, item in a.current.names {
+    if item is some(name) {
+      a.is_paused(name) == a.current.paused.has(slot)
+        and b.is_paused(name) == b.current.paused.has(slot)
+    }
+  }
+
+  layout.paused_slots_are_equal(a.current.layout(), b.current.layout())
 }
 
 // A client that reads a snapshot gets the same answers as the service that wrote it.

@@ -50,6 +50,23 @@ pub spec fn leads_to(before: Layout, action: Action, name: Text, after: Layout) 
   }
 }
 
+pub proof fn action_has_one_outcome(
+  before: Layout,
+  action: Action,
+  name: Text,
+  a: Layout,
+  b: Layout,
+) {
+  require before.is_valid(), leads_to(before, action, name, a), leads_to(before, action, name, b)
+  claim a == b
+
+  match action {
+    :add => layout.adding_has_one_outcome(before, name, a, b)
+    :remove => layout.removing_has_one_outcome(before, name, a, b)
+    :pause | :resume => layout.paused_slots_are_equal(a, b)
+  }
+}
+
 // A run of versions in which a key had the same owner. It includes both ends.
 pub data Tenure { bucket: Text, first_version: Version, last_version: Version }
 
@@ -200,6 +217,12 @@ pub fn History.mapping_at(self, current: Mapping, version: Version) -> Mapping {
   for at, change in reverse @changes_since(version) {
     invariant mapping.layout() == @layout_in(version + at)
 
+    spec (before, after) = (@layout_in(version + at), @layout_in(version + at + 1))
+    prove change.turns(before, after) and before.is_valid() and after.is_valid()
+    prove if change.effect is :paused(_) { mapping.is_paused(change.name) }
+    prove if change.effect is :resumed(_) { mapping.has(change.name) and mapping.live_count() > 1 }
+    proof if change.action() == :add { layout.added_bucket_is_live(after, before, change.name) }
+    proof if change.action() == :remove { layout.added_bucket_is_live(before, after, change.name) }
     match change.action() {
       :add => _ = mapping.remove(change.name)
       :remove => _ = mapping.add(change.name)
@@ -209,11 +232,12 @@ pub fn History.mapping_at(self, current: Mapping, version: Version) -> Mapping {
       panic("the latest change can always be undone")
     }
 
-    spec (before, after) = (@layout_in(version + at), @layout_in(version + at + 1))
-    proof if change.action() == :add {
-      layout.removing_has_one_outcome(after, change.name, before, mapping.layout())
-    } else {
-      layout.adding_has_one_outcome(after, change.name, before, mapping.layout())
+    proof {
+      match change.action() {
+        :add => layout.removing_has_one_outcome(after, change.name, before, mapping.layout())
+        :remove => layout.adding_has_one_outcome(after, change.name, before, mapping.layout())
+        :pause | :resume => layout.paused_slots_are_equal(before, mapping.layout())
+      }
     }
   }
 
@@ -230,21 +254,34 @@ pub fn History.tenure_from(
   edit search: Search,
 ) -> Tenure {
   require @oldest <= version <= @latest()
-  proved require @ends_with(current)
+  proved require @ends_with(current) and @can_resume(search, hash, version)
+  claim @can_resume(search, hash, result.last_version + 1)
   claim result.first_version == version and result.last_version <= @latest()
   claim @is_true(result, hash)
+  claim terminates
 
   // A service that doesn't pause skips the rest, which would take it a quarter more instructions.
   if @pauses_by_slot.is_empty() and current.paused.is_empty() {
     stay = @home_from(current, hash, version, edit search.first_trail)
+    proof @search_lasts(search, hash, version, stay.last_version + 1)
+    prove @pauses_by_slot.get(stay.slot) is none
+    prove versions_touching(@oldest, @changes, :pause_of(stay.slot)) == []
+    prove @untouched_until(:pause_of(stay.slot), version) == @latest()
+    proof @pause_stays(stay.slot, version, @latest())
     return Tenure { bucket: stay.bucket, first_version: version, last_version: stay.last_version }
   }
 
   while search.paused_until.last() is some(until) and until < version {
+    invariant @can_resume(search, hash, version)
+
     _ = search.paused_until.pop()
   }
 
   while search.paused_until.size < max_attempts {
+    invariant @can_resume(search, hash, version)
+    invariant (search.paused_until.last() else version) >= version
+    decreases max_attempts - search.paused_until.size
+
     attempt = search.paused_until.size
     if attempt > search.later_trails.size { search.later_trails.push([]) }
     edit trail = if attempt == 0 { search.first_trail } else { search.later_trails[attempt - 1] }
@@ -254,12 +291,25 @@ pub fn History.tenure_from(
     // The key moves when this attempt or an earlier one has another outcome.
     last_version =
       min(min(stay.last_version, unchanged_until), search.paused_until.last() else @latest())
+    prove @can_resume(search, hash, version)
+    prove every later in version..=last_version {
+      @layout_in(later).owner_slot(hash, 0) == @layout_in(later).owner_slot(hash, attempt)
+    }
+
+    prove every later in version..=last_version {
+      @layout_in(later).owner_slot(hash, attempt)
+        == if is_paused { @layout_in(later).owner_slot(hash, attempt + 1) } else { stay.slot }
+    }
+
     if not is_paused {
+      proof @search_lasts(search, hash, version, last_version + 1)
       return Tenure { bucket: stay.bucket, first_version: version, last_version }
     }
 
     search.paused_until.push(last_version)
   }
+
+  proof @search_lasts(search, hash, version, version + 1)
 
   // No key is expected to get this far, so it's done the plain way, a version at a time.
   bucket = copy @mapping_at(current, version).owner(hash)
@@ -268,9 +318,15 @@ pub fn History.tenure_from(
 
 // Returns whether a slot was paused in a version, and the last version before that changed.
 fn History.pause_from(self, current: Mapping, slot: Int, version: Version) -> (Bool, Version) {
-  changed_at =
-    next_change(@pauses_by_slot, slot, version) else return (current.paused.has(slot), @latest())
+  proved require @oldest <= version <= @latest() and @ends_with(current)
+  claim version <= result.1 <= @latest()
+  claim every later in version..=result.1 { @layout_in(later).paused.has(slot) == result.0 }
 
+  proof @pause_stays(slot, version, @untouched_until(:pause_of(slot), version))
+  changed_at = @next_pause_change(slot, version) else return (current.paused.has(slot), @latest())
+
+  prove @change_at(changed_at).turns(@layout_in(changed_at), @layout_in(changed_at + 1))
+  prove @layout_in(changed_at).is_valid() and @layout_in(changed_at + 1).is_valid()
   (@change_at(changed_at).action() == :resume, changed_at)
 }
 
@@ -286,7 +342,7 @@ fn History.home_from(
 ) -> Stay {
   require @oldest <= version <= @latest()
   proved require @ends_with(current) and @is_trail(trail, hash, version)
-  claim @is_trail(trail, hash, result.last_version + 1)
+  claim @is_trail(trail, hash, version)
   claim version <= result.last_version <= @latest()
   claim every later in version..=result.last_version {
     @layout_in(later).home_slot(hash) == result.slot
@@ -297,7 +353,6 @@ fn History.home_from(
     or @layout_in(result.last_version + 1).home(hash) != result.bucket
 
   stay = @follow_key(current, hash, version, edit trail)
-  proof @trail_lasts(trail, hash, version, stay.last_version + 1)
   proof @key_stays(hash, version, stay.last_version)
   proof if stay.last_version < @latest() { @change_moves_key(hash, stay.last_version) }
   stay
@@ -434,6 +489,13 @@ fn History.next_seat_change(self, seat: Int, since: Version) -> Version? {
   claim @is_next_change(result, :seat(seat), since)
 
   next_change(@versions_by_seat, seat, since)
+}
+
+fn History.next_pause_change(self, slot: Int, since: Version) -> Version? {
+  proved require @oldest <= since <= @latest()
+  claim @is_next_change(result, :pause_of(slot), since)
+
+  next_change(@pauses_by_slot, slot, since)
 }
 
 // Returns the first version, from `since` on, at which a change was made to a slot or a seat.

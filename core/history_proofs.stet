@@ -90,6 +90,37 @@ spec fn History.is_trail(self, trail: [Stop], hash: u64, version: Int) -> Bool {
   every stop in trail { stop.last_version < version or @passes(stop, hash, version) }
 }
 
+// Whether all that a search has noted about a key is true from this version on.
+pub spec fn History.can_resume(self, search: Search, hash: u64, version: Int) -> Bool {
+  @oldest <= version
+    and search.later_trails.size < max_attempts
+    and search.paused_until.size <= search.later_trails.size + 1
+    and @is_trail(search.first_trail, hash, version)
+    and (every at, trail in search.later_trails {
+      @is_trail(trail, attempt_hash(hash, at + 1), version)
+    })
+    and every at, until in search.paused_until { @gets_to_attempt(hash, at + 1, version, until) }
+}
+
+// Whether a key's earlier attempts all land on paused buckets, in each of these versions.
+spec fn History.gets_to_attempt(self, hash: u64, attempt: Int, first: Int, last: Int) -> Bool {
+  @oldest <= first and last <= @latest() and every version in first..=last {
+    @layout_in(version).owner_slot(hash, 0) == @layout_in(version).owner_slot(hash, attempt)
+  }
+}
+
+proof fn History.search_lasts(self, search: Search, hash: u64, first: Int, last: Int) {
+  require first <= last, @can_resume(search, hash, first)
+  claim @can_resume(search, hash, last)
+
+  @trail_lasts(search.first_trail, hash, first, last)
+  prove every at, trail in search.later_trails {
+    @is_trail(trail, attempt_hash(hash, at + 1), last)
+  } by {
+    @trail_lasts(trail, attempt_hash(hash, at + 1), first, last)
+  }
+}
+
 proof fn History.trail_lasts(self, trail: [Stop], hash: u64, first: Int, last: Int) {
   require first <= last, @is_trail(trail, hash, first)
   claim @is_trail(trail, hash, last)
@@ -118,7 +149,11 @@ proof fn History.key_stays(self, hash: u64, first: Int, last: Int) {
   require @oldest <= first <= last <= @latest(), @leaves_alone(hash, first, last)
   decreases last - first
 
-  claim every version in first..=last { @layout_in(version).home(hash) == start.home(hash) }
+  claim every version in first..=last {
+    @layout_in(version).home(hash) == start.home(hash)
+      and @layout_in(version).home_slot(hash) == start.home_slot(hash)
+  }
+
   claim every slot: Int {
     @layout_in(last).depends_on(hash, slot) == start.depends_on(hash, slot)
   }
@@ -135,6 +170,7 @@ proof fn History.change_moves_key(self, hash: u64, version: Int) {
   require @oldest <= version < @latest()
 
   claim (before.home(hash) != after.home(hash)) == before.depends_on(hash, @changed_slot(version))
+  claim if before.home(hash) == after.home(hash) { before.home_slot(hash) == after.home_slot(hash) }
   claim if before.home(hash) == after.home(hash) {
     every slot: Int {
       before.depends_on(hash, slot) == after.depends_on(hash, slot)
@@ -145,7 +181,7 @@ proof fn History.change_moves_key(self, hash: u64, version: Int) {
   match change.action() {
     :add => layout.what_moves_a_key(after, before, change.name, hash)
     :remove => layout.what_moves_a_key(before, after, change.name, hash)
-    :pause | :resume => {}
+    :pause | :resume => model.no_lookup_depends_on(before.names.size, before.vacancies, hash, -1)
   }
 }
 
@@ -194,7 +230,7 @@ proof fn History.slot_stays(self, slot: Int, first: Int, last: Int) {
     match change.action() {
       :add => layout.other_slots_are_shared(after, before, change.name, slot)
       :remove => layout.other_slots_are_shared(before, after, change.name, slot)
-      :pause | :resume => {}
+      :pause | :resume => model.survivors_are_in_range(before.names.size, before.vacancies, slot)
     }
   }
 }
@@ -215,5 +251,22 @@ proof fn History.seat_stays(self, seat: Int, first: Int, last: Int) {
     prove not change.touches(:seat(seat))
     prove change.turns(@layout_in(last - 1), end)
     prove @layout_in(last - 1).is_valid() and end.is_valid()
+  }
+}
+
+proof fn History.pause_stays(self, slot: Int, first: Int, last: Int) {
+  require @oldest <= first <= @latest(), first <= last <= @untouched_until(:pause_of(slot), first)
+  decreases last - first
+
+  claim every version in first..=last {
+    @layout_in(version).paused.has(slot) == @layout_in(first).paused.has(slot)
+  }
+
+  if first < last {
+    @pause_stays(slot, first, last - 1)
+    change = @changes[last - 1 - @oldest]
+    prove not change.touches(:pause_of(slot))
+    prove change.turns(@layout_in(last - 1), @layout_in(last))
+    prove @layout_in(last - 1).is_valid() and @layout_in(last).is_valid()
   }
 }

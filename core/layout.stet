@@ -51,6 +51,29 @@ pub spec fn Layout.is_live(self, slot: Int) -> Bool {
   @name_in(slot) is not none and not @paused.has(slot)
 }
 
+pub spec fn Layout.is_paused(self, name: Text) -> Bool {
+  @paused.any(slot => @name_in(slot) == name)
+}
+
+// The live buckets in the first slots.
+pub spec fn Layout.live_names(self, slot_count: Int) -> [Text] {
+  decreases slot_count
+
+  if slot_count <= 0 { return [] }
+  lower = @live_names(slot_count - 1)
+  if @is_live(slot_count - 1) and @name_in(slot_count - 1) is some(name) {
+    lower + [name]
+  } else {
+    lower
+  }
+}
+
+pub spec fn Layout.without_pauses(self) -> Layout {
+  claim if @is_valid() { result.is_valid() }
+
+  Layout { names: @names, vacancies: @vacancies, paused: [] }
+}
+
 pub spec fn Layout.home_slot(self, hash: u64) -> Int { model.owner(@names.size, @vacancies, hash) }
 
 pub spec fn Layout.home(self, hash: u64) -> Text? { @name_in(@home_slot(hash)) }
@@ -69,6 +92,9 @@ pub spec fn Layout.owner_slot(self, hash: u64, attempt: Int) -> Int {
 // The first live slot from this one on, or else the slot count.
 pub spec fn Layout.first_live_slot(self, slot: Int) -> Int {
   decreases @names.size - slot
+  claim slot <= result and (result >= @names.size or @is_live(result))
+  claim every lower in slot..result { not @is_live(lower) }
+  claim result <= max(slot, @names.size)
 
   if slot >= @names.size or @is_live(slot) { slot } else { @first_live_slot(slot + 1) }
 }
@@ -121,14 +147,21 @@ pub spec fn Layout.is_after_adding(self, smaller: Layout, name: Text) -> Bool {
 // Whether this layout is `running` with one more bucket paused. Resuming a bucket is the same
 // relation backward.
 pub spec fn Layout.is_after_pausing(self, running: Layout, name: Text) -> Bool {
-  slot = running.names.find(some(name)) else return false
-  not running.paused.has(slot)
+  running.has(name)
+    and not running.is_paused(name)
     and @names == running.names
     and @vacancies == running.vacancies
     and @paused.size == running.paused.size + 1
-    and every other: Int {
-      @paused.has(other) == (other == slot or running.paused.has(other))
+    and every slot: Int {
+      @paused.has(slot) == (running.paused.has(slot) or running.name_in(slot) == name)
     }
+}
+
+pub proof fn added_bucket_is_live(larger: Layout, smaller: Layout, name: Text) {
+  require larger.is_valid(), smaller.is_valid(), larger.is_after_adding(smaller, name)
+  claim larger.has(name) and not larger.is_paused(name)
+  claim larger.seat_count() == smaller.seat_count() + 1
+  claim smaller.paused.size < smaller.seat_count() < hashing.max_slots
 }
 
 pub proof fn adding_has_one_outcome(smaller: Layout, name: Text, a: Layout, b: Layout) {
@@ -151,6 +184,56 @@ pub proof fn removing_has_one_outcome(larger: Layout, name: Text, a: Layout, b: 
   }
 }
 
+// The paused slots are listed in order, so it doesn't matter what order they were paused in.
+pub proof fn paused_slots_are_equal(a: Layout, b: Layout) {
+  require a.is_valid(), b.is_valid()
+  require every slot: Int { a.paused.has(slot) == b.paused.has(slot) }
+  claim a.paused == b.paused
+
+  same_members_sorted(a.paused, b.paused, (x, y) => x < y)
+}
+
+// Whether this layout has one more live slot than `smaller`, by an addition or a resume.
+pub spec fn Layout.has_one_more(self, smaller: Layout, name: Text) -> Bool {
+  @is_after_adding(smaller, name) or smaller.is_after_pausing(self, name)
+}
+
+// Each attempt either lands on the extra bucket, which ends the search, or goes as it did before.
+pub proof fn only_extra_bucket_takes_keys(
+  larger: Layout,
+  smaller: Layout,
+  name: Text,
+  hash: u64,
+  attempt: Int,
+) {
+  require larger.is_valid(), smaller.is_valid(), larger.has_one_more(smaller, name)
+  require 0 <= attempt <= max_attempts
+  decreases max_attempts - attempt
+  claim larger.owner_slot(hash, attempt) == smaller.owner_slot(hash, attempt)
+    or larger.name_in(larger.owner_slot(hash, attempt)) == name
+
+  if attempt < max_attempts {
+    hashing.jumps_only_to_new_slot(attempt_hash(hash, attempt), smaller.names.size)
+    model.owner_is_live(larger.names.size, larger.vacancies, attempt_hash(hash, attempt))
+    model.owner_is_live(smaller.names.size, smaller.vacancies, attempt_hash(hash, attempt))
+    only_extra_bucket_takes_keys(larger, smaller, name, hash, attempt + 1)
+    spec slot = larger.home_slot(attempt_hash(hash, attempt))
+    prove if larger.name_in(slot) == name { not larger.paused.has(slot) }
+    prove if larger.name_in(slot) != name {
+      smaller.home_slot(attempt_hash(hash, attempt)) == slot
+        and smaller.paused.has(slot) == larger.paused.has(slot)
+    }
+  } else {
+    prove every slot: Int {
+      if larger.name_in(slot) == name {
+        not smaller.is_live(slot)
+      } else {
+        larger.is_live(slot) == smaller.is_live(slot)
+      }
+    }
+  }
+}
+
 // A change moves a key's home just when it's to a slot that the lookup depends on. Otherwise the
 // lookup goes on depending on the same slots.
 pub proof fn what_moves_a_key(larger: Layout, smaller: Layout, name: Text, hash: u64) {
@@ -160,6 +243,7 @@ pub proof fn what_moves_a_key(larger: Layout, smaller: Layout, name: Text, hash:
   require larger.is_valid(), smaller.is_valid(), larger.is_after_adding(smaller, name)
 
   claim moves == larger.depends_on(hash, changed), moves == smaller.depends_on(hash, changed)
+  claim if not moves { larger.home_slot(hash) == smaller.home_slot(hash) }
   claim if not moves {
     every slot: Int {
       larger.depends_on(hash, slot) == smaller.depends_on(hash, slot)

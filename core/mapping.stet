@@ -3,7 +3,7 @@
 // A paused bucket keeps its slot, so a pause changes no key's home. A key that lands on one tries
 // again with another hash, until it lands on a live one. Its attempts don't depend on what's
 // paused, so the order of pauses doesn't matter, and one that has ended leaves no trace.
-import ./hashing { Count, attempt_hash, jumps_only_to_new_slot, max_attempts, max_slots }
+import ./hashing { Count, attempt_hash, max_attempts, max_slots }
 import ./layout { Layout, are_distinct }
 import ./model
 import ./slots { Slots, Vacancy }
@@ -107,10 +107,18 @@ pub fn Mapping.live_names(self) -> List<Text> {
   claim every name: Text { result.has(name) == @has(name) }
   claim result.all_distinct(name => name)
   claim result.size == @live_count()
+  claim result == @layout().live_names(@names.size)
 
-  proof model.live_slots_add_up(@slots.count, @slots.vacancies)
+  proof @live_slots_add_up()
   var live = List<Text>()
   for slot, item in @names {
+    invariant live.size == range_list(0, slot).count(done => @layout().is_live(done))
+    invariant live == @layout().live_names(slot)
+    invariant live.all_distinct(name => name)
+    invariant every name: Text {
+      live.has(name) == (@has(name) and @slot_by_name[name] < slot)
+    }
+
     if item is some(name) and not @paused.has(slot) { live.push(name) }
   }
 
@@ -143,6 +151,9 @@ pub fn Mapping.owner(self, hash: u64) -> Str {
   claim @layout().owner(hash) == result
 
   for attempt in 0..max_attempts {
+    invariant @layout().owner_slot(hash, attempt) == @layout().owner_slot(hash, 0)
+
+    proof model.owner_is_live(@slots.count, @slots.vacancies, attempt_hash(hash, attempt))
     slot = @slots.owner(attempt_hash(hash, attempt))
     if not @paused.has(slot) { return @name_in(slot) }
   }
@@ -153,7 +164,10 @@ pub fn Mapping.owner(self, hash: u64) -> Str {
 fn Mapping.first_live_slot(self) -> Int {
   claim result == @layout().first_live_slot(0) and @layout().is_live(result)
 
+  proof @live_slots_add_up()
   for slot, name in @names {
+    invariant every lower in 0..slot { not @layout().is_live(lower) }
+
     if name is not none and not @paused.has(slot) { return slot }
   }
 
@@ -212,7 +226,7 @@ pub fn Mapping.pause(edit self, name: Str) -> Int fails Refusal {
   claim fails == (not (old self).has(name) or (old self).live_count() == 1)
   claim if fails { identical(self, old self) }
   claim if succeeds {
-    @layout().is_after_pausing(old @layout(), name) and @names[result] == name
+    @layout().is_after_pausing(old @layout(), name) and @layout().name_in(result) == name
   }
 
   slot = @slot_by_name.get(name) else fail :not_live(name)
@@ -228,7 +242,7 @@ pub fn Mapping.resume(edit self, name: Str) -> Int fails Refusal {
   claim fails == not (old self).is_paused(name)
   claim if fails { identical(self, old self) }
   claim if succeeds {
-    (old @layout()).is_after_pausing(@layout(), name) and @names[result] == name
+    (old @layout()).is_after_pausing(@layout(), name) and @layout().name_in(result) == name
   }
 
   slot = @slot_by_name.get(name) else fail :not_paused(name)
@@ -241,6 +255,7 @@ pub fn Mapping.resume(edit self, name: Str) -> Int fails Refusal {
 pub spec fn Mapping.layout(self) -> Layout {
   claim result.is_valid()
   claim every name: Text { result.has(name) == (@has(name) or @is_paused(name)) }
+  claim every name: Text { result.is_paused(name) == @is_paused(name) }
   claim every slot: Int { result.paused.has(slot) == @paused.has(slot) }
   claim result.paused.size == @paused.size
 
@@ -248,10 +263,21 @@ pub spec fn Mapping.layout(self) -> Layout {
 }
 
 pub proof fn only_one_buckets_keys_differ(larger: Mapping, smaller: Mapping, name: Str, hash: u64) {
-  require larger.layout().is_after_adding(smaller.layout(), name)
+  require larger.layout().has_one_more(smaller.layout(), name)
   claim larger.owner(hash) == smaller.owner(hash) or larger.owner(hash) == name
 
-  jumps_only_to_new_slot(hash, smaller.slots.count)
-  model.owner_is_live(larger.slots.count, larger.slots.vacancies, hash)
-  model.owner_is_live(smaller.slots.count, smaller.slots.vacancies, hash)
+  layout.only_extra_bucket_takes_keys(larger.layout(), smaller.layout(), name, hash, 0)
+}
+
+proof fn Mapping.live_slots_add_up(self) {
+  spec slots = range_list(0, @names.size)
+
+  claim slots.count(slot => @layout().is_live(slot)) == @live_count()
+
+  model.paused_slots_add_up(@slots.count, @slots.vacancies, @layout().paused)
+  count_same(
+    slots,
+    slot => @layout().is_live(slot),
+    slot => model.is_live(@slots.count, @slots.vacancies, slot) and not @layout().paused.has(slot),
+  )
 }

@@ -88,6 +88,36 @@ pub proof fn live_slots_add_up(count: Int, vacancies: [Vacancy]) {
   }
 }
 
+// Each slot that's paused leaves one fewer that can own a key.
+pub proof fn paused_slots_add_up(count: Int, vacancies: [Vacancy], paused: [Int]) {
+  spec slots = range_list(0, count)
+
+  require is_sound(count, vacancies), paused.all_distinct(slot => slot)
+  require every slot in paused { is_live(count, vacancies, slot) }
+  decreases paused.size
+
+  claim slots.count(slot => is_live(count, vacancies, slot) and not paused.has(slot))
+    == count - vacancies.size - paused.size
+
+  if paused.last() is some(last) {
+    others = paused[..paused.size - 1]
+    paused_slots_add_up(count, vacancies, others)
+    count_differs_at(
+      slots,
+      last,
+      slot => is_live(count, vacancies, slot) and not paused.has(slot),
+      slot => is_live(count, vacancies, slot) and not others.has(slot),
+    )
+  } else {
+    live_slots_add_up(count, vacancies)
+    count_same(
+      slots,
+      slot => is_live(count, vacancies, slot),
+      slot => is_live(count, vacancies, slot) and not paused.has(slot),
+    )
+  }
+}
+
 // A vacancy's slot decides the rest of it, so a snapshot only needs the slots.
 pub spec fn is_next_removal(count: Int, vacancies: [Vacancy], next: Vacancy) -> Bool {
   is_live(count, vacancies, next.slot)
@@ -203,6 +233,15 @@ pub spec fn depends_on(count: Int, vacancies: [Vacancy], hash: u64, slot: Int) -
   if slot == owner(count, vacancies, hash) { return true }
   if vacancies.is_empty() { return slot == next_jump(hash, count) }
   depends_on(count, earlier(vacancies), hash, slot)
+}
+
+pub proof fn no_lookup_depends_on(count: Int, vacancies: [Vacancy], hash: u64, slot: Int) {
+  require is_sound(count, vacancies), slot < 0
+  decreases vacancies.size
+  claim not depends_on(count, vacancies, hash, slot)
+
+  owner_is_live(count, vacancies, hash)
+  if vacancies.size > 0 { no_lookup_depends_on(count, earlier(vacancies), hash, slot) }
 }
 
 // The other slots that a lookup depends on are vacant, or don't exist yet.

@@ -114,7 +114,12 @@ fn write_paused(edit out: List<u8>, mapping: Mapping) {
 
   paused = mapping.paused_slots()
   leb128.put(edit out, u64(paused.size))
-  for slot in paused { leb128.put(edit out, u64(slot)) }
+  spec start = out
+  for done, slot in paused {
+    invariant out == start + paused[..done].flat_map(format.number_bytes)
+
+    leb128.put(edit out, u64(slot))
+  }
 }
 
 fn write_changes(edit out: List<u8>, changes: [Change]) {
@@ -379,19 +384,96 @@ fn read_run(edit input: Cursor) -> (List<u8>, Size) {
 }
 
 fn read_paused(edit input: Cursor, edit mapping: Mapping, edit budget: Budget) {
-  count = input.varint_size()
-  for _ in 0..count {
-    budget.spend(paused_overhead)
-    slot = input.varint_size()
-    if not mapping.slots.is_live(slot) { fail malformed("slot {slot} isn't there to pause") }
-    _ = mapping.pause(copy mapping.name_in(slot)) catch refusal { fail malformed("{refusal}") }
+  spec running = (old mapping).layout()
+
+  proved require mapping.paused.is_empty()
+  claim mapping.names == running.names and mapping.slots.vacancies == running.vacancies
+  claim if succeeds {
+    budget.left == old budget.left - format.paused_memory(mapping.paused.size)
   }
+
+  claim every layout: Layout {
+    if are_pauses_next(old input.rest, running, layout) {
+      if format.paused_memory(layout.paused.size) <= old budget.left {
+        succeeds
+          and mapping.layout() == layout
+          and old input.rest == format.paused_bytes(layout.paused) + input.rest
+      } else {
+        fails SnapshotError.over_memory_limit(_)
+      }
+    }
+  }
+
+  count = input.varint_size()
+  for done in 0..count {
+    invariant mapping.names == running.names and mapping.slots.vacancies == running.vacancies
+    invariant mapping.paused.size == done
+      and budget.left == old budget.left - format.paused_memory(done)
+    invariant every layout: Layout {
+      if are_pauses_next(old input.rest, running, layout) {
+        count == layout.paused.size
+          and (every slot: Int { mapping.paused.has(slot) == layout.paused[..done].has(slot) })
+          and old input.rest
+            == format.number_bytes(count)
+              + layout.paused[..done].flat_map(format.number_bytes)
+              + input.rest
+      }
+    }
+
+    prove every layout: Layout {
+      if are_pauses_next(old input.rest, running, layout) {
+        mapping.layout().is_live(layout.paused[done])
+          and mapping.live_count() > 1
+          and input.rest.starts_with(format.number_bytes(layout.paused[done]))
+      }
+    }
+
+    budget.spend(paused_overhead)
+    read_pause(edit input, edit mapping)
+  }
+
+  prove every written: Layout {
+    if are_pauses_next(old input.rest, running, written) {
+      mapping.layout().paused == written.paused
+    }
+  } by {
+    layout.paused_slots_are_equal(mapping.layout(), written)
+  }
+}
+
+// Whether the paused slots of a layout that's otherwise `running` come next in the input.
+spec fn are_pauses_next(input: [u8], running: Layout, layout: Layout) -> Bool {
+  layout.is_valid()
+    and layout.names == running.names
+    and layout.vacancies == running.vacancies
+    and input.starts_with(format.paused_bytes(layout.paused))
+}
+
+fn read_pause(edit input: Cursor, edit mapping: Mapping) {
+  claim mapping.names == old mapping.names
+    and mapping.slots.vacancies == old mapping.slots.vacancies
+  claim if succeeds { mapping.paused.size == old mapping.paused.size + 1 }
+  claim every slot: Int {
+    if (old mapping).layout().is_live(slot)
+        and (old mapping).live_count() > 1
+        and (old input.rest).starts_with(format.number_bytes(slot)) {
+      succeeds
+        and (every other: Int {
+          mapping.paused.has(other) == (other == slot or (old mapping.paused).has(other))
+        })
+        and old input.rest == format.number_bytes(slot) + input.rest
+    }
+  }
+
+  slot = input.varint_size()
+  if not mapping.slots.is_live(slot) { fail malformed("slot {slot} isn't there to pause") }
+  _ = mapping.pause(copy mapping.name_in(slot)) catch refusal { fail malformed("{refusal}") }
 }
 
 fn read_changes(edit input: Cursor, has_pauses: Bool, edit budget: Budget) -> List<(Action, Text)> {
   claim if succeeds { budget.left == old budget.left - calls_memory(result) }
   claim every changes: List<Change> {
-    if (old input.rest).starts_with(format.changes_bytes(changes)) {
+    if are_changes_next(old input.rest, has_pauses, changes) {
       if format.changes_memory(changes) <= old budget.left {
         succeeds
           and are_calls_of(result, changes)
@@ -407,7 +489,7 @@ fn read_changes(edit input: Cursor, has_pauses: Bool, edit budget: Budget) -> Li
   for done in 0..count {
     invariant budget.left == old budget.left - calls_memory(calls)
     invariant every changes: List<Change> {
-      if (old input.rest).starts_with(format.changes_bytes(changes)) {
+      if are_changes_next(old input.rest, has_pauses, changes) {
         count == changes.size
           and are_calls_of(calls, changes[..done])
           and budget.left == old budget.left - format.changes_memory(changes[..done])
@@ -428,9 +510,16 @@ fn read_changes(edit input: Cursor, has_pauses: Bool, edit budget: Budget) -> Li
   calls
 }
 
+// Whether these changes come next in the input, whose format can hold them.
+spec fn are_changes_next(input: [u8], has_pauses: Bool, changes: [Change]) -> Bool {
+  input.starts_with(format.changes_bytes(changes))
+    and (has_pauses or every change in changes { change.action() is :add | :remove })
+}
+
 fn read_change(edit input: Cursor, has_pauses: Bool) -> (Action, Text) {
   claim every change: Change {
-    if (old input.rest).starts_with(format.change_bytes(change)) {
+    if (old input.rest).starts_with(format.change_bytes(change))
+        and (has_pauses or change.action() is :add | :remove) {
       succeeds
         and result == (change.action(), change.name)
         and old input.rest == format.change_bytes(change) + input.rest

@@ -341,14 +341,10 @@ pub fn Buckets.owners(self, key: [u8]) -> List<Tenure> {
   loop {
     invariant (tenures.first()?.first_version else version) == @oldest_version()
     invariant if tenures.last() is some(last) { last.last_version + 1 == version }
-
-    invariant every at in 1..tenures.size {
-      tenures[at].first_version == tenures[at - 1].last_version + 1
-        and tenures[at].bucket != tenures[at - 1].bucket
-    }
-
-    invariant @past.can_resume(search, hash, version)
     invariant every tenure in tenures { @past.is_true(tenure, hash) }
+
+    // What the earlier tenures' searches noted is still true in this version.
+    invariant @past.can_resume(search, hash, version)
     decreases @version() - version
 
     tenure = @past.tenure_from(@current, hash, version, edit search)
@@ -482,6 +478,21 @@ fn Buckets.replay(edit self, action: history.Action, name: Str) fails Refusal {
   claim if succeeds { @past.layouts == old @past.layouts + [@current.layout()] }
 
   spec before = @current.layout()
+
+  // A change that the writer could make isn't refused here.
+  prove every next: Layout {
+    if history.leads_to(before, action, name, next) {
+      match action {
+        :add => not @has(name) and not @is_paused(name) and not @current.slots.is_full()
+        :remove | :pause => @has(name) and @count() > 1
+        :resume => @is_paused(name)
+      }
+    }
+  } by {
+    if action == :add { layout.added_bucket_is_live(next, before, name) }
+    if action == :remove { layout.added_bucket_is_live(before, next, name) }
+  }
+
   @apply(action, name)
 
   // The call can only end in one layout, so it's the one that the writer had.

@@ -119,6 +119,9 @@ fn take_detour(edit buckets: Buckets, detour: Detour) fails Refusal {
 
       proof layout.added_bucket_is_live(before, without, name)
       buckets.add(name)
+
+      // The return starts from the layout that the removal left.
+      prove buckets.current.layout().is_after_adding(without, name)
       proof layout.adding_has_one_outcome(without, name, before, buckets.current.layout())
     }
     :visit(name, meanwhile) => {

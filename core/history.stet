@@ -220,7 +220,6 @@ pub fn History.mapping_at(self, current: Mapping, version: Version) -> Mapping {
     spec (before, after) = (@layout_in(version + at), @layout_in(version + at + 1))
     prove change.turns(before, after) and before.is_valid() and after.is_valid()
     prove if change.effect is :paused(_) { mapping.is_paused(change.name) }
-    prove if change.effect is :resumed(_) { mapping.has(change.name) and mapping.live_count() > 1 }
     proof if change.action() == :add { layout.added_bucket_is_live(after, before, change.name) }
     proof if change.action() == :remove { layout.added_bucket_is_live(before, after, change.name) }
     match change.action() {
@@ -264,9 +263,7 @@ pub fn History.tenure_from(
   if @pauses_by_slot.is_empty() and current.paused.is_empty() {
     stay = @home_from(current, hash, version, edit search.first_trail)
     proof @search_lasts(search, hash, version, stay.last_version + 1)
-    prove @pauses_by_slot.get(stay.slot) is none
     prove versions_touching(@oldest, @changes, :pause_of(stay.slot)) == []
-    prove @untouched_until(:pause_of(stay.slot), version) == @latest()
     proof @pause_stays(stay.slot, version, @latest())
     return Tenure { bucket: stay.bucket, first_version: version, last_version: stay.last_version }
   }
@@ -302,14 +299,11 @@ pub fn History.tenure_from(
     }
 
     if not is_paused {
-      proof @search_lasts(search, hash, version, last_version + 1)
       return Tenure { bucket: stay.bucket, first_version: version, last_version }
     }
 
     search.paused_until.push(last_version)
   }
-
-  proof @search_lasts(search, hash, version, version + 1)
 
   // No key is expected to get this far, so it's done the plain way, a version at a time.
   bucket = copy @mapping_at(current, version).owner(hash)
@@ -325,8 +319,6 @@ fn History.pause_from(self, current: Mapping, slot: Int, version: Version) -> (B
   proof @pause_stays(slot, version, @untouched_until(:pause_of(slot), version))
   changed_at = @next_pause_change(slot, version) else return (current.paused.has(slot), @latest())
 
-  prove @change_at(changed_at).turns(@layout_in(changed_at), @layout_in(changed_at + 1))
-  prove @layout_in(changed_at).is_valid() and @layout_in(changed_at + 1).is_valid()
   (@change_at(changed_at).action() == :resume, changed_at)
 }
 

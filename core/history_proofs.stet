@@ -114,11 +114,6 @@ proof fn History.search_lasts(self, search: Search, hash: u64, first: Int, last:
   claim @can_resume(search, hash, last)
 
   @trail_lasts(search.first_trail, hash, first, last)
-  prove every at, trail in search.later_trails {
-    @is_trail(trail, attempt_hash(hash, at + 1), last)
-  } by {
-    @trail_lasts(trail, attempt_hash(hash, at + 1), first, last)
-  }
 }
 
 proof fn History.trail_lasts(self, trail: [Stop], hash: u64, first: Int, last: Int) {
@@ -264,9 +259,6 @@ proof fn History.pause_stays(self, slot: Int, first: Int, last: Int) {
 
   if first < last {
     @pause_stays(slot, first, last - 1)
-    change = @changes[last - 1 - @oldest]
-    prove not change.touches(:pause_of(slot))
-    prove change.turns(@layout_in(last - 1), @layout_in(last))
     prove @layout_in(last - 1).is_valid() and @layout_in(last).is_valid()
   }
 }

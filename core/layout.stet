@@ -189,8 +189,6 @@ pub proof fn paused_slots_are_equal(a: Layout, b: Layout) {
   require a.is_valid(), b.is_valid()
   require every slot: Int { a.paused.has(slot) == b.paused.has(slot) }
   claim a.paused == b.paused
-
-  same_members_sorted(a.paused, b.paused, (x, y) => x < y)
 }
 
 // Whether this layout has one more live slot than `smaller`, by an addition or a resume.
@@ -251,12 +249,9 @@ pub proof fn what_moves_a_key(larger: Layout, smaller: Layout, name: Text, hash:
   }
 
   spec larger_owner = model.owner(larger.names.size, larger.vacancies, hash)
-  spec smaller_owner = model.owner(smaller.names.size, smaller.vacancies, hash)
-  model.owner_is_live(larger.names.size, larger.vacancies, hash)
   model.owner_is_live(smaller.names.size, smaller.vacancies, hash)
   model.only_owner_is_live(larger.names.size, larger.vacancies, hash, changed)
   if smaller.vacancies.is_empty() { hashing.new_slot_takes_next_jumps(hash, smaller.names.size) }
-  prove (larger_owner == changed) == (larger_owner != smaller_owner)
   prove moves == (larger_owner == changed)
 }
 

@@ -110,11 +110,6 @@ pub proof fn paused_slots_add_up(count: Int, vacancies: [Vacancy], paused: [Int]
     )
   } else {
     live_slots_add_up(count, vacancies)
-    count_same(
-      slots,
-      slot => is_live(count, vacancies, slot),
-      slot => is_live(count, vacancies, slot) and not paused.has(slot),
-    )
   }
 }
 

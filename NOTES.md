@@ -23,7 +23,8 @@ All of these hold with any buckets paused.
     each.
 12. A pause that has ended leaves no trace on the mapping. A key's owner depends only on the
     starting buckets, the additions and removals in their order, and which buckets are paused now.
-13. A key's home is the bucket that would own it if none were paused. If that's live, it's the owner.
+13. A key's home is the bucket that would own it if none were paused. If it's live, the key is
+    there.
 14. Forgetting versions never forgets that a bucket is paused.
 15. Every call ends, however many buckets are paused. While at most half are, a lookup takes at most
     a few times as long on average as with none.
@@ -32,10 +33,9 @@ All of these hold with any buckets paused.
 - Names are compared byte for byte, and any text is a name, even an empty one.
 - A refused change makes no new version. These are the reasons:
   - `already_live` for adding a live bucket, and `paused` for adding or removing a paused one.
-  - `not_live` for removing or pausing an unknown bucket, and `already_paused` for pausing one twice.
+  - `not_live` for removing or pausing an unknown bucket, and `already_paused` for a second pause.
   - `not_paused` for resuming a bucket that's live or unknown.
   - `no_buckets` for removing or pausing the only live bucket.
-- Paused buckets count toward the limit of 2^31.
 - A version number is never used again: restoring or resuming a bucket makes a new version with an
   old mapping. Changes are refused once the version is 2^63 - 1.
 - `forget_before` does nothing for a version that's already forgotten, and refuses a future one. It

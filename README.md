@@ -1,8 +1,8 @@
 # Buckets That Come and Go
 A Stet package that maps keys to equal buckets, such as shards or caches, without a ring or a table
-of keys. It uses jump hashing, and remembers only removals, so any bucket can leave and later
-return. The mapping for a million buckets named `shard-0`, `shard-1` and so on fits in 26 bytes,
-plus about 3 for each removal.
+of keys. It uses jump hashing, and remembers only removals and pauses, so any bucket can leave and
+later return. The mapping for a million buckets named `shard-0`, `shard-1` and so on fits in 26
+bytes, plus about 3 for each one that's removed or paused.
 
 Add it to your project with `stet add PATH/TO/THIS/FOLDER local/buckets`, and then:
 
@@ -13,10 +13,12 @@ fn main() {
   var shards = Buckets.new(["ash", "birch", "cedar"])
   Console.print(shards.lookup("user:7"))  // birch
 
-  shards.remove("birch")  // Only birch's keys move.
+  shards.remove("cedar")  // Only cedar's keys move.
+  shards.pause("birch")  // Only birch's keys move.
   Console.print(shards.lookup("user:7"))  // ash
+  Console.print(shards.home("user:7"))  // birch
 
-  shards.add("birch")  // They all move back.
+  shards.resume("birch")  // They all move back.
   Console.print("{shards.owners("user:7").map(tenure => tenure.bucket)}")  // ["birch", "ash", "birch"]
 
   // Send these bytes to each client.
@@ -32,12 +34,16 @@ demo/main.stet is a longer example. To run it: `stet build demo/main.stet -o tmp
 |-|-|
 | `Buckets.new(names)` | Makes version 0, from one or more different names. Their order matters. |
 | `lookup(key)` | Returns the name of the bucket that owns a key, which is text or bytes. |
+| `home(key)` | Returns the bucket that would own the key if none were paused. |
 | `add(name)` | Adds a new or returning bucket, and makes the next version. |
-| `remove(name)` | Removes any bucket but the only one, and makes the next version. |
-| `has(name)`, `count()`, `names()` | Say which buckets are live. |
+| `remove(name)` | Removes any live bucket but the only one, and makes the next version. |
+| `pause(name)` | The same, but the bucket keeps its name and its place. |
+| `resume(name)` | Makes a paused bucket live again, and makes the next version. |
+| `has(name)`, `count()`, `names()` | Say which buckets are live. A paused one isn't. |
+| `paused()` | Lists the paused buckets, in the order that `names` would if they were live. |
 | `version()`, `oldest_version()` | Return the range of versions that can be asked about. |
 | `owner_at(key, version)` | Returns what `lookup` returned in that version. |
-| `owners(key)` | Lists a key's owners, oldest first, each with its first and last version. |
+| `owners(key)` | Lists a key's owners and stand-ins, oldest first, each with its versions. |
 | `forget_before(version)` | Frees the history, which otherwise grows with every change. |
 | `snapshot()` | Returns the current mapping as bytes. |
 | `snapshot_since(version)` | The same, with the history from that version on. |
@@ -46,20 +52,43 @@ demo/main.stet is a longer example. To run it: `stet build demo/main.stet -o tmp
 A call that can't be done fails with a `Refusal`, an `UnknownVersion` or a `SnapshotError`, and
 changes nothing. FORMAT.md describes snapshots and lookups, for clients in other languages.
 
-**Bring buckets back in reverse order of removal** if they should get their own keys again. Any
-added bucket takes the place of the one that was removed last, whatever its name. So two buckets
-that return in the order that they left swap all their keys.
+## When to pause and when to remove
+**Pause a bucket that will be back,** as in a restart or an outage. The live buckets stand in for
+it, and `home` tells a stand-in where to hand its writes back. Buckets can be resumed in any order,
+and others can be added and removed meanwhile. Each key then ends up where it would be if there had
+been no pause. A paused bucket can't be added or removed, so if it turns out to be gone for good,
+resume it and then remove it.
+
+**Remove a bucket that's gone for good,** or that a new one should replace. Any added bucket takes
+the place of the one that was removed last, whatever its name. So removed buckets only get their own
+keys again if they return in reverse order, and two that return in the order that they left swap
+all their keys. Remove buckets to shrink a service too, since lookups get slow when nearly all are
+paused.
+
+**Update your clients before you pause.** A snapshot that has a paused bucket in any of its versions
+is in format 2, which clients of format 1 refuse. Every other snapshot is in format 1.
+
+## What's up to you
+- **Hostile keys.** The hashes have no secret, so with 1,000 buckets it takes about 1,000 tries to
+  find a key for a chosen one. If strangers choose the keys, pass a keyed hash of each.
+- **The memory limit.** `from_snapshot` has none unless you give one, and 24 hostile bytes can ask
+  for two billion buckets. A sender can also slow your lookups, by pausing nearly all of them.
 
 ## What's proved
-For any keys and names, and whatever has come and gone before:
+For any keys and names, whatever has come and gone before, and whichever buckets are paused:
 - A lookup returns a live bucket.
-- The live buckets are the ones that `new` was given, and `add` and `remove` only change whether
-  their own bucket is live. `names` lists each of them once, and `count` says how many there are.
-- `new`, `add` and `remove` are only refused for a name that's repeated or missing, for too few or
-  too many buckets, or for lack of version numbers. An accepted change makes the next version, and
-  a refused one changes nothing.
-- Removing a bucket moves only the keys that it held.
-- Adding a bucket moves keys only into it.
+- The live buckets are the ones that `new` was given, and a change only affects whether its own
+  bucket is live or paused. `names` lists each live bucket once, `count` says how many there are,
+  and `paused` lists each paused one once.
+- `new` and the changes are only refused for a name that's repeated or missing, for a bucket that's
+  paused (or for `resume`, one that isn't), for too few or too many buckets, or for lack of version
+  numbers. An accepted change makes the next version, and a refused one changes nothing.
+- Removing or pausing a bucket moves only the keys that it held.
+- Adding or resuming a bucket moves keys only into it.
+- A key's home is its owner in a service that made the same additions and removals, and no pauses.
+  If its home is live, the key is there.
+- A pause that has ended leaves no trace. Two services with the same start, the same additions and
+  removals in the same order, and the same buckets paused now, give every key the same owner.
 - Removing buckets and then restoring them in reverse order brings back every key's owner. It's
   never refused, if one bucket stays and version numbers last. In between, old versions may be
   forgotten, and other buckets may come and go, if those changes are undone in reverse order too.
@@ -67,10 +96,10 @@ For any keys and names, and whatever has come and gone before:
   covers all those versions with the same answers, and only starts a new tenure for a new owner.
 - `forget_before` forgets just the versions before the one it's given, and changes no other answer.
   No other call forgets any.
-- A snapshot is read back unless it's over the memory limit. Its reader has the same version,
-  buckets and lookups as its writer, and the same past owners for the versions that were sent. After
-  both make the same changes, their lookups still agree.
-- Whatever bytes `from_snapshot` accepts, their buckets, removals and history are within
+- A snapshot is read back unless it's over the memory limit. Its reader has the same version, live
+  and paused buckets, lookups and homes as its writer, and the same past owners for the versions
+  that were sent. After both make the same changes, their lookups and homes still agree.
+- Whatever bytes `from_snapshot` accepts, their buckets, removals, pauses and history are within
   `memory_limit`, by the estimate that NOTES.md gives.
 - A key's hash is the XXH64 of all of it, and a jump's division is rounded down exactly.
 - Every call finishes without a panic, even `from_snapshot` on hostile bytes.
@@ -79,7 +108,12 @@ The proofs assume that memory doesn't run out, and that Stet's own libraries kee
 rules about several calls are in proved.stet, and `stet prove --list-claims` lists the rest.
 
 ## What's only tested
-- Buckets get equal shares of the keys, which depends on how well the hashes mix.
+- Buckets get equal shares of the keys, and of a paused bucket's keys, which depends on how well the
+  hashes mix.
+- A lookup soon finds a live bucket. That depends on the hashes too: the proof only says that it
+  ends, as it takes the first live bucket after 2^38 attempts.
+- `paused` lists buckets in the order that `names` would.
+- A snapshot is in format 1 just when none of its versions has a paused bucket.
 - The package agrees with FORMAT.md, and with a Python client that follows it. A snapshot is proved
   to have the bytes that core/format.stet defines, but only tests tie that file, and the constants
   in core/hashing.stet, to the document.
@@ -88,8 +122,8 @@ rules about several calls are in proved.stet, and `stet prove --list-claims` lis
 - Reading a snapshot really takes at most a quarter more than `memory_limit`, even if it's refused.
   That leaves out 64 KB for the runtime, and a few working copies of the longest name.
 - Snapshots of numbered buckets are small.
-- `owners` stays quick for a key that has moved many times, and `forget_before` is cheap enough to
-  call after every change.
+- `owners` stays quick for a key that has moved many times, and isn't slowed by pauses of buckets
+  that the key never met. `forget_before` is cheap enough to call after every change.
 - Which reason a refusal gives, and its wording.
 
 ## Speed and size
@@ -102,10 +136,24 @@ These are from bench/main.stet, on one core, starting from a million numbered bu
 | Half | 0.6 µs | 1.3 µs | 1.5 MB | 0.4 s |
 | All but 10 | 5 µs | 16 µs | 3 MB | 0.6 s |
 
-Adding or removing a bucket takes 1 to 2 µs. In memory, each bucket with a short name takes about
-110 bytes. In a snapshot, a name costs nothing if its last number counts up from the one before, as
-in `shard-9` and `shard-10`. Otherwise it's written in full, as `cache-10:6379` is, and a million of
-those take 19 MB. There can be up to 2^31 buckets.
+| Paused at random | `lookup` | `owners` | Snapshot | Reading it |
+|-|-:|-:|-:|-:|
+| 1,000 | 0.2 µs | 0.4 µs | 3 KB | 0.2 s |
+| Half | 0.6 µs | 1.4 µs | 1.5 MB | 0.3 s |
+| 99% | 20 µs | 50 µs | 3 MB | 0.3 s |
+| All but 10 | 25 ms | 60 ms | 3 MB | 0.3 s |
+| All but 1 | 0.15 s | 0.35 s | 3 MB | 0.3 s |
 
-A `memory_limit` allows for the worst case. A million numbered buckets need about 184 MB of it, and
-256 bytes more for each one that's removed. Each version of history needs about 1 KB.
+A key that lands on a paused bucket tries again, so a lookup takes two attempts on average with half
+paused, and a hundred with 99%. `owners` takes a step for each paused bucket that a move takes the
+key past. `home` takes one attempt, however many are paused.
+
+Adding or removing a bucket takes 1 to 2 µs, and pausing or resuming one takes under 1 µs. In
+memory, each bucket with a short name takes about 110 bytes. In a snapshot, a name costs nothing if
+its last number counts up from the one before, as in `shard-9` and `shard-10`. Otherwise it's
+written in full, as `cache-10:6379` is, and a million of those take 19 MB. There can be up to 2^31
+buckets, including the paused ones.
+
+A `memory_limit` allows for the worst case. A million numbered buckets need about 184 MB of it, 256
+bytes more for each one that's removed, and 64 for each one that's paused. Each version of history
+needs about 1 KB.

@@ -157,6 +157,18 @@ pub spec fn Layout.is_after_pausing(self, running: Layout, name: Text) -> Bool {
     }
 }
 
+// Whether this layout is `before` with one bucket renamed.
+pub spec fn Layout.is_after_renaming(self, before: Layout, name: Text, new_name: Text) -> Bool {
+  before.has(name)
+    and not before.has(new_name)
+    and @names.size == before.names.size
+    and @vacancies == before.vacancies
+    and @paused == before.paused
+    and every slot, item in before.names {
+      @names[slot] == if item == name { some(new_name) } else { item }
+    }
+}
+
 pub proof fn added_bucket_is_live(larger: Layout, smaller: Layout, name: Text) {
   require larger.is_valid(), smaller.is_valid(), larger.is_after_adding(smaller, name)
   claim larger.has(name) and not larger.is_paused(name)

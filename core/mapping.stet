@@ -252,6 +252,27 @@ pub fn Mapping.resume(edit self, name: Str) -> Int fails Refusal {
   slot
 }
 
+// Returns the bucket's slot.
+pub fn Mapping.rename(edit self, name: Str, new_name: Str) -> Int fails Refusal {
+  claim fails == (not (old @layout()).has(name) or (old @layout()).has(new_name))
+  claim if fails { identical(self, old self) }
+  claim if succeeds {
+    @layout().is_after_renaming(old @layout(), name, new_name)
+      and (old @layout()).name_in(result) == name
+  }
+
+  slot = @slot_by_name.get(name) else fail :not_live(name)
+  if @slot_by_name.get(new_name) is some(taken) {
+    // `:paused` would say to resume that bucket, which wouldn't free its name.
+    fail if @paused.has(taken) { :already_paused(new_name) } else { :already_live(new_name) }
+  }
+
+  @names[slot] = new_name
+  @slot_by_name.swap_remove(name)
+  @slot_by_name[new_name] = slot
+  slot
+}
+
 pub spec fn Mapping.layout(self) -> Layout {
   claim result.is_valid()
   claim every name: Text { result.has(name) == (@has(name) or @is_paused(name)) }

@@ -64,3 +64,28 @@ test "a key that runs out of attempts would go to the first live bucket" {
   _ = mapping.pause("shard-0")
   expect mapping.first_live_slot() == 2
 }
+
+test "a renamed bucket is just as if it had always had its new name" {
+  var renamed = Mapping.new(["ash", "birch", "cedar"])
+  var expected = Mapping.new(["ash", "oak", "cedar"])
+  _ = renamed.remove("ash")
+  _ = expected.remove("ash")
+  if each(false, true) {
+    _ = renamed.pause("birch")
+    _ = expected.pause("oak")
+  }
+
+  expect renamed.rename("birch", "oak") == 1
+  expect renamed == expected
+}
+
+test "a rename needs a bucket that's there, and a name that's free" {
+  var mapping = numbered(3)
+  _ = mapping.pause("shard-2")
+  before = copy mapping
+
+  expect mapping.rename("oak", "shard-0") fails :not_live("oak")
+  expect mapping.rename("shard-0", "shard-1") fails :already_live("shard-1")
+  expect mapping.rename("shard-0", "shard-2") fails :already_paused("shard-2")
+  expect mapping == before
+}

@@ -70,8 +70,12 @@ pub proof fn action_has_one_outcome(
 // A run of versions in which a key had the same owner. It includes both ends.
 pub data Tenure { bucket: Text, first_version: Version, last_version: Version }
 
-// The bucket that's a hash's home until `last_version`, whether or not it's paused.
-type Stay { slot: Int, bucket: Text, last_version: Version }
+// The slot that's a hash's home until `last_version`, whether or not it's paused.
+type Stay {
+  slot: Int,
+  last_version: Version,
+  filled_until: Version,  // The last version before its bucket was removed, or else the latest.
+}
 
 // A slot that a key's lookup gets to, by a way that stays the same until `last_version`.
 type Stop {
@@ -265,7 +269,7 @@ pub fn History.tenure_from(
     proof @search_lasts(search, hash, version, stay.last_version + 1)
     prove versions_touching(@oldest, @changes, :pause_of(stay.slot)) == []
     proof @pause_stays(stay.slot, version, @latest())
-    return Tenure { bucket: stay.bucket, first_version: version, last_version: stay.last_version }
+    return @tenure_in(current, stay, version, stay.last_version)
   }
 
   while search.paused_until.last() is some(until) and until < version {
@@ -298,9 +302,7 @@ pub fn History.tenure_from(
         == if is_paused { @layout_in(later).owner_slot(hash, attempt + 1) } else { stay.slot }
     }
 
-    if not is_paused {
-      return Tenure { bucket: stay.bucket, first_version: version, last_version }
-    }
+    if not is_paused { return @tenure_in(current, stay, version, last_version) }
 
     search.paused_until.push(last_version)
   }
@@ -308,6 +310,18 @@ pub fn History.tenure_from(
   // No key is expected to get this far, so it's done the plain way, a version at a time.
   bucket = copy @mapping_at(current, version).owner(hash)
   Tenure { bucket, first_version: version, last_version: version }
+}
+
+// Names the bucket of a stay that a key's lookup ends on, from version `first` to `last`.
+fn History.tenure_in(self, current: Mapping, stay: Stay, first: Version, last: Version) -> Tenure {
+  named_until = stay.filled_until
+  bucket: Str = if named_until < @latest() {
+    @change_at(named_until).name
+  } else {
+    current.name_in(stay.slot)
+  }
+
+  Tenure { bucket, first_version: first, last_version: last }
 }
 
 // Returns whether a slot was paused in a version, and the last version before that changed.
@@ -336,13 +350,13 @@ fn History.home_from(
   proved require @ends_with(current) and @is_trail(trail, hash, version)
   claim @is_trail(trail, hash, version)
   claim version <= result.last_version <= @latest()
+  claim result.filled_until == @untouched_until(:slot(result.slot), version)
   claim every later in version..=result.last_version {
     @layout_in(later).home_slot(hash) == result.slot
-      and @layout_in(later).home(hash) == result.bucket
   }
 
   claim result.last_version == @latest()
-    or @layout_in(result.last_version + 1).home(hash) != result.bucket
+    or @layout_in(result.last_version + 1).home_slot(hash) != result.slot
 
   stay = @follow_key(current, hash, version, edit trail)
   proof @key_stays(hash, version, stay.last_version)
@@ -365,7 +379,8 @@ fn History.follow_key(
   claim terminates
   claim @is_trail(trail, hash, version)
   claim version <= result.last_version <= @latest()
-  claim then.home_slot(hash) == result.slot and then.home(hash) == result.bucket
+  claim then.home_slot(hash) == result.slot
+  claim result.filled_until == @untouched_until(:slot(result.slot), version)
   claim @leaves_alone(hash, version, result.last_version)
   claim result.last_version == @latest()
     or then.depends_on(hash, @changed_slot(result.last_version))
@@ -400,7 +415,7 @@ fn History.follow_key(
 
     changed_at = @next_slot_change(slot, version) else {
       next_slot = current.slots.redirect(hash, slot)
-        else return Stay { slot, bucket: current.name_in(slot), last_version }
+        else return Stay { slot, last_version, filled_until: @latest() }
 
       trail.push(Stop { slot, last_version, done: proof_only(reached) })
       slot = next_slot
@@ -411,7 +426,8 @@ fn History.follow_key(
     change = @change_at(changed_at)
     prove change.turns(@layout_in(changed_at), @layout_in(changed_at + 1))
     prove @layout_in(changed_at).is_valid() and @layout_in(changed_at + 1).is_valid()
-    :added(vacancy) = change.effect else return Stay { slot, bucket: change.name, last_version }
+    :added(vacancy) = change.effect
+      else return Stay { slot, last_version, filled_until: changed_at }
 
     // The slot was vacant. Vacancies are filled in reverse order, so the seats were the same just
     // before this one was filled as just after it was made.

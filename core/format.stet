@@ -8,17 +8,28 @@ import ./name_runs { SpecRun, name_of, runs_from }
 import ./slots { Vacancy }
 
 pub spec fn snapshot_bytes(version: Int, layout: Layout, changes: [Change]) -> [u8] {
-  sealed(has_pauses(layout, changes), body_bytes(version, layout, changes))
+  sealed(number_for(layout, changes), body_bytes(version, layout, changes))
 }
 
-// Whether a bucket is paused in any of a snapshot's versions, which is when it's in format 2.
-pub spec fn has_pauses(layout: Layout, changes: [Change]) -> Bool {
-  layout.paused.size > 0 or changes.any(change => change.action() is :pause | :resume)
+// A snapshot is in format 2 if a bucket is paused in any of its versions.
+pub spec fn number_for(layout: Layout, changes: [Change]) -> u8 {
+  if layout.paused.size > 0 or changes.any(change => change.action() is :pause | :resume) {
+    2
+  } else {
+    1
+  }
+}
+
+// Whether a format has this kind of change.
+pub spec fn can_hold(number: u8, change: Change) -> Bool {
+  match change.action() {
+    :add | :remove => true
+    :pause | :resume => number >= 2
+  }
 }
 
 // Puts the header before a body, and the checksum after it.
-pub spec fn sealed(with_pauses: Bool, body: [u8]) -> [u8] {
-  number: u8 = if with_pauses { 2 } else { 1 }
+pub spec fn sealed(number: u8, body: [u8]) -> [u8] {
   checked = "BKTS".bytes + [number] + body
   sum = crc.crc32_of(0, checked)
   checked + [u8.wrap(sum), u8.wrap(sum >> 8), u8.wrap(sum >> 16), u8.wrap(sum >> 24)]
@@ -28,7 +39,7 @@ pub spec fn body_bytes(version: Int, layout: Layout, changes: [Change]) -> [u8] 
   number_bytes(version)
     + slots_bytes(layout)
     + runs_bytes(layout.names, 0)
-    + (if has_pauses(layout, changes) { paused_bytes(layout.paused) } else { [] })
+    + (if number_for(layout, changes) >= 2 { paused_bytes(layout.paused) } else { [] })
     + changes_bytes(changes)
 }
 

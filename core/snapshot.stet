@@ -14,9 +14,12 @@ import ./name_runs {
 import ./slots { Slots, Vacancy }
 
 const magic = "BKTS"
-const format_without_pauses: u8 = 1
-const format_with_pauses: u8 = 2
 const checksum_size = 4
+
+// Each format can hold all that the one before it can.
+const first_format: u8 = 1
+const format_with_pauses: u8 = 2
+type FormatNumber = u8 where first_format <= it <= format_with_pauses
 
 // About how much memory each of these takes at most, apart from the copies of its name.
 const slot_overhead = 160
@@ -36,7 +39,7 @@ SnapshotError is Shown {
     match self {
       :not_a_snapshot => "this isn't a snapshot of buckets"
       :unknown_format(number) => {
-        "the snapshot is in format {number}, and not {format_without_pauses} or {format_with_pauses}"
+        "the snapshot is in format {number}, and not {first_format} or {format_with_pauses}"
       }
       :damaged => "the snapshot is damaged or cut short"
       :malformed(reason) => "the snapshot is malformed: {reason}"
@@ -69,18 +72,25 @@ pub spec fn Contents.memory_held(self) -> Int {
 pub fn encode(version: Version, mapping: Mapping, changes: [Change]) -> List<u8> {
   claim result == format.snapshot_bytes(version, mapping.layout(), changes)
 
-  // Clients that only know the first format get it whenever it can say everything.
-  has_pauses =
-    not mapping.paused.is_empty() or changes.any(change => change.action() is :pause | :resume)
+  number = format_for(mapping, changes)
   var out = copy magic.bytes
-  out.push(if has_pauses { format_with_pauses } else { format_without_pauses })
+  out.push(number)
   leb128.put(edit out, u64(version))
   write_slots(edit out, mapping)
   write_names(edit out, mapping)
-  if has_pauses { write_paused(edit out, mapping) }
+  if number >= format_with_pauses { write_paused(edit out, mapping) }
   write_changes(edit out, changes)
   out.put_le32(crc.crc32(0, out))
   out
+}
+
+// Clients that only know an early format get it whenever it can say everything.
+fn format_for(mapping: Mapping, changes: [Change]) -> FormatNumber {
+  claim result == format.number_for(mapping.layout(), changes)
+
+  has_pauses =
+    not mapping.paused.is_empty() or changes.any(change => change.action() is :pause | :resume)
+  if has_pauses { format_with_pauses } else { first_format }
 }
 
 fn write_slots(edit out: List<u8>, mapping: Mapping) {
@@ -153,39 +163,37 @@ pub fn decode(snapshot: [u8], memory_limit: Size) -> Contents fails SnapshotErro
     }
   }
 
-  (has_pauses, body) = unseal(snapshot)
+  (number, body) = unseal(snapshot)
   var input = cursor.new(body)
-  read_contents(edit input, has_pauses, memory_limit) catch cursor.Error(e) {
+  read_contents(edit input, number, memory_limit) catch cursor.Error(e) {
     fail SnapshotError.malformed("{e}")
   }
 }
 
-// Checks the header and the checksum. It returns whether the format has pauses, and the body.
-fn unseal(snapshot: [u8]) -> (Bool, [u8]) fails SnapshotError {
+// Checks the header and the checksum. It returns the format's number, and the body.
+fn unseal(snapshot: [u8]) -> (FormatNumber, [u8]) fails SnapshotError {
   // It accepts just the bytes that have the right header and checksum.
   claim if succeeds { snapshot == format.sealed(result.0, result.1) }
-  claim every has_pauses: Bool, body: List<u8> {
-    if snapshot == format.sealed(has_pauses, body) {
-      succeeds and result.0 == has_pauses and result.1 == body
+  claim every written: FormatNumber, body: List<u8> {
+    if snapshot == format.sealed(written, body) {
+      succeeds and result.0 == written and result.1 == body
     }
   }
 
   if not snapshot.starts_with(magic) { fail :not_a_snapshot }
-  number = snapshot.get(magic.size) else fail :damaged
-  if number != format_without_pauses and number != format_with_pauses {
-    fail :unknown_format(number)
-  }
+  byte = snapshot.get(magic.size) else fail :damaged
+  number = FormatNumber.of(byte) else fail :unknown_format(byte)
 
   end = snapshot.size - checksum_size
   if end <= magic.size or snapshot.le32(end) != crc.crc32(0, snapshot[..end]) { fail :damaged }
-  (number == format_with_pauses, snapshot[magic.size + 1..end])
+  (number, snapshot[magic.size + 1..end])
 }
 
-fn read_contents(edit input: Cursor, has_pauses: Bool, memory_limit: Size) -> Contents {
+fn read_contents(edit input: Cursor, number: FormatNumber, memory_limit: Size) -> Contents {
   claim if succeeds { result.memory_held() <= memory_limit }
   claim every version: Version, layout: Layout, changes: List<Change> {
     if layout.is_valid()
-        and has_pauses == format.has_pauses(layout, changes)
+        and number == format.number_for(layout, changes)
         and old input.rest == format.body_bytes(version, layout, changes) {
       if format.fits(layout, changes, memory_limit) {
         succeeds and result.are(version, layout, changes)
@@ -200,8 +208,8 @@ fn read_contents(edit input: Cursor, has_pauses: Bool, memory_limit: Size) -> Co
   slots = read_slots(edit input, edit budget)
   names = read_names(edit input, slots, edit budget)
   var mapping = Mapping.of(slots, names) catch refusal { fail malformed("{refusal}") }
-  if has_pauses { read_paused(edit input, edit mapping, edit budget) }
-  changes = read_changes(edit input, has_pauses, edit budget)
+  if number >= format_with_pauses { read_paused(edit input, edit mapping, edit budget) }
+  changes = read_changes(edit input, number, edit budget)
   if not input.is_at_end() { fail malformed("there are bytes left over") }
   Contents { version, mapping, changes }
 }
@@ -470,10 +478,14 @@ fn read_pause(edit input: Cursor, edit mapping: Mapping) {
   _ = mapping.pause(copy mapping.name_in(slot)) catch refusal { fail malformed("{refusal}") }
 }
 
-fn read_changes(edit input: Cursor, has_pauses: Bool, edit budget: Budget) -> List<(Action, Text)> {
+fn read_changes(
+  edit input: Cursor,
+  number: FormatNumber,
+  edit budget: Budget,
+) -> List<(Action, Text)> {
   claim if succeeds { budget.left == old budget.left - calls_memory(result) }
   claim every changes: List<Change> {
-    if are_changes_next(old input.rest, has_pauses, changes) {
+    if are_changes_next(old input.rest, number, changes) {
       if format.changes_memory(changes) <= old budget.left {
         succeeds
           and are_calls_of(result, changes)
@@ -489,7 +501,7 @@ fn read_changes(edit input: Cursor, has_pauses: Bool, edit budget: Budget) -> Li
   for done in 0..count {
     invariant budget.left == old budget.left - calls_memory(calls)
     invariant every changes: List<Change> {
-      if are_changes_next(old input.rest, has_pauses, changes) {
+      if are_changes_next(old input.rest, number, changes) {
         count == changes.size
           and are_calls_of(calls, changes[..done])
           and budget.left == old budget.left - format.changes_memory(changes[..done])
@@ -500,7 +512,7 @@ fn read_changes(edit input: Cursor, has_pauses: Bool, edit budget: Budget) -> Li
       }
     }
 
-    (action, name) = read_change(edit input, has_pauses)
+    (action, name) = read_change(edit input, number)
 
     // This also pays for making the change, which puts its name in the mapping and the history.
     budget.spend(change_overhead + 4 * name.size)
@@ -511,15 +523,15 @@ fn read_changes(edit input: Cursor, has_pauses: Bool, edit budget: Budget) -> Li
 }
 
 // Whether these changes come next in the input, whose format can hold them.
-spec fn are_changes_next(input: [u8], has_pauses: Bool, changes: [Change]) -> Bool {
+spec fn are_changes_next(input: [u8], number: u8, changes: [Change]) -> Bool {
   input.starts_with(format.changes_bytes(changes))
-    and (has_pauses or every change in changes { change.action() is :add | :remove })
+    and every change in changes { format.can_hold(number, change) }
 }
 
-fn read_change(edit input: Cursor, has_pauses: Bool) -> (Action, Text) {
+fn read_change(edit input: Cursor, number: FormatNumber) -> (Action, Text) {
   claim every change: Change {
     if (old input.rest).starts_with(format.change_bytes(change))
-        and (has_pauses or change.action() is :add | :remove) {
+        and format.can_hold(number, change) {
       succeeds
         and result == (change.action(), change.name)
         and old input.rest == format.change_bytes(change) + input.rest
@@ -529,8 +541,8 @@ fn read_change(edit input: Cursor, has_pauses: Bool) -> (Action, Text) {
   action: Action = match input.u8() {
     '+' => :add
     '-' => :remove
-    'p' if has_pauses => :pause
-    'r' if has_pauses => :resume
+    'p' if number >= format_with_pauses => :pause
+    'r' if number >= format_with_pauses => :resume
     else => fail malformed("a change is of an unknown kind")
   }
 

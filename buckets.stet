@@ -4,6 +4,7 @@
 //     shards.remove("birch")  // Only birch's keys move.
 //     shards.add("birch")  // They all move back.
 //     shards.pause("ash")  // It keeps its place, and gets its keys back whenever it's resumed.
+//     shards.rename("cedar", "oak")  // No key moves.
 //     shard = shards.lookup("user:42")
 
 pub module
@@ -21,7 +22,7 @@ import ./core/snapshot
 // Why a change was refused. A refused change leaves everything as it was.
 pub type Refusal = mapping.Refusal
 
-// Versions start at 0, and each bucket that's added, removed, paused or resumed makes the next one.
+// Versions start at 0, and each addition, removal, pause, resume or rename makes the next one.
 pub type Version = history.Version
 
 // A key's `bucket` from `first_version` to `last_version`, including both.
@@ -226,6 +227,15 @@ pub fn Buckets.resume(edit self, name: Str) fails Refusal {
   }
 }
 
+// Gives a live or paused bucket a name that no bucket has. It keeps its keys and its place, and
+// stays paused if it was. Its old name is then free, and has no right to those keys.
+pub fn Buckets.rename(edit self, name: Str, new_name: Str) fails Refusal {
+  claim never panics
+  claim terminates
+
+  @apply(:rename(new_name), name)
+}
+
 fn Buckets.apply(edit self, action: history.Action, name: Str) fails Refusal {
   claim if fails { identical(self, old self) }
   claim if succeeds {
@@ -242,6 +252,7 @@ fn Buckets.apply(edit self, action: history.Action, name: Str) fails Refusal {
     :remove => :removed(@current.remove(name))
     :pause => :paused(@current.pause(name))
     :resume => :resumed(@current.resume(name))
+    :rename(new_name) => :renamed(@current.rename(name, new_name), new_name)
   }
 
   @past.record(Change { name, effect, slot_count_before }, proof_only(@current.layout()))
@@ -308,7 +319,8 @@ fn Buckets.kept(self, version: Int) -> Version fails UnknownVersion {
   fail UnknownVersion { asked: version, oldest: @oldest, latest: @version() }
 }
 
-// Returns what `lookup` returned in a version. That bucket may have been removed or paused since.
+// Returns what `lookup` returned in a version. That bucket may since have been removed, paused or
+// renamed.
 pub fn Buckets.owner_at(self, key: [u8], version: Int) -> Text fails UnknownVersion {
   claim succeeds == (@oldest_version() <= version <= @version())
   claim if succeeds { @past.owner_in(version, hash_of(key)) == result }
@@ -319,9 +331,9 @@ pub fn Buckets.owner_at(self, key: [u8], version: Int) -> Text fails UnknownVers
   @past.tenure_from(@current, hash_of(key), @kept(version), edit search).bucket
 }
 
-// Lists a key's owners from the oldest version that's kept to the current one. Beyond one lookup,
-// its time is in proportion to how often this key moved and how many paused buckets it passed on
-// those moves, however many versions there are.
+// Lists a key's owners from the oldest version that's kept to the current one. A renamed owner has
+// a tenure for each name. Beyond one lookup, its time is in proportion to how many tenures there
+// are and how many paused buckets the key passed on its moves, however many versions there are.
 pub fn Buckets.owners(self, key: [u8]) -> List<Tenure> {
   // The tenures cover each version that's kept, in order, and a new one has a new owner.
   claim result.first()?.first_version == @oldest_version()
@@ -472,7 +484,7 @@ fn Buckets.replay(edit self, action: history.Action, name: Str) fails Refusal {
   claim @oldest == old @oldest and @past.oldest == old @past.oldest
   claim if succeeds {
     format.changes_memory(@past.changes)
-      == format.changes_memory(old @past.changes) + format.change_memory(name)
+      == format.changes_memory(old @past.changes) + format.change_memory(action, name)
   }
 
   claim if succeeds { @past.layouts == old @past.layouts + [@current.layout()] }
@@ -486,6 +498,7 @@ fn Buckets.replay(edit self, action: history.Action, name: Str) fails Refusal {
         :add => not @has(name) and not @is_paused(name) and not @current.slots.is_full()
         :remove | :pause => @has(name) and @count() > 1
         :resume => @is_paused(name)
+        :rename(new_name) => before.has(name) and not before.has(new_name)
       }
     }
   } by {

@@ -93,6 +93,7 @@ test "the version number never wraps around" {
   buckets.remove("ash")
   expect buckets.add("ash") fails :out_of_versions
   expect buckets.pause("birch") fails :out_of_versions
+  expect buckets.rename("birch", "oak") fails :out_of_versions
   expect not buckets.has("ash") and buckets.has("birch")
   expect buckets.owners("key").last()?.last_version == Int.max_value()
 }
@@ -225,6 +226,104 @@ test "each refusal around a pause has its own reason, and changes nothing" {
   expect buckets.remove("birch") fails :no_buckets
   expect buckets.version() == 1
   expect buckets.current == before.current and buckets.past.changes == before.past.changes
+}
+
+test "a renamed bucket keeps its keys and its place" {
+  var buckets = Buckets.new(["ash", "birch", "cedar"])
+  buckets.rename("birch", "oak")
+  expect buckets.version() == 1 and buckets.count() == 3
+  expect buckets.names() == ["ash", "oak", "cedar"]
+  expect buckets.lookup("user:7") == "oak" and not buckets.has("birch")
+  expect buckets.owner_at("user:7", 0) == "birch"
+}
+
+test "a paused bucket stays paused, and is resumed by its new name" {
+  var buckets = Buckets.new(["ash", "birch", "cedar"])
+  buckets.pause("birch")
+  buckets.rename("birch", "oak")
+  expect buckets.names() == ["ash", "cedar"] and buckets.paused() == ["oak"]
+  expect buckets.lookup("user:7") == "cedar" and buckets.home("user:7") == "oak"
+  expect buckets.resume("birch") fails :not_paused("birch")
+
+  buckets.resume("oak")
+  expect buckets.version() == 3 and buckets.lookup("user:7") == "oak"
+  expect buckets.owners("user:7") == [
+    Tenure { bucket: "birch", first_version: 0, last_version: 0 },
+    Tenure { bucket: "cedar", first_version: 1, last_version: 2 },
+    Tenure { bucket: "oak", first_version: 3, last_version: 3 },
+  ]
+}
+
+test "a renamed stand-in keeps the keys that it holds for a paused bucket" {
+  var service = numbered(100)
+  service.pause("shard-3")
+  before = users_owners(service)
+  service.rename("shard-7", "spare")
+
+  var changed = 0, held = 0
+  for at, owner in users_owners(service) {
+    if owner == before[at] { continue }
+    expect owner == "spare"
+    changed += 1
+    if service.home("user:{at}") == "shard-3" { held += 1 }
+  }
+
+  expect changed == 961 and held == 961 - 947
+}
+
+fn share_of(bucket: Str, owners: [Text]) -> Int { owners.count(owner => owner == bucket) }
+
+test "a name that a rename freed has no right to its old keys" {
+  var service = numbered(100)
+  service.rename("shard-7", "spare")
+  expect share_of("spare", users_owners(service)) == 947
+
+  service.add("shard-7")
+  owners = users_owners(service)
+  expect service.names().last() == "shard-7"
+  expect share_of("shard-7", owners) == 979 and share_of("spare", owners) == 935
+  for at, owner in users_owners(numbered(101)) {
+    expect (owner == "shard-100") == (owners[at] == "shard-7")
+  }
+}
+
+test "a removed bucket's name is free, and a rename leaves its place for the next addition" {
+  var service = numbered(100)
+  at_first = users_owners(service)
+  service.remove("shard-20")
+  service.rename("shard-7", "shard-20")
+  service.add("shard-7")
+
+  owners = users_owners(service)
+  expect share_of("shard-20", owners) == 947 and share_of("shard-7", owners) == 1048
+  for at, first in at_first {
+    expect owners[at] == match first {
+      "shard-7" => "shard-20"
+      "shard-20" => "shard-7"
+      else => first
+    }
+  }
+}
+
+test "each refusal of a rename has its own reason, and changes nothing" {
+  var buckets = Buckets.new(["ash", "birch", "cedar"])
+  buckets.remove("cedar")
+  buckets.pause("ash")
+  before = copy buckets
+
+  expect buckets.rename("oak", "elm") fails :not_live("oak")
+  expect buckets.rename("cedar", "elm") fails :not_live("cedar")
+  expect buckets.rename("oak", "birch") fails :not_live("oak")
+  expect buckets.rename("oak", "ash") fails :not_live("oak")
+  expect buckets.rename("ash", "birch") fails :already_live("birch")
+  expect buckets.rename("birch", "birch") fails :already_live("birch")
+  expect buckets.rename("birch", "ash") fails :already_paused("ash")
+  expect buckets.rename("ash", "ash") fails :already_paused("ash")
+  expect buckets.version() == 2
+  expect buckets.current == before.current and buckets.past.changes == before.past.changes
+
+  buckets.rename("birch", "cedar")
+  expect users_owners(buckets).all(owner => owner == "cedar")
 }
 
 fn wording(refusal: Refusal) -> Text { "{refusal}" }

@@ -61,6 +61,10 @@ fn change_both(edit a: Buckets, edit b: Buckets, action: history.Action, name: S
         }
       }
     }
+    :rename(new_name) => {
+      a.rename(name, new_name) catch _ {}
+      b.rename(name, new_name) catch _ {}
+    }
   }
 }
 

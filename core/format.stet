@@ -2,7 +2,7 @@
 // each writer claims to append these bytes, and each reader claims to get back what they hold.
 import crc
 import leb128
-import ./history { Change }
+import ./history { Action, Change }
 import ./layout { Layout }
 import ./name_runs { SpecRun, name_of, runs_from }
 import ./slots { Vacancy }
@@ -11,8 +11,9 @@ pub spec fn snapshot_bytes(version: Int, layout: Layout, changes: [Change]) -> [
   sealed(number_for(layout, changes), body_bytes(version, layout, changes))
 }
 
-// A snapshot is in format 2 if a bucket is paused in any of its versions.
+// A snapshot is in format 3 if it has a rename, or else 2 if a bucket is paused in any version.
 pub spec fn number_for(layout: Layout, changes: [Change]) -> u8 {
+  if changes.any(change => change.action() is :rename(_)) { return 3 }
   if layout.paused.size > 0 or changes.any(change => change.action() is :pause | :resume) {
     2
   } else {
@@ -25,6 +26,7 @@ pub spec fn can_hold(number: u8, change: Change) -> Bool {
   match change.action() {
     :add | :remove => true
     :pause | :resume => number >= 2
+    :rename(_) => number >= 3
   }
 }
 
@@ -76,9 +78,12 @@ pub spec fn change_bytes(change: Change) -> [u8] {
     :remove => '-'
     :pause => 'p'
     :resume => 'r'
+    :rename(_) => 'n'
   }
 
-  [kind] + name_bytes(change.name)
+  [kind]
+    + name_bytes(change.name)
+    + (if change.action() is :rename(new_name) { name_bytes(new_name) } else { [] })
 }
 
 pub spec fn fits(layout: Layout, changes: [Change], memory_limit: Int) -> Bool {
@@ -113,10 +118,12 @@ pub spec fn names_memory(names: [Text?]) -> Int { names.sum(name => 160 + 2 * (n
 pub spec fn paused_memory(paused_count: Int) -> Int { 64 * paused_count }
 
 pub spec fn changes_memory(changes: [Change]) -> Int {
-  changes.sum(change => change_memory(change.name))
+  changes.sum(change => change_memory(change.action(), change.name))
 }
 
-pub spec fn change_memory(name: [u8]) -> Int { 1000 + 4 * name.size }
+pub spec fn change_memory(action: Action, name: [u8]) -> Int {
+  1000 + 4 * name.size + if action is :rename(new_name) { 4 * new_name.size } else { 0 }
+}
 
 pub proof fn more_slots_need_more(names: [Text?], fewer: Int, more: Int) {
   require 0 <= fewer <= more

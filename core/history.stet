@@ -2,7 +2,7 @@
 //
 // No old mapping is stored. The first change to a slot or a seat since some version says
 // what it held in that version, and if there's none, the current mapping does. The same goes for
-// whether a slot was paused.
+// whether a slot was paused, and for its bucket's name.
 
 part history_proofs
 
@@ -14,11 +14,18 @@ import ./slots { Vacancy }
 
 pub type Version = Int where 0 <= it
 
-pub type Action = add | remove | pause | resume
+// What's done to a bucket. A rename holds the new name.
+pub type Action = add | remove | pause | resume | rename(Text)
 
 // What an action did. It holds the vacancy that was filled or made, or else the bucket's slot.
-pub type Effect = added(Vacancy) | removed(Vacancy) | paused(Int) | resumed(Int)
+pub type Effect =
+  | added(Vacancy)
+  | removed(Vacancy)
+  | paused(Int)
+  | resumed(Int)
+  | renamed(Int, Text)
 
+// For a rename, `name` is the old one, and the effect has the new one.
 pub data Change { name: Text, effect: Effect, slot_count_before: Count }
 
 pub fn Change.action(self) -> Action {
@@ -27,6 +34,7 @@ pub fn Change.action(self) -> Action {
     :removed(_) => :remove
     :paused(_) => :pause
     :resumed(_) => :resume
+    :renamed(_, new_name) => :rename(new_name)
   }
 }
 
@@ -37,6 +45,8 @@ pub spec fn Change.turns(self, before: Layout, after: Layout) -> Bool {
     :removed(vacancy) => before.is_after_adding(after, @name) and after.is_next_vacancy(vacancy)
     :paused(slot) => after.is_after_pausing(before, @name) and before.name_in(slot) == @name
     :resumed(slot) => before.is_after_pausing(after, @name) and before.name_in(slot) == @name
+    :renamed(slot, new_name) =>
+      after.is_after_renaming(before, @name, new_name) and before.name_in(slot) == @name
   }
 }
 
@@ -47,6 +57,7 @@ pub spec fn leads_to(before: Layout, action: Action, name: Text, after: Layout) 
     :remove => before.is_after_adding(after, name)
     :pause => after.is_after_pausing(before, name)
     :resume => before.is_after_pausing(after, name)
+    :rename(new_name) => after.is_after_renaming(before, name, new_name)
   }
 }
 
@@ -64,6 +75,7 @@ pub proof fn action_has_one_outcome(
     :add => layout.adding_has_one_outcome(before, name, a, b)
     :remove => layout.removing_has_one_outcome(before, name, a, b)
     :pause | :resume => layout.paused_slots_are_equal(a, b)
+    :rename(_) => {}
   }
 }
 
@@ -113,11 +125,12 @@ pub type History {
   // The mapping as it was in each version. Only proofs see these, and a build drops them.
   pub readonly layouts: ProofOnly<List<Layout>>,
 
-  // These list the versions at which an addition or a removal changed each slot and each seat, and
-  // at which each slot was paused or resumed, in order.
+  // These list the versions at which an addition or a removal changed each slot and each seat, at
+  // which each slot was paused or resumed, and at which its bucket was renamed, in order.
   versions_by_slot: Map<Int, List<Version>> = Map(),
   versions_by_seat: Map<Int, List<Version>> = Map(),
   pauses_by_slot: Map<Int, List<Version>> = Map(),
+  renames_by_slot: Map<Int, List<Version>> = Map(),
 } where changes.size <= Int.max_value() - oldest
   claim @layouts.size == @changes.size + 1
   claim every layout in @layouts { layout.is_valid() }
@@ -130,6 +143,9 @@ pub type History {
   }
   claim every slot: Int {
     (@pauses_by_slot.get(slot) else []) == versions_touching(@oldest, @changes, :pause_of(slot))
+  }
+  claim every slot: Int {
+    (@renames_by_slot.get(slot) else []) == versions_touching(@oldest, @changes, :name_of(slot))
   }
 
 pub fn History.new(oldest: Version, layout: ProofOnly<Layout>) -> History {
@@ -184,6 +200,7 @@ pub fn History.record(edit self, take change: Change, after: ProofOnly<Layout>) 
       }
     }
     :paused(slot) | :resumed(slot) => @pauses_by_slot.get_or_insert(slot, []).push(version)
+    :renamed(slot, _) => @renames_by_slot.get_or_insert(slot, []).push(version)
   }
 
   @changes.push(change)
@@ -231,6 +248,7 @@ pub fn History.mapping_at(self, current: Mapping, version: Version) -> Mapping {
       :remove => _ = mapping.add(change.name)
       :pause => _ = mapping.resume(change.name)
       :resume => _ = mapping.pause(change.name)
+      :rename(new_name) => _ = mapping.rename(new_name, change.name)
     } catch _ {
       panic("the latest change can always be undone")
     }
@@ -240,6 +258,7 @@ pub fn History.mapping_at(self, current: Mapping, version: Version) -> Mapping {
         :add => layout.removing_has_one_outcome(after, change.name, before, mapping.layout())
         :remove => layout.adding_has_one_outcome(after, change.name, before, mapping.layout())
         :pause | :resume => layout.paused_slots_are_equal(before, mapping.layout())
+        :rename(_) => {}
       }
     }
   }
@@ -312,16 +331,18 @@ pub fn History.tenure_from(
   Tenure { bucket, first_version: version, last_version: version }
 }
 
-// Names the bucket of a stay that a key's lookup ends on, from version `first` to `last`.
+// Names the bucket that a key's lookup ends on from version `first` to `last`. A rename cuts the
+// tenure short. They're only looked for here, so those of the paused buckets on the way cost
+// nothing.
 fn History.tenure_in(self, current: Mapping, stay: Stay, first: Version, last: Version) -> Tenure {
-  named_until = stay.filled_until
+  named_until = min(stay.filled_until, @next_rename(stay.slot, first) else @latest())
   bucket: Str = if named_until < @latest() {
     @change_at(named_until).name
   } else {
     current.name_in(stay.slot)
   }
 
-  Tenure { bucket, first_version: first, last_version: last }
+  Tenure { bucket, first_version: first, last_version: min(last, named_until) }
 }
 
 // Returns whether a slot was paused in a version, and the last version before that changed.
@@ -478,7 +499,7 @@ fn History.occupant(self, current: Mapping, seat: Int, version: Version) -> Int 
   match @change_at(changed_at).effect {
     :removed(vacancy) if seat == vacancy.seat => vacancy.slot
     :removed(vacancy) | :added(vacancy) => vacancy.substitute
-    :paused(_) | :resumed(_) => panic("a pause changes no seat")
+    :paused(_) | :resumed(_) | :renamed(_, _) => panic("a pause or a rename changes no seat")
   }
 }
 
@@ -504,6 +525,13 @@ fn History.next_pause_change(self, slot: Int, since: Version) -> Version? {
   claim @is_next_change(result, :pause_of(slot), since)
 
   next_change(@pauses_by_slot, slot, since)
+}
+
+fn History.next_rename(self, slot: Int, since: Version) -> Version? {
+  proved require @oldest <= since <= @latest()
+  claim @is_next_change(result, :name_of(slot), since)
+
+  next_change(@renames_by_slot, slot, since)
 }
 
 // Returns the first version, from `since` on, at which a change was made to a slot or a seat.

@@ -1,16 +1,17 @@
 // Why the history's indexes give the right answers. This is only for proofs.
 part of history
 
-spec type Place = slot(Int) | seat(Int) | pause_of(Int)
+spec type Place = slot(Int) | seat(Int) | pause_of(Int) | name_of(Int)
 
 spec fn Change.touches(self, place: Place) -> Bool {
   match @effect {
     :added(vacancy) | :removed(vacancy) => match place {
       :slot(slot) => slot == vacancy.slot
       :seat(seat) => seat == vacancy.seat or (@action() == :remove and seat == vacancy.survivors)
-      :pause_of(_) => false
+      :pause_of(_) | :name_of(_) => false
     }
     :paused(slot) | :resumed(slot) => place == :pause_of(slot)
+    :renamed(slot, _) => place == :name_of(slot)
   }
 }
 
@@ -31,13 +32,13 @@ spec fn versions_touching(oldest: Int, changes: [Change], place: Place) -> [Int]
   if last.touches(place) { before + [oldest + changes.size - 1] } else { before }
 }
 
-// The slot that was filled or vacated. A pause or a resume gives -1, which no lookup depends on.
+// The slot that was filled or vacated. Any other change gives -1, which no lookup depends on.
 spec fn History.changed_slot(self, version: Int) -> Int {
   require @oldest <= version < @latest()
 
   match @changes[version - @oldest].effect {
     :added(vacancy) | :removed(vacancy) => vacancy.slot
-    :paused(_) | :resumed(_) => -1
+    :paused(_) | :resumed(_) | :renamed(_, _) => -1
   }
 }
 
@@ -176,7 +177,8 @@ proof fn History.change_moves_key(self, hash: u64, version: Int) {
   match change.action() {
     :add => layout.what_moves_a_key(after, before, change.name, hash)
     :remove => layout.what_moves_a_key(before, after, change.name, hash)
-    :pause | :resume => model.no_lookup_depends_on(before.names.size, before.vacancies, hash, -1)
+    :pause | :resume | :rename(_) =>
+      model.no_lookup_depends_on(before.names.size, before.vacancies, hash, -1)
   }
 }
 
@@ -225,7 +227,8 @@ proof fn History.slot_stays(self, slot: Int, first: Int, last: Int) {
     match change.action() {
       :add => layout.other_slots_are_shared(after, before, change.name, slot)
       :remove => layout.other_slots_are_shared(before, after, change.name, slot)
-      :pause | :resume => model.survivors_are_in_range(before.names.size, before.vacancies, slot)
+      :pause | :resume | :rename(_) =>
+        model.survivors_are_in_range(before.names.size, before.vacancies, slot)
     }
   }
 }

@@ -19,7 +19,8 @@ const checksum_size = 4
 // Each format can hold all that the one before it can.
 const first_format: u8 = 1
 const format_with_pauses: u8 = 2
-type FormatNumber = u8 where first_format <= it <= format_with_pauses
+const format_with_renames: u8 = 3
+type FormatNumber = u8 where first_format <= it <= format_with_renames
 
 // About how much memory each of these takes at most, apart from the copies of its name.
 const slot_overhead = 160
@@ -39,7 +40,7 @@ SnapshotError is Shown {
     match self {
       :not_a_snapshot => "this isn't a snapshot of buckets"
       :unknown_format(number) => {
-        "the snapshot is in format {number}, and not {first_format} or {format_with_pauses}"
+        "the snapshot is in format {number}, and not {first_format} to {format_with_renames}"
       }
       :damaged => "the snapshot is damaged or cut short"
       :malformed(reason) => "the snapshot is malformed: {reason}"
@@ -88,6 +89,7 @@ pub fn encode(version: Version, mapping: Mapping, changes: [Change]) -> List<u8>
 fn format_for(mapping: Mapping, changes: [Change]) -> FormatNumber {
   claim result == format.number_for(mapping.layout(), changes)
 
+  if changes.any(change => change.effect is :renamed(_, _)) { return format_with_renames }
   has_pauses =
     not mapping.paused.is_empty() or changes.any(change => change.action() is :pause | :resume)
   if has_pauses { format_with_pauses } else { first_format }
@@ -145,9 +147,11 @@ fn write_changes(edit out: List<u8>, changes: [Change]) {
       :remove => '-'
       :pause => 'p'
       :resume => 'r'
+      :rename(_) => 'n'
     })
 
     cursor.put_length_prefixed(edit out, change.name)
+    if change.effect is :renamed(_, new_name) { cursor.put_length_prefixed(edit out, new_name) }
   }
 }
 
@@ -514,8 +518,9 @@ fn read_changes(
 
     (action, name) = read_change(edit input, number)
 
-    // This also pays for making the change, which puts its name in the mapping and the history.
-    budget.spend(change_overhead + 4 * name.size)
+    // This also pays for making the change, which puts its names in the mapping and the history.
+    new_name_size = if action is :rename(new_name) { new_name.size } else { 0 }
+    budget.spend(change_overhead + 4 * (name.size + new_name_size))
     calls.push((action, name))
   }
 
@@ -543,6 +548,10 @@ fn read_change(edit input: Cursor, number: FormatNumber) -> (Action, Text) {
     '-' => :remove
     'p' if number >= format_with_pauses => :pause
     'r' if number >= format_with_pauses => :resume
+    'n' if number >= format_with_renames => {
+      name = text_of(input.length_prefixed())
+      return (:rename(text_of(input.length_prefixed())), name)
+    }
     else => fail malformed("a change is of an unknown kind")
   }
 
@@ -556,7 +565,7 @@ pub spec fn are_calls_of(calls: [(Action, Text)], changes: [Change]) -> Bool {
 }
 
 pub spec fn calls_memory(calls: [(Action, Text)]) -> Int {
-  calls.sum(call => format.change_memory(call.1))
+  calls.sum(call => format.change_memory(call.0, call.1))
 }
 
 fn text_of(name: [u8]) -> Text { name.utf8() else fail malformed("a name isn't UTF-8") }

@@ -96,6 +96,19 @@ test "a snapshot is in format 2 just when one of its versions has a paused bucke
   }
 }
 
+test "a rename travels in the history in format 3, and leaves no mark once it's left out" {
+  var buckets = Buckets.new(["1", "oak"])
+  buckets.rename("oak", "2")
+  expect buckets.snapshot_since(0)
+    == sealed([0, 2, 0, 1, '1', 0, 3, 'o', 'a', 'k', 0, 0, 1, 'n', 3, 'o', 'a', 'k', 1, '2'], 3)
+  expect buckets.snapshot_since(1) == sealed([1, 2, 0, 1, '1', 1, 0])
+  expect buckets.snapshot() == buckets.snapshot_since(1)
+
+  client = Buckets.from_snapshot(buckets.snapshot_since(0))
+  expect client.names() == ["1", "2"] and client.version() == 1
+  expect keys.all(key => client.owners(key) == buckets.owners(key))
+}
+
 fn agree_on_users(a: Buckets, b: Buckets) -> Bool {
   users = List.filled_by(100_000, n => "user:{n}")
   users.all(user => a.lookup(user) == b.lookup(user) and a.home(user) == b.home(user))
@@ -196,7 +209,7 @@ test "other data and later formats are refused" {
   expect Buckets.from_snapshot("") fails :not_a_snapshot
   expect Buckets.from_snapshot("<html>") fails :not_a_snapshot
   expect Buckets.from_snapshot("BKTS") fails :damaged
-  expect Buckets.from_snapshot(concat(["BKTS", [3]])) fails :unknown_format(3)
+  expect Buckets.from_snapshot(concat(["BKTS", [4]])) fails :unknown_format(4)
   expect Buckets.from_snapshot(concat(["BKTS", [0]])) fails :unknown_format(0)
 }
 
@@ -207,7 +220,7 @@ fn message_for(snapshot: [u8]) -> Text {
 
 test "a refusal says what's wrong with the snapshot" {
   expect message_for("<html>") == "this isn't a snapshot of buckets"
-  expect message_for(concat(["BKTS", [3]])) == "the snapshot is in format 3, and not 1 or 2"
+  expect message_for(concat(["BKTS", [4]])) == "the snapshot is in format 4, and not 1 to 3"
   expect message_for("BKTS") == "the snapshot is damaged or cut short"
   expect message_for(sealed([0, 3, 1, 3]))
     == "the snapshot is malformed: slot 3 isn't there to remove"

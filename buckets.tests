@@ -7,7 +7,14 @@ test "every lookup returns a bucket that's neither removed nor paused" (events: 
   for event in events {
     if not happen(edit buckets, event) { continue }
     name = event.bucket()
-    if live.has(name) { live.swap_remove(name) } else { live.add(name) }
+    if event is :rename(_, new) {
+      if live.has(name) { live.add(new.name) }
+      live.swap_remove(name)
+    } else if live.has(name) {
+      live.swap_remove(name)
+    } else {
+      live.add(name)
+    }
 
     expect Set.of(buckets.names()) == live and buckets.count() == live.size
     expect lookups(buckets).all(owner => live.has(owner))
@@ -112,8 +119,8 @@ test "a name is any text, and a key is any bytes" {
 test "a key's owner doesn't depend on past pauses, and its home on any" (events: List<Event>) {
   var service = six_trees(), never_paused = six_trees()
   for event in events {
-    if happen(edit service, event) and event is :toggle(tree) {
-      expect toggle(edit never_paused, tree.name)
+    if happen(edit service, event) and event is not :toggle_pause(_) {
+      expect happen(edit never_paused, event)
     }
 
     expect homes(service) == lookups(never_paused)
@@ -226,6 +233,36 @@ test "each refusal around a pause has its own reason, and changes nothing" {
   expect buckets.remove("birch") fails :no_buckets
   expect buckets.version() == 1
   expect buckets.current == before.current and buckets.past.changes == before.past.changes
+}
+
+test "a rename changes nothing but the name, then or after an addition" (past: [Event], pick: u8) {
+  var before = after_events(past), after = copy before
+  all = before.names() + before.paused()
+  name = all[Int(pick) % all.size]
+  after.rename(name, "spare")
+
+  for added in ["larch", "lime"] {
+    for (now, then) in [
+      (lookups(after), lookups(before)),
+      (homes(after), homes(before)),
+      (after.names(), before.names()),
+      (after.paused(), before.paused()),
+    ] {
+      expect now == then.map(bucket => copy (if bucket == name { "spare" } else { bucket }))
+    }
+
+    before.add(added)
+    after.add(added)
+  }
+}
+
+test "no two buckets share a name" (events: List<Event>) {
+  var buckets = six_trees()
+  for event in events {
+    _ = happen(edit buckets, event)
+    all = buckets.names() + buckets.paused()
+    expect Set.of(all).size == all.size
+  }
 }
 
 test "a renamed bucket keeps its keys and its place" {

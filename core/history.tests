@@ -1,7 +1,7 @@
 import random
 import tasks
 import ../buckets { Buckets }
-import ./scenarios { Event, happen, keys, lookups, numbered, six_trees, toggle, toggle_pause }
+import ./scenarios { Event, Tree, happen, keys, lookups, numbered, six_trees, toggle, toggle_pause }
 
 fn extend_tenures(edit tenures: List<Tenure>, bucket: Str, version: Version) {
   if edit tenures.last() is some(last) and last.bucket == bucket {
@@ -79,6 +79,27 @@ test "past owners are right when buckets come and go among paused ones" (seed: u
   }
 
   check_past(buckets, seen)
+  buckets.forget_before(buckets.version() * 2 / 3)
+  check_past(buckets, seen)
+}
+
+// There are so few names and slots that each name goes through many slots, and each slot many
+// names.
+test "past owners are right when names are handed from bucket to bucket" (seed: u64) {
+  var rng = random.new(seed), buckets = six_trees(), seen: List<List<Text>> = [lookups(buckets)]
+  for _ in 0..150 {
+    (tree, other) = (try rng.choice(Tree.all), try rng.choice(Tree.all))
+    events: [Event; 4] = [
+      :toggle(tree),
+      :toggle_pause(tree),
+      :rename(tree, other),
+      :rename(other, tree),
+    ]
+    if happen(edit buckets, events[rng.below(4)]) { seen.push(lookups(buckets)) }
+  }
+
+  check_past(buckets, seen)
+  check_past(Buckets.from_snapshot(buckets.snapshot_since(buckets.version() / 3)), seen)
   buckets.forget_before(buckets.version() * 2 / 3)
   check_past(buckets, seen)
 }
@@ -204,6 +225,44 @@ test "listing a key's owners isn't slowed by pauses of buckets that it never met
   expect buckets.count() == 500
   tenures = tasks.isolated(limits: cpu_for(2), () => buckets.owners("key"))
   expect tenures.map(tenure => tenure.bucket) == [home, stand_in]
+}
+
+test "listing a key's owners isn't slowed by renames of its paused home or of other buckets" {
+  var buckets = Buckets.new(["ash", "birch", "cedar"]), home = "birch", other = "ash"
+  buckets.pause(home)
+  for n in 0..5000 {
+    buckets.rename(replace(edit home, "home-{n}"), "home-{n}")
+    buckets.rename(replace(edit other, "other-{n}"), "other-{n}")
+  }
+
+  tenures = tasks.isolated(limits: cpu_for(2), () => buckets.owners("user:7"))
+  expect tenures.map(tenure => tenure.bucket) == ["birch", "cedar"]
+}
+
+test "listing a key's owners is quick when its thousandth stand-in is renamed again and again" {
+  var buckets = numbered(2001)
+  is_pausing = each(false, true)
+  for _ in 0..1000 {
+    owner = copy buckets.lookup("hot")
+    if is_pausing { buckets.pause(owner) } else { buckets.remove(owner) }
+  }
+
+  for n in 0..1000 { buckets.rename(copy buckets.lookup("hot"), "node-{n}") }
+  expect tasks.isolated(limits: cpu_for(2001), () => buckets.owners("hot").size) == 2001
+}
+
+test "a rename takes a few steps, even with a forget_before after each" {
+  version = tasks.isolated(limits: cpu_for(2 * 4000), () => {
+    var buckets = numbered(4000)
+    for n in 0..4000 {
+      buckets.rename("shard-{n}", "node-{n}")
+      buckets.forget_before(n - 1000)
+    }
+
+    buckets.version()
+  })
+
+  expect version == 4000
 }
 
 test "with up to half the buckets paused, each call takes a few steps" {

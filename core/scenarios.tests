@@ -31,11 +31,23 @@ pub fn toggle_pause(edit buckets: Buckets, name: Str) -> Bool {
   true
 }
 
-pub type Event = toggle(Tree) | toggle_pause(Tree)
+// Returns false if no bucket has the name, or one has the new name.
+pub fn rename_if_free(edit buckets: Buckets, name: Str, new_name: Str) -> Bool {
+  taken = buckets.names() + buckets.paused()
+  if not taken.has(name) or taken.has(new_name) {
+    expect buckets.rename(name, new_name) fails _
+    return false
+  }
+
+  buckets.rename(name, new_name)
+  true
+}
+
+pub type Event = toggle(Tree) | toggle_pause(Tree) | rename(Tree, Tree)
 
 pub fn Event.bucket(self) -> Str {
   match self {
-    :toggle(tree) | :toggle_pause(tree) => tree.name
+    :toggle(tree) | :toggle_pause(tree) | :rename(tree, _) => tree.name
   }
 }
 
@@ -44,6 +56,7 @@ pub fn happen(edit buckets: Buckets, event: Event) -> Bool {
   match event {
     :toggle(tree) => toggle(edit buckets, tree.name)
     :toggle_pause(tree) => toggle_pause(edit buckets, tree.name)
+    :rename(tree, new) => rename_if_free(edit buckets, tree.name, new.name)
   }
 }
 

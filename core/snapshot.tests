@@ -82,17 +82,16 @@ test "pauses and resumes travel in the history, and format 1 is back once they'r
   expect buckets.snapshot_since(2) == sealed([2, 2, 0, 1, '1', 1, 0])
 }
 
-test "a snapshot is in format 2 just when one of its versions has a paused bucket" (
-  events: [Event],
-) {
-  var service = after_events([]), last_paused = -1
+test "a snapshot is in the first format that can hold its versions" (events: [Event]) {
+  var service = after_events([]), last_paused = -1, last_renamed = 0
   for event in events {
-    _ = happen(edit service, event)
+    if happen(edit service, event) and event is :rename(_, _) { last_renamed = service.version() }
     if not service.paused().is_empty() { last_paused = service.version() }
   }
 
   for first in 0..=service.version() {
-    expect service.snapshot_since(first)[magic.size] == if first <= last_paused { 2 } else { 1 }
+    expect service.snapshot_since(first)[magic.size]
+      == if first < last_renamed { 3 } else if first <= last_paused { 2 } else { 1 }
   }
 }
 
@@ -194,7 +193,11 @@ test "a paused bucket costs only its slot's number" {
 }
 
 test "a flipped bit or a missing end is noticed" {
-  good = after_events([:toggle(:birch), each(:toggle(:elm), :toggle_pause(:elm))]).snapshot()
+  good = each(
+    after_events([:toggle(:birch), :toggle(:elm)]).snapshot(),
+    after_events([:toggle(:birch), :toggle_pause(:elm)]).snapshot(),
+    after_events([:toggle(:birch), :rename(:elm, :oak)]).snapshot_since(1),
+  )
   for at in magic.size + 1..good.size {
     expect Buckets.from_snapshot(good[..at]) fails :damaged
     for bit in 0..8 {
@@ -251,6 +254,7 @@ test fault_in {
   [0, 2, 0, 1, '1', 1, 1, '?', 1, '2']             => "a change is of an unknown kind"
   [0, 2, 0, 1, '1', 1, 1, 'p', 1, '2']             => "a change is of an unknown kind"
   [0, 2, 0, 1, '1', 1, 1, 'r', 1, '2']             => "a change is of an unknown kind"
+  [0, 2, 0, 1, '1', 1, 1, 'n', 1, '2', 0]          => "a change is of an unknown kind"
   [0, 2, 0, 1, '1', 1, 1, '-', 1, '3']             => `there's no bucket named "3"`
   [0, 1, 0, 1, '1', 0, 1, '-', 1, '1']             => "there has to be at least one bucket"
 }
@@ -272,6 +276,22 @@ test fault_in_pauses {
   [1, 0, 1, '-', 1, '1'] => `the bucket named "1" is paused, and has to be resumed first`
   [1, 0, 1, 'p', 1, '2'] => `there's no bucket named "2"`
   [3, 0, 2, 3, 0]        => "there has to be at least one bucket"
+}
+
+// The buckets are "1", "2" and "3", which is paused.
+fn fault_in_change(format_number: u8, change: [u8]) -> Text {
+  fault_of(sealed(concat([[0, 3, 0, 1, '1', 2, 1, 2, 1], change]), format_number))
+}
+
+test fault_in_change {
+  3, ['n', 1, '1', 1, 'a']  => "none"
+  3, ['n', 1, '3', 0]       => "none"
+  3, ['r', 1, '3']          => "none"
+  2, ['n', 1, '1', 1, 'a']  => "a change is of an unknown kind"
+  3, ['n', 1, '4', 1, 'a']  => `there's no bucket named "4"`
+  3, ['n', 1, '1', 1, '2']  => `there's already a bucket named "2"`
+  3, ['n', 1, '1', 1, '3']  => `the bucket named "3" is already paused`
+  3, ['n', 1, '1', 1, 0xff] => "a name isn't UTF-8"
 }
 
 test "a small snapshot can't take more memory than it's allowed" {
@@ -303,6 +323,15 @@ test "the memory limit counts each slot, vacancy, pause and change to the byte" 
     ),
   )
 
+  expect Buckets.from_snapshot(snapshot, memory_limit: needed) succeeds
+  expect Buckets.from_snapshot(snapshot, memory_limit: needed - 1) fails :over_memory_limit(_)
+}
+
+test "the memory limit counts both of a rename's names" {
+  var buckets = Buckets.new(["ash"])
+  buckets.rename("ash", "birch")
+  needed = 160 + 2 * 3 + 1000 + 4 * (3 + 5)
+  snapshot = buckets.snapshot_since(0)
   expect Buckets.from_snapshot(snapshot, memory_limit: needed) succeeds
   expect Buckets.from_snapshot(snapshot, memory_limit: needed - 1) fails :over_memory_limit(_)
 }
@@ -339,15 +368,30 @@ test "many vacancies are refused before they take the memory" {
   expect not is_read_within(service.snapshot(), 1000)
 }
 
-type Bulk = slots | vacancies | additions | removals | flapping | paused | pauses | blinking
+type Bulk =
+  | slots
+  | vacancies
+  | additions
+  | removals
+  | flapping
+  | paused
+  | pauses
+  | blinking
+  | renames
+
 type BulkSize = Int where 1 <= it <= 600
 type Padding = Int where 0 <= it <= 300
 
 // Returns a snapshot that's mostly one kind of thing.
 fn snapshot_of(bulk: Bulk, size: BulkSize, padding: Padding) -> List<u8> {
   names = List.filled_by(2 * size, n => "{"x".repeat(padding)}{n}")
-  var service = Buckets.new(if bulk is :additions | :flapping { ["first"] } else { names })
-  for name in names[..size] {
+  var service = Buckets.new(match bulk {
+    :additions | :flapping => ["first"]
+    :renames => List.filled_by(size, n => "{n}.")
+    else => names
+  })
+
+  for at, name in names[..size] {
     match bulk {
       :slots => {}
       :vacancies | :removals => service.remove(name)
@@ -355,6 +399,7 @@ fn snapshot_of(bulk: Bulk, size: BulkSize, padding: Padding) -> List<u8> {
       :flapping => _ = toggle(edit service, names[0])
       :paused | :pauses => service.pause(name)
       :blinking => _ = toggle_pause(edit service, names[0])
+      :renames => service.rename("{at}.", name)
     }
   }
 

@@ -3,8 +3,9 @@ This is all that a client in another language needs. test/client.py is one such 
 test/data/vectors.txt has a snapshot and its answers, to check yours against. Its last seven keys
 are for rare slips: four have a jump that divides exactly, and three are over 128 bytes long.
 
-There are two formats. Everything up to "Format 2" describes format 1, which has no paused buckets.
-A client has to refuse a format that it doesn't know.
+There are three formats. Everything up to "Format 2" describes format 1, which has no paused buckets
+and no renames. A snapshot is written in the first format that can hold it, and a client has to
+refuse a format that it doesn't know.
 
 ## Bytes
 A *number* is an unsigned LEB128 varint. A *name* is a number of bytes, and then that much UTF-8.
@@ -60,8 +61,8 @@ Each change adds 1 to the version.
   highest slot.
 
 ## Format 2
-A snapshot is written in this format if a bucket is paused in any of its versions, and otherwise in
-format 1. test/data/pause_vectors.txt has one, with owners and homes to check yours against.
+A snapshot needs this format, or a later one, if a bucket is paused in any of its versions.
+test/data/pause_vectors.txt has one, with owners and homes to check yours against.
 
 A paused bucket keeps its slot and its name. Its slot isn't a vacancy, so wherever the sections
 above speak of a live slot, that includes a paused one.
@@ -104,3 +105,15 @@ Each change adds 1 to the version.
 - **Remove** and **Add** are the same as in format 1, and can't name a paused bucket.
 
 Neither a pause nor a removal can take the only bucket that isn't paused.
+
+## Format 3
+A snapshot needs this format if one of its changes is a rename. Renames from before its first
+version leave no mark but the names. test/data/rename_vectors.txt has one, with owners and homes.
+
+It's the same as format 2, and has the Paused field even if no bucket is paused, except that:
+- The header is `BKTS`, and then the byte 3.
+- A change may also be `n` (rename), the bucket's name, and then its new name.
+
+A **rename** adds 1 to the version, and gives the bucket's slot the new name. It changes nothing
+else, so a paused bucket stays paused. The bucket may be live or paused, and the new name can't be
+one that a live or paused bucket has, even its own.

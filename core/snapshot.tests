@@ -493,11 +493,10 @@ fn service_of_the_pause_vectors() -> Buckets {
 const pause_vectors: [u8] = embed "../test/data/pause_vectors.txt"
 
 // These answers came from test/client.py, which still checks them.
-test "format 2 and its stand-ins haven't changed" {
-  lines = (try pause_vectors.utf8()).lines()
-  saved = try codec.from_hex(lines[1])
-  service = service_of_the_pause_vectors()
-  expect service.snapshot_since(121) == saved
+fn check_owners_and_homes(file: [u8], service: Buckets, first: Version) {
+  lines = file.utf8_lossy().lines()
+  saved = codec.from_hex(lines[1]) else panic("the snapshot is in hex")
+  expect service.snapshot_since(first) == saved
 
   for buckets in [service, Buckets.from_snapshot(saved)] {
     for line in lines[2..] {
@@ -505,4 +504,36 @@ test "format 2 and its stand-ins haven't changed" {
       expect "{vector_line(buckets, key)} home:{buckets.home(key)}" == line
     }
   }
+}
+
+test "format 2 and its stand-ins haven't changed" {
+  check_owners_and_homes(pause_vectors, service_of_the_pause_vectors(), 121)
+}
+
+// It renames live and paused buckets, and gives their old names to added and renamed ones.
+fn service_of_the_rename_vectors() -> Buckets {
+  var service = Buckets.new(List.filled_by(8, n => "n{n}"))
+  service.remove("n2")
+  service.pause("n5")
+  service.rename("n0", "ash")
+  service.forget_before(3)
+
+  service.rename("n5", "ёлка")
+  service.rename("n1", "n2")
+  service.add("n1")
+  service.pause("n3")
+  service.rename("n4", "n5")
+  service.resume("ёлка")
+  service.remove("n2")
+  service.add("n4")
+  service.rename("n4", "oak")
+  service.rename("n3", "elm")
+  service.rename("ash", "n0")
+  service
+}
+
+const rename_vectors: [u8] = embed "../test/data/rename_vectors.txt"
+
+test "format 3 and its names haven't changed" {
+  check_owners_and_homes(rename_vectors, service_of_the_rename_vectors(), 3)
 }

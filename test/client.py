@@ -65,7 +65,7 @@ class Mapping:
     """A snapshot's first version. `changes` has the changes that lead to the later ones."""
 
     def __init__(self, snapshot):
-        assert snapshot[:5] in (b"BKTS\x01", b"BKTS\x02")
+        assert snapshot[:5] in (b"BKTS\x01", b"BKTS\x02", b"BKTS\x03")
         assert zlib.crc32(snapshot[:-4]) == int.from_bytes(snapshot[-4:], "little")
         body = iter(snapshot[5:-4])
 
@@ -75,6 +75,10 @@ class Mapping:
 
         def read_name():
             return bytes([next(body) for _ in range(number())]).decode()
+
+        def read_change():
+            kind, name = chr(next(body)), read_name()
+            return (kind, name, read_name()) if kind == "n" else (kind, name)
 
         self.version, count = number(), number()
         self.vacancies = [number() for _ in range(number())]
@@ -87,13 +91,15 @@ class Mapping:
                 name, followers = read_name(), number()
             if slot not in self.vacancies:
                 self.names[slot] = name
-        self.paused = {number() for _ in range(number())} if snapshot[4] == 2 else set()
-        self.changes = [(chr(next(body)), read_name()) for _ in range(number())]
+        self.paused = {number() for _ in range(number())} if snapshot[4] >= 2 else set()
+        self.changes = [read_change() for _ in range(number())]
         assert next(body, None) is None
 
-    def apply(self, kind, name):
+    def apply(self, kind, name, new_name=None):
         self.version += 1
-        if kind == "p":
+        if kind == "n":
+            self.names[self.names.index(name)] = new_name
+        elif kind == "p":
             self.paused.add(self.names.index(name))
         elif kind == "r":
             self.paused.remove(self.names.index(name))
@@ -163,3 +169,4 @@ def check(file_name, has_homes):
 if __name__ == "__main__":
     check("vectors.txt", has_homes=False)
     check("pause_vectors.txt", has_homes=True)
+    check("rename_vectors.txt", has_homes=True)

@@ -34,6 +34,7 @@ fn main() {
   measure_pauses("99% paused", names, shuffled[count / 100..])
   measure_pauses("all but 10 paused", names, shuffled[10..])
   measure_pauses("all but 1 paused", names, shuffled[1..])
+  measure_renames(names, shuffled)
 }
 
 fn measure(title: Str, names: [Text], removed: [Text]) {
@@ -75,6 +76,27 @@ fn measure_pauses(title: Str, names: [Text], paused: [Text]) {
 
   Console.print("  a snapshot has {snapshot.size.with_commas()} bytes")
   Console.print("  totals: {found} {homes} {tenures} {client.count()}")
+}
+
+fn measure_renames(names: [Text], renamed: [Text]) {
+  Console.print("{names.size.with_commas()} buckets, all renamed")
+  keys = List.filled_by(lookup_count, n => "user:{n}")
+  new_names = renamed.map(name => name.replace("shard", "node"))
+
+  var buckets = Buckets.new(names)
+  timed(
+    "rename",
+    renamed.size,
+    () => for at, name in renamed { buckets.rename(name, new_names[at]) },
+  )
+  found = timed("lookup", keys.size, () => keys.sum(key => buckets.lookup(key).size))
+  tenures = timed("owners", keys.size, () => keys.sum(key => buckets.owners(key).size))
+  snapshot = timed("snapshot_since", 1, () => buckets.snapshot_since(0))
+  client = timed("from_snapshot", 1, () => Buckets.from_snapshot(snapshot))
+  timed("add", renamed.size, () => for name in renamed { buckets.add(name) })
+
+  Console.print("  a snapshot of the history has {snapshot.size.with_commas()} bytes")
+  Console.print("  totals: {found} {tenures} {client.count()}")
 }
 
 fn timed<R: Owned, E>(call: Str, calls: Size, work: fn() -> R fails E) -> R fails E {

@@ -1,4 +1,5 @@
 // Takes a million buckets down to a few and back, through a snapshot, by removals and by pauses.
+// Then it renames them all.
 import buckets { Buckets }
 import random
 
@@ -64,6 +65,31 @@ fn pause_and_resume(names: [Text], paused: [Text], key_count: Size) {
   check(lookups(client, keys) == at_first, "resuming the buckets brings back the mapping")
 }
 
+fn rename_all(names: [Text]) {
+  keys = List.filled_by(100_000, n => "user:{n}")
+  new_names = List.filled_by(names.size, n => "node-{n}")
+  var service = Buckets.new(names)
+  at_first = lookups(service, keys)
+
+  start = Clock.monotonic()
+  for at, name in names { service.rename(name, new_names[at]) }
+  check(Clock.monotonic() - start < 20s, "renaming every bucket takes seconds at most")
+  check(service.version() == names.size, "each rename makes one version")
+
+  at_last = lookups(Buckets.new(new_names), keys)
+  check(
+    lookups(service, keys) == at_last,
+    "keys are where they'd be with those names from the start",
+  )
+  check(service.snapshot().size < 32, "a snapshot of renumbered buckets is tiny")
+
+  client = Buckets.from_snapshot(service.snapshot_since(0))
+  for at, key in keys {
+    owners = client.owners(key).map(tenure => tenure.bucket)
+    check(owners == [at_first[at], at_last[at]], "a key's owner is remembered by both its names")
+  }
+}
+
 fn main() {
   names = List.filled_by(1_000_000, n => "shard-{n}")
   var shuffled = copy names, rng = random.new(1)
@@ -75,4 +101,5 @@ fn main() {
 
   pause_and_resume(names, shuffled[500_000..], 50_000)
   pause_and_resume(names, shuffled[1..], 3)
+  rename_all(names)
 }

@@ -531,6 +531,8 @@ fn History.next_rename(self, slot: Int, since: Version) -> Version? {
   proved require @oldest <= since <= @latest()
   claim @is_next_change(result, :name_of(slot), since)
 
+  // This spares a service that doesn't rename a call for each tenure.
+  if @renames_by_slot.is_empty() { return none }
   next_change(@renames_by_slot, slot, since)
 }
 

@@ -15,7 +15,7 @@ import system
 import ./core/format
 import ./core/hashing { hash_of, max_slots }
 import ./core/history { Change, Effect, History, Search }
-import ./core/layout { Layout }
+import ./core/layout { Layout, renamed }
 import ./core/mapping { Mapping, only_one_buckets_keys_differ }
 import ./core/snapshot
 
@@ -113,6 +113,10 @@ pub fn Buckets.add(edit self, name: Str) fails Refusal {
   }
 
   claim every other: Text { @is_paused(other) == (old self).is_paused(other) }
+  claim if succeeds {
+    @current.layout().is_after_adding(old @current.layout(), name)
+  }
+
   claim never panics
   claim terminates
 
@@ -145,6 +149,10 @@ pub fn Buckets.remove(edit self, name: Str) fails Refusal {
   }
 
   claim every other: Text { @is_paused(other) == (old self).is_paused(other) }
+  claim if succeeds {
+    (old @current.layout()).is_after_adding(@current.layout(), name)
+  }
+
   claim never panics
   claim terminates
 
@@ -181,6 +189,10 @@ pub fn Buckets.pause(edit self, name: Str) fails Refusal {
     }
   }
 
+  claim if succeeds {
+    @current.layout().is_after_pausing(old @current.layout(), name)
+  }
+
   claim never panics
   claim terminates
 
@@ -215,6 +227,10 @@ pub fn Buckets.resume(edit self, name: Str) fails Refusal {
     }
   }
 
+  claim if succeeds {
+    (old @current.layout()).is_after_pausing(@current.layout(), name)
+  }
+
   claim never panics
   claim terminates
 
@@ -230,10 +246,68 @@ pub fn Buckets.resume(edit self, name: Str) fails Refusal {
 // Gives a live or paused bucket a name that no bucket has. It keeps its keys and its place, and
 // stays paused if it was. Its old name is then free, and has no right to those keys.
 pub fn Buckets.rename(edit self, name: Str, new_name: Str) fails Refusal {
+  // No key moves. Its owner and its home are what they were, with the new name in place of the old.
+  claim if succeeds {
+    every key: List<u8> {
+      @lookup(key) == renamed((old self).lookup(key), name, new_name)
+        and @home(key) == renamed((old self).home(key), name, new_name)
+    }
+  }
+
+  claim fails
+    == (not ((old self).has(name) or (old self).is_paused(name))
+      or (old self).has(new_name)
+      or (old self).is_paused(new_name)
+      or old @version() == Int.max_value())
+
+  claim if fails { identical(self, old self) }
+  claim if succeeds {
+    @count() == old @count() and @version() == old @version() + 1
+  }
+
+  // The new name is live or paused as the old one was, and the old one is free.
+  claim if succeeds {
+    @has(new_name) == (old self).has(name)
+      and @is_paused(new_name) == (old self).is_paused(name)
+      and not @has(name)
+      and not @is_paused(name)
+  }
+
+  claim every other: Text {
+    if other != name and other != new_name {
+      @has(other) == (old self).has(other) and @is_paused(other) == (old self).is_paused(other)
+    }
+  }
+
+  // It keeps its place in the lists.
+  claim if succeeds {
+    @names() == (old self).names().map(other => renamed(other, name, new_name))
+      and @paused() == (old self).paused().map(other => renamed(other, name, new_name))
+  }
+
+  claim if succeeds {
+    @current.layout().is_after_renaming(old @current.layout(), name, new_name)
+  }
+
   claim never panics
   claim terminates
 
+  spec before = @current
   @apply(:rename(new_name), name)
+  prove every key: List<u8> {
+    @lookup(key) == renamed(before.owner(hash_of(key)), name, new_name)
+      and @home(key) == renamed(before.home(hash_of(key)), name, new_name)
+  } by {
+    layout.names_dont_steer_keys(before.layout(), @current.layout(), hash_of(key), 0)
+  }
+
+  proof layout.renaming_keeps_order(
+    before.layout(),
+    @current.layout(),
+    name,
+    new_name,
+    before.names.size,
+  )
 }
 
 fn Buckets.apply(edit self, action: history.Action, name: Str) fails Refusal {

@@ -16,6 +16,13 @@ pub proof fn agreeing_buckets_answer_alike(a: Buckets, b: Buckets) {
   claim a.count() == b.count() and a.names() == b.names() and a.paused() == b.paused()
 }
 
+// No two buckets, live or paused, ever share a name. `count` and the paused slots say how many
+// buckets there are, so the lists can't hide one.
+pub proof fn names_are_never_shared(buckets: Buckets) {
+  claim (buckets.names() + buckets.paused()).all_distinct(name => name)
+  claim buckets.names().size + buckets.paused().size == buckets.current.layout().seat_count()
+}
+
 // If two values agree, they accept the same changes, and still agree afterward.
 fn change_both(edit a: Buckets, edit b: Buckets, action: history.Action, name: Str) {
   proved require a.agrees_with(b) and a.version() == b.version()
@@ -64,6 +71,17 @@ fn change_both(edit a: Buckets, edit b: Buckets, action: history.Action, name: S
     :rename(new_name) => {
       a.rename(name, new_name) catch _ {}
       b.rename(name, new_name) catch _ {}
+      prove a.agrees_with(b) by {
+        if a.version() > old a.version() {
+          layout.renaming_has_one_outcome(
+            before,
+            name,
+            new_name,
+            a.current.layout(),
+            b.current.layout(),
+          )
+        }
+      }
     }
   }
 }
@@ -99,8 +117,9 @@ fn remove_then_restore(edit buckets: Buckets, names: [Text]) fails Refusal {
 // What a service may do between a bucket's removal and its return. Calls that only read aren't
 // listed, since they can't change anything.
 type Detour =
-  | leave(Text, List<Detour>)  // A bucket is removed, and returns after more detours.
-  | visit(Text, List<Detour>)  // A bucket is added, and is removed after more detours.
+  | leave(Text, List<Detour>)        // A bucket is removed, and returns after more detours.
+  | visit(Text, List<Detour>)        // A bucket is added, and is removed after more detours.
+  | alias(Text, Text, List<Detour>)  // A bucket is renamed, and renamed back after more detours.
   | forget_before(Int)
 
 // The mapping comes back whatever is done in between, if that's undone in reverse order too. A call
@@ -122,6 +141,9 @@ fn take_detour(edit buckets: Buckets, detour: Detour) fails Refusal {
       }
 
       proof layout.added_bucket_is_live(before, without, name)
+      prove not buckets.has(name)
+        and not buckets.is_paused(name)
+        and not buckets.current.slots.is_full()
       buckets.add(name)
 
       // The return starts from the layout that the removal left.
@@ -141,11 +163,77 @@ fn take_detour(edit buckets: Buckets, detour: Detour) fails Refusal {
       buckets.remove(name)
       proof layout.removing_has_one_outcome(larger, name, before, buckets.current.layout())
     }
+    :alias(name, new_name, meanwhile) => {
+      buckets.rename(name, new_name) catch _ { return }
+      spec aliased = buckets.current.layout()
+      for inner in meanwhile {
+        invariant buckets.current.layout() == aliased
+
+        take_detour(edit buckets, inner)
+      }
+
+      proof layout.renaming_can_be_undone(before, aliased, name, new_name)
+      buckets.rename(new_name, name)
+      proof layout.renaming_has_one_outcome(
+        aliased,
+        new_name,
+        name,
+        before,
+        buckets.current.layout(),
+      )
+    }
     :forget_before(version) => buckets.forget_before(version) catch _ {}
   }
 }
 
-type Call = add(Text) | remove(Text) | pause(Text) | resume(Text) | forget_before(Int)
+// A rename doesn't change which place the next added bucket takes. That bucket gets the keys that
+// it would have got anyway, whatever it's called, so the old name has no right to the old keys.
+fn rename_then_add(
+  edit service: Buckets,
+  edit twin: Buckets,
+  name: Str,
+  new_name: Str,
+  added: Str,
+  twins_added: Str,
+) fails Refusal {
+  proved require service.agrees_with(twin)
+  claim if succeeds {
+    every key: List<u8> {
+      (service.lookup(key) == added) == (twin.lookup(key) == twins_added)
+    }
+  }
+
+  spec before = twin.current.layout()
+  service.rename(name, new_name)
+  spec after = service.current.layout()
+  prove after.is_after_renaming(before, name, new_name)
+  service.add(added)
+  prove service.current.layout().is_after_adding(after, added)
+  twin.add(twins_added)
+  prove twin.current.layout().is_after_adding(before, twins_added)
+  prove every hash: u64 {
+    (service.current.layout().owner(hash) == added)
+      == (twin.current.layout().owner(hash) == twins_added)
+  } by {
+    layout.names_dont_steer_additions(
+      after,
+      before,
+      service.current.layout(),
+      twin.current.layout(),
+      added,
+      twins_added,
+      hash,
+    )
+  }
+}
+
+type Call =
+  | add(Text)
+  | remove(Text)
+  | pause(Text)
+  | resume(Text)
+  | rename(Text, Text)
+  | forget_before(Int)
 
 // A key's owner in a past version is what a lookup returned in that version, whatever calls have
 // been made or refused since, for as long as that version is kept.
@@ -175,6 +263,7 @@ fn look_back(edit buckets: Buckets, calls: [Call], key: [u8]) -> Text fails Unkn
       :remove(name) => buckets.remove(name) catch _ {}
       :pause(name) => buckets.pause(name) catch _ {}
       :resume(name) => buckets.resume(name) catch _ {}
+      :rename(name, new_name) => buckets.rename(name, new_name) catch _ {}
       :forget_before(version) => buckets.forget_before(version) catch _ {}
     }
   }
@@ -188,7 +277,8 @@ pub spec fn Buckets.has_twin(self, twin: Buckets) -> Bool {
 }
 
 // A pause that has ended leaves no trace. Whatever calls a service makes, it keeps a twin that only
-// makes the additions and removals that were accepted. The twin's owners are the service's homes.
+// makes the additions, removals and renames that were accepted. The twin's owners are the service's
+// homes.
 fn skip_pauses(edit service: Buckets, edit twin: Buckets, calls: [Call]) fails Refusal {
   proved require service.has_twin(twin) and twin.version() <= service.version()
   claim succeeds and service.has_twin(twin)
@@ -224,6 +314,11 @@ fn skip_pauses(edit service: Buckets, edit twin: Buckets, calls: [Call]) fails R
           twin.current.layout(),
         )
       }
+      :rename(name, new_name) => {
+        service.rename(name, new_name) catch _ { continue }
+        prove service.current.layout().without_pauses().is_after_renaming(before, name, new_name)
+        twin.rename(name, new_name)
+      }
       :pause(name) => service.pause(name) catch _ {}
       :resume(name) => service.resume(name) catch _ {}
       :forget_before(version) => service.forget_before(version) catch _ {}
@@ -231,8 +326,8 @@ fn skip_pauses(edit service: Buckets, edit twin: Buckets, calls: [Call]) fails R
   }
 }
 
-// So services with the same start and the same additions and removals agree whenever they have the
-// same buckets paused.
+// So services with the same start and the same additions, removals and renames agree whenever they
+// have the same buckets paused.
 pub proof fn only_current_pauses_matter(a: Buckets, b: Buckets, twin: Buckets) {
   require a.has_twin(twin), b.has_twin(twin)
   require every name: Text { a.is_paused(name) == b.is_paused(name) }

@@ -75,7 +75,7 @@ pub proof fn action_has_one_outcome(
     :add => layout.adding_has_one_outcome(before, name, a, b)
     :remove => layout.removing_has_one_outcome(before, name, a, b)
     :pause | :resume => layout.paused_slots_are_equal(a, b)
-    :rename(_) => {}
+    :rename(new_name) => layout.renaming_has_one_outcome(before, name, new_name, a, b)
   }
 }
 
@@ -243,6 +243,10 @@ pub fn History.mapping_at(self, current: Mapping, version: Version) -> Mapping {
     prove if change.effect is :paused(_) { mapping.is_paused(change.name) }
     proof if change.action() == :add { layout.added_bucket_is_live(after, before, change.name) }
     proof if change.action() == :remove { layout.added_bucket_is_live(before, after, change.name) }
+    proof if change.action() is :rename(new_name) {
+      layout.renaming_can_be_undone(before, after, change.name, new_name)
+    }
+
     match change.action() {
       :add => _ = mapping.remove(change.name)
       :remove => _ = mapping.add(change.name)
@@ -258,7 +262,8 @@ pub fn History.mapping_at(self, current: Mapping, version: Version) -> Mapping {
         :add => layout.removing_has_one_outcome(after, change.name, before, mapping.layout())
         :remove => layout.adding_has_one_outcome(after, change.name, before, mapping.layout())
         :pause | :resume => layout.paused_slots_are_equal(before, mapping.layout())
-        :rename(_) => {}
+        :rename(new_name) =>
+          layout.renaming_has_one_outcome(after, new_name, change.name, before, mapping.layout())
       }
     }
   }
@@ -335,7 +340,22 @@ pub fn History.tenure_from(
 // tenure short. They're only looked for here, so those of the paused buckets on the way cost
 // nothing.
 fn History.tenure_in(self, current: Mapping, stay: Stay, first: Version, last: Version) -> Tenure {
+  proved require @oldest <= first <= last <= @latest() and @ends_with(current)
+  proved require stay.filled_until == @untouched_until(:slot(stay.slot), first)
+  proved require @layout_in(first).name_in(stay.slot) is not none
+  claim result.first_version == first and first <= result.last_version <= last
+  claim every version in first..=result.last_version {
+    @layout_in(version).name_in(stay.slot) == result.bucket
+  }
+
   named_until = min(stay.filled_until, @next_rename(stay.slot, first) else @latest())
+  proof @name_stays(stay.slot, first, named_until)
+  prove if named_until < @latest() {
+    @changes[named_until - @oldest].turns(@layout_in(named_until), @layout_in(named_until + 1))
+      and @layout_in(named_until).is_valid()
+      and @layout_in(named_until + 1).is_valid()
+  }
+
   bucket: Str = if named_until < @latest() {
     @change_at(named_until).name
   } else {
@@ -372,6 +392,7 @@ fn History.home_from(
   claim @is_trail(trail, hash, version)
   claim version <= result.last_version <= @latest()
   claim result.filled_until == @untouched_until(:slot(result.slot), version)
+  claim @layout_in(version).name_in(result.slot) is not none
   claim every later in version..=result.last_version {
     @layout_in(later).home_slot(hash) == result.slot
   }
@@ -380,6 +401,7 @@ fn History.home_from(
     or @layout_in(result.last_version + 1).home_slot(hash) != result.slot
 
   stay = @follow_key(current, hash, version, edit trail)
+  proof model.owner_is_live(@layout_in(version).names.size, @layout_in(version).vacancies, hash)
   proof @key_stays(hash, version, stay.last_version)
   proof if stay.last_version < @latest() { @change_moves_key(hash, stay.last_version) }
   stay

@@ -146,8 +146,7 @@ proof fn History.key_stays(self, hash: u64, first: Int, last: Int) {
   decreases last - first
 
   claim every version in first..=last {
-    @layout_in(version).home(hash) == start.home(hash)
-      and @layout_in(version).home_slot(hash) == start.home_slot(hash)
+    @layout_in(version).home_slot(hash) == start.home_slot(hash)
   }
 
   claim every slot: Int {
@@ -162,12 +161,12 @@ proof fn History.key_stays(self, hash: u64, first: Int, last: Int) {
 
 proof fn History.change_moves_key(self, hash: u64, version: Int) {
   spec (before, after) = (@layout_in(version), @layout_in(version + 1))
+  spec moves = before.home_slot(hash) != after.home_slot(hash)
 
   require @oldest <= version < @latest()
 
-  claim (before.home(hash) != after.home(hash)) == before.depends_on(hash, @changed_slot(version))
-  claim if before.home(hash) == after.home(hash) { before.home_slot(hash) == after.home_slot(hash) }
-  claim if before.home(hash) == after.home(hash) {
+  claim moves == before.depends_on(hash, @changed_slot(version))
+  claim if not moves {
     every slot: Int {
       before.depends_on(hash, slot) == after.depends_on(hash, slot)
     }
@@ -230,6 +229,26 @@ proof fn History.slot_stays(self, slot: Int, first: Int, last: Int) {
       :pause | :resume | :rename(_) =>
         model.survivors_are_in_range(before.names.size, before.vacancies, slot)
     }
+  }
+}
+
+// A bucket keeps its name until it's removed or renamed.
+proof fn History.name_stays(self, slot: Int, first: Int, last: Int) {
+  require @oldest <= first <= @latest(), first <= last <= @untouched_until(:slot(slot), first)
+  require last <= @untouched_until(:name_of(slot), first)
+  decreases last - first
+
+  claim every version in first..=last {
+    @layout_in(version).name_in(slot) == @layout_in(first).name_in(slot)
+  }
+
+  if first < last {
+    @name_stays(slot, first, last - 1)
+    change = @changes[last - 1 - @oldest]
+    prove not change.touches(:slot(slot)) and not change.touches(:name_of(slot))
+    prove change.turns(@layout_in(last - 1), @layout_in(last))
+    prove @layout_in(last - 1).is_valid() and @layout_in(last).is_valid()
+    prove @layout_in(last).name_in(slot) == @layout_in(last - 1).name_in(slot)
   }
 }
 

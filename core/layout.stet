@@ -103,12 +103,12 @@ pub spec fn Layout.depends_on(self, hash: u64, slot: Int) -> Bool {
   model.depends_on(@names.size, @vacancies, hash, slot)
 }
 
-// Whether a slot is in another layout too, and either has the same name there or sends its keys to
-// the same slots.
+// Whether a slot is in another layout too, and either has a bucket in both or sends its keys to the
+// same slots.
 pub spec fn Layout.shares_slot(self, other: Layout, slot: Int) -> Bool {
   survivors = model.survivors_of(@vacancies, slot)
   0 <= slot < min(@names.size, other.names.size)
-    and other.names[slot] == @names[slot]
+    and (other.names[slot] is none) == (@names[slot] is none)
     and model.survivors_of(other.vacancies, slot) == survivors
     and if survivors is some(left) {
       made = @names.size - left
@@ -167,6 +167,75 @@ pub spec fn Layout.is_after_renaming(self, before: Layout, name: Text, new_name:
     and every slot, item in before.names {
       @names[slot] == if item == name { some(new_name) } else { item }
     }
+}
+
+// What a bucket is called after a rename.
+pub spec fn renamed(bucket: Text, name: Text, new_name: Text) -> Text {
+  if bucket == name { new_name } else { bucket }
+}
+
+pub proof fn renaming_can_be_undone(before: Layout, after: Layout, name: Text, new_name: Text) {
+  require after.is_after_renaming(before, name, new_name)
+  claim before.is_after_renaming(after, new_name, name)
+}
+
+pub proof fn renaming_has_one_outcome(
+  before: Layout,
+  name: Text,
+  new_name: Text,
+  a: Layout,
+  b: Layout,
+) {
+  require a.is_after_renaming(before, name, new_name), b.is_after_renaming(before, name, new_name)
+  claim a == b
+}
+
+pub proof fn names_dont_steer_keys(a: Layout, b: Layout, hash: u64, attempt: Int) {
+  require a.is_valid(), b.is_valid(), 0 <= attempt <= max_attempts
+  require a.names.size == b.names.size, a.vacancies == b.vacancies, a.paused == b.paused
+  decreases max_attempts - attempt
+  claim a.owner_slot(hash, attempt) == b.owner_slot(hash, attempt)
+
+  if attempt < max_attempts {
+    names_dont_steer_keys(a, b, hash, attempt + 1)
+  } else {
+    prove every slot: Int { a.is_live(slot) == b.is_live(slot) }
+  }
+}
+
+// Where a bucket is added doesn't depend on its name, or on the others' names.
+pub proof fn names_dont_steer_additions(
+  a: Layout,
+  b: Layout,
+  a_with: Layout,
+  b_with: Layout,
+  a_name: Text,
+  b_name: Text,
+  hash: u64,
+) {
+  require a.names.size == b.names.size, a.vacancies == b.vacancies, a.paused == b.paused
+  require a_with.is_valid(), a_with.is_after_adding(a, a_name)
+  require b_with.is_valid(), b_with.is_after_adding(b, b_name)
+  claim (a_with.owner(hash) == a_name) == (b_with.owner(hash) == b_name)
+
+  names_dont_steer_keys(a_with, b_with, hash, 0)
+}
+
+pub proof fn renaming_keeps_order(
+  before: Layout,
+  after: Layout,
+  name: Text,
+  new_name: Text,
+  slot_count: Int,
+) {
+  require after.is_after_renaming(before, name, new_name)
+  decreases slot_count
+  claim after.live_names(slot_count)
+    == before.live_names(slot_count).map(other => renamed(other, name, new_name))
+
+  if slot_count > 0 {
+    renaming_keeps_order(before, after, name, new_name, slot_count - 1)
+  }
 }
 
 pub proof fn added_bucket_is_live(larger: Layout, smaller: Layout, name: Text) {
@@ -253,7 +322,7 @@ pub proof fn what_moves_a_key(larger: Layout, smaller: Layout, name: Text, hash:
   require larger.is_valid(), smaller.is_valid(), larger.is_after_adding(smaller, name)
 
   claim moves == larger.depends_on(hash, changed), moves == smaller.depends_on(hash, changed)
-  claim if not moves { larger.home_slot(hash) == smaller.home_slot(hash) }
+  claim moves == (larger.home_slot(hash) != smaller.home_slot(hash))
   claim if not moves {
     every slot: Int {
       larger.depends_on(hash, slot) == smaller.depends_on(hash, slot)

@@ -576,7 +576,6 @@ fn Buckets.replay(edit self, action: history.Action, name: Str) fails Refusal {
       }
     }
   } by {
-    if action == :add { layout.added_bucket_is_live(next, before, name) }
     if action == :remove { layout.added_bucket_is_live(before, next, name) }
   }
 

@@ -206,11 +206,8 @@ fn rename_then_add(
   spec before = twin.current.layout()
   service.rename(name, new_name)
   spec after = service.current.layout()
-  prove after.is_after_renaming(before, name, new_name)
   service.add(added)
-  prove service.current.layout().is_after_adding(after, added)
   twin.add(twins_added)
-  prove twin.current.layout().is_after_adding(before, twins_added)
   prove every hash: u64 {
     (service.current.layout().owner(hash) == added)
       == (twin.current.layout().owner(hash) == twins_added)

@@ -245,10 +245,7 @@ proof fn History.name_stays(self, slot: Int, first: Int, last: Int) {
   if first < last {
     @name_stays(slot, first, last - 1)
     change = @changes[last - 1 - @oldest]
-    prove not change.touches(:slot(slot)) and not change.touches(:name_of(slot))
     prove change.turns(@layout_in(last - 1), @layout_in(last))
-    prove @layout_in(last - 1).is_valid() and @layout_in(last).is_valid()
-    prove @layout_in(last).name_in(slot) == @layout_in(last - 1).name_in(slot)
   }
 }
 

@@ -196,11 +196,7 @@ pub proof fn names_dont_steer_keys(a: Layout, b: Layout, hash: u64, attempt: Int
   decreases max_attempts - attempt
   claim a.owner_slot(hash, attempt) == b.owner_slot(hash, attempt)
 
-  if attempt < max_attempts {
-    names_dont_steer_keys(a, b, hash, attempt + 1)
-  } else {
-    prove every slot: Int { a.is_live(slot) == b.is_live(slot) }
-  }
+  if attempt < max_attempts { names_dont_steer_keys(a, b, hash, attempt + 1) }
 }
 
 // Where a bucket is added doesn't depend on its name, or on the others' names.

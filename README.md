@@ -39,6 +39,7 @@ demo/main.stet is a longer example. To run it: `stet build demo/main.stet -o tmp
 | `remove(name)` | Removes any live bucket but the only one, and makes the next version. |
 | `pause(name)` | The same, but the bucket keeps its name and its place. |
 | `resume(name)` | Makes a paused bucket live again, and makes the next version. |
+| `rename(name, new_name)` | Gives a live or paused bucket a free name, and makes the next version. |
 | `has(name)`, `count()`, `names()` | Say which buckets are live. A paused one isn't. |
 | `paused()` | Lists the paused buckets, in the order that `names` would if they were live. |
 | `version()`, `oldest_version()` | Return the range of versions that can be asked about. |
@@ -52,21 +53,30 @@ demo/main.stet is a longer example. To run it: `stet build demo/main.stet -o tmp
 A call that can't be done fails with a `Refusal`, an `UnknownVersion` or a `SnapshotError`, and
 changes nothing. FORMAT.md describes snapshots and lookups, for clients in other languages.
 
-## When to pause and when to remove
+## When to pause, remove or rename
 **Pause a bucket that will be back,** as in a restart or an outage. The live buckets stand in for
 it, and `home` tells a stand-in where to hand its writes back. Buckets can be resumed in any order,
 and others can be added and removed meanwhile. Each key then ends up where it would be if there had
 been no pause. A paused bucket can't be added or removed, so if it turns out to be gone for good,
 resume it and then remove it.
 
-**Remove a bucket that's gone for good,** or that a new one should replace. Any added bucket takes
-the place of the one that was removed last, whatever its name. So removed buckets only get their own
+**Remove a bucket that's gone for good,** with nothing to replace it. Any added bucket takes the
+place of the one that was removed last, whatever its name. So removed buckets only get their own
 keys again if they return in reverse order, and two that return in the order that they left swap
 all their keys. Remove buckets to shrink a service too, since lookups get slow when nearly all are
 paused.
 
-**Update your clients before you pause.** A snapshot that has a paused bucket in any of its versions
-is in format 2, which clients of format 1 refuse. Every other snapshot is in format 1.
+**Rename a bucket whose machine is replaced.** That takes one version and moves no key, where a
+removal and an addition would scatter its keys in between. If the machine has died, pause the
+bucket, rename it, and resume it by its new name when the new machine is ready. The old name is
+then free, and has no right to the keys that it had. Past versions keep the names that they had, so
+`owners` lists the old name and then the new one, and an old name may since have gone to another
+bucket.
+
+**Update your clients before you pause, or send them a history with a rename.** A client refuses a
+format that it doesn't know. If `snapshot_since` goes back past a rename, it's in format 3. Any
+other snapshot is in format 2 if a bucket is paused in one of its versions, and otherwise in format
+1. So a client that only gets `snapshot()` needs no update for renames.
 
 ## What's up to you
 - **Hostile keys.** The hashes have no secret, so with 1,000 buckets it takes about 1,000 tries to
@@ -75,23 +85,30 @@ is in format 2, which clients of format 1 refuse. Every other snapshot is in for
   for two billion buckets. A sender can also slow your lookups, by pausing nearly all of them.
 
 ## What's proved
-For any keys and names, whatever has come and gone before, and whichever buckets are paused:
+For any keys and names, whatever has come, gone or been renamed, and whichever buckets are paused:
 - A lookup returns a live bucket.
-- The live buckets are the ones that `new` was given, and a change only affects whether its own
-  bucket is live or paused. `names` lists each live bucket once, `count` says how many there are,
-  and `paused` lists each paused one once.
+- The live buckets are the ones that `new` was given, and a change only affects its own bucket's
+  name, or whether it's live or paused. `names` lists each live bucket once, `count` says how many
+  there are, and `paused` lists each paused one once. No two buckets, live or paused, share a name.
 - `new` and the changes are only refused for a name that's repeated or missing, for a bucket that's
   paused (or for `resume`, one that isn't), for too few or too many buckets, or for lack of version
   numbers. An accepted change makes the next version, and a refused one changes nothing.
+- A rename is refused just when no live or paused bucket has the name, one has the new name, or
+  there are no version numbers left.
+- A rename moves no key. Each key's owner and home, and the lists of live and paused buckets, are
+  what they were, with the new name in place of the old. A bucket that's added next gets the keys
+  that it would have got without the rename, even if it takes the old name.
 - Removing or pausing a bucket moves only the keys that it held.
 - Adding or resuming a bucket moves keys only into it.
-- A key's home is its owner in a service that made the same additions and removals, and no pauses.
-  If its home is live, the key is there.
-- A pause that has ended leaves no trace. Two services with the same start, the same additions and
-  removals in the same order, and the same buckets paused now, give every key the same owner.
+- A key's home is its owner in a service that made the same additions, removals and renames, and no
+  pauses. If its home is live, the key is there.
+- A pause that has ended leaves no trace. Two services with the same start, the same additions,
+  removals and renames in the same order, and the same buckets paused now, give every key the same
+  owner.
 - Removing buckets and then restoring them in reverse order brings back every key's owner. It's
   never refused, if one bucket stays and version numbers last. In between, old versions may be
-  forgotten, and other buckets may come and go, if those changes are undone in reverse order too.
+  forgotten, and other buckets may come, go and be renamed, if those changes are undone in reverse
+  order too.
 - For each version that's kept, `owner_at` returns what `lookup` returned at the time. `owners`
   covers all those versions with the same answers, and only starts a new tenure for a new owner.
 - `forget_before` forgets just the versions before the one it's given, and changes no other answer.
@@ -113,7 +130,7 @@ rules about several calls are in proved.stet, and `stet prove --list-claims` lis
 - A lookup soon finds a live bucket. That depends on the hashes too: the proof only says that it
   ends, as it takes the first live bucket after 2^38 attempts.
 - `paused` lists buckets in the order that `names` would.
-- A snapshot is in format 1 just when none of its versions has a paused bucket.
+- A snapshot is in the first format that can hold its versions.
 - The package agrees with FORMAT.md, and with a Python client that follows it. A snapshot is proved
   to have the bytes that core/format.stet defines, but only tests tie that file, and the constants
   in core/hashing.stet, to the document.
@@ -123,7 +140,8 @@ rules about several calls are in proved.stet, and `stet prove --list-claims` lis
   That leaves out 64 KB for the runtime, and a few working copies of the longest name.
 - Snapshots of numbered buckets are small.
 - `owners` stays quick for a key that has moved many times, and isn't slowed by pauses of buckets
-  that the key never met. `forget_before` is cheap enough to call after every change.
+  that the key never met, or by renames of buckets that didn't own it then. `forget_before` is cheap
+  enough to call after every change, and a rename is quick among a million buckets.
 - Which reason a refusal gives, and its wording.
 
 ## Speed and size
@@ -148,9 +166,9 @@ A key that lands on a paused bucket tries again, so a lookup takes two attempts 
 paused, and a hundred with 99%. `owners` takes a step for each paused bucket that a move takes the
 key past. `home` takes one attempt, however many are paused.
 
-Adding or removing a bucket takes 1 to 2 µs, and pausing or resuming one takes under 1 µs. In
-memory, each bucket with a short name takes about 110 bytes. In a snapshot, a name costs nothing if
-its last number counts up from the one before, as in `shard-9` and `shard-10`. Otherwise it's
+Adding, removing or renaming a bucket takes 1 to 2 µs, and pausing or resuming one takes under 1 µs.
+In memory, each bucket with a short name takes about 110 bytes. In a snapshot, a name costs nothing
+if its last number counts up from the one before, as in `shard-9` and `shard-10`. Otherwise it's
 written in full, as `cache-10:6379` is, and a million of those take 19 MB. There can be up to 2^31
 buckets, including the paused ones.
 

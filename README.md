@@ -73,10 +73,10 @@ then free, and has no right to the keys that it had. Past versions keep the name
 `owners` lists the old name and then the new one, and an old name may since have gone to another
 bucket.
 
-**Update your clients before you pause, or send them a history with a rename.** A client refuses a
-format that it doesn't know. If `snapshot_since` goes back past a rename, it's in format 3. Any
-other snapshot is in format 2 if a bucket is paused in one of its versions, and otherwise in format
-1. So a client that only gets `snapshot()` needs no update for renames.
+**Update your clients before you pause, and before you send them a history with a rename.** A client
+refuses a format that it doesn't know. If `snapshot_since` goes back past a rename, it's in
+format 3. Any other snapshot is in format 2 if a bucket is paused in one of its versions, and
+otherwise in format 1. So a client that only gets `snapshot()` needs no update for renames.
 
 ## What's up to you
 - **Hostile keys.** The hashes have no secret, so with 1,000 buckets it takes about 1,000 tries to
@@ -87,14 +87,16 @@ other snapshot is in format 2 if a bucket is paused in one of its versions, and 
 ## What's proved
 For any keys and names, whatever has come, gone or been renamed, and whichever buckets are paused:
 - A lookup returns a live bucket.
-- The live buckets are the ones that `new` was given, and a change only affects its own bucket's
-  name, or whether it's live or paused. `names` lists each live bucket once, `count` says how many
-  there are, and `paused` lists each paused one once. No two buckets, live or paused, share a name.
-- `new` and the changes are only refused for a name that's repeated or missing, for a bucket that's
-  paused (or for `resume`, one that isn't), for too few or too many buckets, or for lack of version
-  numbers. An accepted change makes the next version, and a refused one changes nothing.
-- A rename is refused just when no live or paused bucket has the name, one has the new name, or
-  there are no version numbers left.
+- At first, the live buckets are the ones that `new` was given. A change adds, removes, pauses,
+  resumes or renames the bucket that it names, and no other.
+- `names` lists each live bucket once, `count` says how many there are, and `paused` lists each
+  paused one once. No two buckets, live or paused, share a name.
+- An accepted change makes the next version, and a refused one changes nothing.
+- `new` or a change is refused only if:
+  - a name would be used twice, or no bucket has the name that's given;
+  - it removes or pauses a paused bucket, or resumes a live one;
+  - no bucket would be live, or there would be more than 2^31;
+  - the version is already 2^63 - 1.
 - A rename moves no key. Each key's owner and home, and the lists of live and paused buckets, are
   what they were, with the new name in place of the old. A bucket that's added next gets the keys
   that it would have got without the rename, even if it takes the old name.
@@ -105,31 +107,36 @@ For any keys and names, whatever has come, gone or been renamed, and whichever b
 - A pause that has ended leaves no trace. Two services with the same start, the same additions,
   removals and renames in the same order, and the same buckets paused now, give every key the same
   owner.
-- Removing buckets and then restoring them in reverse order brings back every key's owner. It's
-  never refused, if one bucket stays and version numbers last. In between, old versions may be
-  forgotten, and other buckets may come, go and be renamed, if those changes are undone in reverse
-  order too.
+- Removing buckets and then adding them again in reverse order brings back every key's owner. That
+  still holds if you add, remove or rename other buckets in between, and undo those changes in
+  reverse order too. Forgetting old versions makes no difference to it.
 - For each version that's kept, `owner_at` returns what `lookup` returned at the time. `owners`
   covers all those versions with the same answers, and only starts a new tenure for a new owner.
 - `forget_before` forgets just the versions before the one it's given, and changes no other answer.
   No other call forgets any.
-- A snapshot is read back unless it's over the memory limit. Its reader has the same version, live
-  and paused buckets, lookups and homes as its writer, and the same past owners for the versions
-  that were sent. After both make the same changes, their lookups and homes still agree.
-- Whatever bytes `from_snapshot` accepts, their buckets, removals, pauses and history are within
-  `memory_limit`, by the estimate that NOTES.md gives.
+- A snapshot that the package wrote is read back, unless it's over `memory_limit`. Its reader has
+  the same version, live and paused buckets, lookups and homes as its writer, and the same past
+  owners for the versions that were sent. After both make the same changes, their lookups and homes
+  still agree.
+- Whatever bytes it's given, the buckets and history that `from_snapshot` returns are within
+  `memory_limit`, by the estimate that NOTES.md gives. The memory that it really takes is only
+  tested.
 - A key's hash is the XXH64 of all of it, and a jump's division is rounded down exactly.
-- Every call finishes without a panic, even `from_snapshot` on hostile bytes.
+- Every call finishes without a panic, even `from_snapshot` on hostile bytes. How long a call takes
+  isn't proved.
 
-The proofs assume that memory doesn't run out, and that Stet's own libraries keep their claims. The
-rules about several calls are in proved.stet, and `stet prove --list-claims` lists the rest.
+The proofs assume that memory doesn't run out, which hostile bytes can make it do if you give no
+`memory_limit`. They also assume that Stet's own libraries keep their claims. The rules about
+several calls are in proved.stet, and `stet prove --list-claims` lists the rest.
 
 ## What's only tested
 - Buckets get equal shares of the keys, and of a paused bucket's keys, which depends on how well the
-  hashes mix.
+  hashes mix. Past a few million buckets, jump hashing favors some of them: among 17 million, one
+  gets about 10% more than its share, and among 68 million, one gets about 50% more.
 - A lookup soon finds a live bucket. That depends on the hashes too: the proof only says that it
   ends, as it takes the first live bucket after 2^38 attempts.
-- `paused` lists buckets in the order that `names` would.
+- `names` starts in the order that `new` was given, and `paused` lists buckets in the order that
+  `names` would.
 - A snapshot is in the first format that can hold its versions.
 - The package agrees with FORMAT.md, and with a Python client that follows it. A snapshot is proved
   to have the bytes that core/format.stet defines, but only tests tie that file, and the constants

@@ -49,3 +49,56 @@ snapshot was wrong.
   five million rounds of pause, rename, resume and `forget_before`. The benchmark gives the same
   totals as before renames came, and I couldn't tell the times apart on this noisy machine.
 - README.md's example, in a new project that adds the package.
+
+## 2027-01-07, second review, at 2e69e25
+I found two bugs. In both, a snapshot passes `memory_limit`, and a later call on it does the harm.
+Both need a name of megabytes, so they take a hostile sender, which is who README.md says the limit
+is for. No answer was wrong. The code hasn't changed since the first review, so its findings stand.
+
+### Bugs
+1. **A snapshot within `memory_limit` can make `owners` run the client out of memory.**
+   - Input: start with `Buckets.new(["a", "x".repeat(2_000_000)])`, pause and resume `a` 2,500 times,
+     and take `snapshot_since(0)`, which is 2 MB. Do with it what demo/main.stet does: read it with
+     `memory_limit: 10_000_000`, and call `owners("user:42")`.
+   - Right answer: a refusal, or the 5,001 tenures in memory near the limit. NOTES.md only bounds the
+     reading, but README.md says to give the limit "if you don't trust the sender", and that hostile
+     bytes can use up memory "if you give no `memory_limit`". It only warns of slow lookups besides.
+   - What it did: it read the snapshot in 7 MB. Then `owners` took 5.0 GB, which is 500 times the
+     limit, and 6 s. Built for Wasm, the call aborted with "stopped: Memory". The memory grows with
+     the name's size times the number of changes, so the 100 MB in README.md's example would allow
+     some 500 GB. I didn't run that.
+2. **A snapshot within `memory_limit` can make `snapshot()` take minutes.**
+   - Input: start with `s0` to `s150001`, remove `s1` to `s150000` in order, rename `s0` to
+     `"x".repeat(4_000_000)`, and take `snapshot_since(150_000)`, which is 4.4 MB. Read it with
+     `memory_limit: 100_000_000`, and call `snapshot()`, as a client would to save it or pass it on.
+   - Right answer: the 4.4 MB in well under a second, since reading them took 0.06 s. With 100,000
+     removals and a name of 2 MB, it took 0.013 s if the last bucket was renamed, and 79 s if the
+     first was.
+   - What it did: it took 4 minutes 18 s. What it wrote was then refused under the same limit,
+     though it has the same mapping and no history.
+
+### For the owner to decide
+1. **Two mappings of the same keys aren't independent, and README.md doesn't warn of it.** Send
+   `user:0` to `user:99999` to one of 10 regions, and then to one of that region's 10 shards. All
+   9,963 keys of `region-2` go to `shard-2`, and its other nine shards get none. With 4 regions of 16
+   shards, `shard-2` gets four times its share, and three shards get none. Looking the shard up by
+   `region-2/user:N` gave equal shares, of 957 to 1,039. Rule 10 fixes the hashes, so I didn't list it
+   as a bug, but it needs no odd input and gives no sign. Should "What's up to you" say so?
+2. **A client that follows FORMAT.md as written is too slow for a large service.** With a million
+   buckets and 1,000 removed, test/client.py took 15 s to read the snapshot, and 7 s for one lookup.
+   FORMAT.md says that it's all that a client needs, but the quick way is only in core/slots.stet.
+3. **A service that has shrunk still pays for its largest size.** After growing from 10 buckets to two
+   million, shrinking back and forgetting the history, `snapshot_since` took 2 ms for 25 bytes. With 10
+   buckets that never grew, it took under 1 µs.
+
+### What I tried
+- Calls on a hostile snapshot after it's accepted: `lookup`, `owner_at`, `owners` and `snapshot`.
+- Peak memory for 24 refused snapshots of nothing but vacancies, and for 42 with additions just as the
+  tables fill. The worst was 8% over the limit. Vacancies at regular strides didn't slow the reading.
+- Callers built for JavaScript and for Wasm. Both gave every answer in the three files of vectors, wrote
+  the same bytes back, and were right with a million slots and with versions past 2^53.
+- One mapping inside another, eight tasks reading one mapping at once, a copy that's then changed, and
+  the lowest and highest Ints as versions.
+- A snapshot that's doubled, padded, sealed twice, cut to three bytes or empty. Each was refused.
+- `stet release` of a program that adds the package, which passed. Passing a lookup's answer straight
+  to `rename` needs a `copy`, and the compiler says so.

@@ -421,6 +421,28 @@ test "a snapshot stays near any limit" (bulk: Bulk, size: BulkSize, padding: Pad
   if is_read_within(snapshot, 16 * Int(limit)) { expect is_read_within(snapshot, 32 * Int(limit)) }
 }
 
+// In its last version, the name of `s0` is followed by 150,000 vacant slots.
+fn renamed_before_vacancies(name_size: Size) -> Buckets {
+  var service = Buckets.new(List.filled_by(150_002, n => "s{n}"))
+  for n in 1..=150_000 { service.remove("s{n}") }
+  service.rename("s0", "x".repeat(name_size))
+  service
+}
+
+fn saved_within(time: Duration, buckets: Buckets) -> List<u8> {
+  tasks.isolated(limits: tasks.Limits { cpu: :total(time) }, () => buckets.snapshot())
+}
+
+test "a long name before many vacancies is saved in under a second" {
+  service = renamed_before_vacancies(4_000_000)
+  saved = saved_within(1s, service)
+  history = service.snapshot_since(150_000)
+  expect saved.size == 4_433_525 and history.size == 4_433_524
+
+  client = Buckets.from_snapshot(history, memory_limit: 100_000_000)
+  expect saved_within(1s, client) == saved
+}
+
 // Random bytes would stop at the checksum, so this edits a real body and seals it again.
 test "whatever passes as a snapshot is a sound mapping" (past: [Event], at: u8, byte: u8) {
   service = after_events(past)

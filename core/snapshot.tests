@@ -443,6 +443,44 @@ test "a long name before many vacancies is saved in under a second" {
   expect saved_within(1s, client) == saved
 }
 
+type Digits = missing | in_front | in_the_middle | at_the_end | all_nines
+
+fn long_name(digits: Digits, size: Size) -> Text {
+  half = "x".repeat(size / 2)
+  match digits {
+    :missing => half + half
+    :in_front => "8{half}{half}"
+    :in_the_middle => "{half}8{half}"
+    :at_the_end => "{half}{half}8"
+    :all_nines => "9".repeat(size)
+  }
+}
+
+type Place = Int where 0 <= it < 2000
+
+test "a snapshot takes time for each slot and each byte, and never for each pair of them" (
+  long_names: [(Digits, Place); 3],
+  kept: [Place; 3],
+  past: u8,
+) {
+  var service = numbered(2000)
+  for n in 0..1999 {
+    if not kept.has(n) { service.remove("shard-{n}") }
+  }
+
+  for at, (digits, place) in long_names {
+    names = service.names()
+    service.rename(names[place % names.size], long_name(digits, 20_000 + 2 * at))
+  }
+
+  first = max(service.version() - Int(past), 0)
+  count = tasks.isolated(limits: tasks.Limits { cpu: :total(10us * 2000 + 1us * 60_000) }, () => {
+    Buckets.from_snapshot(service.snapshot_since(first)).count()
+  })
+
+  expect count == service.count()
+}
+
 // Random bytes would stop at the checksum, so this edits a real body and seals it again.
 test "whatever passes as a snapshot is a sound mapping" (past: [Event], at: u8, byte: u8) {
   service = after_events(past)

@@ -8,9 +8,9 @@ pub data Run { first: Str, followers: Size }
 pub fn runs_of(names: [Text?]) -> List<Run> {
   claim result.map(as_spec) == runs_from(names, 0)
 
-  var runs = List<Run>(), expected = List<u8>()
+  var runs = List<Run>(), expected = Counter.new([])
   for slot, name in names {
-    invariant expected == name_of(names, slot - 1)
+    invariant expected.name == name_of(names, slot - 1)
     invariant runs.is_empty() == not has_run_before(names, slot)
     invariant runs_from(names, 0)
       == if runs.last() is some(run) {
@@ -22,10 +22,10 @@ pub fn runs_of(names: [Text?]) -> List<Run> {
         runs_from(names, slot)
       }
 
-    count_up(edit expected)
-    if name is some(first) and (runs.is_empty() or first.bytes != expected) {
+    expected.count_up()
+    if name is some(first) and (runs.is_empty() or first.bytes != expected.name) {
       runs.push(Run { first, followers: 0 })
-      expected = copy first.bytes
+      expected = Counter.new(first)
     } else if edit runs.last() is some(run) {
       run.followers += 1
     }
@@ -34,28 +34,39 @@ pub fn runs_of(names: [Text?]) -> List<Run> {
   runs
 }
 
-// Adds 1 to the last number in a name, and keeps its leading zeros. A name with no digits stays as
-// it is.
-pub fn count_up(edit name: List<u8>) {
-  claim name == next_name(old name)
+// A name that counts up. It keeps its last digit's place, since searching a long name again for
+// each vacant slot after it would take minutes.
+pub type Counter { pub readonly name: List<u8>, last_digit: Int? }
+  claim is_last_digit(@name, @last_digit)
+
+pub fn Counter.new(name: [u8]) -> Counter {
+  Counter { name, last_digit: name.find_last_where(byte => byte.is_digit()) }
+}
+
+// Adds 1 to the last number in the name, and keeps its leading zeros. A name with no digits stays
+// as it is.
+pub fn Counter.count_up(edit self) {
+  claim @name == next_name(old @name)
   claim terminates
 
-  proof last_number_counts_up(name)
-  var at = name.find_last_where(byte => byte.is_digit()) else return
-  while name[at] == '9' {
-    invariant 0 <= at < name.size and name[at].is_digit()
-    invariant next_name(old name) == plus_one(name[..at + 1]) + name[at + 1..]
+  proof last_number_counts_up(@name, @last_digit)
+  last_digit = @last_digit else return
+  var at = last_digit
+  while @name[at] == '9' {
+    invariant 0 <= at <= last_digit and @name[at].is_digit() and is_last_digit(@name, last_digit)
+    invariant next_name(old @name) == plus_one(@name[..at + 1]) + @name[at + 1..]
 
-    name[at] = '0'
-    if at == 0 or not name[at - 1].is_digit() {
-      name.insert(at, '1')
+    @name[at] = '0'
+    if at == 0 or not @name[at - 1].is_digit() {
+      @name.insert(at, '1')
+      @last_digit = last_digit + 1
       return
     }
 
     at -= 1
   }
 
-  name[at] += 1
+  @name[at] += 1
 }
 
 // The rest is only for proofs. It defines the runs as FORMAT.md does.
@@ -81,16 +92,22 @@ spec fn plus_one(name: [u8]) -> [u8] {
   }
 }
 
-proof fn last_number_counts_up(name: [u8]) {
+spec fn is_last_digit(name: [u8], found: Int?) -> Bool {
+  at = found else return every byte in name { not byte.is_digit() }
+  0 <= at < name.size
+    and name[at].is_digit()
+    and every later in at + 1..name.size { not name[later].is_digit() }
+}
+
+proof fn last_number_counts_up(name: [u8], last_digit: Int?) {
+  require is_last_digit(name, last_digit)
   decreases name.size
   claim next_name(name)
-    == if name.find_last_where(byte => byte.is_digit()) is some(at) {
-      plus_one(name[..at + 1]) + name[at + 1..]
-    } else {
-      name
-    }
+    == if last_digit is some(at) { plus_one(name[..at + 1]) + name[at + 1..] } else { name }
 
-  if name.size > 0 { last_number_counts_up(name[..name.size - 1]) }
+  if name.last() is some(last) and not last.is_digit() {
+    last_number_counts_up(name[..name.size - 1], last_digit)
+  }
 }
 
 // A live slot's name, or the one that a vacant slot uses up.

@@ -1,7 +1,7 @@
 fn counted_up(name: Str) -> Text {
-  var bytes = copy name.bytes
-  count_up(edit bytes)
-  bytes.into_text() else panic("only digits change")
+  var counter = Counter.new(name)
+  counter.count_up()
+  counter.name.utf8() else panic("only digits change")
 }
 
 test counted_up {
@@ -15,6 +15,14 @@ test counted_up {
   "é9é"                  => "é10é"
   "ash"                  => "ash"
   ""                     => ""
+}
+
+test "a name goes on counting after its number has grown" {
+  var counter = Counter.new("a8.x")
+  for number in 9..=1001 {
+    counter.count_up()
+    expect counter.name == "a{number}.x".bytes
+  }
 }
 
 test "vacant slots don't end a run, and other names do" {

@@ -9,7 +9,7 @@ import ./layout { Layout }
 import ./mapping { Mapping }
 import ./model
 import ./name_runs {
-  SpecRun, as_spec, count_up, followers_from, has_run_before, name_of, run_at, runs_of, starts_run,
+  Counter, SpecRun, as_spec, followers_from, has_run_before, name_of, run_at, runs_of, starts_run,
 }
 import ./slots { Slots, Vacancy }
 
@@ -307,7 +307,7 @@ fn read_names(edit input: Cursor, slots: Slots, edit budget: Budget) -> List<Tex
     }
   }
 
-  var names = List<Text?>(), name = List<u8>(), followers = 0
+  var names = List<Text?>(), counter = Counter.new([]), followers = 0
   for slot in 0..slots.count {
     invariant names.size == slot
 
@@ -316,7 +316,7 @@ fn read_names(edit input: Cursor, slots: Slots, edit budget: Budget) -> List<Tex
     invariant every layout: Layout {
       if are_names_next(old input.rest, slots, layout) {
         names == layout.names[..slot]
-          and name == name_of(layout.names, slot - 1)
+          and counter.name == name_of(layout.names, slot - 1)
           and followers
             == (if has_run_before(layout.names, slot) {
               followers_from(layout.names, slot)
@@ -343,7 +343,7 @@ fn read_names(edit input: Cursor, slots: Slots, edit budget: Budget) -> List<Tex
     }
 
     if followers > 0 {
-      count_up(edit name)
+      counter.count_up()
       followers -= 1
     } else if is_live {
       prove every layout: Layout {
@@ -355,16 +355,18 @@ fn read_names(edit input: Cursor, slots: Slots, edit budget: Budget) -> List<Tex
         }
       }
 
-      (name, followers) = read_run(edit input)
+      run = read_run(edit input)
+      (counter, followers) = (Counter.new(run.0), run.1)
     }
 
     prove every layout: Layout {
-      if are_names_next(old input.rest, slots, layout) { name == name_of(layout.names, slot) }
+      if are_names_next(old input.rest, slots, layout) {
+        counter.name == name_of(layout.names, slot)
+      }
     }
 
-    // A vacant slot is charged for a name too, since counting up takes time.
-    budget.spend(slot_overhead + 2 * name.size)
-    names.push(if is_live { text_of(name) } else { none })
+    budget.spend(slot_overhead + 2 * counter.name.size)
+    names.push(if is_live { text_of(counter.name) } else { none })
   }
 
   if followers > 0 { fail malformed("there are more names than slots") }
@@ -379,7 +381,7 @@ spec fn are_names_next(input: [u8], slots: Slots, layout: Layout) -> Bool {
     and input.starts_with(format.runs_bytes(layout.names, 0))
 }
 
-fn read_run(edit input: Cursor) -> (List<u8>, Size) {
+fn read_run(edit input: Cursor) -> ([u8], Size) {
   claim every run: SpecRun {
     if run.followers >= 0
         and run.followers <= max_slots
@@ -391,7 +393,7 @@ fn read_run(edit input: Cursor) -> (List<u8>, Size) {
     }
   }
 
-  first = copy input.length_prefixed()
+  first = input.length_prefixed()
   (first, input.varint_size())
 }
 

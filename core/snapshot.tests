@@ -441,6 +441,16 @@ test "a long name before many vacancies is saved in under a second" {
 
   client = Buckets.from_snapshot(history, memory_limit: 100_000_000)
   expect saved_within(1s, client) == saved
+  expect Buckets.from_snapshot(saved, memory_limit: 100_000_000) succeeds
+}
+
+test "a client can open what it saved, though a long name comes before many vacancies" {
+  history = renamed_before_vacancies(255).snapshot_since(150_000)
+  saved = Buckets.from_snapshot(history, memory_limit: 100_000_000).snapshot()
+  expect history.size == 433_777 and saved.size == 433_778
+
+  reopened = Buckets.from_snapshot(saved, memory_limit: 100_000_000)
+  expect reopened.version() == 150_001 and reopened.count() == 2
 }
 
 type Digits = missing | in_front | in_the_middle | at_the_end | all_nines

@@ -374,3 +374,15 @@ fn send_history(service: Buckets, first: Version, memory_limit: Size) -> Buckets
   prove service.wrote(bytes, first)
   Buckets.from_snapshot(bytes, memory_limit)
 }
+
+// A client that has made no changes can read back any snapshot that it writes, under the limit that
+// it first read with. That holds whatever bytes it was sent, and whichever versions it forgets.
+fn save_and_reopen(bytes: [u8], memory_limit: Size, oldest: Int, first: Int) fails SnapshotError {
+  claim succeeds
+
+  var client = Buckets.from_snapshot(bytes, memory_limit) catch _ { return }
+  client.forget_before(oldest) catch _ {}
+  saved = client.snapshot_since(first) catch _ { return }
+  prove client.wrote(saved, first)
+  _ = Buckets.from_snapshot(saved, memory_limit)
+}

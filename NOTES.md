@@ -40,6 +40,8 @@ All of these hold with any buckets paused or renamed.
 17. No two buckets, live or paused, ever share a name.
 18. A name that a rename frees has no right to the keys that it had, and a rename doesn't change
     which place the next added bucket takes.
+19. A client that has made no changes can read back any snapshot that it writes, under the limit
+    that it first read with.
 
 ## Other rules
 - Names are compared byte for byte, and any text is a name, even an empty one.
@@ -56,8 +58,8 @@ All of these hold with any buckets paused or renamed.
   frees memory in batches, so as many forgotten changes as kept ones may still be held.
 - A snapshot of just the current mapping doesn't have the names of removed buckets, so a caller that
   means to restore them in order has to keep that list.
-- `memory_limit` counts 160 bytes and twice its name's size for each slot, whether live, paused or
-  vacant, in the snapshot's first version. It counts 256 more for each vacancy, 64 more for each
-  paused bucket, and 1,000 and four times its name's size for each later change. A rename counts
-  both its names.
+- `memory_limit` counts 160 bytes for each slot in the snapshot's first version, and twice its
+  name's size unless it's vacant. It counts 256 more for each vacancy, 64 more for each paused
+  bucket, and 1,000 and four times its name's size for each later change. A rename counts both its
+  names.
 - A snapshot's checksum only detects accidents.

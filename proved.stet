@@ -381,8 +381,14 @@ fn save_and_reopen(bytes: [u8], memory_limit: Size, oldest: Int, first: Int) fai
   claim succeeds
 
   var client = Buckets.from_snapshot(bytes, memory_limit) catch _ { return }
+  spec received = client.past
   client.forget_before(oldest) catch _ {}
   saved = client.snapshot_since(first) catch _ { return }
+  proof format.less_history_needs_less(received, first - received.oldest)
+  prove client.past.layout_in(first) == received.layouts[first - received.oldest]
+  prove client.past.changes[first - client.past.oldest..]
+    == received.changes[first - received.oldest..]
+  prove client.fits(first, memory_limit)
   prove client.wrote(saved, first)
   _ = Buckets.from_snapshot(saved, memory_limit)
 }

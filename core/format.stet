@@ -2,9 +2,9 @@
 // each writer claims to append these bytes, and each reader claims to get back what they hold.
 import crc
 import leb128
-import ./history { Action, Change }
+import ./history { Action, Change, History }
 import ./layout { Layout }
-import ./name_runs { SpecRun, name_of, runs_from }
+import ./name_runs { SpecRun, runs_from }
 import ./slots { Vacancy }
 
 pub spec fn snapshot_bytes(version: Int, layout: Layout, changes: [Change]) -> [u8] {
@@ -87,20 +87,7 @@ pub spec fn change_bytes(change: Change) -> [u8] {
 }
 
 pub spec fn fits(layout: Layout, changes: [Change], memory_limit: Int) -> Bool {
-  vacancies_memory(layout.vacancies)
-      + memory_for(layout.names, layout.names.size)
-      + paused_memory(layout.paused.size)
-      + changes_memory(changes)
-    <= memory_limit
-}
-
-// What the first slots count as against a `memory_limit`.
-pub spec fn memory_for(names: [Text?], slot_count: Int) -> Int {
-  decreases slot_count
-  claim result >= 0
-
-  if slot_count <= 0 { return 0 }
-  memory_for(names, slot_count - 1) + 160 + 2 * name_of(names, slot_count - 1).size
+  memory_held(layout, changes) <= memory_limit
 }
 
 // What a first version and the changes after it take, whatever snapshot they came from.
@@ -113,7 +100,9 @@ pub spec fn memory_held(layout: Layout, changes: [Change]) -> Int {
 
 pub spec fn vacancies_memory(vacancies: [Vacancy]) -> Int { 256 * vacancies.size }
 
-pub spec fn names_memory(names: [Text?]) -> Int { names.sum(name => 160 + 2 * (name?.size else 0)) }
+pub spec fn names_memory(names: [Text?]) -> Int { names.sum(slot_memory) }
+
+pub spec fn slot_memory(name: Text?) -> Int { 160 + 2 * (name?.size else 0) }
 
 pub spec fn paused_memory(paused_count: Int) -> Int { 64 * paused_count }
 
@@ -125,10 +114,41 @@ pub spec fn change_memory(action: Action, name: [u8]) -> Int {
   1000 + 4 * name.size + if action is :rename(new_name) { 4 * new_name.size } else { 0 }
 }
 
-pub proof fn more_slots_need_more(names: [Text?], fewer: Int, more: Int) {
-  require 0 <= fewer <= more
-  decreases more
-  claim memory_for(names, fewer) <= memory_for(names, more)
+// A snapshot that leaves out the first versions of a history needs no higher limit.
+pub proof fn less_history_needs_less(past: History, skipped: Int) {
+  require 0 <= skipped <= past.changes.size
+  decreases skipped
+  claim memory_held(past.layouts[skipped], past.changes[skipped..])
+    <= memory_held(past.layouts[0], past.changes)
 
-  if fewer < more { more_slots_need_more(names, fewer, more - 1) }
+  if skipped > 0 {
+    less_history_needs_less(past, skipped - 1)
+    change_pays_for_itself(
+      past.layouts[skipped - 1],
+      past.changes[skipped - 1],
+      past.layouts[skipped],
+    )
+  }
+}
+
+proof fn change_pays_for_itself(before: Layout, change: Change, after: Layout) {
+  require before.is_valid(), after.is_valid(), change.turns(before, after)
+  claim memory_held(after, []) <= memory_held(before, [change])
+
+  match change.effect {
+    :added(_) => one_slot_differs(before.names, after.names, before.free_slot())
+    :removed(_) => one_slot_differs(after.names, before.names, after.free_slot())
+    :renamed(slot, _) => one_slot_differs(before.names, after.names, slot)
+    :paused(_) | :resumed(_) => {}
+  }
+}
+
+// The slot may be one past the end of `a`.
+proof fn one_slot_differs(a: [Text?], b: [Text?], slot: Int) {
+  require 0 <= slot <= a.size, b.size == max(a.size, slot + 1)
+  require every other in 0..a.size { other == slot or a[other] == b[other] }
+  claim names_memory(b) - slot_memory(b[slot])
+    == names_memory(a) - if slot < a.size { slot_memory(a[slot]) } else { 0 }
+
+  prove b == if slot < a.size { a.with_item_at(slot, b[slot]) } else { a + [b[slot]] }
 }

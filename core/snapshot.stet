@@ -293,13 +293,12 @@ fn read_vacancy(edit input: Cursor, edit slots: Slots) {
 }
 
 fn read_names(edit input: Cursor, slots: Slots, edit budget: Budget) -> List<Text?> {
-  claim if succeeds { budget.left <= old budget.left - format.names_memory(result) }
+  claim if succeeds { budget.left == old budget.left - format.names_memory(result) }
   claim every layout: Layout {
     if are_names_next(old input.rest, slots, layout) {
-      if format.memory_for(layout.names, slots.count) <= old budget.left {
+      if format.names_memory(layout.names) <= old budget.left {
         succeeds
           and result == layout.names
-          and budget.left == old budget.left - format.memory_for(layout.names, slots.count)
           and old input.rest == format.runs_bytes(layout.names, 0) + input.rest
       } else {
         fails SnapshotError.over_memory_limit(_)
@@ -312,7 +311,7 @@ fn read_names(edit input: Cursor, slots: Slots, edit budget: Budget) -> List<Tex
     invariant names.size == slot
 
     // Whatever the bytes are, each name that's stored has been paid for.
-    invariant budget.left <= old budget.left - format.names_memory(names)
+    invariant budget.left == old budget.left - format.names_memory(names)
     invariant every layout: Layout {
       if are_names_next(old input.rest, slots, layout) {
         names == layout.names[..slot]
@@ -323,7 +322,6 @@ fn read_names(edit input: Cursor, slots: Slots, edit budget: Budget) -> List<Tex
             } else {
               0
             })
-          and budget.left == old budget.left - format.memory_for(layout.names, slot)
           and input.rest
             == format.runs_bytes(layout.names, slot)
               + (old input.rest)[format.runs_bytes(layout.names, 0).size..]
@@ -335,11 +333,8 @@ fn read_names(edit input: Cursor, slots: Slots, edit budget: Budget) -> List<Tex
       if are_names_next(old input.rest, slots, layout) {
         is_live == (layout.names[slot] is not none)
           and starts_run(layout.names, slot) == (followers == 0 and is_live)
-          and format.memory_for(layout.names, slot + 1)
-            <= format.memory_for(layout.names, slots.count)
+          and format.names_memory(layout.names[..slot + 1]) <= format.names_memory(layout.names)
       }
-    } by {
-      format.more_slots_need_more(layout.names, slot + 1, slots.count)
     }
 
     if followers > 0 {
@@ -365,7 +360,9 @@ fn read_names(edit input: Cursor, slots: Slots, edit budget: Budget) -> List<Tex
       }
     }
 
-    budget.spend(slot_overhead + 2 * counter.name.size)
+    // A vacant slot doesn't keep the name that it uses up. If it paid for that, renaming the bucket
+    // before it could raise a snapshot's cost by more than the rename had paid.
+    budget.spend(slot_overhead + if is_live { 2 * counter.name.size } else { 0 })
     names.push(if is_live { text_of(counter.name) } else { none })
   }
 

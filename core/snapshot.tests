@@ -316,7 +316,7 @@ test "the memory limit counts each slot, vacancy, pause and change to the byte" 
 
   slots = 4 * 160 + 2 * (2 + 2 + 3 + 5)
   (snapshot, needed) = each(
-    (buckets.snapshot(), slots + Int(is_removed) * 256 + Int(is_paused) * 64),
+    (buckets.snapshot(), slots + Int(is_removed) * (256 - 2 * 3) + Int(is_paused) * 64),
     (
       buckets.snapshot_since(0),
       slots + Int(is_removed) * (1000 + 4 * 3) + Int(is_paused) * (1000 + 4 * 2),

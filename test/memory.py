@@ -10,7 +10,7 @@ import tempfile
 import zlib
 
 PROBE = "tmp/memory_probe"
-RUNTIME = 64_000
+NOISE = 500_000  # Linux counts pages in batches, and counts the program's code as it's first run.
 
 
 def number(n):
@@ -34,6 +34,28 @@ def snapshot(slot_count, runs, vacancies=(), paused=(), changes=()):
     return data + zlib.crc32(data).to_bytes(4, "little")
 
 
+def shapes(size):
+    """Snapshots that are each mostly one kind of thing, with a few megabytes of names this long."""
+    # Lists and maps have the most room to spare just after they've doubled.
+    count = 2 ** (4_000_000 // (size + 200)).bit_length() + 1
+    names = [str(n).zfill(size) for n in range(2 * count + 1)]
+    first, some = names[0], names[:count]
+    return {
+        "one name": snapshot(1, [("9" * size, 0)]),
+        "a run": snapshot(count, [(first, count - 1)]),
+        "a run that outgrows its digits": snapshot(count, [("9" * size, count - 1)]),
+        "no runs": snapshot(count, [(each, 0) for each in names[: 2 * count : 2]]),
+        "vacancies": snapshot(count + 2, [(first, count + 1)], vacancies=range(1, count + 1)),
+        "paused": snapshot(count + 1, [(first, count)], paused=range(count)),
+        "additions": snapshot(1, [("a", 0)], changes=[("+", each) for each in some]),
+        "removals": snapshot(count + 1, [(first, count)], changes=[("-", each) for each in some]),
+        "renames": snapshot(1, [(first, 0)], changes=[("n", *two) for two in zip(some, names[1:])]),
+        "a name twice": snapshot(2, [(first, 0), (first, 0)]),
+        "a slot paused twice": snapshot(3, [(first, 0), ("a", 0), ("b", 0)], paused=[0, 0]),
+        "an unknown name": snapshot(1, [("a", 0)], changes=[("-", first)]),
+    }
+
+
 def probe(data, limit):
     with tempfile.NamedTemporaryFile() as file:
         file.write(data)
@@ -44,7 +66,7 @@ def probe(data, limit):
 
 def check_reading(title, data, limit):
     outcome, peak = probe(data, limit)
-    assert peak <= limit * 5 // 4 + RUNTIME, f"{title}: reading took {peak:,} under {limit:,}"
+    assert peak <= limit * 5 // 4 + NOISE, f"{title}: reading took {peak:,} under {limit:,}"
     return outcome
 
 
@@ -70,6 +92,11 @@ def main():
     subprocess.run(["stet", "build", "test/probe/main.stet", "-o", PROBE], check=True)
     for size in [1025, 1537]:
         lowest_limit(f"250,000 names of {size} bytes", snapshot(250_000, [("0" * size, 249_999)]))
+
+    # Most of these are just past one of the allocator's sizes, so they're rounded up the most.
+    for size in [6, 129, 255, 257, 449, 897, 1025, 1537, 4097, 2**17 + 1, 3_000_000]:
+        for shape, data in shapes(size).items():
+            lowest_limit(f"{shape}, with names of {size} bytes", data)
 
 
 if __name__ == "__main__":

@@ -61,5 +61,5 @@ All of these hold with any buckets paused or renamed.
 - `memory_limit` counts 160 bytes for each slot in the snapshot's first version, and twice its
   name's size unless it's vacant. It counts 256 more for each vacancy, 64 more for each paused
   bucket, and 1,000 and four times its name's size for each later change. A rename counts both its
-  names.
+  names. In these sizes, each byte of a name past its 255th counts twice.
 - A snapshot's checksum only detects accidents.

@@ -143,8 +143,9 @@ several calls are in proved.stet, and `stet prove --list-claims` lists the rest.
   in core/hashing.stet, to the document.
 - Damaged and malformed snapshots are refused. The proofs only say that whatever is accepted keeps
   the rules above.
-- Reading a snapshot really takes at most a quarter more than `memory_limit`, even if it's refused.
-  That leaves out 64 KB for the runtime, and a few working copies of the longest name.
+- Reading a snapshot really takes at most a quarter more than `memory_limit`, even if it's refused,
+  and whatever the size of its names. That leaves out the bytes that you pass in, and 64 KB for the
+  runtime.
 - Snapshots of numbered buckets are small.
 - `owners` stays quick for a key that has moved many times, and isn't slowed by pauses of buckets
   that the key never met, or by renames of buckets that didn't own it then. `forget_before` is cheap

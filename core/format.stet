@@ -102,7 +102,7 @@ pub spec fn vacancies_memory(vacancies: [Vacancy]) -> Int { 256 * vacancies.size
 
 pub spec fn names_memory(names: [Text?]) -> Int { names.sum(slot_memory) }
 
-pub spec fn slot_memory(name: Text?) -> Int { 160 + 2 * (name?.size else 0) }
+pub spec fn slot_memory(name: Text?) -> Int { 160 + 2 * weight(name?.size else 0) }
 
 pub spec fn paused_memory(paused_count: Int) -> Int { 64 * paused_count }
 
@@ -111,8 +111,12 @@ pub spec fn changes_memory(changes: [Change]) -> Int {
 }
 
 pub spec fn change_memory(action: Action, name: [u8]) -> Int {
-  1000 + 4 * name.size + if action is :rename(new_name) { 4 * new_name.size } else { 0 }
+  new_name_size = if action is :rename(new_name) { new_name.size } else { 0 }
+  1000 + 4 * (weight(name.size) + weight(new_name_size))
 }
+
+// Each byte of a name past its 255th counts twice.
+pub spec fn weight(name_size: Int) -> Int { name_size + max(name_size - 255, 0) }
 
 // A snapshot that leaves out the first versions of a history needs no higher limit.
 pub proof fn less_history_needs_less(past: History, skipped: Int) {

@@ -28,6 +28,9 @@ const vacancy_overhead = 256
 const paused_overhead = 64
 const change_overhead = 1000
 
+// The overheads leave room for the allocator to round up a name of this many bytes.
+const short_name_size = 255
+
 pub type SnapshotError =
   | not_a_snapshot
   | unknown_format(u8)
@@ -55,8 +58,17 @@ type Budget { limit: Size, left: Size }
 fn Budget.spend(edit self, bytes: Int) fails SnapshotError {
   require bytes >= 0
 
-  @left = Size.of(@left - bytes) else fail :over_memory_limit(@limit)
+  @check(bytes)
+  @left -= bytes
 }
+
+fn Budget.check(self, bytes: Int) fails SnapshotError {
+  if bytes > @left { fail :over_memory_limit(@limit) }
+}
+
+// What a copy of a name counts as. A long one may be rounded up by a third, and is worth counting
+// the working copies of too, so each of its further bytes counts twice.
+fn weight(name: [u8]) -> Int { name.size + max(name.size - short_name_size, 0) }
 
 // The mapping of one version, and the changes that were made after it.
 pub data Contents { version: Version, mapping: Mapping, changes: List<(Action, Text)> }
@@ -351,6 +363,7 @@ fn read_names(edit input: Cursor, slots: Slots, edit budget: Budget) -> List<Tex
       }
 
       run = read_run(edit input)
+      budget.check(run.0.size)
       (counter, followers) = (Counter.new(run.0), run.1)
     }
 
@@ -362,7 +375,7 @@ fn read_names(edit input: Cursor, slots: Slots, edit budget: Budget) -> List<Tex
 
     // A vacant slot doesn't keep the name that it uses up. If it paid for that, renaming the bucket
     // before it could raise a snapshot's cost by more than the rename had paid.
-    budget.spend(slot_overhead + if is_live { 2 * counter.name.size } else { 0 })
+    budget.spend(slot_overhead + if is_live { 2 * weight(counter.name) } else { 0 })
     names.push(if is_live { text_of(counter.name) } else { none })
   }
 
@@ -515,12 +528,7 @@ fn read_changes(
       }
     }
 
-    (action, name) = read_change(edit input, number)
-
-    // This also pays for making the change, which puts its names in the mapping and the history.
-    new_name_size = if action is :rename(new_name) { new_name.size } else { 0 }
-    budget.spend(change_overhead + 4 * (name.size + new_name_size))
-    calls.push((action, name))
+    calls.push(read_change(edit input, number, edit budget))
   }
 
   calls
@@ -532,29 +540,45 @@ spec fn are_changes_next(input: [u8], number: u8, changes: [Change]) -> Bool {
     and every change in changes { format.can_hold(number, change) }
 }
 
-fn read_change(edit input: Cursor, number: FormatNumber) -> (Action, Text) {
+// This also pays for making the change, which puts its names in the mapping and the history.
+fn read_change(edit input: Cursor, number: FormatNumber, edit budget: Budget) -> (Action, Text) {
+  claim if succeeds {
+    budget.left == old budget.left - format.change_memory(result.0, result.1)
+  }
+
   claim every change: Change {
     if (old input.rest).starts_with(format.change_bytes(change))
         and format.can_hold(number, change) {
-      succeeds
-        and result == (change.action(), change.name)
-        and old input.rest == format.change_bytes(change) + input.rest
+      if format.change_memory(change.action(), change.name) <= old budget.left {
+        succeeds
+          and result == (change.action(), change.name)
+          and old input.rest == format.change_bytes(change) + input.rest
+      } else {
+        fails SnapshotError.over_memory_limit(_)
+      }
     }
   }
 
+  budget.spend(change_overhead)
   action: Action = match input.u8() {
     '+' => :add
     '-' => :remove
     'p' if number >= format_with_pauses => :pause
     'r' if number >= format_with_pauses => :resume
     'n' if number >= format_with_renames => {
-      name = text_of(input.length_prefixed())
-      return (:rename(text_of(input.length_prefixed())), name)
+      name = read_changed_name(edit input, edit budget)
+      return (:rename(read_changed_name(edit input, edit budget)), name)
     }
     else => fail malformed("a change is of an unknown kind")
   }
 
-  (action, text_of(input.length_prefixed()))
+  (action, read_changed_name(edit input, edit budget))
+}
+
+fn read_changed_name(edit input: Cursor, edit budget: Budget) -> Text {
+  name = input.length_prefixed()
+  budget.spend(4 * weight(name))
+  text_of(name)
 }
 
 // Whether these are the calls that made the changes.
@@ -569,4 +593,4 @@ pub spec fn calls_memory(calls: [(Action, Text)]) -> Int {
 
 fn text_of(name: [u8]) -> Text { name.utf8() else fail malformed("a name isn't UTF-8") }
 
-fn malformed(reason: Str) -> SnapshotError { :malformed(reason) }
+fn malformed(take reason: Text) -> SnapshotError { :malformed(reason) }

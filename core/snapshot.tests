@@ -336,6 +336,23 @@ test "the memory limit counts both of a rename's names" {
   expect Buckets.from_snapshot(snapshot, memory_limit: needed - 1) fails :over_memory_limit(_)
 }
 
+fn is_lowest_limit(snapshot: [u8], limit: Size) -> Bool {
+  _ = Buckets.from_snapshot(snapshot, memory_limit: limit) catch :over_memory_limit(_) {
+    return false
+  }
+
+  _ = Buckets.from_snapshot(snapshot, memory_limit: limit - 1) catch :over_memory_limit(_) {
+    return true
+  }
+
+  false
+}
+
+test "the memory limit counts each byte of a name past its 255th twice" {
+  (size, counted) = each((255, 255), (256, 257), (1000, 1745))
+  expect is_lowest_limit(Buckets.new(["x".repeat(size)]).snapshot(), 160 + 2 * counted)
+}
+
 // Returns whether a snapshot is within a limit. The test fails if reading it really takes much
 // more. The runtime rounds each size up, and hands out whole pages even for a tiny snapshot.
 fn is_read_within(snapshot: [u8], memory_limit: Size) -> Bool {

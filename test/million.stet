@@ -92,6 +92,9 @@ fn rename_all(names: [Text]) {
 
 fn main() {
   names = List.filled_by(1_000_000, n => "shard-{n}")
+  client = Buckets.from_snapshot(Buckets.new(names).snapshot(), memory_limit: 183_777_780)
+  check(client.count() == names.size, "short names need no higher limit than they ever did")
+
   var shuffled = copy names, rng = random.new(1)
   rng.shuffle(edit shuffled)
   down_and_back(names, shuffled[10..])

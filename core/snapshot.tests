@@ -1,7 +1,7 @@
 import codec
 import random
 import tasks
-import ../buckets { Buckets, UnknownVersion }
+import ../buckets { Buckets, Tenure, UnknownVersion }
 import ./scenarios {
   Event, after_events, happen, homes, keys, lookups, numbered, toggle, toggle_pause,
 }
@@ -436,6 +436,36 @@ test "a snapshot of any shape stays near the limit, whether or not it's accepted
 test "a snapshot stays near any limit" (bulk: Bulk, size: BulkSize, padding: Padding, limit: u16) {
   snapshot = snapshot_of(bulk, size, padding)
   if is_read_within(snapshot, 16 * Int(limit)) { expect is_read_within(snapshot, 32 * Int(limit)) }
+}
+
+// `user:42` goes back and forth between `a` and the long name.
+fn blinking_beside(long_name: Str) -> List<u8> {
+  var service = Buckets.new(["a", long_name])
+  for _ in 0..2500 {
+    service.pause("a")
+    service.resume("a")
+  }
+
+  service.snapshot_since(0)
+}
+
+test "a snapshot is refused if a key's owners would repeat a long name past the limit" {
+  name_size = each(1_000_000, 2_000_000)
+  snapshot = blinking_beside("x".repeat(name_size))
+  expect snapshot.size == name_size + 15_022
+  expect Buckets.from_snapshot(snapshot, memory_limit: 10_000_000) fails :over_memory_limit(_)
+}
+
+test "a key's owners can repeat a short name in every other version" {
+  name = "x".repeat(255)
+  snapshot = blinking_beside(name)
+  expect snapshot.size == 15_276
+  expect Buckets.from_snapshot(snapshot, memory_limit: 10_000_000).owners("user:42")
+    == List.filled_by(5001, version => Tenure {
+      bucket: if version % 2 == 0 { "a" } else { name },
+      first_version: version,
+      last_version: version,
+    })
 }
 
 // In its last version, the name of `s0` is followed by 150,000 vacant slots.

@@ -392,3 +392,14 @@ fn save_and_reopen(bytes: [u8], memory_limit: Size, oldest: Int, first: Int) fai
   prove client.wrote(saved, first)
   _ = Buckets.from_snapshot(saved, memory_limit)
 }
+
+// However often a key's owners repeat a name, the copies are within the limit that was read with.
+fn read_then_list_owners(bytes: [u8], memory_limit: Size, key: [u8]) -> List<Tenure>
+    fails SnapshotError {
+  claim if succeeds {
+    result.sum(tenure => 100 + tenure.bucket.size) <= memory_limit
+  }
+
+  client = Buckets.from_snapshot(bytes, memory_limit)
+  client.owners(key)
+}

@@ -10,6 +10,7 @@ import tempfile
 import zlib
 
 PROBE = "tmp/memory_probe"
+QUESTIONS = ["lookup", "names", "paused", "owner_at", "owners", "snapshot", "snapshot_since"]
 NOISE = 500_000  # Linux counts pages in batches, and counts the program's code as it's first run.
 
 
@@ -40,6 +41,10 @@ def shapes(size):
     count = 2 ** (4_000_000 // (size + 200)).bit_length() + 1
     names = [str(n).zfill(size) for n in range(2 * count + 1)]
     first, some = names[0], names[:count]
+
+    # The key goes back and forth between the bucket "a" and one with a long name.
+    rounds = min(1025, 200_000_000 // size)
+    pauses, removals = [("p", "a"), ("r", "a")] * rounds, [("-", "a"), ("+", "a")] * rounds
     return {
         "one name": snapshot(1, [("9" * size, 0)]),
         "a run": snapshot(count, [(first, count - 1)]),
@@ -50,18 +55,22 @@ def shapes(size):
         "additions": snapshot(1, [("a", 0)], changes=[("+", each) for each in some]),
         "removals": snapshot(count + 1, [(first, count)], changes=[("-", each) for each in some]),
         "renames": snapshot(1, [(first, 0)], changes=[("n", *two) for two in zip(some, names[1:])]),
+        "pauses of an owner": snapshot(2, [("a", 0), (first, 0)], changes=pauses),
+        "removals of an owner": snapshot(2, [("a", 0), (first, 0)], changes=removals),
+        "an added stand-in": snapshot(1, [("a", 0)], changes=[("+", first), *pauses]),
+        "a renamed stand-in": snapshot(2, [("a", 0), ("b", 0)], changes=[("n", "b", first), *pauses]),
         "a name twice": snapshot(2, [(first, 0), (first, 0)]),
         "a slot paused twice": snapshot(3, [(first, 0), ("a", 0), ("b", 0)], paused=[0, 0]),
         "an unknown name": snapshot(1, [("a", 0)], changes=[("-", first)]),
     }
 
 
-def probe(data, limit):
+def probe(data, limit, *asked):
     with tempfile.NamedTemporaryFile() as file:
         file.write(data)
         file.flush()
-        outcome, peak = subprocess.check_output([PROBE, file.name, str(limit)], text=True).split()
-        return outcome, int(peak)
+        outcome, peak = subprocess.check_output([PROBE, file.name, str(limit), *asked]).split()
+        return outcome.decode(), int(peak)
 
 
 def check_reading(title, data, limit):
@@ -84,6 +93,14 @@ def lowest_limit(title, data):
     return high
 
 
+def check(title, data, key="user:42"):
+    limit = lowest_limit(title, data)
+    if check_reading(title, data, limit) == "accepted":
+        for question in QUESTIONS:
+            _, peak = probe(data, limit, question, key)
+            assert peak <= 3 * limit + NOISE, f"{title}: {question} took {peak:,} under {limit:,}"
+
+
 def main():
     if not os.path.exists("/proc/self/status"):
         pathlib.Path(os.environ["SKIP_FILE"]).write_text("peak memory is read from Linux's /proc")
@@ -96,7 +113,7 @@ def main():
     # Most of these are just past one of the allocator's sizes, so they're rounded up the most.
     for size in [6, 129, 255, 257, 449, 897, 1025, 1537, 4097, 2**17 + 1, 3_000_000]:
         for shape, data in shapes(size).items():
-            lowest_limit(f"{shape}, with names of {size} bytes", data)
+            check(f"{shape}, with names of {size} bytes", data)
 
 
 if __name__ == "__main__":

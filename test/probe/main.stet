@@ -1,5 +1,5 @@
-// Reads a snapshot under a limit, and prints the outcome and how far that raised the process's peak
-// memory, as Linux counts it. test/memory.py runs it.
+// Reads a snapshot under a limit, and asks it any question that's given. It prints the outcome, and
+// how far the process's peak memory has risen, as Linux counts it. test/memory.py runs it.
 import buckets { Buckets }
 import io
 
@@ -9,17 +9,36 @@ fn bytes_in_status(field: Str) -> Int {
   1024 * (line?.words().get(1)?.to_int() else panic("Linux gives {field}"))
 }
 
-fn main() {
-  [file, limit] = Env.args() else panic("give a file and a limit")
-  memory_limit = Size.of(limit.to_int() else -1) else panic("the limit is a size")
-  snapshot = io.read("{file}")
-  at_first = bytes_in_status("VmRSS")
+// Returns the answer's size, which is printed so that the compiler can't drop the work.
+fn ask(client: Buckets, question: Str, key: Str) -> Int {
+  match question {
+    "lookup" => client.lookup(key).size + client.home(key).size
+    "names" => client.names().size
+    "paused" => client.paused().size
+    "owner_at" => client.owner_at(key, client.oldest_version()).size
+    "owners" => client.owners(key).size
+    "snapshot" => client.snapshot().size
+    "snapshot_since" => client.snapshot_since(client.oldest_version()).size
+    else => panic("there's no question called {question}")
+  }
+}
 
-  _ = Buckets.from_snapshot(snapshot, memory_limit) catch e {
-    outcome = if e is :over_memory_limit(_) { "over" } else { "malformed" }
-    Console.print("{outcome} {bytes_in_status("VmHWM") - at_first}")
-    return
+fn outcome(snapshot: [u8], memory_limit: Size, asked: [Text]) -> Text {
+  client = Buckets.from_snapshot(snapshot, memory_limit) catch e {
+    return if e is :over_memory_limit(_) { "over" } else { "malformed" }
   }
 
-  Console.print("accepted {bytes_in_status("VmHWM") - at_first}")
+  [question, key] = asked else return "accepted"
+  "{ask(client, question, key)}"
+}
+
+fn main() {
+  args = Env.args()
+  [file, limit, ..] = args else panic("give a file and a limit, and maybe a question and a key")
+  memory_limit = Size.of(limit.to_int() else -1) else panic("the limit is a size")
+  snapshot = io.read("{file}")
+  asked = args[2..].map(arg => "{arg}")
+  at_first = bytes_in_status("VmRSS")
+  answer = outcome(snapshot, memory_limit, asked)
+  Console.print("{answer} {bytes_in_status("VmHWM") - at_first}")
 }

@@ -42,6 +42,9 @@ All of these hold with any buckets paused or renamed.
     which place the next added bucket takes.
 19. A client that has made no changes can read back any snapshot that it writes, under the limit
     that it first read with.
+20. Once a snapshot is accepted under a limit, no one question about it, nor writing it out again,
+    takes more than three times that limit in memory, including what the mapping holds.
+21. A snapshot whose names are all 255 bytes or less never needs a higher limit than it does now.
 
 ## Other rules
 - Names are compared byte for byte, and any text is a name, even an empty one.
@@ -61,5 +64,6 @@ All of these hold with any buckets paused or renamed.
 - `memory_limit` counts 160 bytes for each slot in the snapshot's first version, and twice its
   name's size unless it's vacant. It counts 256 more for each vacancy, 64 more for each paused
   bucket, and 1,000 and four times its name's size for each later change. A rename counts both its
-  names. In these sizes, each byte of a name past its 255th counts twice.
+  names. In these sizes, each byte of a name past its 255th counts twice. Each change also counts
+  the bytes past the 255th of the snapshot's longest name, since `owners` may copy that for each.
 - A snapshot's checksum only detects accidents.

@@ -417,6 +417,8 @@ pub fn Buckets.owners(self, key: [u8]) -> List<Tenure> {
       and result[at].bucket != result[at - 1].bucket
   }
 
+  claim result.size <= @version() - @oldest_version() + 1
+
   // In each of a tenure's versions, its bucket owned the key.
   claim every tenure in result { @past.is_true(tenure, hash_of(key)) }
   claim never panics
@@ -427,6 +429,7 @@ pub fn Buckets.owners(self, key: [u8]) -> List<Tenure> {
   loop {
     invariant (tenures.first()?.first_version else version) == @oldest_version()
     invariant if tenures.last() is some(last) { last.last_version + 1 == version }
+    invariant tenures.size <= version - @oldest_version()
     invariant every tenure in tenures { @past.is_true(tenure, hash) }
 
     // What the earlier tenures' searches noted is still true in this version.
@@ -499,7 +502,7 @@ pub fn Buckets.from_snapshot(
 ) -> Buckets fails SnapshotError {
   // The limit holds for any bytes at all.
   claim if succeeds {
-    format.memory_held(result.past.layouts[0], result.past.changes) <= memory_limit
+    format.fits(result.past.layouts[0], result.past.changes, memory_limit)
   }
 
   // A service's snapshot is only refused for its size, and gives a copy of each version in it.
@@ -516,12 +519,17 @@ pub fn Buckets.from_snapshot(
   claim never panics
   claim terminates
 
-  snapshot.Contents { version, mapping: oldest, changes } = snapshot.decode(bytes, memory_limit)
+  contents = snapshot.decode(bytes, memory_limit)
+  spec (first_names, for_owners) = (contents.mapping.names, contents.memory_for_owners())
+  snapshot.Contents { version, mapping: oldest, changes } = take contents
   var buckets = Buckets.starting_with(oldest, version)
   for done, (action, name) in changes {
     invariant format.memory_held(buckets.past.layouts[0], buckets.past.changes)
         + snapshot.calls_memory(changes[done..])
+        + for_owners
       <= memory_limit
+    invariant buckets.past.layouts[0].names == first_names
+    invariant format.calls_of(buckets.past.changes) == changes[..done]
     invariant every service: Buckets, first: Version {
       if service.wrote(bytes, first) {
         first + changes.size == service.version()
@@ -559,6 +567,10 @@ fn Buckets.replay(edit self, action: history.Action, name: Str) fails Refusal {
   claim if succeeds {
     format.changes_memory(@past.changes)
       == format.changes_memory(old @past.changes) + format.change_memory(action, name)
+  }
+
+  claim if succeeds {
+    format.calls_of(@past.changes) == format.calls_of(old @past.changes) + [(action, name)]
   }
 
   claim if succeeds { @past.layouts == old @past.layouts + [@current.layout()] }

@@ -401,5 +401,25 @@ fn read_then_list_owners(bytes: [u8], memory_limit: Size, key: [u8]) -> List<Ten
   }
 
   client = Buckets.from_snapshot(bytes, memory_limit)
-  client.owners(key)
+  tenures = client.owners(key)
+  spec (layout, changes) = (client.past.layouts[0], client.past.changes)
+  spec longest = format.longest_name(layout.names, format.calls_of(changes))
+  prove every tenure in tenures { tenure.bucket.size <= longest } by {
+    format.no_name_is_longer(client.past, tenure.first_version - client.past.oldest)
+    prove client.past.owner_in(tenure.first_version, hash_of(key)) == tenure.bucket
+  }
+
+  // The first tenure's name is paid for by its slot, and each of the others by a change.
+  prove layout.has(tenures[0].bucket)
+  prove 100 + tenures[0].bucket.size <= format.names_memory(layout.names)
+  proof sum_bounds(
+    tenures[1..],
+    tenure => 100 + tenure.bucket.size,
+    0,
+    1000 + format.excess(longest),
+  )
+  prove 1000 * changes.size <= format.changes_memory(changes)
+  prove (tenures.size - 1) * (1000 + format.excess(longest))
+    <= changes.size * (1000 + format.excess(longest))
+  tenures
 }

@@ -87,7 +87,15 @@ pub spec fn change_bytes(change: Change) -> [u8] {
 }
 
 pub spec fn fits(layout: Layout, changes: [Change], memory_limit: Int) -> Bool {
-  memory_held(layout, changes) <= memory_limit
+  memory_needed(layout, changes) <= memory_limit
+}
+
+// Each change may start a tenure, which has a copy of any of the names.
+pub spec fn memory_needed(layout: Layout, changes: [Change]) -> Int {
+  claim result >= memory_held(layout, changes)
+
+  memory_held(layout, changes)
+    + changes.size * excess(longest_name(layout.names, calls_of(changes)))
 }
 
 // What a first version and the changes after it take, whatever snapshot they came from.
@@ -116,17 +124,74 @@ pub spec fn change_memory(action: Action, name: [u8]) -> Int {
 }
 
 // Each byte of a name past its 255th counts twice.
-pub spec fn weight(name_size: Int) -> Int { name_size + max(name_size - 255, 0) }
+pub spec fn weight(name_size: Int) -> Int { name_size + excess(name_size) }
+
+pub spec fn excess(name_size: Int) -> Int { max(name_size - 255, 0) }
+
+pub spec fn calls_of(changes: [Change]) -> [(Action, Text)] {
+  changes.map(change => (change.action(), change.name))
+}
+
+// The size of the longest name in a first version, or in the calls that were made after it.
+pub spec fn longest_name(names: [Text?], calls: [(Action, Text)]) -> Int {
+  decreases names.size + calls.size
+  claim every name in names { (name?.size else 0) <= result }
+  claim every call in calls { longest_in_call(call) <= result }
+  claim result == 0
+    or (any name in names { (name?.size else 0) == result })
+    or any call in calls { longest_in_call(call) == result }
+  claim result >= 0
+
+  if calls.last() is some(call) {
+    return max(longest_name(names, calls[..calls.size - 1]), longest_in_call(call))
+  }
+
+  if names.is_empty() { return 0 }
+  max(longest_name(names[..names.size - 1], []), names[names.size - 1]?.size else 0)
+}
+
+pub spec fn longest_in_call(call: (Action, Text)) -> Int {
+  max(call.1.size, if call.0 is :rename(new_name) { new_name.size } else { 0 })
+}
 
 // A snapshot that leaves out the first versions of a history needs no higher limit.
 pub proof fn less_history_needs_less(past: History, skipped: Int) {
+  spec (layout, changes) = (past.layouts[skipped], past.changes[skipped..])
+
+  require 0 <= skipped <= past.changes.size
+
+  claim memory_needed(layout, changes) <= memory_needed(past.layouts[0], past.changes)
+
+  less_history_holds_less(past, skipped)
+  no_name_is_longer(past, skipped)
+  spec longest = longest_name(past.layouts[0].names, calls_of(past.changes))
+  prove longest_name(layout.names, calls_of(changes)) <= longest
+}
+
+// Each name in a later version was in the first one, or came with a change.
+pub proof fn no_name_is_longer(past: History, at: Int) {
+  require 0 <= at <= past.changes.size
+  decreases at
+  claim every name in past.layouts[at].names {
+    (name?.size else 0) <= longest_name(past.layouts[0].names, calls_of(past.changes))
+  }
+
+  if at > 0 {
+    no_name_is_longer(past, at - 1)
+    prove past.changes[at - 1].turns(past.layouts[at - 1], past.layouts[at])
+    prove longest_in_call(calls_of(past.changes)[at - 1])
+      <= longest_name(past.layouts[0].names, calls_of(past.changes))
+  }
+}
+
+proof fn less_history_holds_less(past: History, skipped: Int) {
   require 0 <= skipped <= past.changes.size
   decreases skipped
   claim memory_held(past.layouts[skipped], past.changes[skipped..])
     <= memory_held(past.layouts[0], past.changes)
 
   if skipped > 0 {
-    less_history_needs_less(past, skipped - 1)
+    less_history_holds_less(past, skipped - 1)
     change_pays_for_itself(
       past.layouts[skipped - 1],
       past.changes[skipped - 1],

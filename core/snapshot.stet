@@ -68,7 +68,9 @@ fn Budget.check(self, bytes: Int) fails SnapshotError {
 
 // What a copy of a name counts as. A long one may be rounded up by a third, and is worth counting
 // the working copies of too, so each of its further bytes counts twice.
-fn weight(name: [u8]) -> Int { name.size + max(name.size - short_name_size, 0) }
+fn weight(name: [u8]) -> Int { name.size + excess(name.size) }
+
+fn excess(name_size: Size) -> Size { max(name_size - short_name_size, 0) }
 
 // The mapping of one version, and the changes that were made after it.
 pub data Contents { version: Version, mapping: Mapping, changes: List<(Action, Text)> }
@@ -80,6 +82,10 @@ pub spec fn Contents.are(self, version: Int, layout: Layout, changes: [Change]) 
 
 pub spec fn Contents.memory_held(self) -> Int {
   format.memory_held(@mapping.layout(), []) + calls_memory(@changes)
+}
+
+pub spec fn Contents.memory_for_owners(self) -> Int {
+  @changes.size * format.excess(format.longest_name(@mapping.names, @changes))
 }
 
 pub fn encode(version: Version, mapping: Mapping, changes: [Change]) -> List<u8> {
@@ -168,7 +174,10 @@ fn write_changes(edit out: List<u8>, changes: [Change]) {
 }
 
 pub fn decode(snapshot: [u8], memory_limit: Size) -> Contents fails SnapshotError {
-  claim if succeeds { result.memory_held() <= memory_limit }
+  claim if succeeds {
+    result.memory_held() + result.memory_for_owners() <= memory_limit
+  }
+
   claim every version: Version, layout: Layout, changes: List<Change> {
     if layout.is_valid() and snapshot == format.snapshot_bytes(version, layout, changes) {
       if format.fits(layout, changes, memory_limit) {
@@ -206,7 +215,10 @@ fn unseal(snapshot: [u8]) -> (FormatNumber, [u8]) fails SnapshotError {
 }
 
 fn read_contents(edit input: Cursor, number: FormatNumber, memory_limit: Size) -> Contents {
-  claim if succeeds { result.memory_held() <= memory_limit }
+  claim if succeeds {
+    result.memory_held() + result.memory_for_owners() <= memory_limit
+  }
+
   claim every version: Version, layout: Layout, changes: List<Change> {
     if layout.is_valid()
         and number == format.number_for(layout, changes)
@@ -227,7 +239,31 @@ fn read_contents(edit input: Cursor, number: FormatNumber, memory_limit: Size) -
   if number >= format_with_pauses { read_paused(edit input, edit mapping, edit budget) }
   changes = read_changes(edit input, number, edit budget)
   if not input.is_at_end() { fail malformed("there are bytes left over") }
+
+  // `owners` may copy any name once for each change, whose overhead only covers a short one.
+  copies = changes.size.checked_mul(excess(longest_name(mapping.names, changes)))
+  budget.spend(copies else fail SnapshotError.over_memory_limit(memory_limit))
   Contents { version, mapping, changes }
+}
+
+fn longest_name(names: [Text?], calls: [(Action, Text)]) -> Size {
+  claim result == format.longest_name(names, calls)
+
+  var longest: Size = 0
+  for done, name in names {
+    invariant longest == format.longest_name(names[..done], [])
+
+    longest = max(longest, name?.size else 0)
+  }
+
+  for done, (action, name) in calls {
+    invariant longest == format.longest_name(names, calls[..done])
+
+    longest = max(longest, name.size)
+    if action is :rename(new_name) { longest = max(longest, new_name.size) }
+  }
+
+  longest
 }
 
 fn read_slots(edit input: Cursor, edit budget: Budget) -> Slots {

@@ -353,6 +353,20 @@ test "the memory limit counts each byte of a name past its 255th twice" {
   expect is_lowest_limit(Buckets.new(["x".repeat(size)]).snapshot(), 160 + 2 * counted)
 }
 
+test "each change also counts the longest name's bytes past its 255th, wherever that name is" {
+  long = "x".repeat(300)
+  (first, is_added, is_renamed) = each((long, false, false), ("b", true, false), ("b", false, true))
+  var buckets = Buckets.new(["a", first])
+  buckets.pause("a")
+  buckets.resume("a")
+  if is_added { buckets.add(long) }
+  if is_renamed { buckets.rename("b", long) }
+
+  long_cost = if first == long { 2 * 345 } else { 2 + 1000 + 4 * (345 + Int(is_renamed)) }
+  needed = 2 * 160 + 2 + 2 * (1000 + 4) + long_cost + buckets.version() * 45
+  expect is_lowest_limit(buckets.snapshot_since(0), needed)
+}
+
 // Returns whether a snapshot is within a limit. The test fails if reading it really takes much
 // more. The runtime rounds each size up, and hands out whole pages even for a tiny snapshot.
 fn is_read_within(snapshot: [u8], memory_limit: Size) -> Bool {

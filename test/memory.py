@@ -110,6 +110,10 @@ def main():
     for size in [1025, 1537]:
         lowest_limit(f"250,000 names of {size} bytes", snapshot(250_000, [("0" * size, 249_999)]))
 
+    # This key makes 427,035 attempts before it lands on the only live slot.
+    paused = [slot for slot in range(16_385) if slot != 5487]
+    check("all but one paused", snapshot(16_385, [("0", 16_384)], paused=paused), "user:48770")
+
     # Most of these are just past one of the allocator's sizes, so they're rounded up the most.
     for size in [6, 129, 255, 257, 449, 897, 1025, 1537, 4097, 2**17 + 1, 3_000_000]:
         for shape, data in shapes(size).items():

@@ -305,6 +305,26 @@ test "forgotten versions don't pile up in memory" {
   expect oldest == 4990
 }
 
+type Removals = Int where 0 <= it <= 2000
+
+test "a search for past owners takes no memory for each paused bucket that it passes" (
+  seed: u64,
+  removals: Removals,
+  is_forgotten: Bool,
+) {
+  var buckets = numbered(4000 + removals), names = buckets.names(), rng = random.new(seed)
+  rng.shuffle(edit names)
+  for name in names[4000..] { buckets.remove(name) }
+  for name in names[1..4000] { buckets.pause(name) }
+  if is_forgotten { buckets.forget_before(buckets.version()) }
+
+  owners = tasks.isolated(limits: tasks.Limits { memory: 64_000 }, () => {
+    (buckets.owner_at("key", buckets.version()), buckets.owners("key").last()?.bucket)
+  })
+
+  expect owners.0 == names[0] and owners.1 == names[0]
+}
+
 type Churn = flapping | growing | shrinking | replacing
 type Window = Int where 0 <= it <= 300
 type Period = Int where 1 <= it <= 8

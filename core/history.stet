@@ -96,16 +96,19 @@ type Stop {
   done: ProofOnly<Int>,  // How many of the vacancies it took to send the key here.
 }
 
-// What the search for one of a key's owners leaves for the search for the next. Starting afresh
-// would take n² steps for a key that has brought down n buckets.
-pub type Search {
-  // Each attempt has a trail. The first is kept apart, so a key at home needs no list of them.
-  first_trail: List<Stop> = [],
-  later_trails: List<List<Stop>> = [],
+// Until `last_version`, a key's first `attempts` attempts all land on paused buckets.
+type Misses { attempts: Int, last_version: Version }
 
-  // For each of the first attempts, the version until which it and all those before it are known
-  // to land on paused buckets.
-  paused_until: List<Version> = [],
+// A shorter trail than this takes only a few steps to walk again.
+const long_trail_size = 4
+
+// What the search for one of a key's owners leaves for the search for the next. Starting afresh
+// would take n² steps for a key that has brought down n buckets. But a key can make many more
+// attempts than there are buckets, so a note for each one would outgrow a snapshot's memory limit.
+pub type Search {
+  first_trail: List<Stop> = [],
+  long_trails: Map<Int, List<Stop>> = Map(),  // Those of the later attempts, by attempt.
+  misses: List<Misses> = [],  // Each has more attempts than the one before, and ends sooner.
 }
 
 pub fn Search.new() -> Search { Search {} }
@@ -296,26 +299,24 @@ pub fn History.tenure_from(
     return @tenure_in(current, stay, version, stay.last_version)
   }
 
-  while search.paused_until.last() is some(until) and until < version {
+  while search.misses.last() is some(misses) and misses.last_version < version {
     invariant @can_resume(search, hash, version)
 
-    _ = search.paused_until.pop()
+    _ = search.misses.pop()
   }
 
-  while search.paused_until.size < max_attempts {
-    invariant @can_resume(search, hash, version)
-    invariant (search.paused_until.last() else version) >= version
-    decreases max_attempts - search.paused_until.size
+  var known = search.misses.last() else Misses { attempts: 0, last_version: @latest() }
+  while known.attempts < max_attempts {
+    invariant @can_resume(search, hash, version) and known.last_version >= version
+    invariant @gets_to_attempt(hash, known.attempts, version, known.last_version)
+    decreases max_attempts - known.attempts
 
-    attempt = search.paused_until.size
-    if attempt > search.later_trails.size { search.later_trails.push([]) }
-    edit trail = if attempt == 0 { search.first_trail } else { search.later_trails[attempt - 1] }
-    stay = @home_from(current, attempt_hash(hash, attempt), version, edit trail)
+    attempt = known.attempts
+    stay = @attempt_from(current, hash, attempt, version, edit search)
     (is_paused, unchanged_until) = @pause_from(current, stay.slot, version)
 
     // The key moves when this attempt or an earlier one has another outcome.
-    last_version =
-      min(min(stay.last_version, unchanged_until), search.paused_until.last() else @latest())
+    last_version = min(min(stay.last_version, unchanged_until), known.last_version)
     prove @can_resume(search, hash, version)
     prove every later in version..=last_version {
       @layout_in(later).owner_slot(hash, 0) == @layout_in(later).owner_slot(hash, attempt)
@@ -328,12 +329,38 @@ pub fn History.tenure_from(
 
     if not is_paused { return @tenure_in(current, stay, version, last_version) }
 
-    search.paused_until.push(last_version)
+    known = Misses { attempts: attempt + 1, last_version }
+    if search.misses.last()?.last_version == last_version { _ = search.misses.pop() }
+    search.misses.push(known)
   }
 
   // No key is expected to get this far, so it's done the plain way, a version at a time.
   bucket = copy @mapping_at(current, version).owner(hash)
   Tenure { bucket, first_version: version, last_version: version }
+}
+
+// Returns where one of a key's attempts landed in a version, and for how long. As a real call, it
+// would cost `owners` a tenth more instructions, even in a service that never pauses.
+inline fn History.attempt_from(
+  self,
+  current: Mapping,
+  hash: u64,
+  attempt: Int,
+  version: Version,
+  edit search: Search,
+) -> Stay {
+  proved require @oldest <= version <= @latest() and 0 <= attempt < max_attempts
+  proved require @ends_with(current) and @can_resume(search, hash, version)
+  claim @can_resume(search, hash, version)
+
+  if attempt == 0 {
+    return @home_from(current, hash, version, edit search.first_trail)
+  }
+
+  var trail = search.long_trails.swap_remove(attempt) else []
+  stay = @home_from(current, attempt_hash(hash, attempt), version, edit trail)
+  if trail.size >= long_trail_size { search.long_trails[attempt] = trail }
+  stay
 }
 
 // Names the bucket that a key's lookup ends on from version `first` to `last`. A rename cuts the

@@ -94,18 +94,18 @@ spec fn History.is_trail(self, trail: [Stop], hash: u64, version: Int) -> Bool {
 // Whether all that a search has noted about a key is true from this version on.
 pub spec fn History.can_resume(self, search: Search, hash: u64, version: Int) -> Bool {
   @oldest <= version
-    and search.later_trails.size < max_attempts
-    and search.paused_until.size <= search.later_trails.size + 1
     and @is_trail(search.first_trail, hash, version)
-    and (every at, trail in search.later_trails {
-      @is_trail(trail, attempt_hash(hash, at + 1), version)
+    and (every attempt, trail in search.long_trails {
+      0 < attempt < max_attempts and @is_trail(trail, attempt_hash(hash, attempt), version)
     })
-    and every at, until in search.paused_until { @gets_to_attempt(hash, at + 1, version, until) }
+    and every misses in search.misses {
+      @gets_to_attempt(hash, misses.attempts, version, misses.last_version)
+    }
 }
 
 // Whether a key's earlier attempts all land on paused buckets, in each of these versions.
 spec fn History.gets_to_attempt(self, hash: u64, attempt: Int, first: Int, last: Int) -> Bool {
-  @oldest <= first and last <= @latest() and every version in first..=last {
+  0 <= attempt and @oldest <= first and last <= @latest() and every version in first..=last {
     @layout_in(version).owner_slot(hash, 0) == @layout_in(version).owner_slot(hash, attempt)
   }
 }

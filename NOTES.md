@@ -1,10 +1,7 @@
 # Notes
 
 ## Open questions
-- **Is a third snapshot format all right?** The ticket on renaming doesn't speak of snapshots, and
-  rule 10 used to allow only formats 1 and 2. Neither can hold a rename as one version, so a history
-  with one had to be refused, or sent wrongly, or sent in a new format. It's sent in format 3, which
-  older clients refuse. `snapshot()` never uses it.
+None.
 
 ## Rules that must always hold
 All of these hold with any buckets paused or renamed.
@@ -14,7 +11,8 @@ All of these hold with any buckets paused or renamed.
 3. Adding or resuming a bucket moves keys only into it.
 4. Restoring buckets in reverse order of removal brings back the earlier mapping exactly. A bucket
    that was renamed meanwhile keeps its new name.
-5. Every live bucket gets an equal share of the keys, whatever has come and gone.
+5. Up to about a million buckets, every live one gets an equal share of the keys, whatever has come
+   and gone.
 6. A client that reads a snapshot gets the same answers as the service that wrote it, and still does
    after both make the same changes.
 7. A key's owner in a past version is what a lookup returned in that version, even a stand-in, and
@@ -44,7 +42,8 @@ All of these hold with any buckets paused or renamed.
     that it first read with.
 20. Once a snapshot is accepted under a limit, no one question about it, nor writing it out again,
     takes more than three times that limit in memory, including what the mapping holds.
-21. A snapshot whose names are all 255 bytes or less never needs a higher limit than it does now.
+21. A snapshot whose names are all 255 bytes or less never needs a higher limit than the count below
+    gives it.
 
 ## Other rules
 - Names are compared byte for byte, and any text is a name, even an empty one.

@@ -78,6 +78,17 @@ refuses a format that it doesn't know. If `snapshot_since` goes back past a rena
 format 3. Any other snapshot is in format 2 if a bucket is paused in one of its versions, and
 otherwise in format 1. So a client that only gets `snapshot()` needs no update for renames.
 
+## What a memory limit covers
+Reading a snapshot takes at most a quarter more than `memory_limit`. If it's accepted, then any one
+question about it, or writing it out again, takes at most **three times** the limit, including what
+the mapping already holds. Neither figure counts the bytes that you pass in, or 64 KB for the
+runtime. Until you make a change, any snapshot that you write can be read back under the same limit.
+
+The limit allows for the worst case. A million numbered buckets need about 184 MB of it, at most 256
+bytes more for each one that's removed, and 64 for each one that's paused. Each version of history
+needs about 1 KB. Names can be of any size, but those over 255 bytes need more: `owners` may copy
+the longest name once for each version, so a name of 1 MB adds 1 MB for each one that's sent.
+
 ## What's up to you
 - **Hostile keys.** The hashes have no secret, so with 1,000 buckets it takes about 1,000 tries to
   find a key for a chosen one. If strangers choose the keys, pass a keyed hash of each.
@@ -119,8 +130,10 @@ For any keys and names, whatever has come, gone or been renamed, and whichever b
   owners for the versions that were sent. After both make the same changes, their lookups and homes
   still agree.
 - Whatever bytes it's given, the buckets and history that `from_snapshot` returns are within
-  `memory_limit`, by the estimate that NOTES.md gives. The memory that it really takes is only
-  tested.
+  `memory_limit`, by the estimate that NOTES.md gives. So is the list of any key's owners, at 100
+  bytes and its name's size for each tenure. The memory that they really take is only tested.
+- A client that has made no changes can read back any snapshot that it writes, under the limit that
+  it first read with, even after a `forget_before`.
 - A key's hash is the XXH64 of all of it, and a jump's division is rounded down exactly.
 - Every call finishes without a panic, even `from_snapshot` on hostile bytes. How long a call takes
   isn't proved.
@@ -144,8 +157,9 @@ several calls are in proved.stet, and `stet prove --list-claims` lists the rest.
 - Damaged and malformed snapshots are refused. The proofs only say that whatever is accepted keeps
   the rules above.
 - Reading a snapshot really takes at most a quarter more than `memory_limit`, even if it's refused,
-  and whatever the size of its names. That leaves out the bytes that you pass in, and 64 KB for the
-  runtime.
+  and a question about it at most three times the limit, whatever the size of its names. That's
+  measured in a native build on Linux.
+- Writing or reading a snapshot stays quick when a long name is followed by many removed buckets.
 - Snapshots of numbered buckets are small.
 - `owners` stays quick for a key that has moved many times, and isn't slowed by pauses of buckets
   that the key never met, or by renames of buckets that didn't own it then. `forget_before` is cheap
@@ -179,7 +193,3 @@ In memory, each bucket with a short name takes about 110 bytes. In a snapshot, a
 if its last number counts up from the one before, as in `shard-9` and `shard-10`. Otherwise it's
 written in full, as `cache-10:6379` is, and a million of those take 19 MB. There can be up to 2^31
 buckets, including the paused ones.
-
-A `memory_limit` allows for the worst case. A million numbered buckets need about 184 MB of it, 256
-bytes more for each one that's removed, and 64 for each one that's paused. Each version of history
-needs about 1 KB.

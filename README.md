@@ -90,6 +90,11 @@ needs about 1 KB. Names can be of any size, but those over 255 bytes need more: 
 the longest name once for each version, so a name of 1 MB adds 1 MB for each one that's sent.
 
 ## What's up to you
+- **One mapping inside another.** Two mappings of the same keys aren't independent, since the hashes
+  ignore the buckets' names. If you send keys to one of 10 regions, and then to one of that region's
+  10 shards, all the keys of `region-2` go to `shard-2`, and none to the other nine. So look the
+  shard up with the region's name in front of the key, as in `shards.lookup("{region}/{key}")`. If
+  you rename a region, keep using its first name there, or its keys will move among its shards.
 - **Hostile keys.** The hashes have no secret, so with 1,000 buckets it takes about 1,000 tries to
   find a key for a chosen one. If strangers choose the keys, pass a keyed hash of each.
 - **The memory limit.** `from_snapshot` has none unless you give one, and 24 hostile bytes can ask
@@ -146,6 +151,7 @@ several calls are in proved.stet, and `stet prove --list-claims` lists the rest.
 - Buckets get equal shares of the keys, and of a paused bucket's keys, which depends on how well the
   hashes mix. Past a few million buckets, jump hashing favors some of them: among 17 million, one
   gets about 10% more than its share, and among 68 million, one gets about 50% more.
+- A region's shards get equal shares if its name is put in front of each key.
 - A lookup soon finds a live bucket. That depends on the hashes too: the proof only says that it
   ends, as it takes the first live bucket after 2^38 attempts.
 - `names` starts in the order that `new` was given, and `paused` lists buckets in the order that

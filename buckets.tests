@@ -83,6 +83,29 @@ test "buckets get equal shares after many have come and gone" {
   expect shares.size == 10 and shares.all((_, share) => 2310 <= share <= 2690)
 }
 
+test "a region's keys all go to one shard, unless its name is put in front of them" {
+  (regions, shards) = (Buckets.new(List.filled_by(10, n => "region-{n}")), numbered(10))
+  users = List.filled_by(100_000, n => "user:{n}").filter(key => regions.lookup(key) == "region-2")
+  expect users.size == 9963 and users.all(key => shards.lookup(key) == "shard-2")
+
+  owners = users.map(key => copy shards.lookup("region-2/{key}"))
+  expect shards.names().map(shard => share_of(shard, owners))
+    == [957, 960, 1009, 1003, 1039, 1027, 988, 1011, 1001, 968]
+}
+
+test "with its name in front, any region's keys are shared equally among any shards" {
+  (regions, shards) = (numbered(each(2, 4, 10)), numbered(each(3, 10, 16)))
+  var shares = Map<(Text, Text), Int>()
+  for n in 0..400 * regions.count() * shards.count() {
+    region = regions.lookup("user:{n}")
+    shares.increment((region, shards.lookup("{region}/user:{n}")))
+  }
+
+  // Each share should be 400, with a standard deviation of at most 20.
+  expect shares.size == regions.count() * shards.count()
+  expect shares.all((_, share) => 320 <= share <= 480)
+}
+
 test "a refused change leaves everything as it was" {
   var buckets = Buckets.new(["ash", "birch"])
   buckets.remove("ash")

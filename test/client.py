@@ -5,6 +5,7 @@ core/snapshot.tests checks the package against the same files, so the two have t
 """
 import pathlib
 import re
+import time
 import zlib
 
 MASK = 2**64 - 1
@@ -141,10 +142,15 @@ class Mapping:
         return next(n for at, n in enumerate(self.names) if n is not None and at not in self.paused)
 
 
-def check(file_name, has_homes):
+def read_vectors(file_name):
     vectors = pathlib.Path(__file__).parent / "data" / file_name
     snapshot, *lines = [line for line in vectors.read_text("utf-8").splitlines() if line[0] != "#"]
-    mapping = Mapping(bytes.fromhex(snapshot))
+    return bytes.fromhex(snapshot), lines
+
+
+def check(file_name, has_homes):
+    snapshot, lines = read_vectors(file_name)
+    mapping = Mapping(snapshot)
     owners = {line.split(" ")[0]: [] for line in lines}
 
     def look_up_every_key():
@@ -166,7 +172,24 @@ def check(file_name, has_homes):
         assert found == line, f"expected {line}, found {found}"
 
 
+def within(seconds, start, items):
+    """Goes through the items, and fails as soon as the time is up."""
+    for item in items:
+        yield item
+        assert time.process_time() - start < seconds, f"it took over {seconds} s to get to {item}"
+
+
+def check_a_million():
+    snapshot, [checksum] = read_vectors("million_vectors.txt")
+    start = time.process_time()
+    mapping = Mapping(snapshot)
+    owners = [mapping.lookup(b"user:%d" % n) for n in within(10, start, range(10_000))]
+    assert len(snapshot) == 3012 and owners[7] == "shard-652105" and owners[96] == "shard-170898"
+    assert zlib.crc32(" ".join(owners).encode()) == int(checksum)
+
+
 if __name__ == "__main__":
     check("vectors.txt", has_homes=False)
     check("pause_vectors.txt", has_homes=True)
     check("rename_vectors.txt", has_homes=True)
+    check_a_million()

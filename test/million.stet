@@ -1,6 +1,8 @@
 // Takes a million buckets down to a few and back, through a snapshot, by removals and by pauses.
 // Then it renames them all.
 import buckets { Buckets }
+import codec
+import crc
 import random
 
 fn lookups(buckets: Buckets, keys: [Text]) -> List<Text> {
@@ -90,6 +92,20 @@ fn rename_all(names: [Text]) {
   }
 }
 
+const vectors: [u8] = embed "data/million_vectors.txt"
+
+// client.py checks the same file.
+fn match_the_vectors(names: [Text]) {
+  var service = Buckets.new(names)
+  check(service.lookup("user:96") == "shard-404500", "user:96 starts on a doomed bucket")
+  for n in 500..names.size by 1000 { service.remove(names[n]) }
+
+  lines = vectors.utf8_lossy().lines()
+  owners = lookups(service, List.filled_by(10_000, n => "user:{n}"))
+  check(codec.hex(service.snapshot()) == lines[1], "the snapshot is the one that clients check")
+  check("{crc.crc32(0, owners.join(" "))}" == lines[2], "the owners are those that clients check")
+}
+
 fn main() {
   names = List.filled_by(1_000_000, n => "shard-{n}")
   client = Buckets.from_snapshot(Buckets.new(names).snapshot(), memory_limit: 183_777_780)
@@ -105,4 +121,5 @@ fn main() {
   pause_and_resume(names, shuffled[500_000..], 50_000)
   pause_and_resume(names, shuffled[1..], 3)
   rename_all(names)
+  match_the_vectors(names)
 }

@@ -4,6 +4,7 @@
 core/snapshot.tests checks the package against the same files, so the two have to agree.
 """
 import pathlib
+import random
 import re
 import time
 import zlib
@@ -62,6 +63,26 @@ def count_up(name):
     return re.sub(r"[0-9]+(?=[^0-9]*\Z)", next_number, name)
 
 
+def jump(key_hash, slot_count):
+    state, following = key_hash, 0
+    while following < slot_count:
+        slot = following
+        state = state * 2862933555777941757 + 1 & MASK
+        following = (slot + 1) * 2**31 // ((state >> 33) + 1)
+    return slot
+
+
+def plain_slot_of(key_hash, slot_count, vacancies):
+    """FORMAT.md's definition, which is only here to check `Mapping.slot_of` against."""
+    slot, row = jump(key_hash, slot_count), list(range(slot_count))
+    for vacancy in vacancies:
+        row[row.index(vacancy)] = row[-1]
+        row.pop()
+        if vacancy == slot:
+            slot = row[mix(key_hash + (slot + 1) * STEP & MASK) % len(row)]
+    return slot
+
+
 class Mapping:
     """A snapshot's first version. `changes` has the changes that lead to the later ones."""
 
@@ -115,20 +136,7 @@ class Mapping:
             self.names[self.vacancies[-1]] = None
 
     def slot_of(self, key_hash):
-        state = key_hash
-        following = 0
-        while following < len(self.names):
-            slot = following
-            state = state * 2862933555777941757 + 1 & MASK
-            following = (slot + 1) * 2**31 // ((state >> 33) + 1)
-
-        row = list(range(len(self.names)))
-        for vacancy in self.vacancies:
-            row[row.index(vacancy)] = row[-1]
-            row.pop()
-            if vacancy == slot:
-                slot = row[mix(key_hash + (slot + 1) * STEP & MASK) % len(row)]
-        return slot
+        return plain_slot_of(key_hash, len(self.names), self.vacancies)
 
     def home(self, key):
         return self.names[self.slot_of(xxh64(key))]
@@ -188,8 +196,58 @@ def check_a_million():
     assert zlib.crc32(" ".join(owners).encode()) == int(checksum)
 
 
+def one_run(slot_count, vacancies, first_name):
+    """A mapping whose names count up from its first slot's, which has to be live."""
+
+    def number(n):
+        return bytes([n]) if n < 128 else bytes([n % 128 + 128]) + number(n // 128)
+
+    numbers = [0, slot_count, len(vacancies), *vacancies, len(first_name)]
+    data = b"BKTS\x01" + b"".join(map(number, numbers)) + first_name.encode()
+    data += number(slot_count - 1) + number(0)
+    return Mapping(data + zlib.crc32(data).to_bytes(4, "little"))
+
+
+def check_against_the_definition():
+    rng = random.Random(1)
+    for _ in range(200):
+        count = rng.randint(2, 30)
+        mapping = one_run(count, rng.sample(range(1, count - 1), rng.randrange(count - 1)), "s0")
+        chance_of_adding = rng.uniform(0.2, 0.7)
+        for step in range(60):
+            for key_hash in [rng.getrandbits(64) for _ in range(10)]:
+                expected = plain_slot_of(key_hash, len(mapping.names), mapping.vacancies)
+                assert mapping.slot_of(key_hash) == expected
+            live = [name for name in mapping.names if name is not None]
+            if len(live) == 1 or rng.random() < chance_of_adding:
+                mapping.apply("+", f"new-{step}")
+            else:
+                mapping.apply("-", rng.choice([live[-1], rng.choice(live)]))
+
+
+def check_speed_in_any_order():
+    """Removes all but 10 of 100,000 buckets, half in the snapshot and half as changes."""
+    rising = list(range(1, 99_991))
+    from_one_seat = [1, *range(99_999, 10, -1)]
+    for order in [rising, from_one_seat, random.Random(1).sample(rising, len(rising))]:
+        start = time.process_time()
+        mapping = one_run(100_000, order[:50_000], "s0")
+        for slot in within(10, start, order[50_000:]):
+            mapping.apply("-", f"s{slot}")
+        assert len({mapping.lookup(b"%d" % n) for n in within(10, start, range(10_000))}) == 10
+
+
+def check_speed_with_a_long_name():
+    start, name = time.process_time(), "0" + "x" * 1_000_000
+    mapping = one_run(20_002, range(1, 20_001), name)
+    assert mapping.names[-1] == "20001" + name[1:] and time.process_time() - start < 10
+
+
 if __name__ == "__main__":
     check("vectors.txt", has_homes=False)
     check("pause_vectors.txt", has_homes=True)
     check("rename_vectors.txt", has_homes=True)
+    check_against_the_definition()
+    check_speed_in_any_order()
+    check_speed_with_a_long_name()
     check_a_million()

@@ -51,7 +51,8 @@ The key's owner is the name of `slot`. `mix(z)` is SplitMix64's:
     z = (z ^ (z >> 27)) * 0x94d049bb133111eb
     return z ^ (z >> 31)
 
-That's the definition. core/slots.stet gets the same answers without building the row.
+That's the definition, but it takes seconds among a million buckets. "Quick lookups" gets the same
+answers without building the row.
 
 ## Changes
 Each change adds 1 to the version.
@@ -59,6 +60,50 @@ Each change adds 1 to the version.
   down by 1. Otherwise its slot goes on the end of the vacancies.
 - **Add.** The bucket takes the slot at the end of the vacancies. If there are none, it takes a new
   highest slot.
+
+## Quick lookups
+This way suits all three formats. It takes a step for each vacant slot that the key lands on, and
+memory only for the vacancies. test/client.py uses it, and checks it against the definition.
+test/data/million_vectors.txt has a million buckets, to check your speed with.
+
+The first vacancy has *turn* 1, the second has turn 2, and so on. A *place* is an index in the row.
+Keep three hash maps, which start empty:
+
+| Map | What it holds | If there's no entry |
+|-|-|-|
+| `turn[slot]` | A vacant slot's turn | The slot isn't vacant |
+| `place[slot]` | Where a slot is in the row, or last was | The slot's own number |
+| `moves[place]` | A list of (turn, the slot that moved there in that turn), in order | An empty list |
+
+`item(p, t)` is what place `p` held just after turn `t`. It's the slot in the last pair of `moves[p]`
+whose turn is at most `t`, or `p` itself if there's none. Find that pair by binary search, since one
+place can have nearly all the moves.
+
+Do this for each of the snapshot's vacancies in order, and whenever a removal makes another:
+
+    t = the number of earlier vacancies + 1
+    last = item(slot count - t, t - 1)
+    turn[slot] = t
+    append (t, last) to moves[place[slot]]
+    place[last] = place[slot]
+
+When an addition fills the last vacancy, undo it:
+
+    (t, last) = the last pair of moves[place[slot]], which is taken off the list
+    place[last] = slot count - t
+    delete turn[slot]
+
+A lookup jumps to `slot` as in the definition. Then, in place of building the row:
+
+    while slot has a turn:
+      t = turn[slot]
+      slot = item(mix(hash + (slot + 1) * 0x9e3779b97f4a7c15) % (slot count - t), t)
+
+To read a large snapshot quickly too:
+- Ask `turn` whether a slot is vacant, and don't search the list of vacancies.
+- Find a run's last group of digits once. A live slot's name adds its distance from the run's first
+  slot to that number, so a vacant slot needs no work.
+- Keep a hash map from names to slots, for the changes.
 
 ## Format 2
 A snapshot needs this format, or a later one, if a bucket is paused in any of its versions.

@@ -160,6 +160,8 @@ several calls are in proved.stet, and `stet prove --list-claims` lists the rest.
 - The package agrees with FORMAT.md, and with a Python client that follows it. A snapshot is proved
   to have the bytes that core/format.stet defines, but only tests tie that file, and the constants
   in core/hashing.stet, to the document.
+- FORMAT.md's quick lookups give the same answers as its definition. With them, the Python client
+  reads a million buckets and looks up 10,000 keys in under ten seconds.
 - Damaged and malformed snapshots are refused. The proofs only say that whatever is accepted keeps
   the rules above.
 - Reading a snapshot really takes at most a quarter more than `memory_limit`, even if it's refused,

@@ -1,8 +1,9 @@
 #!/usr/bin/env python3
-"""A plain client in another language, which follows FORMAT.md and checks the shared vectors.
+"""A sample client in another language, which follows FORMAT.md and checks the shared vectors.
 
 core/snapshot.tests checks the package against the same files, so the two have to agree.
 """
+import bisect
 import pathlib
 import random
 import re
@@ -56,11 +57,17 @@ def mix(z):
     return z ^ z >> 31
 
 
-def count_up(name):
-    def next_number(digits):
-        return str(int(digits[0]) + 1).zfill(len(digits[0]))
+def run_from(first):
+    """Returns a function that gives the name that's some number of slots after `first`."""
+    backward = re.match(r"([^0-9]*)([0-9]*)(.*)", first[::-1], re.DOTALL)
+    tail, digits, head = (part[::-1] for part in backward.groups())
 
-    return re.sub(r"[0-9]+(?=[^0-9]*\Z)", next_number, name)
+    def name_at(offset):
+        if offset == 0 or not digits:
+            return first
+        return head + str(int(digits) + offset).zfill(len(digits)) + tail
+
+    return name_at
 
 
 def jump(key_hash, slot_count):
@@ -81,6 +88,28 @@ def plain_slot_of(key_hash, slot_count, vacancies):
         if vacancy == slot:
             slot = row[mix(key_hash + (slot + 1) * STEP & MASK) % len(row)]
     return slot
+
+
+class Row:
+    """The row as it was after each vacancy, kept as FORMAT.md's "Quick lookups" says."""
+
+    def __init__(self):
+        self.turn, self.place, self.moves = {}, {}, {}
+
+    def item(self, place, turn):
+        moves = self.moves.get(place, [])
+        made = bisect.bisect_left(moves, (turn + 1,))
+        return moves[made - 1][1] if made else place
+
+    def vacate(self, slot, slot_count):
+        turn = self.turn[slot] = len(self.turn) + 1
+        place, last = self.place.get(slot, slot), self.item(slot_count - turn, turn - 1)
+        self.moves.setdefault(place, []).append((turn, last))
+        self.place[last] = place
+
+    def fill(self, slot, slot_count):
+        _, last = self.moves[self.place.get(slot, slot)].pop()
+        self.place[last] = slot_count - self.turn.pop(slot)
 
 
 class Mapping:
@@ -104,15 +133,19 @@ class Mapping:
 
         self.version, count = number(), number()
         self.vacancies = [number() for _ in range(number())]
+        self.row = Row()
+        for slot in self.vacancies:
+            self.row.vacate(slot, count)
+
         self.names = [None] * count
-        followers = 0
+        run_end = -1
         for slot in range(count):
-            if followers > 0:
-                name, followers = count_up(name), followers - 1
-            elif slot not in self.vacancies:
-                name, followers = read_name(), number()
-            if slot not in self.vacancies:
-                self.names[slot] = name
+            if slot in self.row.turn:
+                continue
+            if slot > run_end:
+                name_at, run_start, run_end = run_from(read_name()), slot, slot + number()
+            self.names[slot] = name_at(slot - run_start)
+        self.slots = {name: slot for slot, name in enumerate(self.names) if name is not None}
         self.paused = {number() for _ in range(number())} if snapshot[4] >= 2 else set()
         self.changes = [read_change() for _ in range(number())]
         assert next(body, None) is None
@@ -120,23 +153,34 @@ class Mapping:
     def apply(self, kind, name, new_name=None):
         self.version += 1
         if kind == "n":
-            self.names[self.names.index(name)] = new_name
+            self.slots[new_name] = self.slots.pop(name)
+            self.names[self.slots[new_name]] = new_name
         elif kind == "p":
-            self.paused.add(self.names.index(name))
+            self.paused.add(self.slots[name])
         elif kind == "r":
-            self.paused.remove(self.names.index(name))
+            self.paused.remove(self.slots[name])
         elif kind == "+" and self.vacancies:
-            self.names[self.vacancies.pop()] = name
+            slot = self.slots[name] = self.vacancies.pop()
+            self.row.fill(slot, len(self.names))
+            self.names[slot] = name
         elif kind == "+":
+            self.slots[name] = len(self.names)
             self.names.append(name)
         elif not self.vacancies and self.names[-1] == name:
-            self.names.pop()
+            del self.slots[self.names.pop()]
         else:
-            self.vacancies.append(self.names.index(name))
-            self.names[self.vacancies[-1]] = None
+            slot = self.slots.pop(name)
+            self.vacancies.append(slot)
+            self.row.vacate(slot, len(self.names))
+            self.names[slot] = None
 
     def slot_of(self, key_hash):
-        return plain_slot_of(key_hash, len(self.names), self.vacancies)
+        slot = jump(key_hash, len(self.names))
+        while slot in self.row.turn:
+            turn = self.row.turn[slot]
+            place = mix(key_hash + (slot + 1) * STEP & MASK) % (len(self.names) - turn)
+            slot = self.row.item(place, turn)
+        return slot
 
     def home(self, key):
         return self.names[self.slot_of(xxh64(key))]

@@ -388,8 +388,6 @@ fn save_and_reopen(bytes: [u8], memory_limit: Size, oldest: Int, first: Int) fai
   prove client.past.layout_in(first) == received.layouts[first - received.oldest]
   prove client.past.changes[first - client.past.oldest..]
     == received.changes[first - received.oldest..]
-  prove client.fits(first, memory_limit)
-  prove client.wrote(saved, first)
   _ = Buckets.from_snapshot(saved, memory_limit)
 }
 

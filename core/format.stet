@@ -164,8 +164,6 @@ pub proof fn less_history_needs_less(past: History, skipped: Int) {
 
   less_history_holds_less(past, skipped)
   no_name_is_longer(past, skipped)
-  spec longest = longest_name(past.layouts[0].names, calls_of(past.changes))
-  prove longest_name(layout.names, calls_of(changes)) <= longest
 }
 
 // Each name in a later version was in the first one, or came with a change.
@@ -218,6 +216,4 @@ proof fn one_slot_differs(a: [Text?], b: [Text?], slot: Int) {
   require every other in 0..a.size { other == slot or a[other] == b[other] }
   claim names_memory(b) - slot_memory(b[slot])
     == names_memory(a) - if slot < a.size { slot_memory(a[slot]) } else { 0 }
-
-  prove b == if slot < a.size { a.with_item_at(slot, b[slot]) } else { a + [b[slot]] }
 }

@@ -527,7 +527,7 @@ fn read_pause(edit input: Cursor, edit mapping: Mapping) {
 
   slot = input.varint_size()
   if not mapping.slots.is_live(slot) { fail malformed("slot {slot} isn't there to pause") }
-  _ = mapping.pause(copy mapping.name_in(slot)) catch refusal { fail malformed("{refusal}") }
+  _ = mapping.pause(copy mapping.name_in(slot)) catch refusal { fail malformed(refusal.text()) }
 }
 
 fn read_changes(

@@ -58,7 +58,7 @@ def shapes(size):
         "pauses of an owner": snapshot(2, [("a", 0), (first, 0)], changes=pauses),
         "removals of an owner": snapshot(2, [("a", 0), (first, 0)], changes=removals),
         "an added stand-in": snapshot(1, [("a", 0)], changes=[("+", first), *pauses]),
-        "a renamed stand-in": snapshot(2, [("a", 0), ("b", 0)], changes=[("n", "b", first), *pauses]),
+        "a renamed owner": snapshot(2, [("a", 0), ("b", 0)], changes=[("n", "b", first), *pauses]),
         "a name twice": snapshot(2, [(first, 0), (first, 0)]),
         "a slot paused twice": snapshot(3, [(first, 0), ("a", 0), ("b", 0)], paused=[0, 0]),
         "an unknown name": snapshot(1, [("a", 0)], changes=[("-", first)]),
@@ -109,6 +109,9 @@ def main():
     subprocess.run(["stet", "build", "test/probe/main.stet", "-o", PROBE], check=True)
     for size in [1025, 1537]:
         lowest_limit(f"250,000 names of {size} bytes", snapshot(250_000, [("0" * size, 249_999)]))
+
+    # The refusal quotes the name, and at this size one copy too many shows above the noise.
+    check("a huge name paused twice", shapes(20_000_000)["a slot paused twice"])
 
     # This key makes 427,035 attempts before it lands on the only live slot.
     paused = [slot for slot in range(16_385) if slot != 5487]

@@ -106,7 +106,7 @@ def main():
         pathlib.Path(os.environ["SKIP_FILE"]).write_text("peak memory is read from Linux's /proc")
         return
 
-    subprocess.run(["stet", "build", "test/probe/main.stet", "-o", PROBE], check=True)
+    subprocess.run(["stet", "build", "bench/memory_probe.stet", "-o", PROBE], check=True)
     for size in [1025, 1537]:
         lowest_limit(f"250,000 names of {size} bytes", snapshot(250_000, [("0" * size, 249_999)]))
 

@@ -71,6 +71,23 @@ test "a bucket that arrives while another is away takes its place" {
   expect lookups(buckets) != lookups(six_trees())
 }
 
+test "two buckets that return in the order that they left swap all their keys" {
+  var service = numbered(100)
+  at_first = users_owners(service)
+  for name in ["shard-3", "shard-7"] { service.remove(name) }
+  for name in ["shard-3", "shard-7"] { service.add(name) }
+
+  owners = users_owners(service)
+  expect share_of("shard-3", owners) == 947 and share_of("shard-7", owners) == 1008
+  for at, first in at_first {
+    expect owners[at] == match first {
+      "shard-3" => "shard-7"
+      "shard-7" => "shard-3"
+      else => first
+    }
+  }
+}
+
 test "buckets get equal shares after many have come and gone" {
   var buckets = Buckets.new(List.filled_by(40, n => "old-{n}"))
   for n in 0..36 { buckets.remove("old-{n * 7 % 40}") }
@@ -232,6 +249,26 @@ test "a removal during a pause is as if there had been no pause" {
   service.resume("shard-7")
   never_paused.remove("shard-20")
   expect users_owners(service) == users_owners(never_paused)
+}
+
+test "removing a bucket that was paused moves nearly all its keys a second time" {
+  var service = numbered(100), never_paused = numbered(100)
+  at_first = users_owners(service)
+  service.pause("shard-7")
+  stand_ins = users_owners(service)
+  service.resume("shard-7")
+  service.remove("shard-7")
+  never_paused.remove("shard-7")
+
+  at_last = users_owners(service)
+  expect at_last == users_owners(never_paused)
+
+  var moved_again = 0
+  for at, first in at_first {
+    if first == "shard-7" and at_last[at] != stand_ins[at] { moved_again += 1 }
+  }
+
+  expect share_of("shard-7", at_first) == 947 and moved_again == 944
 }
 
 test "the last ten of a hundred buckets get equal shares" {

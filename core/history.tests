@@ -118,6 +118,19 @@ test "a bucket that leaves and returns has two tenures" {
   ]
 }
 
+test "a key's owner has a tenure for each name when two buckets swap names" {
+  var buckets = Buckets.new(["ash", "birch", "cedar"])
+  buckets.rename("birch", "spare")
+  buckets.rename("ash", "birch")
+  buckets.rename("spare", "ash")
+  expect buckets.names() == ["birch", "ash", "cedar"]
+  expect buckets.owners("user:7") == [
+    Tenure { bucket: "birch", first_version: 0, last_version: 0 },
+    Tenure { bucket: "spare", first_version: 1, last_version: 2 },
+    Tenure { bucket: "ash", first_version: 3, last_version: 3 },
+  ]
+}
+
 test "a version that's forgotten or still to come is refused" {
   var buckets = six_trees()
   for name in ["ash", "birch", "cedar"] { buckets.remove(name) }
@@ -137,6 +150,27 @@ test "a forgotten version is refused even before its memory is freed" {
   expect buckets.owner_at("key", 0) fails UnknownVersion { asked: 0, oldest: 1, latest: 3 }
   expect buckets.snapshot_since(0) fails UnknownVersion { asked: 0, oldest: 1, latest: 3 }
   expect buckets.owners("key")[0].first_version == 1
+}
+
+test "forgetting cuts a stand-in's tenure short, and an earlier version doesn't bring it back" {
+  var buckets = Buckets.new(["ash", "birch", "cedar"])
+  buckets.pause("birch")
+  buckets.remove("ash")
+  buckets.add("oak")
+  buckets.resume("birch")
+  expect buckets.owners("user:7") == [
+    Tenure { bucket: "birch", first_version: 0, last_version: 0 },
+    Tenure { bucket: "cedar", first_version: 1, last_version: 3 },
+    Tenure { bucket: "birch", first_version: 4, last_version: 4 },
+  ]
+
+  buckets.forget_before(2)
+  buckets.forget_before(-5)
+  expect buckets.oldest_version() == 2
+  expect buckets.owners("user:7") == [
+    Tenure { bucket: "cedar", first_version: 2, last_version: 3 },
+    Tenure { bucket: "birch", first_version: 4, last_version: 4 },
+  ]
 }
 
 test "a bucket gets its keys back after its removal is forgotten" {

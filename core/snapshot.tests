@@ -108,6 +108,20 @@ test "a rename travels in the history in format 3, and leaves no mark once it's 
   expect keys.all(key => client.owners(key) == buckets.owners(key))
 }
 
+// It's in format 3 with no rename, has two runs where one would do, and lists its paused slots
+// highest first.
+test "a snapshot that we'd have written another way is read, and written our way" {
+  client = Buckets.from_snapshot(try codec.from_hex("424b545303000300013100013201020200002b7f5d15"))
+  expect client.names() == ["2"] and client.paused() == ["1", "3"]
+  expect codec.hex(client.snapshot()) == "424b54530200030001310202000200dd73b6d3"
+}
+
+test "only ASCII digits count up, and names that look alike stay apart" {
+  names: List<Text> = ["n\u{661}", "n\u{662}", "\u{e9}", "e\u{301}"]
+  snapshot = Buckets.new(names).snapshot()
+  expect snapshot.size == 32 and Buckets.from_snapshot(snapshot).names() == names
+}
+
 fn agree_on_users(a: Buckets, b: Buckets) -> Bool {
   users = List.filled_by(100_000, n => "user:{n}")
   users.all(user => a.lookup(user) == b.lookup(user) and a.home(user) == b.home(user))
@@ -365,6 +379,16 @@ test "each change also counts the longest name's bytes past its 255th, wherever 
   long_cost = if first == long { 2 * 345 } else { 2 + 1000 + 4 * (345 + Int(is_renamed)) }
   needed = 2 * 160 + 2 + 2 * (1000 + 4) + long_cost + buckets.version() * 45
   expect is_lowest_limit(buckets.snapshot_since(0), needed)
+}
+
+test "a long name stops counting once its versions are left out" {
+  long = "x".repeat(1000)
+  var buckets = Buckets.new(["a", long])
+  buckets.rename(long, "b")
+  buckets.pause("a")
+  expect is_lowest_limit(buckets.snapshot_since(0), 14_290)
+  expect is_lowest_limit(buckets.snapshot_since(1), 1328)
+  expect is_lowest_limit(buckets.snapshot(), 388)
 }
 
 // Returns whether a snapshot is within a limit. The test fails if reading it really takes much

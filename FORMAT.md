@@ -16,15 +16,16 @@ A *number* is an unsigned LEB128 varint. A *name* is a number of bytes, and then
 | Version | A number below 2^63. The next three fields are the mapping in this version |
 | Slot count | A number from 1 to 2^31. Slots are numbered from 0 |
 | Vacancies | A number, and then that many slot numbers, in order of removal |
-| Names | Runs, until every live slot has a name |
+| Names | Runs, until every filled slot has a name |
 | Changes | A number, and then that many changes. Each is `+` (add) or `-` (remove), and a name |
 | Checksum | The CRC-32 (zlib's) of all the bytes before it, in 4 bytes, lowest first |
 
-The vacancies are all different, leave at least one slot live, and don't begin with the highest slot.
-No two live slots have the same name.
+A slot is *vacant* if it's among the vacancies. Otherwise it's *filled*, and has a bucket. The
+vacancies are all different, leave at least one slot filled, and don't begin with the highest slot.
+No two filled slots have the same name.
 
-A **run** is a name and a number *f*. It gives that name to the first live slot that no earlier run
-covers, and also covers the *f* slots after it. Each of those adds 1 to the name's last group of
+A **run** is a name and a number *f*. It gives that name to the first filled slot that no earlier
+run covers, and also covers the *f* slots after it. Each of those adds 1 to the name's last group of
 ASCII digits, keeping its leading zeros, so `a-09.x` is followed by `a-10.x`, and `a-99` by `a-100`.
 A name with no digits stays as it is. A vacant slot uses up its name, and doesn't keep it.
 
@@ -45,7 +46,8 @@ All arithmetic is on unsigned 64-bit integers and wraps, and `/` rounds down.
       if the vacancy is slot:
         slot = row[mix(hash + (slot + 1) * 0x9e3779b97f4a7c15) % length of row]
 
-The key's owner is the name of `slot`. `mix(z)` is SplitMix64's:
+The key's *home* is the bucket in `slot`. Format 1 has no paused buckets, so that's its owner too.
+`mix(z)` is SplitMix64's:
 
     z = (z ^ (z >> 30)) * 0xbf58476d1ce4e5b9
     z = (z ^ (z >> 27)) * 0x94d049bb133111eb
@@ -101,16 +103,16 @@ A lookup jumps to `slot` as in the definition. Then, in place of building the ro
 
 To read a large snapshot quickly too:
 - Ask `turn` whether a slot is vacant, and don't search the list of vacancies.
-- Find a run's last group of digits once. A live slot's name adds its distance from the run's first
-  slot to that number, so a vacant slot needs no work.
+- Find a run's last group of digits once. A filled slot's name adds its distance from the run's
+  first slot to that number, so a vacant slot needs no work.
 - Keep a hash map from names to slots, for the changes.
 
 ## Format 2
 A snapshot needs this format, or a later one, if a bucket is paused in any of its versions.
 test/data/pause_vectors.txt has one, with owners and homes to check yours against.
 
-A paused bucket keeps its slot and its name. Its slot isn't a vacancy, so wherever the sections
-above speak of a live slot, that includes a paused one.
+A paused bucket keeps its slot and its name, so its slot is still filled. A bucket that isn't paused
+is *live*.
 
 ### Bytes
 | Field | What it holds |
@@ -121,9 +123,9 @@ above speak of a live slot, that includes a paused one.
 | Changes | The same as in format 1, but each may also be `p` (pause) or `r` (resume), and a name |
 | Checksum | The same as in format 1 |
 
-The paused slots are all different, are below the slot count, aren't vacant, and leave at least one
-bucket that isn't paused. They're written lowest first, which is the order that they're listed in.
-Their order makes no difference to a lookup.
+The paused slots are all different, are all filled, and leave at least one bucket live. They're
+written lowest first, which is the order that they're listed in. Their order makes no difference to
+a lookup.
 
 ### Lookups
 Let `slot_of(h)` be the slot that format 1's lookup ends on if `hash` is `h`. It uses `h` both for
@@ -135,21 +137,21 @@ the jumps and for the vacancies, and takes no notice of what's paused.
       h = hash if attempt is 0, or else mix(hash - attempt * 0x9e3779b97f4a7c15)
       if slot_of(h) isn't paused:
         return slot_of(h)
-    return the lowest slot that's neither vacant nor paused
+    return the lowest slot whose bucket is live
 
-The key's owner is the name of that slot. Its **home** is the name of `slot_of(hash)`, whether or
-not that's paused.
+The key's *owner* is the bucket in that slot. Its home is still the one in `slot_of(hash)`, whether
+or not that's paused.
 
-On average, a key takes as many attempts as there are buckets for each one that isn't paused. The
+On average, a key takes as many attempts as there are buckets for each live one. The
 last line makes sure that a lookup ends, but no key is known to reach it, so no vector does.
 
 ### Changes
 Each change adds 1 to the version.
-- **Pause.** The bucket's slot becomes paused. It has to be a bucket that isn't paused already.
+- **Pause.** The bucket's slot becomes paused. It has to be a live bucket.
 - **Resume.** The bucket's slot stops being paused. It has to be a bucket that's paused.
 - **Remove** and **Add** are the same as in format 1, and can't name a paused bucket.
 
-Neither a pause nor a removal can take the only bucket that isn't paused.
+Neither a pause nor a removal can take the only live bucket.
 
 ## Format 3
 A snapshot needs this format if one of its changes is a rename. Renames from before its first

@@ -584,7 +584,7 @@ fn Buckets.replay(edit self, action: history.Action, name: Str) fails Refusal {
         :add => not @has(name) and not @is_paused(name) and not @current.slots.is_full()
         :remove | :pause => @has(name) and @count() > 1
         :resume => @is_paused(name)
-        :rename(new_name) => before.has(name) and not before.has(new_name)
+        :rename(new_name) => before.uses_name(name) and not before.uses_name(new_name)
       }
     }
   } by {

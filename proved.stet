@@ -20,7 +20,7 @@ pub proof fn agreeing_buckets_answer_alike(a: Buckets, b: Buckets) {
 // buckets there are, so the lists can't hide one.
 pub proof fn names_are_never_shared(buckets: Buckets) {
   claim (buckets.names() + buckets.paused()).all_distinct(name => name)
-  claim buckets.names().size + buckets.paused().size == buckets.current.layout().seat_count()
+  claim buckets.names().size + buckets.paused().size == buckets.current.layout().filled_count()
 }
 
 // If two values agree, they accept the same changes, and still agree afterward.
@@ -408,7 +408,7 @@ fn read_then_list_owners(bytes: [u8], memory_limit: Size, key: [u8]) -> List<Ten
   }
 
   // The first tenure's name is paid for by its slot, and each of the others by a change.
-  prove layout.has(tenures[0].bucket)
+  prove layout.uses_name(tenures[0].bucket)
   prove 100 + tenures[0].bucket.size <= format.names_memory(layout.names)
   proof sum_bounds(
     tenures[1..],

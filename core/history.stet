@@ -428,13 +428,13 @@ fn History.home_from(
     or @layout_in(result.last_version + 1).home_slot(hash) != result.slot
 
   stay = @follow_key(current, hash, version, edit trail)
-  proof model.owner_is_live(@layout_in(version).names.size, @layout_in(version).vacancies, hash)
+  proof model.home_is_filled(@layout_in(version).names.size, @layout_in(version).vacancies, hash)
   proof @key_stays(hash, version, stay.last_version)
   proof if stay.last_version < @latest() { @change_moves_key(hash, stay.last_version) }
   stay
 }
 
-// Looks a hash up as `Slots.owner` did in a version, and notes the first change that affects that.
+// Looks a hash up as `Slots.home` did in a version, and notes the first change that affects that.
 fn History.follow_key(
   self,
   current: Mapping,
@@ -466,7 +466,7 @@ fn History.follow_key(
   loop {
     invariant @is_trail(trail, hash, version)
     invariant 0 <= done <= then.vacancies.size
-    invariant slot == model.owner(slot_count, then.vacancies[..done], hash)
+    invariant slot == model.home(slot_count, then.vacancies[..done], hash)
     invariant version <= last_version <= @latest()
     invariant last_version == @latest()
       or model.depends_on(slot_count, then.vacancies[..done], hash, @changed_slot(last_version))
@@ -477,7 +477,7 @@ fn History.follow_key(
 
     decreases then.vacancies.size - done
 
-    proof model.owner_stays(slot_count, then.vacancies, hash, done)
+    proof model.home_stays(slot_count, then.vacancies, hash, done)
     proof model.path_grows(slot_count, then.vacancies, hash, done)
     proof @slot_stays(slot, version, @untouched_until(:slot(slot), version))
     spec reached = done
@@ -502,7 +502,7 @@ fn History.follow_key(
     // The slot was vacant. Vacancies are filled in reverse order, so the seats were the same just
     // before this one was filled as just after it was made.
     prove model.survivors_of(then.vacancies, slot) == Int(vacancy.survivors)
-    prove vacancy.survivors == @layout_in(changed_at).seat_count()
+    prove vacancy.survivors == @layout_in(changed_at).filled_count()
     prove then.vacancies[..done] == @layout_in(changed_at).vacancies
     trail.push(Stop { slot, last_version, done: proof_only(reached) })
     slot = @occupant(current, pick_seat(hash, slot, vacancy.survivors), changed_at)
@@ -536,13 +536,13 @@ fn History.first_stop(
 // Returns the slot that was in a seat in a version.
 fn History.occupant(self, current: Mapping, seat: Int, version: Version) -> Int {
   proved require @oldest <= version <= @latest() and @ends_with(current)
-  proved require 0 <= seat < @layout_in(version).seat_count()
+  proved require 0 <= seat < @layout_in(version).filled_count()
   claim terminates
   claim result == model.occupant(@layout_in(version).vacancies, seat)
 
   proof @seat_stays(seat, version, @untouched_until(:seat(seat), version))
   changed_at = @next_seat_change(seat, version)
-    else return current.slots.occupant(seat, current.slots.live_count())
+    else return current.slots.occupant(seat, current.slots.filled_count())
 
   prove @layout_in(changed_at).is_valid() and @layout_in(changed_at + 1).is_valid()
   match @change_at(changed_at).effect {

@@ -58,7 +58,7 @@ spec fn History.reaches(self, stop: Stop, hash: u64, version: Int) -> Bool {
 
   then = @layout_in(version)
   0 <= stop.done <= then.vacancies.size
-    and stop.slot == model.owner(then.names.size, then.vacancies[..stop.done], hash)
+    and stop.slot == model.home(then.names.size, then.vacancies[..stop.done], hash)
     and version <= stop.last_version <= @latest()
     and (stop.last_version == @latest()
       or model.depends_on(
@@ -134,7 +134,7 @@ proof fn History.stop_lasts(self, stop: Stop, hash: u64, first: Int, last: Int) 
 
   claim @passes(stop, hash, last)
 
-  model.owner_stays(start.names.size, start.vacancies, hash, stop.done)
+  model.home_stays(start.names.size, start.vacancies, hash, stop.done)
   @slot_stays(stop.slot, first, last)
 }
 
@@ -253,10 +253,10 @@ proof fn History.seat_stays(self, seat: Int, first: Int, last: Int) {
   spec (start, end) = (@layout_in(first), @layout_in(last))
 
   require @oldest <= first <= @latest(), first <= last <= @untouched_until(:seat(seat), first)
-  require 0 <= seat < start.seat_count()
+  require 0 <= seat < start.filled_count()
   decreases last - first
 
-  claim seat < end.seat_count()
+  claim seat < end.filled_count()
   claim model.occupant(end.vacancies, seat) == model.occupant(start.vacancies, seat)
 
   if first < last {

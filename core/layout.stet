@@ -18,9 +18,9 @@ pub spec fn Layout.is_valid(self) -> Bool {
     and are_distinct(@names)
     and is_rising(@paused)
     and @paused.all(slot => @name_in(slot) is not none)
-    and @paused.size < @seat_count()
+    and @paused.size < @filled_count()
     and every slot, item in @names {
-      (item is not none) == model.is_live(@names.size, @vacancies, slot)
+      (item is not none) == model.is_filled(@names.size, @vacancies, slot)
     }
 }
 
@@ -37,16 +37,17 @@ pub spec fn is_rising(numbers: [Int]) -> Bool {
   }
 }
 
-// How many buckets there are, whether live or paused.
-pub spec fn Layout.seat_count(self) -> Int { @names.size - @vacancies.size }
+// How many slots have a bucket, whether it's live or paused. There's a seat for each.
+pub spec fn Layout.filled_count(self) -> Int { @names.size - @vacancies.size }
 
 // Whether there's a bucket with this name, whether live or paused.
-pub spec fn Layout.has(self, name: Text) -> Bool { @names.has(some(name)) }
+pub spec fn Layout.uses_name(self, name: Text) -> Bool { @names.has(some(name)) }
 
 pub spec fn Layout.name_in(self, slot: Int) -> Text? {
   if 0 <= slot < @names.size { @names[slot] } else { none }
 }
 
+// Whether a slot has a bucket that isn't paused.
 pub spec fn Layout.is_live(self, slot: Int) -> Bool {
   @name_in(slot) is not none and not @paused.has(slot)
 }
@@ -74,7 +75,7 @@ pub spec fn Layout.without_pauses(self) -> Layout {
   Layout { names: @names, vacancies: @vacancies, paused: [] }
 }
 
-pub spec fn Layout.home_slot(self, hash: u64) -> Int { model.owner(@names.size, @vacancies, hash) }
+pub spec fn Layout.home_slot(self, hash: u64) -> Int { model.home(@names.size, @vacancies, hash) }
 
 pub spec fn Layout.home(self, hash: u64) -> Text? { @name_in(@home_slot(hash)) }
 
@@ -133,7 +134,7 @@ pub spec fn Layout.is_next_vacancy(self, vacancy: Vacancy) -> Bool {
 // backward, which is why adding it again undoes that.
 pub spec fn Layout.is_after_adding(self, smaller: Layout, name: Text) -> Bool {
   slot = smaller.free_slot()
-  not smaller.has(name)
+  not smaller.uses_name(name)
     and @names.size == max(smaller.names.size, slot + 1)
     and @vacancies == earlier(smaller.vacancies)
     and @paused == smaller.paused
@@ -144,23 +145,23 @@ pub spec fn Layout.is_after_adding(self, smaller: Layout, name: Text) -> Bool {
     }
 }
 
-// Whether this layout is `running` with one more bucket paused. Resuming a bucket is the same
+// Whether this layout is `before` with one more bucket paused. Resuming a bucket is the same
 // relation backward.
-pub spec fn Layout.is_after_pausing(self, running: Layout, name: Text) -> Bool {
-  running.has(name)
-    and not running.is_paused(name)
-    and @names == running.names
-    and @vacancies == running.vacancies
-    and @paused.size == running.paused.size + 1
+pub spec fn Layout.is_after_pausing(self, before: Layout, name: Text) -> Bool {
+  before.uses_name(name)
+    and not before.is_paused(name)
+    and @names == before.names
+    and @vacancies == before.vacancies
+    and @paused.size == before.paused.size + 1
     and every slot: Int {
-      @paused.has(slot) == (running.paused.has(slot) or running.name_in(slot) == name)
+      @paused.has(slot) == (before.paused.has(slot) or before.name_in(slot) == name)
     }
 }
 
 // Whether this layout is `before` with one bucket renamed.
 pub spec fn Layout.is_after_renaming(self, before: Layout, name: Text, new_name: Text) -> Bool {
-  before.has(name)
-    and not before.has(new_name)
+  before.uses_name(name)
+    and not before.uses_name(new_name)
     and @names.size == before.names.size
     and @vacancies == before.vacancies
     and @paused == before.paused
@@ -236,9 +237,9 @@ pub proof fn renaming_keeps_order(
 
 pub proof fn added_bucket_is_live(larger: Layout, smaller: Layout, name: Text) {
   require larger.is_valid(), smaller.is_valid(), larger.is_after_adding(smaller, name)
-  claim larger.has(name) and not larger.is_paused(name)
-  claim larger.seat_count() == smaller.seat_count() + 1
-  claim smaller.paused.size < smaller.seat_count() < hashing.max_slots
+  claim larger.uses_name(name) and not larger.is_paused(name)
+  claim larger.filled_count() == smaller.filled_count() + 1
+  claim smaller.paused.size < smaller.filled_count() < hashing.max_slots
 }
 
 pub proof fn adding_has_one_outcome(smaller: Layout, name: Text, a: Layout, b: Layout) {
@@ -289,8 +290,8 @@ pub proof fn only_extra_bucket_takes_keys(
 
   if attempt < max_attempts {
     hashing.jumps_only_to_new_slot(attempt_hash(hash, attempt), smaller.names.size)
-    model.owner_is_live(larger.names.size, larger.vacancies, attempt_hash(hash, attempt))
-    model.owner_is_live(smaller.names.size, smaller.vacancies, attempt_hash(hash, attempt))
+    model.home_is_filled(larger.names.size, larger.vacancies, attempt_hash(hash, attempt))
+    model.home_is_filled(smaller.names.size, smaller.vacancies, attempt_hash(hash, attempt))
     only_extra_bucket_takes_keys(larger, smaller, name, hash, attempt + 1)
     spec slot = larger.home_slot(attempt_hash(hash, attempt))
     prove if larger.name_in(slot) == name { not larger.paused.has(slot) }
@@ -325,11 +326,11 @@ pub proof fn what_moves_a_key(larger: Layout, smaller: Layout, name: Text, hash:
     }
   }
 
-  spec larger_owner = model.owner(larger.names.size, larger.vacancies, hash)
-  model.owner_is_live(smaller.names.size, smaller.vacancies, hash)
-  model.only_owner_is_live(larger.names.size, larger.vacancies, hash, changed)
+  spec larger_home = model.home(larger.names.size, larger.vacancies, hash)
+  model.home_is_filled(smaller.names.size, smaller.vacancies, hash)
+  model.only_home_is_filled(larger.names.size, larger.vacancies, hash, changed)
   if smaller.vacancies.is_empty() { hashing.new_slot_takes_next_jumps(hash, smaller.names.size) }
-  prove moves == (larger_owner == changed)
+  prove moves == (larger_home == changed)
 }
 
 pub proof fn other_slots_are_shared(larger: Layout, smaller: Layout, name: Text, slot: Int) {

@@ -1,8 +1,9 @@
 // One version of the mapping: the slots, the name of the bucket in each, and which are paused.
 //
-// A paused bucket keeps its slot, so a pause changes no key's home. A key that lands on one tries
-// again with another hash, until it lands on a live one. Its attempts don't depend on what's
-// paused, so the order of pauses doesn't matter, and one that has ended leaves no trace.
+// A slot is vacant or filled, and the bucket in a filled slot is live or paused. A key's home is
+// the bucket that it lands on first. If that's paused, the key tries again with another hash, until
+// it lands on a live one, which is its owner. Its attempts don't depend on what's paused, so the
+// order of pauses doesn't matter, and one that has ended leaves no trace.
 import ./hashing { Count, attempt_hash, max_attempts, max_slots }
 import ./layout { Layout, are_distinct }
 import ./model
@@ -41,14 +42,14 @@ pub type Mapping {
 }
   claim @names.size == @slots.count
   claim every slot, item in @names {
-    (item is not none) == model.is_live(@slots.count, @slots.vacancies, slot)
+    (item is not none) == model.is_filled(@slots.count, @slots.vacancies, slot)
   }
   claim every slot, item in @names {
     if item is some(name) { @slot_by_name.get(name) == slot }
   }
   claim every name, slot in @slot_by_name { 0 <= slot < @names.size and @names[slot] == name }
   claim every slot in @paused { 0 <= slot < @names.size and @names[slot] is not none }
-  claim @paused.size < @slots.live_count()
+  claim @paused.size < @slots.filled_count()
 
 pub fn Mapping.new(take names: List<Text>) -> Mapping fails Refusal {
   claim succeeds == (1 <= old names.size <= max_slots and (old names).all_distinct(name => name))
@@ -67,7 +68,7 @@ pub fn Mapping.new(take names: List<Text>) -> Mapping fails Refusal {
 
 pub fn Mapping.of(take slots: Slots, take names: List<Text?>) -> Mapping fails Refusal {
   require names.size == slots.count
-  require every slot, name in names { (name is not none) == slots.is_live(slot) }
+  require every slot, name in names { (name is not none) == slots.is_filled(slot) }
   claim succeeds == are_distinct(old names)
   claim if succeeds {
     identical(result.slots, old slots) and result.names == old names and result.paused.is_empty()
@@ -101,7 +102,7 @@ pub spec fn Mapping.is_paused(self, name: Str) -> Bool {
   @slot_by_name.get(name) is some(slot) and @paused.has(slot)
 }
 
-pub fn Mapping.live_count(self) -> Int { @slots.live_count() - @paused.size }
+pub fn Mapping.live_count(self) -> Int { @slots.filled_count() - @paused.size }
 
 pub fn Mapping.live_names(self) -> List<Text> {
   claim every name: Text { result.has(name) == @has(name) }
@@ -140,8 +141,8 @@ pub fn Mapping.home(self, hash: u64) -> Str {
   claim @has(result) or @is_paused(result)
   claim @layout().home(hash) == result
 
-  proof model.owner_is_live(@slots.count, @slots.vacancies, hash)
-  @name_in(@slots.owner(hash))
+  proof model.home_is_filled(@slots.count, @slots.vacancies, hash)
+  @name_in(@slots.home(hash))
 }
 
 pub fn Mapping.owner(self, hash: u64) -> Str {
@@ -153,8 +154,8 @@ pub fn Mapping.owner(self, hash: u64) -> Str {
   for attempt in 0..max_attempts {
     invariant @layout().owner_slot(hash, attempt) == @layout().owner_slot(hash, 0)
 
-    proof model.owner_is_live(@slots.count, @slots.vacancies, attempt_hash(hash, attempt))
-    slot = @slots.owner(attempt_hash(hash, attempt))
+    proof model.home_is_filled(@slots.count, @slots.vacancies, attempt_hash(hash, attempt))
+    slot = @slots.home(attempt_hash(hash, attempt))
     if not @paused.has(slot) { return @name_in(slot) }
   }
 
@@ -254,7 +255,7 @@ pub fn Mapping.resume(edit self, name: Str) -> Int fails Refusal {
 
 // Returns the bucket's slot.
 pub fn Mapping.rename(edit self, name: Str, new_name: Str) -> Int fails Refusal {
-  claim fails == (not (old @layout()).has(name) or (old @layout()).has(new_name))
+  claim fails == (not (old @layout()).uses_name(name) or (old @layout()).uses_name(new_name))
   claim if fails { identical(self, old self) }
   claim if succeeds {
     @layout().is_after_renaming(old @layout(), name, new_name)
@@ -275,7 +276,7 @@ pub fn Mapping.rename(edit self, name: Str, new_name: Str) -> Int fails Refusal 
 
 pub spec fn Mapping.layout(self) -> Layout {
   claim result.is_valid()
-  claim every name: Text { result.has(name) == (@has(name) or @is_paused(name)) }
+  claim every name: Text { result.uses_name(name) == (@has(name) or @is_paused(name)) }
   claim every name: Text { result.is_paused(name) == @is_paused(name) }
   claim every slot: Int { result.paused.has(slot) == @paused.has(slot) }
   claim result.paused.size == @paused.size
@@ -299,6 +300,7 @@ proof fn Mapping.live_slots_add_up(self) {
   count_same(
     slots,
     slot => @layout().is_live(slot),
-    slot => model.is_live(@slots.count, @slots.vacancies, slot) and not @layout().paused.has(slot),
+    slot => model.is_filled(@slots.count, @slots.vacancies, slot)
+      and not @layout().paused.has(slot),
   )
 }

@@ -10,20 +10,20 @@ fn Mapping.owners(self) -> List<Text> { hashes.map(hash => copy @owner(hash)) }
 test "a key goes to the first bucket that it lands on that isn't paused" (picks: [u8]) {
   var mapping = numbered(8), paused = Set<Text>()
   _ = mapping.remove("shard-2")
-  running = copy mapping
+  unpaused = copy mapping
   for pick in picks {
     name = "shard-{3 + pick % 5}"
     if paused.add(name) { _ = mapping.pause(name) }
   }
 
-  expect mapping.paused_names() == running.live_names().filter(name => paused.has(name))
-  expect mapping.live_names() == running.live_names().filter(name => not paused.has(name))
+  expect mapping.paused_names() == unpaused.live_names().filter(name => paused.has(name))
+  expect mapping.live_names() == unpaused.live_names().filter(name => not paused.has(name))
   expect mapping.live_count() == 7 - paused.size
   for hash in hashes {
     var attempt = 0
-    while paused.has(running.owner(attempt_hash(hash, attempt))) { attempt += 1 }
-    expect mapping.owner(hash) == running.owner(attempt_hash(hash, attempt))
-    expect mapping.home(hash) == running.owner(hash)
+    while paused.has(unpaused.owner(attempt_hash(hash, attempt))) { attempt += 1 }
+    expect mapping.owner(hash) == unpaused.owner(attempt_hash(hash, attempt))
+    expect mapping.home(hash) == unpaused.owner(hash)
   }
 }
 

@@ -3,7 +3,7 @@
 import ./hashing { jumped_to, max_slots, next_jump, pick_seat }
 import ./slots { Vacancy }
 
-pub spec fn is_live(count: Int, vacancies: [Vacancy], slot: Int) -> Bool {
+pub spec fn is_filled(count: Int, vacancies: [Vacancy], slot: Int) -> Bool {
   0 <= slot < count and survivors_of(vacancies, slot) is none
 }
 
@@ -23,9 +23,9 @@ pub spec fn seat_of(vacancies: [Vacancy], slot: Int) -> Int {
   if last.substitute == slot { last.seat } else { seat_of(earlier(vacancies), slot) }
 }
 
-pub spec fn owner(count: Int, vacancies: [Vacancy], hash: u64) -> Int {
+pub spec fn home(count: Int, vacancies: [Vacancy], hash: u64) -> Int {
   last = vacancies.last() else return jumped_to(hash, count)
-  before = owner(count, earlier(vacancies), hash)
+  before = home(count, earlier(vacancies), hash)
   if before != last.slot or not 0 <= before < max_slots { return before }
   occupant(vacancies, pick_seat(hash, before, last.survivors))
 }
@@ -44,11 +44,11 @@ pub spec fn is_sound(count: Int, vacancies: [Vacancy]) -> Bool {
 
 pub spec fn earlier(vacancies: [Vacancy]) -> [Vacancy] { vacancies[..max(vacancies.size - 1, 0)] }
 
-// Every seat has a live slot, and no two have the same one.
+// Every seat has a filled slot, and no two have the same one.
 pub proof fn seat_is_taken(count: Int, vacancies: [Vacancy], seat: Int) {
   require is_sound(count, vacancies), 0 <= seat < count - vacancies.size
   decreases vacancies.size
-  claim is_live(count, vacancies, occupant(vacancies, seat))
+  claim is_filled(count, vacancies, occupant(vacancies, seat))
   claim seat_of(vacancies, occupant(vacancies, seat)) == seat
 
   if vacancies.last() is some(last) {
@@ -58,9 +58,9 @@ pub proof fn seat_is_taken(count: Int, vacancies: [Vacancy], seat: Int) {
   }
 }
 
-// Every live slot has a seat, so none is left out when keys are shared.
+// Every filled slot has a seat, so none is left out when keys are shared.
 pub proof fn slot_is_seated(count: Int, vacancies: [Vacancy], slot: Int) {
-  require is_sound(count, vacancies), is_live(count, vacancies, slot)
+  require is_sound(count, vacancies), is_filled(count, vacancies, slot)
   decreases vacancies.size
   claim 0 <= seat_of(vacancies, slot) < count - vacancies.size
   claim occupant(vacancies, seat_of(vacancies, slot)) == slot
@@ -68,35 +68,35 @@ pub proof fn slot_is_seated(count: Int, vacancies: [Vacancy], slot: Int) {
   if vacancies.size > 0 { slot_is_seated(count, earlier(vacancies), slot) }
 }
 
-pub proof fn live_slots_add_up(count: Int, vacancies: [Vacancy]) {
+pub proof fn filled_slots_add_up(count: Int, vacancies: [Vacancy]) {
   spec slots = range_list(0, count)
 
   require is_sound(count, vacancies)
   decreases vacancies.size
 
-  claim slots.count(slot => is_live(count, vacancies, slot)) == count - vacancies.size
+  claim slots.count(slot => is_filled(count, vacancies, slot)) == count - vacancies.size
 
   if vacancies.last() is some(last) {
-    live_slots_add_up(count, earlier(vacancies))
+    filled_slots_add_up(count, earlier(vacancies))
     seat_is_taken(count, earlier(vacancies), last.seat)
     count_differs_at(
       slots,
       last.slot,
-      slot => is_live(count, vacancies, slot),
-      slot => is_live(count, earlier(vacancies), slot),
+      slot => is_filled(count, vacancies, slot),
+      slot => is_filled(count, earlier(vacancies), slot),
     )
   }
 }
 
-// Each slot that's paused leaves one fewer that can own a key.
+// Each slot that's paused leaves one fewer that's live.
 pub proof fn paused_slots_add_up(count: Int, vacancies: [Vacancy], paused: [Int]) {
   spec slots = range_list(0, count)
 
   require is_sound(count, vacancies), paused.all_distinct(slot => slot)
-  require every slot in paused { is_live(count, vacancies, slot) }
+  require every slot in paused { is_filled(count, vacancies, slot) }
   decreases paused.size
 
-  claim slots.count(slot => is_live(count, vacancies, slot) and not paused.has(slot))
+  claim slots.count(slot => is_filled(count, vacancies, slot) and not paused.has(slot))
     == count - vacancies.size - paused.size
 
   if paused.last() is some(last) {
@@ -105,17 +105,17 @@ pub proof fn paused_slots_add_up(count: Int, vacancies: [Vacancy], paused: [Int]
     count_differs_at(
       slots,
       last,
-      slot => is_live(count, vacancies, slot) and not paused.has(slot),
-      slot => is_live(count, vacancies, slot) and not others.has(slot),
+      slot => is_filled(count, vacancies, slot) and not paused.has(slot),
+      slot => is_filled(count, vacancies, slot) and not others.has(slot),
     )
   } else {
-    live_slots_add_up(count, vacancies)
+    filled_slots_add_up(count, vacancies)
   }
 }
 
 // A vacancy's slot decides the rest of it, so a snapshot only needs the slots.
 pub spec fn is_next_removal(count: Int, vacancies: [Vacancy], next: Vacancy) -> Bool {
-  is_live(count, vacancies, next.slot)
+  is_filled(count, vacancies, next.slot)
     and next.seat == seat_of(vacancies, next.slot)
     and next.survivors == count - vacancies.size - 1
     and next.substitute == occupant(vacancies, next.survivors)
@@ -141,14 +141,14 @@ pub proof fn survivors_are_in_range(count: Int, vacancies: [Vacancy], slot: Int)
   if vacancies.size > 0 { survivors_are_in_range(count, earlier(vacancies), slot) }
 }
 
-pub proof fn owner_is_live(count: Int, vacancies: [Vacancy], hash: u64) {
+pub proof fn home_is_filled(count: Int, vacancies: [Vacancy], hash: u64) {
   require is_sound(count, vacancies)
   decreases vacancies.size
-  claim is_live(count, vacancies, owner(count, vacancies, hash))
+  claim is_filled(count, vacancies, home(count, vacancies, hash))
 
   if vacancies.last() is some(last) {
-    owner_is_live(count, earlier(vacancies), hash)
-    before = owner(count, earlier(vacancies), hash)
+    home_is_filled(count, earlier(vacancies), hash)
+    before = home(count, earlier(vacancies), hash)
     seat_is_taken(count, vacancies, pick_seat(hash, before, last.survivors))
   }
 }
@@ -198,10 +198,10 @@ proof fn seat_changes(count: Int, vacancies: [Vacancy], seat: Int) {
   if vacancies.size > 0 { seat_changes(count, earlier(vacancies), seat) }
 }
 
-// A slot that owned a hash after some of the removals keeps it until that slot is removed. So a
+// A hash's home after some of the removals stays its home until that slot is removed. So a
 // lookup can skip all the removals in between.
-pub proof fn owner_stays(count: Int, vacancies: [Vacancy], hash: u64, done: Int) {
-  spec slot = owner(count, vacancies[..done], hash)
+pub proof fn home_stays(count: Int, vacancies: [Vacancy], hash: u64, done: Int) {
+  spec slot = home(count, vacancies[..done], hash)
 
   require is_sound(count, vacancies), 0 <= done <= vacancies.size
   decreases vacancies.size
@@ -209,23 +209,23 @@ pub proof fn owner_stays(count: Int, vacancies: [Vacancy], hash: u64, done: Int)
   claim 0 <= slot < count
   claim if survivors_of(vacancies, slot) is some(survivors) {
     done < count - survivors <= vacancies.size
-      and owner(count, vacancies[..count - survivors], hash)
+      and home(count, vacancies[..count - survivors], hash)
         == occupant(vacancies[..count - survivors], pick_seat(hash, slot, survivors))
   } else {
-    owner(count, vacancies, hash) == slot
+    home(count, vacancies, hash) == slot
   }
 
   if done == vacancies.size {
-    owner_is_live(count, vacancies, hash)
+    home_is_filled(count, vacancies, hash)
   } else {
-    owner_stays(count, earlier(vacancies), hash, done)
+    home_stays(count, earlier(vacancies), hash, done)
     seat_is_taken(count, earlier(vacancies), vacancies[vacancies.size - 1].seat)
   }
 }
 
 // Whether a lookup visits this slot, or would jump to it next.
 pub spec fn depends_on(count: Int, vacancies: [Vacancy], hash: u64, slot: Int) -> Bool {
-  if slot == owner(count, vacancies, hash) { return true }
+  if slot == home(count, vacancies, hash) { return true }
   if vacancies.is_empty() { return slot == next_jump(hash, count) }
   depends_on(count, earlier(vacancies), hash, slot)
 }
@@ -235,24 +235,24 @@ pub proof fn no_lookup_depends_on(count: Int, vacancies: [Vacancy], hash: u64, s
   decreases vacancies.size
   claim not depends_on(count, vacancies, hash, slot)
 
-  owner_is_live(count, vacancies, hash)
+  home_is_filled(count, vacancies, hash)
   if vacancies.size > 0 { no_lookup_depends_on(count, earlier(vacancies), hash, slot) }
 }
 
 // The other slots that a lookup depends on are vacant, or don't exist yet.
-pub proof fn only_owner_is_live(count: Int, vacancies: [Vacancy], hash: u64, slot: Int) {
+pub proof fn only_home_is_filled(count: Int, vacancies: [Vacancy], hash: u64, slot: Int) {
   require is_sound(count, vacancies)
   decreases vacancies.size
-  claim if depends_on(count, vacancies, hash, slot) and is_live(count, vacancies, slot) {
-    slot == owner(count, vacancies, hash)
+  claim if depends_on(count, vacancies, hash, slot) and is_filled(count, vacancies, slot) {
+    slot == home(count, vacancies, hash)
   }
 
-  if vacancies.size > 0 { only_owner_is_live(count, earlier(vacancies), hash, slot) }
+  if vacancies.size > 0 { only_home_is_filled(count, earlier(vacancies), hash, slot) }
 }
 
 // The removals that a lookup skips add nothing to the slots that it depends on.
 pub proof fn path_grows(count: Int, vacancies: [Vacancy], hash: u64, done: Int) {
-  spec slot = owner(count, vacancies[..done], hash)
+  spec slot = home(count, vacancies[..done], hash)
 
   require is_sound(count, vacancies), 0 <= done <= vacancies.size
   decreases vacancies.size
@@ -262,7 +262,7 @@ pub proof fn path_grows(count: Int, vacancies: [Vacancy], hash: u64, done: Int) 
     done < count - survivors <= vacancies.size and every other: Int {
       depends_on(count, vacancies[..count - survivors], hash, other)
         == (depends_on(count, vacancies[..done], hash, other)
-          or other == owner(count, vacancies[..count - survivors], hash))
+          or other == home(count, vacancies[..count - survivors], hash))
     }
   } else {
     every other: Int {
@@ -270,7 +270,7 @@ pub proof fn path_grows(count: Int, vacancies: [Vacancy], hash: u64, done: Int) 
     }
   }
 
-  owner_stays(count, vacancies, hash, done)
+  home_stays(count, vacancies, hash, done)
   if done < vacancies.size {
     path_grows(count, earlier(vacancies), hash, done)
     seat_is_taken(count, earlier(vacancies), vacancies[vacancies.size - 1].seat)

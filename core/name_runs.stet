@@ -1,7 +1,7 @@
 // Groups the slots' names into runs that count up, such as "shard-8", "shard-9", "shard-10". A huge
 // number of buckets is nearly always named that way, so a snapshot needs only a few runs.
 
-// A live slot's name, and how many of the slots after it count up from there.
+// A filled slot's name, and how many of the slots after it count up from there.
 pub data Run { first: Str, followers: Size }
 
 // A vacant slot uses up a number without ending its run, so removals add no runs.
@@ -110,7 +110,7 @@ proof fn last_number_counts_up(name: [u8], last_digit: Int?) {
   }
 }
 
-// A live slot's name, or the one that a vacant slot uses up.
+// A filled slot's name, or the one that a vacant slot uses up.
 pub spec fn name_of(names: [Text?], slot: Int) -> [u8] {
   decreases slot + 1
 

@@ -1,9 +1,10 @@
 // Maps hashes to numbered slots, any of which can be removed. It stores nothing but a count and its
-// vacancies. It knows nothing of pauses, so here a slot is live even if its bucket is paused.
+// vacancies. A slot that isn't vacant is filled. This module knows nothing of pauses, so the slot
+// that it finds for a key is the key's home, which is only its owner if it isn't paused.
 //
 // A key jumps to a slot. If that's vacant, the key picks one of the slots that survived its
-// removal, and so on until it finds a live one. To make that pick, the live slots sit in a row of
-// seats with no gaps. Each starts in the seat with its own number, and when one is removed, the
+// removal, and so on until it finds a filled one. To make that pick, the filled slots sit in a row
+// of seats with no gaps. Each starts in the seat with its own number, and when one is removed, the
 // slot in the last seat moves to its seat. A key always picks from the row as it was just after the
 // removal, so later removals don't disturb it.
 //
@@ -17,7 +18,7 @@ pub data Vacancy {
   slot: Int,
   seat: Int,
   substitute: Int,   // The slot that moves from the last seat to `seat`. It may be `slot` itself.
-  survivors: Count,  // How many other slots are live, which is also the last seat's number.
+  survivors: Count,  // How many other slots are filled, which is also the last seat's number.
 }
 
 pub type Slots {
@@ -43,34 +44,34 @@ pub type Slots {
 
 pub fn Slots.new(count: Count) -> Slots { Slots { count } }
 
-pub fn Slots.live_count(self) -> Int { @count - @vacancies.size }
+pub fn Slots.filled_count(self) -> Int { @count - @vacancies.size }
 
-pub fn Slots.is_live(self, slot: Int) -> Bool {
-  claim result == model.is_live(@count, @vacancies, slot)
+pub fn Slots.is_filled(self, slot: Int) -> Bool {
+  claim result == model.is_filled(@count, @vacancies, slot)
 
   0 <= slot < @count and not @survivors_by_slot.has(slot)
 }
 
-pub fn Slots.is_full(self) -> Bool { @live_count() == max_slots }
+pub fn Slots.is_full(self) -> Bool { @filled_count() == max_slots }
 
-// Returns the live slot that owns a hash.
-pub fn Slots.owner(self, hash: u64) -> Int {
+// Returns the filled slot that's a hash's home.
+pub fn Slots.home(self, hash: u64) -> Int {
   claim terminates
-  claim result == model.owner(@count, @vacancies, hash)
+  claim result == model.home(@count, @vacancies, hash)
 
   var slot = jump(hash, @count).slot
   spec var done = 0
   loop {
-    invariant 0 <= done <= @vacancies.size and slot == model.owner(@count, @vacancies[..done], hash)
+    invariant 0 <= done <= @vacancies.size and slot == model.home(@count, @vacancies[..done], hash)
     decreases @vacancies.size - done
 
-    proof model.owner_stays(@count, @vacancies, hash, done)
+    proof model.home_stays(@count, @vacancies, hash, done)
     spec done = @count - (model.survivors_of(@vacancies, slot) else 0)
     slot = @redirect(hash, slot) else return slot
   }
 }
 
-// Returns where a vacant slot sends a hash, or none if the slot is live.
+// Returns where a vacant slot sends a hash, or none if the slot is filled.
 pub fn Slots.redirect(self, hash: u64, slot: Int) -> Int? {
   survivors = try @survivors_by_slot.get(slot)
   @occupant(pick_seat(hash, slot, survivors), survivors)
@@ -78,7 +79,7 @@ pub fn Slots.redirect(self, hash: u64, slot: Int) -> Int? {
 
 // Returns the slot that was in a seat when the vacancies had left `seat_count` seats.
 pub fn Slots.occupant(self, seat: Int, seat_count: Int) -> Int {
-  require @live_count() <= seat_count <= @count
+  require @filled_count() <= seat_count <= @count
   claim result == model.occupant(@vacancies[..@count - seat_count], seat)
 
   vacancies = @vacancies_by_seat.get(seat) else {
@@ -98,7 +99,7 @@ pub spec fn Slots.can_record(self, vacancy: Vacancy) -> Bool {
 }
 
 pub fn Slots.remove(edit self, slot: Int) -> Vacancy {
-  require @is_live(slot), @live_count() > 1
+  require @is_filled(slot), @filled_count() > 1
   claim result.slot == slot and model.is_next_removal(old @count, old @vacancies, result)
   claim if (old @vacancies).is_empty() and slot == old @count - 1 {
     @count == slot and @vacancies.is_empty()
@@ -107,7 +108,7 @@ pub fn Slots.remove(edit self, slot: Int) -> Vacancy {
   }
 
   proof model.slot_is_seated(@count, @vacancies, slot)
-  survivors = @live_count() - 1
+  survivors = @filled_count() - 1
   seat = @seat_by_substitute.get(slot) else slot
   vacancy = Vacancy { slot, seat, substitute: @occupant(survivors, survivors + 1), survivors }
 

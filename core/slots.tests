@@ -2,18 +2,18 @@ import random
 import ./hashing { hash_of }
 
 // The slow and obvious version: it replays each removal on a real row of seats.
-fn plain_owner(count: Count, removed: [Int], hash: u64) -> Int {
-  var row = List.filled_by(count, slot => slot), owner = jump(hash, count).slot
+fn plain_home(count: Count, removed: [Int], hash: u64) -> Int {
+  var row = List.filled_by(count, slot => slot), home = jump(hash, count).slot
   for slot in removed {
-    _ = row.swap_remove(row.find(slot) else panic("only a live slot is removed"))
-    if owner == slot { owner = row[pick_seat(hash, slot, row.size)] }
+    _ = row.swap_remove(row.find(slot) else panic("only a filled slot is removed"))
+    if home == slot { home = row[pick_seat(hash, slot, row.size)] }
   }
 
-  owner
+  home
 }
 
-fn Slots.live_slots(self) -> List<Int> {
-  List.filled_by(@count, slot => slot).filter(slot => @is_live(slot))
+fn Slots.filled_slots(self) -> List<Int> {
+  List.filled_by(@count, slot => slot).filter(slot => @is_filled(slot))
 }
 
 type FewSlots = Int where 1 <= it <= 12
@@ -28,9 +28,9 @@ test "it agrees with a real row of seats" (start: FewSlots, steps: List<Step>, s
         expect slots.add().slot == (removed.pop() else { count - 1 })
       }
       :remove(pick) => {
-        live = slots.live_slots()
-        if live.size == 1 { continue }
-        slot = live[Int(pick) % live.size]
+        filled = slots.filled_slots()
+        if filled.size == 1 { continue }
+        slot = filled[Int(pick) % filled.size]
         _ = slots.remove(slot)
         if removed.is_empty() and slot == count - 1 { count -= 1 } else { removed.push(slot) }
       }
@@ -38,7 +38,7 @@ test "it agrees with a real row of seats" (start: FewSlots, steps: List<Step>, s
 
     for _ in 0..20 {
       hash = rng.next()
-      expect slots.owner(hash) == plain_owner(count, removed, hash)
+      expect slots.home(hash) == plain_home(count, removed, hash)
     }
   }
 }
@@ -62,12 +62,12 @@ test "the most slots that jump hashing allows" {
   expect slots.is_full()
 
   hash = hash_of("key")
-  first = slots.owner(hash)
+  first = slots.home(hash)
   _ = slots.remove(first)
-  expect not slots.is_full() and slots.owner(hash) != first and slots.is_live(slots.owner(hash))
+  expect not slots.is_full() and slots.home(hash) != first and slots.is_filled(slots.home(hash))
 
   _ = slots.add()
-  expect slots.is_full() and slots.owner(hash) == first
+  expect slots.is_full() and slots.home(hash) == first
 }
 
 type Order = rising | falling | shuffled
@@ -83,9 +83,9 @@ test "the survivors get equal shares, whatever the order of removal" {
   for slot in doomed { _ = slots.remove(slot) }
 
   var shares = Map<Int, Int>()
-  for n in 0..25_000 { shares.increment(slots.owner(hash_of("{n}"))) }
+  for n in 0..25_000 { shares.increment(slots.home(hash_of("{n}"))) }
 
   // Each share should be 2500, with a standard deviation of 47.
-  expect shares.keys().sorted() == slots.live_slots()
+  expect shares.keys().sorted() == slots.filled_slots()
   expect shares.all((_, share) => 2310 <= share <= 2690)
 }

@@ -331,8 +331,8 @@ fn read_vacancy(edit input: Cursor, edit slots: Slots) {
   }
 
   slot = input.varint_size()
-  if not slots.is_live(slot) { fail malformed("slot {slot} isn't there to remove") }
-  if slots.live_count() == 1 { fail malformed("every slot is vacant") }
+  if not slots.is_filled(slot) { fail malformed("slot {slot} isn't there to remove") }
+  if slots.filled_count() == 1 { fail malformed("every slot is vacant") }
   count = slots.count
   _ = slots.remove(slot)
 
@@ -376,11 +376,11 @@ fn read_names(edit input: Cursor, slots: Slots, edit budget: Budget) -> List<Tex
       }
     }
 
-    is_live = slots.is_live(slot)
+    is_filled = slots.is_filled(slot)
     prove every layout: Layout {
       if are_names_next(old input.rest, slots, layout) {
-        is_live == (layout.names[slot] is not none)
-          and starts_run(layout.names, slot) == (followers == 0 and is_live)
+        is_filled == (layout.names[slot] is not none)
+          and starts_run(layout.names, slot) == (followers == 0 and is_filled)
           and format.names_memory(layout.names[..slot + 1]) <= format.names_memory(layout.names)
       }
     }
@@ -388,7 +388,7 @@ fn read_names(edit input: Cursor, slots: Slots, edit budget: Budget) -> List<Tex
     if followers > 0 {
       counter.count_up()
       followers -= 1
-    } else if is_live {
+    } else if is_filled {
       prove every layout: Layout {
         if are_names_next(old input.rest, slots, layout) {
           format.runs_bytes(layout.names, slot)
@@ -411,8 +411,8 @@ fn read_names(edit input: Cursor, slots: Slots, edit budget: Budget) -> List<Tex
 
     // A vacant slot doesn't keep the name that it uses up. If it paid for that, renaming the bucket
     // before it could raise a snapshot's cost by more than the rename had paid.
-    budget.spend(slot_overhead + if is_live { 2 * weight(counter.name) } else { 0 })
-    names.push(if is_live { text_of(counter.name) } else { none })
+    budget.spend(slot_overhead + if is_filled { 2 * weight(counter.name) } else { 0 })
+    names.push(if is_filled { text_of(counter.name) } else { none })
   }
 
   if followers > 0 { fail malformed("there are more names than slots") }
@@ -444,16 +444,16 @@ fn read_run(edit input: Cursor) -> ([u8], Size) {
 }
 
 fn read_paused(edit input: Cursor, edit mapping: Mapping, edit budget: Budget) {
-  spec running = (old mapping).layout()
+  spec unpaused = (old mapping).layout()
 
   proved require mapping.paused.is_empty()
-  claim mapping.names == running.names and mapping.slots.vacancies == running.vacancies
+  claim mapping.names == unpaused.names and mapping.slots.vacancies == unpaused.vacancies
   claim if succeeds {
     budget.left == old budget.left - format.paused_memory(mapping.paused.size)
   }
 
   claim every layout: Layout {
-    if are_pauses_next(old input.rest, running, layout) {
+    if are_pauses_next(old input.rest, unpaused, layout) {
       if format.paused_memory(layout.paused.size) <= old budget.left {
         succeeds
           and mapping.layout() == layout
@@ -466,11 +466,11 @@ fn read_paused(edit input: Cursor, edit mapping: Mapping, edit budget: Budget) {
 
   count = input.varint_size()
   for done in 0..count {
-    invariant mapping.names == running.names and mapping.slots.vacancies == running.vacancies
+    invariant mapping.names == unpaused.names and mapping.slots.vacancies == unpaused.vacancies
     invariant mapping.paused.size == done
       and budget.left == old budget.left - format.paused_memory(done)
     invariant every layout: Layout {
-      if are_pauses_next(old input.rest, running, layout) {
+      if are_pauses_next(old input.rest, unpaused, layout) {
         count == layout.paused.size
           and (every slot: Int { mapping.paused.has(slot) == layout.paused[..done].has(slot) })
           and old input.rest
@@ -481,7 +481,7 @@ fn read_paused(edit input: Cursor, edit mapping: Mapping, edit budget: Budget) {
     }
 
     prove every layout: Layout {
-      if are_pauses_next(old input.rest, running, layout) {
+      if are_pauses_next(old input.rest, unpaused, layout) {
         mapping.layout().is_live(layout.paused[done])
           and mapping.live_count() > 1
           and input.rest.starts_with(format.number_bytes(layout.paused[done]))
@@ -493,7 +493,7 @@ fn read_paused(edit input: Cursor, edit mapping: Mapping, edit budget: Budget) {
   }
 
   prove every written: Layout {
-    if are_pauses_next(old input.rest, running, written) {
+    if are_pauses_next(old input.rest, unpaused, written) {
       mapping.layout().paused == written.paused
     }
   } by {
@@ -501,11 +501,11 @@ fn read_paused(edit input: Cursor, edit mapping: Mapping, edit budget: Budget) {
   }
 }
 
-// Whether the paused slots of a layout that's otherwise `running` come next in the input.
-spec fn are_pauses_next(input: [u8], running: Layout, layout: Layout) -> Bool {
+// Whether the paused slots of a layout that's otherwise `unpaused` come next in the input.
+spec fn are_pauses_next(input: [u8], unpaused: Layout, layout: Layout) -> Bool {
   layout.is_valid()
-    and layout.names == running.names
-    and layout.vacancies == running.vacancies
+    and layout.names == unpaused.names
+    and layout.vacancies == unpaused.vacancies
     and input.starts_with(format.paused_bytes(layout.paused))
 }
 
@@ -526,7 +526,7 @@ fn read_pause(edit input: Cursor, edit mapping: Mapping) {
   }
 
   slot = input.varint_size()
-  if not mapping.slots.is_live(slot) { fail malformed("slot {slot} isn't there to pause") }
+  if not mapping.slots.is_filled(slot) { fail malformed("slot {slot} isn't there to pause") }
   _ = mapping.pause(copy mapping.name_in(slot)) catch refusal { fail malformed(refusal.text()) }
 }
 

@@ -241,7 +241,7 @@ def check_a_million():
 
 
 def one_run(slot_count, vacancies, first_name):
-    """A mapping whose names count up from its first slot's, which has to be live."""
+    """A mapping whose names count up from its first slot's, which has to be filled."""
 
     def number(n):
         return bytes([n]) if n < 128 else bytes([n % 128 + 128]) + number(n // 128)

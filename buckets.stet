@@ -12,9 +12,12 @@ pub module
 part proved
 
 import system
+import ./core/change {
+  Action, Change, action_has_one_outcome, action_with_an_outcome_is_allowed, actions_of,
+}
 import ./core/format
 import ./core/hashing { hash_of, max_slots }
-import ./core/history { Change, Effect, History, Search }
+import ./core/history { History, Search }
 import ./core/layout { Layout, renamed }
 import ./core/mapping { Mapping, only_one_buckets_keys_differ }
 import ./core/snapshot
@@ -121,7 +124,7 @@ pub fn Buckets.add(edit self, name: Str) fails Refusal {
   claim terminates
 
   spec before = @current
-  @apply(:add, name)
+  @apply(:add(name))
   prove every key: List<u8> {
     @lookup(key) == before.owner(hash_of(key)) or @lookup(key) == name
   } by {
@@ -157,7 +160,7 @@ pub fn Buckets.remove(edit self, name: Str) fails Refusal {
   claim terminates
 
   spec before = @current
-  @apply(:remove, name)
+  @apply(:remove(name))
   prove every key: List<u8> {
     @lookup(key) == before.owner(hash_of(key)) or before.owner(hash_of(key)) == name
   } by {
@@ -197,7 +200,7 @@ pub fn Buckets.pause(edit self, name: Str) fails Refusal {
   claim terminates
 
   spec before = @current
-  @apply(:pause, name)
+  @apply(:pause(name))
   prove every key: List<u8> {
     @lookup(key) == before.owner(hash_of(key)) or before.owner(hash_of(key)) == name
   } by {
@@ -235,7 +238,7 @@ pub fn Buckets.resume(edit self, name: Str) fails Refusal {
   claim terminates
 
   spec before = @current
-  @apply(:resume, name)
+  @apply(:resume(name))
   prove every key: List<u8> {
     @lookup(key) == before.owner(hash_of(key)) or @lookup(key) == name
   } by {
@@ -293,7 +296,7 @@ pub fn Buckets.rename(edit self, name: Str, new_name: Str) fails Refusal {
   claim terminates
 
   spec before = @current
-  @apply(:rename(new_name), name)
+  @apply(:rename(name, new_name))
   prove every key: List<u8> {
     @lookup(key) == renamed(before.owner(hash_of(key)), name, new_name)
       and @home(key) == renamed(before.home(hash_of(key)), name, new_name)
@@ -310,26 +313,27 @@ pub fn Buckets.rename(edit self, name: Str, new_name: Str) fails Refusal {
   )
 }
 
-fn Buckets.apply(edit self, action: history.Action, name: Str) fails Refusal {
-  claim if fails { identical(self, old self) }
-  claim if succeeds {
-    history.leads_to(old @current.layout(), action, name, @current.layout())
-  }
+fn Buckets.apply(edit self, action: Action) fails Refusal {
+  claim fails
+    == (not action.is_allowed_in(old @current.layout()) or old @version() == Int.max_value())
 
+  claim if fails { identical(self, old self) }
+  claim if succeeds { action.leads(old @current.layout(), @current.layout()) }
   claim if succeeds { @version() == old @version() + 1 }
 
   if @past.is_full() { fail :out_of_versions }
 
-  slot_count_before = @current.slots.count
-  effect: Effect = match action {
-    :add => :added(@current.add(name))
-    :remove => :removed(@current.remove(name))
-    :pause => :paused(@current.pause(name))
-    :resume => :resumed(@current.resume(name))
-    :rename(new_name) => :renamed(@current.rename(name, new_name), new_name)
+  slots_before = @current.slots.count
+  change: Change = match action {
+    :add(name) => :added(@current.add(name), name, slots_before)
+    :remove(name) => :removed(@current.remove(name), name, slots_before)
+    :pause(name) => :paused(@current.pause(name), name, slots_before)
+    :resume(name) => :resumed(@current.resume(name), name, slots_before)
+    :rename(name, new_name) =>
+      :renamed(@current.rename(name, new_name), name, new_name, slots_before)
   }
 
-  @past.record(Change { name, effect, slot_count_before }, proof_only(@current.layout()))
+  @past.record(change, proof_only(@current.layout()))
 }
 
 // Returns whether a bucket is live, which a paused one isn't.
@@ -491,7 +495,7 @@ pub fn Buckets.snapshot_since(self, version: Int) -> List<u8> fails UnknownVersi
 pub spec fn Buckets.bytes_since(self, version: Int) -> [u8] {
   require @oldest_version() <= version <= @version()
 
-  format.snapshot_bytes(version, @past.layout_in(version), @past.changes[version - @past.oldest..])
+  format.snapshot_bytes(version, @past.layout_in(version), @past.actions_since(version))
 }
 
 // A few bytes can describe two billion buckets, so if you don't trust their sender, give a
@@ -502,7 +506,7 @@ pub fn Buckets.from_snapshot(
 ) -> Buckets fails SnapshotError {
   // The limit holds for any bytes at all.
   claim if succeeds {
-    format.fits(result.past.layouts[0], result.past.changes, memory_limit)
+    format.fits(result.past.layouts[0], actions_of(result.past.changes), memory_limit)
   }
 
   // A service's snapshot is only refused for its size, and gives a copy of each version in it.
@@ -519,58 +523,42 @@ pub fn Buckets.from_snapshot(
   claim never panics
   claim terminates
 
-  contents = snapshot.decode(bytes, memory_limit)
-  spec (first_names, for_owners) = (contents.mapping.names, contents.memory_for_owners())
-  snapshot.Contents { version, mapping: oldest, changes } = take contents
+  snapshot.Contents { version, mapping: oldest, actions } = snapshot.decode(bytes, memory_limit)
+  spec first_layout = oldest.layout()
   var buckets = Buckets.starting_with(oldest, version)
-  for done, (action, name) in changes {
-    invariant format.memory_held(buckets.past.layouts[0], buckets.past.changes)
-        + snapshot.calls_memory(changes[done..])
-        + for_owners
-      <= memory_limit
-    invariant buckets.past.layouts[0].names == first_names
-    invariant format.calls_of(buckets.past.changes) == changes[..done]
+  for done, action in actions {
+    invariant buckets.past.layouts[0] == first_layout
+    invariant actions_of(buckets.past.changes) == actions[..done]
     invariant every service: Buckets, first: Version {
       if service.wrote(bytes, first) {
-        first + changes.size == service.version()
+        first + actions.size == service.version()
           and buckets.is_copy_of(service, first, first + done)
       }
     }
 
     prove every service: Buckets, first: Version {
       if service.wrote(bytes, first) {
-        history.leads_to(
-          buckets.current.layout(),
-          action,
-          name,
-          service.past.layout_in(first + done + 1),
-        )
+        action.leads(buckets.current.layout(), service.past.layout_in(first + done + 1))
       }
     }
 
-    buckets.replay(action, name) catch refusal { fail :malformed("{refusal}") }
+    buckets.replay(action) catch refusal { fail :malformed("{refusal}") }
   }
 
   buckets
 }
 
 // Makes a change that was read from a snapshot.
-fn Buckets.replay(edit self, action: history.Action, name: Str) fails Refusal {
+fn Buckets.replay(edit self, action: Action) fails Refusal {
   claim every next: Layout {
-    if history.leads_to(old @current.layout(), action, name, next)
-        and old @version() < Int.max_value() {
+    if action.leads(old @current.layout(), next) and old @version() < Int.max_value() {
       succeeds and @current.layout() == next
     }
   }
 
   claim @oldest == old @oldest and @past.oldest == old @past.oldest
   claim if succeeds {
-    format.changes_memory(@past.changes)
-      == format.changes_memory(old @past.changes) + format.change_memory(action, name)
-  }
-
-  claim if succeeds {
-    format.calls_of(@past.changes) == format.calls_of(old @past.changes) + [(action, name)]
+    actions_of(@past.changes) == actions_of(old @past.changes) + [action]
   }
 
   claim if succeeds { @past.layouts == old @past.layouts + [@current.layout()] }
@@ -579,25 +567,18 @@ fn Buckets.replay(edit self, action: history.Action, name: Str) fails Refusal {
 
   // A change that the writer could make isn't refused here.
   prove every next: Layout {
-    if history.leads_to(before, action, name, next) {
-      match action {
-        :add => not @has(name) and not @is_paused(name) and not @current.slots.is_full()
-        :remove | :pause => @has(name) and @count() > 1
-        :resume => @is_paused(name)
-        :rename(new_name) => before.uses_name(name) and not before.uses_name(new_name)
-      }
-    }
+    if action.leads(before, next) { action.is_allowed_in(before) }
   } by {
-    if action == :remove { layout.added_bucket_is_live(before, next, name) }
+    action_with_an_outcome_is_allowed(action, before, next)
   }
 
-  @apply(action, name)
+  @apply(action)
 
-  // The call can only end in one layout, so it's the one that the writer had.
+  // The action can only end in one layout, so it's the one that the writer had.
   prove every next: Layout {
-    if history.leads_to(before, action, name, next) { @current.layout() == next }
+    if action.leads(before, next) { @current.layout() == next }
   } by {
-    history.action_has_one_outcome(before, action, name, next, @current.layout())
+    action_has_one_outcome(action, before, next, @current.layout())
   }
 }
 
@@ -610,7 +591,7 @@ pub spec fn Buckets.wrote(self, bytes: [u8], first: Int) -> Bool {
 pub spec fn Buckets.fits(self, first: Int, memory_limit: Int) -> Bool {
   require @oldest_version() <= first <= @version()
 
-  format.fits(@past.layout_in(first), @past.changes[first - @past.oldest..], memory_limit)
+  format.fits(@past.layout_in(first), @past.actions_since(first), memory_limit)
 }
 
 // Whether this value has just the versions from `first` to `last`, each as it was in the original.

@@ -23,66 +23,34 @@ pub proof fn names_are_never_shared(buckets: Buckets) {
   claim buckets.names().size + buckets.paused().size == buckets.current.layout().filled_count()
 }
 
+// Makes the public call that an action stands for, so that the rules below are about those calls.
+fn Buckets.call(edit self, action: Action) fails Refusal {
+  claim fails
+    == (not action.is_allowed_in(old @current.layout()) or old @version() == Int.max_value())
+
+  claim if fails { identical(self, old self) }
+  claim if succeeds { action.leads(old @current.layout(), @current.layout()) }
+  claim if succeeds { @version() == old @version() + 1 }
+
+  match action {
+    :add(name) => @add(name)
+    :remove(name) => @remove(name)
+    :pause(name) => @pause(name)
+    :resume(name) => @resume(name)
+    :rename(name, new_name) => @rename(name, new_name)
+  }
+}
+
 // If two values agree, they accept the same changes, and still agree afterward.
-fn change_both(edit a: Buckets, edit b: Buckets, action: history.Action, name: Str) {
+fn change_both(edit a: Buckets, edit b: Buckets, action: Action) {
   proved require a.agrees_with(b) and a.version() == b.version()
   claim a.agrees_with(b) and a.version() == b.version()
 
   spec before = a.current.layout()
-  match action {
-    :add => {
-      a.add(name) catch _ {}
-      b.add(name) catch _ {}
-
-      // Both started from the same layout, so they end in the same one.
-      prove a.agrees_with(b) by {
-        if a.version() > old a.version() {
-          layout.adding_has_one_outcome(before, name, a.current.layout(), b.current.layout())
-        }
-      }
-    }
-    :remove => {
-      a.remove(name) catch _ {}
-      b.remove(name) catch _ {}
-      prove a.agrees_with(b) by {
-        if a.version() > old a.version() {
-          layout.removing_has_one_outcome(before, name, a.current.layout(), b.current.layout())
-        }
-      }
-    }
-    :pause => {
-      a.pause(name) catch _ {}
-      b.pause(name) catch _ {}
-      prove a.agrees_with(b) by {
-        if a.version() > old a.version() {
-          layout.paused_slots_are_equal(a.current.layout(), b.current.layout())
-        }
-      }
-    }
-    :resume => {
-      a.resume(name) catch _ {}
-      b.resume(name) catch _ {}
-      prove a.agrees_with(b) by {
-        if a.version() > old a.version() {
-          layout.paused_slots_are_equal(a.current.layout(), b.current.layout())
-        }
-      }
-    }
-    :rename(new_name) => {
-      a.rename(name, new_name) catch _ {}
-      b.rename(name, new_name) catch _ {}
-      prove a.agrees_with(b) by {
-        if a.version() > old a.version() {
-          layout.renaming_has_one_outcome(
-            before,
-            name,
-            new_name,
-            a.current.layout(),
-            b.current.layout(),
-          )
-        }
-      }
-    }
+  a.call(action) catch _ {}
+  b.call(action) catch _ {}
+  proof if a.version() > old a.version() {
+    action_has_one_outcome(action, before, a.current.layout(), b.current.layout())
   }
 }
 
@@ -224,13 +192,8 @@ fn rename_then_add(
   }
 }
 
-type Call =
-  | add(Text)
-  | remove(Text)
-  | pause(Text)
-  | resume(Text)
-  | rename(Text, Text)
-  | forget_before(Int)
+// Any call that edits a value.
+type Call = change(Action) | forget_before(Int)
 
 // A key's owner in a past version is what a lookup returned in that version, whatever calls have
 // been made or refused since, for as long as that version is kept.
@@ -256,11 +219,7 @@ fn look_back(edit buckets: Buckets, calls: [Call], key: [u8]) -> Text fails Unkn
     }
 
     match call {
-      :add(name) => buckets.add(name) catch _ {}
-      :remove(name) => buckets.remove(name) catch _ {}
-      :pause(name) => buckets.pause(name) catch _ {}
-      :resume(name) => buckets.resume(name) catch _ {}
-      :rename(name, new_name) => buckets.rename(name, new_name) catch _ {}
+      :change(action) => buckets.call(action) catch _ {}
       :forget_before(version) => buckets.forget_before(version) catch _ {}
     }
   }
@@ -287,37 +246,16 @@ fn skip_pauses(edit service: Buckets, edit twin: Buckets, calls: [Call]) fails R
 
     spec before = twin.current.layout()
     match call {
-      :add(name) => {
-        service.add(name) catch _ { continue }
-        prove service.current.layout().without_pauses().is_after_adding(before, name)
-        prove not twin.has(name) and not twin.is_paused(name) and not twin.current.slots.is_full()
-        twin.add(name)
-        proof layout.adding_has_one_outcome(
-          before,
-          name,
-          service.current.layout().without_pauses(),
-          twin.current.layout(),
-        )
+      :change(action) => {
+        service.call(action) catch _ { continue }
+        if action is :pause(_) | :resume(_) { continue }
+
+        spec after = service.current.layout().without_pauses()
+        prove action.leads(before, after)
+        proof action_with_an_outcome_is_allowed(action, before, after)
+        twin.call(action)
+        proof action_has_one_outcome(action, before, after, twin.current.layout())
       }
-      :remove(name) => {
-        service.remove(name) catch _ { continue }
-        prove before.is_after_adding(service.current.layout().without_pauses(), name)
-        prove twin.has(name) and twin.count() > 1
-        twin.remove(name)
-        proof layout.removing_has_one_outcome(
-          before,
-          name,
-          service.current.layout().without_pauses(),
-          twin.current.layout(),
-        )
-      }
-      :rename(name, new_name) => {
-        service.rename(name, new_name) catch _ { continue }
-        prove service.current.layout().without_pauses().is_after_renaming(before, name, new_name)
-        twin.rename(name, new_name)
-      }
-      :pause(name) => service.pause(name) catch _ {}
-      :resume(name) => service.resume(name) catch _ {}
       :forget_before(version) => service.forget_before(version) catch _ {}
     }
   }
@@ -400,8 +338,8 @@ fn read_then_list_owners(bytes: [u8], memory_limit: Size, key: [u8]) -> List<Ten
 
   client = Buckets.from_snapshot(bytes, memory_limit)
   tenures = client.owners(key)
-  spec (layout, changes) = (client.past.layouts[0], client.past.changes)
-  spec longest = format.longest_name(layout.names, format.calls_of(changes))
+  spec (layout, actions) = (client.past.layouts[0], actions_of(client.past.changes))
+  spec longest = format.longest_name(layout.names, actions)
   prove every tenure in tenures { tenure.bucket.size <= longest } by {
     format.no_name_is_longer(client.past, tenure.first_version - client.past.oldest)
     prove client.past.owner_in(tenure.first_version, hash_of(key)) == tenure.bucket
@@ -416,8 +354,8 @@ fn read_then_list_owners(bytes: [u8], memory_limit: Size, key: [u8]) -> List<Ten
     0,
     1000 + format.excess(longest),
   )
-  prove 1000 * changes.size <= format.changes_memory(changes)
+  prove 1000 * actions.size <= format.changes_memory(actions)
   prove (tenures.size - 1) * (1000 + format.excess(longest))
-    <= changes.size * (1000 + format.excess(longest))
+    <= actions.size * (1000 + format.excess(longest))
   tenures
 }

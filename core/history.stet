@@ -6,6 +6,7 @@
 
 part history_proofs
 
+import ./change { Action, Change, action_can_be_undone, action_has_one_outcome, actions_of }
 import ./hashing { Count, attempt_hash, jump, max_attempts, pick_seat }
 import ./layout { Layout, is_rising }
 import ./mapping { Mapping }
@@ -13,71 +14,6 @@ import ./model
 import ./slots { Vacancy }
 
 pub type Version = Int where 0 <= it
-
-// What's done to a bucket. A rename holds the new name.
-pub type Action = add | remove | pause | resume | rename(Text)
-
-// What an action did. It holds the vacancy that was filled or made, or else the bucket's slot.
-pub type Effect =
-  | added(Vacancy)
-  | removed(Vacancy)
-  | paused(Int)
-  | resumed(Int)
-  | renamed(Int, Text)
-
-// For a rename, `name` is the old one, and the effect has the new one.
-pub data Change { name: Text, effect: Effect, slot_count_before: Count }
-
-pub fn Change.action(self) -> Action {
-  match @effect {
-    :added(_) => :add
-    :removed(_) => :remove
-    :paused(_) => :pause
-    :resumed(_) => :resume
-    :renamed(_, new_name) => :rename(new_name)
-  }
-}
-
-// Whether this change turns one layout into the other.
-pub spec fn Change.turns(self, before: Layout, after: Layout) -> Bool {
-  @slot_count_before == before.names.size and match @effect {
-    :added(vacancy) => after.is_after_adding(before, @name) and before.is_next_vacancy(vacancy)
-    :removed(vacancy) => before.is_after_adding(after, @name) and after.is_next_vacancy(vacancy)
-    :paused(slot) => after.is_after_pausing(before, @name) and before.name_in(slot) == @name
-    :resumed(slot) => before.is_after_pausing(after, @name) and before.name_in(slot) == @name
-    :renamed(slot, new_name) =>
-      after.is_after_renaming(before, @name, new_name) and before.name_in(slot) == @name
-  }
-}
-
-// Whether an action on this bucket takes one layout to the other.
-pub spec fn leads_to(before: Layout, action: Action, name: Text, after: Layout) -> Bool {
-  after.is_valid() and match action {
-    :add => after.is_after_adding(before, name)
-    :remove => before.is_after_adding(after, name)
-    :pause => after.is_after_pausing(before, name)
-    :resume => before.is_after_pausing(after, name)
-    :rename(new_name) => after.is_after_renaming(before, name, new_name)
-  }
-}
-
-pub proof fn action_has_one_outcome(
-  before: Layout,
-  action: Action,
-  name: Text,
-  a: Layout,
-  b: Layout,
-) {
-  require before.is_valid(), leads_to(before, action, name, a), leads_to(before, action, name, b)
-  claim a == b
-
-  match action {
-    :add => layout.adding_has_one_outcome(before, name, a, b)
-    :remove => layout.removing_has_one_outcome(before, name, a, b)
-    :pause | :resume => layout.paused_slots_are_equal(a, b)
-    :rename(new_name) => layout.renaming_has_one_outcome(before, name, new_name, a, b)
-  }
-}
 
 // A run of versions in which a key had the same owner. It includes both ends.
 pub data Tenure { bucket: Text, first_version: Version, last_version: Version }
@@ -191,19 +127,20 @@ pub fn History.record(edit self, take change: Change, after: ProofOnly<Layout>) 
   claim @layouts == old @layouts + [after]
 
   version = @latest()
-  match change.effect {
-    :added(vacancy) | :removed(vacancy) => {
+  match change {
+    :added(vacancy, _, _) | :removed(vacancy, _, _) => {
       Vacancy { slot, seat, survivors, .. } = vacancy
       @versions_by_slot.get_or_insert(slot, []).push(version)
       @versions_by_seat.get_or_insert(seat, []).push(version)
 
       // A removal also takes away the last seat.
-      if change.action() == :remove and seat != survivors {
+      if change is :removed(_, _, _) and seat != survivors {
         @versions_by_seat.get_or_insert(survivors, []).push(version)
       }
     }
-    :paused(slot) | :resumed(slot) => @pauses_by_slot.get_or_insert(slot, []).push(version)
-    :renamed(slot, _) => @renames_by_slot.get_or_insert(slot, []).push(version)
+    :paused(slot, _, _) | :resumed(slot, _, _) =>
+      @pauses_by_slot.get_or_insert(slot, []).push(version)
+    :renamed(slot, _, _, _) => @renames_by_slot.get_or_insert(slot, []).push(version)
   }
 
   @changes.push(change)
@@ -211,6 +148,12 @@ pub fn History.record(edit self, take change: Change, after: ProofOnly<Layout>) 
 }
 
 pub fn History.changes_since(self, version: Version) -> [Change] { @changes[version - @oldest..] }
+
+pub spec fn History.actions_since(self, version: Int) -> [Action] {
+  require @oldest <= version <= @latest()
+
+  actions_of(@changes[version - @oldest..])
+}
 
 // Returns the history without the versions before this one.
 pub fn History.since(self, version: Version) -> History {
@@ -243,32 +186,18 @@ pub fn History.mapping_at(self, current: Mapping, version: Version) -> Mapping {
 
     spec (before, after) = (@layout_in(version + at), @layout_in(version + at + 1))
     prove change.turns(before, after) and before.is_valid() and after.is_valid()
-    prove if change.effect is :paused(_) { mapping.is_paused(change.name) }
-    proof if change.action() == :add { layout.added_bucket_is_live(after, before, change.name) }
-    proof if change.action() == :remove { layout.added_bucket_is_live(before, after, change.name) }
-    proof if change.action() is :rename(new_name) {
-      layout.renaming_can_be_undone(before, after, change.name, new_name)
-    }
-
+    proof action_can_be_undone(change.action(), before, after)
     match change.action() {
-      :add => _ = mapping.remove(change.name)
-      :remove => _ = mapping.add(change.name)
-      :pause => _ = mapping.resume(change.name)
-      :resume => _ = mapping.pause(change.name)
-      :rename(new_name) => _ = mapping.rename(new_name, change.name)
+      :add(name) => _ = mapping.remove(name)
+      :remove(name) => _ = mapping.add(name)
+      :pause(name) => _ = mapping.resume(name)
+      :resume(name) => _ = mapping.pause(name)
+      :rename(name, new_name) => _ = mapping.rename(new_name, name)
     } catch _ {
       panic("the latest change can always be undone")
     }
 
-    proof {
-      match change.action() {
-        :add => layout.removing_has_one_outcome(after, change.name, before, mapping.layout())
-        :remove => layout.adding_has_one_outcome(after, change.name, before, mapping.layout())
-        :pause | :resume => layout.paused_slots_are_equal(before, mapping.layout())
-        :rename(new_name) =>
-          layout.renaming_has_one_outcome(after, new_name, change.name, before, mapping.layout())
-      }
-    }
+    proof action_has_one_outcome(change.action().opposite(), after, before, mapping.layout())
   }
 
   mapping
@@ -384,7 +313,7 @@ fn History.tenure_in(self, current: Mapping, stay: Stay, first: Version, last: V
   }
 
   bucket: Str = if named_until < @latest() {
-    @change_at(named_until).name
+    @change_at(named_until).action().bucket()
   } else {
     current.name_in(stay.slot)
   }
@@ -401,7 +330,7 @@ fn History.pause_from(self, current: Mapping, slot: Int, version: Version) -> (B
   proof @pause_stays(slot, version, @untouched_until(:pause_of(slot), version))
   changed_at = @next_pause_change(slot, version) else return (current.paused.has(slot), @latest())
 
-  (@change_at(changed_at).action() == :resume, changed_at)
+  (@change_at(changed_at) is :resumed(_, _, _), changed_at)
 }
 
 // Returns a hash's home in a version, and how long it stayed there. `trail` starts empty, and
@@ -455,7 +384,7 @@ fn History.follow_key(
   claim result.last_version == @latest()
     or then.depends_on(hash, @changed_slot(result.last_version))
 
-  slot_count = @changes_since(version).first()?.slot_count_before else current.slots.count
+  slot_count = @changes_since(version).first()?.slots_before() else current.slots.count
   prove slot_count == then.names.size and model.is_sound(slot_count, then.vacancies)
 
   // The key moves at the first change to a slot that it visits, or to the one it would jump to
@@ -496,8 +425,7 @@ fn History.follow_key(
     change = @change_at(changed_at)
     prove change.turns(@layout_in(changed_at), @layout_in(changed_at + 1))
     prove @layout_in(changed_at).is_valid() and @layout_in(changed_at + 1).is_valid()
-    :added(vacancy) = change.effect
-      else return Stay { slot, last_version, filled_until: changed_at }
+    :added(vacancy, _, _) = change else return Stay { slot, last_version, filled_until: changed_at }
 
     // The slot was vacant. Vacancies are filled in reverse order, so the seats were the same just
     // before this one was filled as just after it was made.
@@ -545,10 +473,11 @@ fn History.occupant(self, current: Mapping, seat: Int, version: Version) -> Int 
     else return current.slots.occupant(seat, current.slots.filled_count())
 
   prove @layout_in(changed_at).is_valid() and @layout_in(changed_at + 1).is_valid()
-  match @change_at(changed_at).effect {
-    :removed(vacancy) if seat == vacancy.seat => vacancy.slot
-    :removed(vacancy) | :added(vacancy) => vacancy.substitute
-    :paused(_) | :resumed(_) | :renamed(_, _) => panic("a pause or a rename changes no seat")
+  match @change_at(changed_at) {
+    :removed(vacancy, _, _) if seat == vacancy.seat => vacancy.slot
+    :removed(vacancy, _, _) | :added(vacancy, _, _) => vacancy.substitute
+    :paused(_, _, _) | :resumed(_, _, _) | :renamed(_, _, _, _) =>
+      panic("a pause or a rename changes no seat")
   }
 }
 

@@ -3,42 +3,41 @@ part of history
 
 spec type Place = slot(Int) | seat(Int) | pause_of(Int) | name_of(Int)
 
-spec fn Change.touches(self, place: Place) -> Bool {
-  match @effect {
-    :added(vacancy) | :removed(vacancy) => match place {
-      :slot(slot) => slot == vacancy.slot
-      :seat(seat) => seat == vacancy.seat or (@action() == :remove and seat == vacancy.survivors)
-      :pause_of(_) | :name_of(_) => false
-    }
-    :paused(slot) | :resumed(slot) => place == :pause_of(slot)
-    :renamed(slot, _) => place == :name_of(slot)
+spec fn touches(change: Change, place: Place) -> Bool {
+  match change {
+    :added(vacancy, _, _) => place == :slot(vacancy.slot) or place == :seat(vacancy.seat)
+    :removed(vacancy, _, _) => place == :slot(vacancy.slot)
+      or place == :seat(vacancy.seat)
+      or place == :seat(vacancy.survivors)
+    :paused(slot, _, _) | :resumed(slot, _, _) => place == :pause_of(slot)
+    :renamed(slot, _, _, _) => place == :name_of(slot)
   }
 }
 
 // The versions at which a change was made to a place.
 spec fn versions_touching(oldest: Int, changes: [Change], place: Place) -> [Int] {
   claim every version in result {
-    oldest <= version < oldest + changes.size and changes[version - oldest].touches(place)
+    oldest <= version < oldest + changes.size and touches(changes[version - oldest], place)
   }
 
   claim every at, change in changes {
-    if change.touches(place) { result.has(oldest + at) }
+    if touches(change, place) { result.has(oldest + at) }
   }
 
   claim is_rising(result)
 
   last = changes.last() else return []
   before = versions_touching(oldest, changes[..changes.size - 1], place)
-  if last.touches(place) { before + [oldest + changes.size - 1] } else { before }
+  if touches(last, place) { before + [oldest + changes.size - 1] } else { before }
 }
 
 // The slot that was filled or vacated. Any other change gives -1, which no lookup depends on.
 spec fn History.changed_slot(self, version: Int) -> Int {
   require @oldest <= version < @latest()
 
-  match @changes[version - @oldest].effect {
-    :added(vacancy) | :removed(vacancy) => vacancy.slot
-    :paused(_) | :resumed(_) | :renamed(_, _) => -1
+  match @changes[version - @oldest] {
+    :added(vacancy, _, _) | :removed(vacancy, _, _) => vacancy.slot
+    :paused(_, _, _) | :resumed(_, _, _) | :renamed(_, _, _, _) => -1
   }
 }
 
@@ -172,11 +171,10 @@ proof fn History.change_moves_key(self, hash: u64, version: Int) {
     }
   }
 
-  change = @changes[version - @oldest]
-  match change.action() {
-    :add => layout.what_moves_a_key(after, before, change.name, hash)
-    :remove => layout.what_moves_a_key(before, after, change.name, hash)
-    :pause | :resume | :rename(_) =>
+  match @changes[version - @oldest].action() {
+    :add(name) => layout.what_moves_a_key(after, before, name, hash)
+    :remove(name) => layout.what_moves_a_key(before, after, name, hash)
+    :pause(_) | :resume(_) | :rename(_, _) =>
       model.no_lookup_depends_on(before.names.size, before.vacancies, hash, -1)
   }
 }
@@ -186,10 +184,10 @@ spec fn History.untouched_until(self, place: Place, since: Int) -> Int {
   require @oldest <= since <= @latest()
   decreases @latest() - since
   claim since <= result <= @latest()
-  claim every version in since..result { not @changes[version - @oldest].touches(place) }
-  claim result == @latest() or @changes[result - @oldest].touches(place)
+  claim every version in since..result { not touches(@changes[version - @oldest], place) }
+  claim result == @latest() or touches(@changes[result - @oldest], place)
 
-  if since == @latest() or @changes[since - @oldest].touches(place) { return since }
+  if since == @latest() or touches(@changes[since - @oldest], place) { return since }
   @untouched_until(place, since + 1)
 }
 
@@ -222,11 +220,10 @@ proof fn History.slot_stays(self, slot: Int, first: Int, last: Int) {
   } else {
     @slot_stays(slot, first, last - 1)
     (before, after) = (@layout_in(last - 1), @layout_in(last))
-    change = @changes[last - 1 - @oldest]
-    match change.action() {
-      :add => layout.other_slots_are_shared(after, before, change.name, slot)
-      :remove => layout.other_slots_are_shared(before, after, change.name, slot)
-      :pause | :resume | :rename(_) =>
+    match @changes[last - 1 - @oldest].action() {
+      :add(name) => layout.other_slots_are_shared(after, before, name, slot)
+      :remove(name) => layout.other_slots_are_shared(before, after, name, slot)
+      :pause(_) | :resume(_) | :rename(_, _) =>
         model.survivors_are_in_range(before.names.size, before.vacancies, slot)
     }
   }
@@ -262,7 +259,7 @@ proof fn History.seat_stays(self, seat: Int, first: Int, last: Int) {
   if first < last {
     @seat_stays(seat, first, last - 1)
     change = @changes[last - 1 - @oldest]
-    prove not change.touches(:seat(seat))
+    prove not touches(change, :seat(seat))
     prove change.turns(@layout_in(last - 1), end)
     prove @layout_in(last - 1).is_valid() and end.is_valid()
   }

@@ -2,9 +2,10 @@
 import crc
 import cursor { Cursor }
 import leb128
+import ./change { Action, Change, actions_of }
 import ./format
 import ./hashing { Count, max_slots }
-import ./history { Action, Change, Version }
+import ./history { Version }
 import ./layout { Layout }
 import ./mapping { Mapping }
 import ./model
@@ -72,24 +73,16 @@ fn weight(name: [u8]) -> Int { name.size + excess(name.size) }
 
 fn excess(name_size: Size) -> Size { max(name_size - short_name_size, 0) }
 
-// The mapping of one version, and the changes that were made after it.
-pub data Contents { version: Version, mapping: Mapping, changes: List<(Action, Text)> }
+// The mapping of one version, and the actions that lead to the later ones.
+pub data Contents { version: Version, mapping: Mapping, actions: List<Action> }
 
 // Whether this is what was written.
-pub spec fn Contents.are(self, version: Int, layout: Layout, changes: [Change]) -> Bool {
-  @version == version and @mapping.layout() == layout and are_calls_of(@changes, changes)
-}
-
-pub spec fn Contents.memory_held(self) -> Int {
-  format.memory_held(@mapping.layout(), []) + calls_memory(@changes)
-}
-
-pub spec fn Contents.memory_for_owners(self) -> Int {
-  @changes.size * format.excess(format.longest_name(@mapping.names, @changes))
+pub spec fn Contents.are(self, version: Int, layout: Layout, actions: [Action]) -> Bool {
+  @version == version and @mapping.layout() == layout and @actions == actions
 }
 
 pub fn encode(version: Version, mapping: Mapping, changes: [Change]) -> List<u8> {
-  claim result == format.snapshot_bytes(version, mapping.layout(), changes)
+  claim result == format.snapshot_bytes(version, mapping.layout(), actions_of(changes))
 
   number = format_for(mapping, changes)
   var out = copy magic.bytes
@@ -105,11 +98,11 @@ pub fn encode(version: Version, mapping: Mapping, changes: [Change]) -> List<u8>
 
 // Clients that only know an early format get it whenever it can say everything.
 fn format_for(mapping: Mapping, changes: [Change]) -> FormatNumber {
-  claim result == format.number_for(mapping.layout(), changes)
+  claim result == format.number_for(mapping.layout(), actions_of(changes))
 
-  if changes.any(change => change.effect is :renamed(_, _)) { return format_with_renames }
-  has_pauses =
-    not mapping.paused.is_empty() or changes.any(change => change.action() is :pause | :resume)
+  if changes.any(change => change is :renamed(_, _, _, _)) { return format_with_renames }
+  has_pauses = not mapping.paused.is_empty()
+    or changes.any(change => change is :paused(_, _, _) | :resumed(_, _, _))
   if has_pauses { format_with_pauses } else { first_format }
 }
 
@@ -153,35 +146,47 @@ fn write_paused(edit out: List<u8>, mapping: Mapping) {
 }
 
 fn write_changes(edit out: List<u8>, changes: [Change]) {
-  claim out == old out + format.changes_bytes(changes)
+  claim out == old out + format.changes_bytes(actions_of(changes))
 
   leb128.put(edit out, u64(changes.size))
   spec start = out
   for done, change in changes {
-    invariant out == start + changes[..done].flat_map(format.change_bytes)
+    invariant out == start + actions_of(changes)[..done].flat_map(format.change_bytes)
 
-    out.push(match change.action() {
-      :add => '+'
-      :remove => '-'
-      :pause => 'p'
-      :resume => 'r'
-      :rename(_) => 'n'
-    })
-
-    cursor.put_length_prefixed(edit out, change.name)
-    if change.effect is :renamed(_, new_name) { cursor.put_length_prefixed(edit out, new_name) }
+    write_change(edit out, change.action())
   }
+}
+
+inline fn write_change(edit out: List<u8>, action: Action) {
+  claim out == old out + format.change_bytes(action)
+
+  out.push(match action {
+    :add(_) => '+'
+    :remove(_) => '-'
+    :pause(_) => 'p'
+    :resume(_) => 'r'
+    :rename(_, _) => 'n'
+  })
+
+  write_name(edit out, action.bucket())
+  if action is :rename(_, new_name) { write_name(edit out, new_name) }
+}
+
+// A call to `cursor.put_length_prefixed` for each change would slow `snapshot_since` by about 2%.
+inline fn write_name(edit out: List<u8>, name: Str) {
+  leb128.put(edit out, u64(name.size))
+  out.extend(name)
 }
 
 pub fn decode(snapshot: [u8], memory_limit: Size) -> Contents fails SnapshotError {
   claim if succeeds {
-    result.memory_held() + result.memory_for_owners() <= memory_limit
+    format.fits(result.mapping.layout(), result.actions, memory_limit)
   }
 
-  claim every version: Version, layout: Layout, changes: List<Change> {
-    if layout.is_valid() and snapshot == format.snapshot_bytes(version, layout, changes) {
-      if format.fits(layout, changes, memory_limit) {
-        succeeds and result.are(version, layout, changes)
+  claim every version: Version, layout: Layout, actions: List<Action> {
+    if layout.is_valid() and snapshot == format.snapshot_bytes(version, layout, actions) {
+      if format.fits(layout, actions, memory_limit) {
+        succeeds and result.are(version, layout, actions)
       } else {
         fails :over_memory_limit(_)
       }
@@ -216,15 +221,15 @@ fn unseal(snapshot: [u8]) -> (FormatNumber, [u8]) fails SnapshotError {
 
 fn read_contents(edit input: Cursor, number: FormatNumber, memory_limit: Size) -> Contents {
   claim if succeeds {
-    result.memory_held() + result.memory_for_owners() <= memory_limit
+    format.fits(result.mapping.layout(), result.actions, memory_limit)
   }
 
-  claim every version: Version, layout: Layout, changes: List<Change> {
+  claim every version: Version, layout: Layout, actions: List<Action> {
     if layout.is_valid()
-        and number == format.number_for(layout, changes)
-        and old input.rest == format.body_bytes(version, layout, changes) {
-      if format.fits(layout, changes, memory_limit) {
-        succeeds and result.are(version, layout, changes)
+        and number == format.number_for(layout, actions)
+        and old input.rest == format.body_bytes(version, layout, actions) {
+      if format.fits(layout, actions, memory_limit) {
+        succeeds and result.are(version, layout, actions)
       } else {
         fails SnapshotError.over_memory_limit(_)
       }
@@ -237,17 +242,17 @@ fn read_contents(edit input: Cursor, number: FormatNumber, memory_limit: Size) -
   names = read_names(edit input, slots, edit budget)
   var mapping = Mapping.of(slots, names) catch refusal { fail malformed("{refusal}") }
   if number >= format_with_pauses { read_paused(edit input, edit mapping, edit budget) }
-  changes = read_changes(edit input, number, edit budget)
+  actions = read_changes(edit input, number, edit budget)
   if not input.is_at_end() { fail malformed("there are bytes left over") }
 
   // `owners` may copy any name once for each change, whose overhead only covers a short one.
-  copies = changes.size.checked_mul(excess(longest_name(mapping.names, changes)))
+  copies = actions.size.checked_mul(excess(longest_name(mapping.names, actions)))
   budget.spend(copies else fail SnapshotError.over_memory_limit(memory_limit))
-  Contents { version, mapping, changes }
+  Contents { version, mapping, actions }
 }
 
-fn longest_name(names: [Text?], calls: [(Action, Text)]) -> Size {
-  claim result == format.longest_name(names, calls)
+fn longest_name(names: [Text?], actions: [Action]) -> Size {
+  claim result == format.longest_name(names, actions)
 
   var longest: Size = 0
   for done, name in names {
@@ -256,11 +261,11 @@ fn longest_name(names: [Text?], calls: [(Action, Text)]) -> Size {
     longest = max(longest, name?.size else 0)
   }
 
-  for done, (action, name) in calls {
-    invariant longest == format.longest_name(names, calls[..done])
+  for done, action in actions {
+    invariant longest == format.longest_name(names, actions[..done])
 
-    longest = max(longest, name.size)
-    if action is :rename(new_name) { longest = max(longest, new_name.size) }
+    longest = max(longest, action.bucket().size)
+    if action is :rename(_, new_name) { longest = max(longest, new_name.size) }
   }
 
   longest
@@ -530,18 +535,17 @@ fn read_pause(edit input: Cursor, edit mapping: Mapping) {
   _ = mapping.pause(copy mapping.name_in(slot)) catch refusal { fail malformed(refusal.text()) }
 }
 
-fn read_changes(
-  edit input: Cursor,
-  number: FormatNumber,
-  edit budget: Budget,
-) -> List<(Action, Text)> {
-  claim if succeeds { budget.left == old budget.left - calls_memory(result) }
-  claim every changes: List<Change> {
-    if are_changes_next(old input.rest, number, changes) {
-      if format.changes_memory(changes) <= old budget.left {
+fn read_changes(edit input: Cursor, number: FormatNumber, edit budget: Budget) -> List<Action> {
+  claim if succeeds {
+    budget.left == old budget.left - format.changes_memory(result)
+  }
+
+  claim every written: List<Action> {
+    if are_changes_next(old input.rest, number, written) {
+      if format.changes_memory(written) <= old budget.left {
         succeeds
-          and are_calls_of(result, changes)
-          and old input.rest == format.changes_bytes(changes) + input.rest
+          and result == written
+          and old input.rest == format.changes_bytes(written) + input.rest
       } else {
         fails SnapshotError.over_memory_limit(_)
       }
@@ -549,46 +553,51 @@ fn read_changes(
   }
 
   count = input.varint_size()
-  var calls = List<(Action, Text)>()
+  var actions = List<Action>()
   for done in 0..count {
-    invariant budget.left == old budget.left - calls_memory(calls)
-    invariant every changes: List<Change> {
-      if are_changes_next(old input.rest, number, changes) {
-        count == changes.size
-          and are_calls_of(calls, changes[..done])
-          and budget.left == old budget.left - format.changes_memory(changes[..done])
+    invariant budget.left == old budget.left - format.changes_memory(actions)
+    invariant every written: List<Action> {
+      if are_changes_next(old input.rest, number, written) {
+        count == written.size
+          and actions == written[..done]
           and old input.rest
             == format.number_bytes(count)
-              + changes[..done].flat_map(format.change_bytes)
+              + written[..done].flat_map(format.change_bytes)
               + input.rest
       }
     }
 
-    calls.push(read_change(edit input, number, edit budget))
+    prove every written: List<Action> {
+      if are_changes_next(old input.rest, number, written) {
+        input.rest.starts_with(format.change_bytes(written[done]))
+          and format.changes_memory(written[..done]) + format.change_memory(written[done])
+            <= format.changes_memory(written)
+      }
+    }
+
+    actions.push(read_change(edit input, number, edit budget))
   }
 
-  calls
+  actions
 }
 
 // Whether these changes come next in the input, whose format can hold them.
-spec fn are_changes_next(input: [u8], number: u8, changes: [Change]) -> Bool {
-  input.starts_with(format.changes_bytes(changes))
-    and every change in changes { format.can_hold(number, change) }
+spec fn are_changes_next(input: [u8], number: u8, written: [Action]) -> Bool {
+  input.starts_with(format.changes_bytes(written))
+    and every action in written { format.can_hold(number, action) }
 }
 
 // This also pays for making the change, which puts its names in the mapping and the history.
-fn read_change(edit input: Cursor, number: FormatNumber, edit budget: Budget) -> (Action, Text) {
+fn read_change(edit input: Cursor, number: FormatNumber, edit budget: Budget) -> Action {
   claim if succeeds {
-    budget.left == old budget.left - format.change_memory(result.0, result.1)
+    budget.left == old budget.left - format.change_memory(result)
   }
 
-  claim every change: Change {
-    if (old input.rest).starts_with(format.change_bytes(change))
-        and format.can_hold(number, change) {
-      if format.change_memory(change.action(), change.name) <= old budget.left {
-        succeeds
-          and result == (change.action(), change.name)
-          and old input.rest == format.change_bytes(change) + input.rest
+  claim every action: Action {
+    if (old input.rest).starts_with(format.change_bytes(action))
+        and format.can_hold(number, action) {
+      if format.change_memory(action) <= old budget.left {
+        succeeds and result == action and old input.rest == format.change_bytes(action) + input.rest
       } else {
         fails SnapshotError.over_memory_limit(_)
       }
@@ -596,37 +605,25 @@ fn read_change(edit input: Cursor, number: FormatNumber, edit budget: Budget) ->
   }
 
   budget.spend(change_overhead)
-  action: Action = match input.u8() {
-    '+' => :add
-    '-' => :remove
-    'p' if number >= format_with_pauses => :pause
-    'r' if number >= format_with_pauses => :resume
+  match input.u8() {
+    '+' => :add(read_changed_name(edit input, edit budget))
+    '-' => :remove(read_changed_name(edit input, edit budget))
+    'p' if number >= format_with_pauses => :pause(read_changed_name(edit input, edit budget))
+    'r' if number >= format_with_pauses => :resume(read_changed_name(edit input, edit budget))
     'n' if number >= format_with_renames => {
       name = read_changed_name(edit input, edit budget)
-      return (:rename(read_changed_name(edit input, edit budget)), name)
+      :rename(name, read_changed_name(edit input, edit budget))
     }
     else => fail malformed("a change is of an unknown kind")
   }
-
-  (action, read_changed_name(edit input, edit budget))
 }
 
-fn read_changed_name(edit input: Cursor, edit budget: Budget) -> Text {
+fn read_changed_name(edit input: Cursor, edit budget: Budget) -> Str {
   name = input.length_prefixed()
   budget.spend(4 * weight(name))
   text_of(name)
 }
 
-// Whether these are the calls that made the changes.
-pub spec fn are_calls_of(calls: [(Action, Text)], changes: [Change]) -> Bool {
-  calls.size == changes.size
-    and every at in 0..calls.size { calls[at] == (changes[at].action(), changes[at].name) }
-}
-
-pub spec fn calls_memory(calls: [(Action, Text)]) -> Int {
-  calls.sum(call => format.change_memory(call.0, call.1))
-}
-
-fn text_of(name: [u8]) -> Text { name.utf8() else fail malformed("a name isn't UTF-8") }
+fn text_of(name: [u8]) -> Str { name.utf8() else fail malformed("a name isn't UTF-8") }
 
 fn malformed(take reason: Text) -> SnapshotError { :malformed(reason) }

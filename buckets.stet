@@ -20,6 +20,7 @@ import ./core/hashing { hash_of, max_slots }
 import ./core/history { History, Search }
 import ./core/layout { Layout, renamed }
 import ./core/mapping { Mapping, only_one_buckets_keys_differ }
+import ./core/memory
 import ./core/snapshot
 
 // Why a change was refused. A refused change leaves everything as it was.
@@ -506,7 +507,7 @@ pub fn Buckets.from_snapshot(
 ) -> Buckets fails SnapshotError {
   // The limit holds for any bytes at all.
   claim if succeeds {
-    format.fits(result.past.layouts[0], actions_of(result.past.changes), memory_limit)
+    memory.fits(result.past.layouts[0], actions_of(result.past.changes), memory_limit)
   }
 
   // A service's snapshot is only refused for its size, and gives a copy of each version in it.
@@ -591,7 +592,7 @@ pub spec fn Buckets.wrote(self, bytes: [u8], first: Int) -> Bool {
 pub spec fn Buckets.fits(self, first: Int, memory_limit: Int) -> Bool {
   require @oldest_version() <= first <= @version()
 
-  format.fits(@past.layout_in(first), @past.actions_since(first), memory_limit)
+  memory.fits(@past.layout_in(first), @past.actions_since(first), memory_limit)
 }
 
 // Whether this value has just the versions from `first` to `last`, each as it was in the original.

@@ -322,7 +322,7 @@ fn save_and_reopen(bytes: [u8], memory_limit: Size, oldest: Int, first: Int) fai
   spec received = client.past
   client.forget_before(oldest) catch _ {}
   saved = client.snapshot_since(first) catch _ { return }
-  proof format.less_history_needs_less(received, first - received.oldest)
+  proof memory.less_history_needs_less(received, first - received.oldest)
   prove client.past.layout_in(first) == received.layouts[first - received.oldest]
   prove client.past.changes[first - client.past.oldest..]
     == received.changes[first - received.oldest..]
@@ -339,23 +339,23 @@ fn read_then_list_owners(bytes: [u8], memory_limit: Size, key: [u8]) -> List<Ten
   client = Buckets.from_snapshot(bytes, memory_limit)
   tenures = client.owners(key)
   spec (layout, actions) = (client.past.layouts[0], actions_of(client.past.changes))
-  spec longest = format.longest_name(layout.names, actions)
+  spec longest = memory.longest_name(layout.names, actions)
   prove every tenure in tenures { tenure.bucket.size <= longest } by {
-    format.no_name_is_longer(client.past, tenure.first_version - client.past.oldest)
+    memory.no_name_is_longer(client.past, tenure.first_version - client.past.oldest)
     prove client.past.owner_in(tenure.first_version, hash_of(key)) == tenure.bucket
   }
 
   // The first tenure's name is paid for by its slot, and each of the others by a change.
   prove layout.uses_name(tenures[0].bucket)
-  prove 100 + tenures[0].bucket.size <= format.names_memory(layout.names)
+  prove 100 + tenures[0].bucket.size <= memory.for_slots(layout.names)
   proof sum_bounds(
     tenures[1..],
     tenure => 100 + tenure.bucket.size,
     0,
-    1000 + format.excess(longest),
+    1000 + memory.bytes_past_short(longest),
   )
-  prove 1000 * actions.size <= format.changes_memory(actions)
-  prove (tenures.size - 1) * (1000 + format.excess(longest))
-    <= actions.size * (1000 + format.excess(longest))
+  prove 1000 * actions.size <= memory.for_changes(actions)
+  prove (tenures.size - 1) * (1000 + memory.bytes_past_short(longest))
+    <= actions.size * (1000 + memory.bytes_past_short(longest))
   tenures
 }

@@ -2,12 +2,14 @@
 import crc
 import cursor { Cursor }
 import leb128
+import ./budget { Budget }
 import ./change { Action, Change, actions_of }
 import ./format
 import ./hashing { Count, max_slots }
 import ./history { Version }
 import ./layout { Layout }
 import ./mapping { Mapping }
+import ./memory
 import ./model
 import ./name_runs {
   Counter, SpecRun, as_spec, followers_from, has_run_before, name_of, run_at, runs_of, starts_run,
@@ -22,15 +24,6 @@ const first_format: u8 = 1
 const format_with_pauses: u8 = 2
 const format_with_renames: u8 = 3
 type FormatNumber = u8 where first_format <= it <= format_with_renames
-
-// About how much memory each of these takes at most, apart from the copies of its name.
-const slot_overhead = 160
-const vacancy_overhead = 256
-const paused_overhead = 64
-const change_overhead = 1000
-
-// The overheads leave room for the allocator to round up a name of this many bytes.
-const short_name_size = 255
 
 pub type SnapshotError =
   | not_a_snapshot
@@ -52,26 +45,6 @@ SnapshotError is Shown {
     }
   }
 }
-
-// What's left of a `memory_limit`. A reader pays for each thing before it stores it.
-type Budget { limit: Size, left: Size }
-
-fn Budget.spend(edit self, bytes: Int) fails SnapshotError {
-  require bytes >= 0
-
-  @check(bytes)
-  @left -= bytes
-}
-
-fn Budget.check(self, bytes: Int) fails SnapshotError {
-  if bytes > @left { fail :over_memory_limit(@limit) }
-}
-
-// What a copy of a name counts as. A long one may be rounded up by a third, and is worth counting
-// the working copies of too, so each of its further bytes counts twice.
-fn weight(name: [u8]) -> Int { name.size + excess(name.size) }
-
-fn excess(name_size: Size) -> Size { max(name_size - short_name_size, 0) }
 
 // The mapping of one version, and the actions that lead to the later ones.
 pub data Contents { version: Version, mapping: Mapping, actions: List<Action> }
@@ -180,12 +153,12 @@ inline fn write_name(edit out: List<u8>, name: Str) {
 
 pub fn decode(snapshot: [u8], memory_limit: Size) -> Contents fails SnapshotError {
   claim if succeeds {
-    format.fits(result.mapping.layout(), result.actions, memory_limit)
+    memory.fits(result.mapping.layout(), result.actions, memory_limit)
   }
 
   claim every version: Version, layout: Layout, actions: List<Action> {
     if layout.is_valid() and snapshot == format.snapshot_bytes(version, layout, actions) {
-      if format.fits(layout, actions, memory_limit) {
+      if memory.fits(layout, actions, memory_limit) {
         succeeds and result.are(version, layout, actions)
       } else {
         fails :over_memory_limit(_)
@@ -221,14 +194,14 @@ fn unseal(snapshot: [u8]) -> (FormatNumber, [u8]) fails SnapshotError {
 
 fn read_contents(edit input: Cursor, number: FormatNumber, memory_limit: Size) -> Contents {
   claim if succeeds {
-    format.fits(result.mapping.layout(), result.actions, memory_limit)
+    memory.fits(result.mapping.layout(), result.actions, memory_limit)
   }
 
   claim every version: Version, layout: Layout, actions: List<Action> {
     if layout.is_valid()
         and number == format.number_for(layout, actions)
         and old input.rest == format.body_bytes(version, layout, actions) {
-      if format.fits(layout, actions, memory_limit) {
+      if memory.fits(layout, actions, memory_limit) {
         succeeds and result.are(version, layout, actions)
       } else {
         fails SnapshotError.over_memory_limit(_)
@@ -237,48 +210,25 @@ fn read_contents(edit input: Cursor, number: FormatNumber, memory_limit: Size) -
   }
 
   version = Int.of(input.varint()) else fail malformed("the version is too high")
-  var budget = Budget { limit: memory_limit, left: memory_limit }
+  var budget = Budget.new(memory_limit)
   slots = read_slots(edit input, edit budget)
   names = read_names(edit input, slots, edit budget)
   var mapping = Mapping.of(slots, names) catch refusal { fail malformed("{refusal}") }
   if number >= format_with_pauses { read_paused(edit input, edit mapping, edit budget) }
   actions = read_changes(edit input, number, edit budget)
   if not input.is_at_end() { fail malformed("there are bytes left over") }
-
-  // `owners` may copy any name once for each change, whose overhead only covers a short one.
-  copies = actions.size.checked_mul(excess(longest_name(mapping.names, actions)))
-  budget.spend(copies else fail SnapshotError.over_memory_limit(memory_limit))
+  budget.pay_for_owners(mapping.names, actions)
   Contents { version, mapping, actions }
-}
-
-fn longest_name(names: [Text?], actions: [Action]) -> Size {
-  claim result == format.longest_name(names, actions)
-
-  var longest: Size = 0
-  for done, name in names {
-    invariant longest == format.longest_name(names[..done], [])
-
-    longest = max(longest, name?.size else 0)
-  }
-
-  for done, action in actions {
-    invariant longest == format.longest_name(names, actions[..done])
-
-    longest = max(longest, action.bucket().size)
-    if action is :rename(_, new_name) { longest = max(longest, new_name.size) }
-  }
-
-  longest
 }
 
 fn read_slots(edit input: Cursor, edit budget: Budget) -> Slots {
   claim if succeeds {
-    budget.left == old budget.left - format.vacancies_memory(result.vacancies)
+    budget.left == old budget.left - memory.for_vacancies(result.vacancies)
   }
 
   claim every layout: Layout {
     if layout.is_valid() and (old input.rest).starts_with(format.slots_bytes(layout)) {
-      if format.vacancies_memory(layout.vacancies) <= old budget.left {
+      if memory.for_vacancies(layout.vacancies) <= old budget.left {
         succeeds
           and result.count == layout.names.size
           and result.vacancies == layout.vacancies
@@ -293,7 +243,7 @@ fn read_slots(edit input: Cursor, edit budget: Budget) -> Slots {
   var slots = Slots.new(count)
   vacancy_count = input.varint_size()
   for done in 0..vacancy_count {
-    invariant budget.left == old budget.left - format.vacancies_memory(slots.vacancies)
+    invariant budget.left == old budget.left - memory.for_vacancies(slots.vacancies)
     invariant every layout: Layout {
       if layout.is_valid() and (old input.rest).starts_with(format.slots_bytes(layout)) {
         slots.count == layout.names.size
@@ -316,7 +266,7 @@ fn read_slots(edit input: Cursor, edit budget: Budget) -> Slots {
       model.vacancy_follows_from_slot(layout.names.size, layout.vacancies, done)
     }
 
-    budget.spend(vacancy_overhead)
+    budget.pay_for_vacancy()
     read_vacancy(edit input, edit slots)
   }
 
@@ -346,10 +296,10 @@ fn read_vacancy(edit input: Cursor, edit slots: Slots) {
 }
 
 fn read_names(edit input: Cursor, slots: Slots, edit budget: Budget) -> List<Text?> {
-  claim if succeeds { budget.left == old budget.left - format.names_memory(result) }
+  claim if succeeds { budget.left == old budget.left - memory.for_slots(result) }
   claim every layout: Layout {
     if are_names_next(old input.rest, slots, layout) {
-      if format.names_memory(layout.names) <= old budget.left {
+      if memory.for_slots(layout.names) <= old budget.left {
         succeeds
           and result == layout.names
           and old input.rest == format.runs_bytes(layout.names, 0) + input.rest
@@ -364,7 +314,7 @@ fn read_names(edit input: Cursor, slots: Slots, edit budget: Budget) -> List<Tex
     invariant names.size == slot
 
     // Whatever the bytes are, each name that's stored has been paid for.
-    invariant budget.left == old budget.left - format.names_memory(names)
+    invariant budget.left == old budget.left - memory.for_slots(names)
     invariant every layout: Layout {
       if are_names_next(old input.rest, slots, layout) {
         names == layout.names[..slot]
@@ -386,7 +336,7 @@ fn read_names(edit input: Cursor, slots: Slots, edit budget: Budget) -> List<Tex
       if are_names_next(old input.rest, slots, layout) {
         is_filled == (layout.names[slot] is not none)
           and starts_run(layout.names, slot) == (followers == 0 and is_filled)
-          and format.names_memory(layout.names[..slot + 1]) <= format.names_memory(layout.names)
+          and memory.for_slots(layout.names[..slot + 1]) <= memory.for_slots(layout.names)
       }
     }
 
@@ -403,9 +353,12 @@ fn read_names(edit input: Cursor, slots: Slots, edit budget: Budget) -> List<Tex
         }
       }
 
-      run = read_run(edit input)
-      budget.check(run.0.size)
-      (counter, followers) = (Counter.new(run.0), run.1)
+      (first, run_followers) = read_run(edit input)
+
+      // The counter copies the name before its slot is paid for below. A huge name has to be
+      // refused first, or that copy alone could be far over the limit.
+      budget.check_room_for(first.size)
+      (counter, followers) = (Counter.new(first), run_followers)
     }
 
     prove every layout: Layout {
@@ -414,9 +367,7 @@ fn read_names(edit input: Cursor, slots: Slots, edit budget: Budget) -> List<Tex
       }
     }
 
-    // A vacant slot doesn't keep the name that it uses up. If it paid for that, renaming the bucket
-    // before it could raise a snapshot's cost by more than the rename had paid.
-    budget.spend(slot_overhead + if is_filled { 2 * weight(counter.name) } else { 0 })
+    if is_filled { budget.pay_for_filled_slot(counter.name) } else { budget.pay_for_vacant_slot() }
     names.push(if is_filled { text_of(counter.name) } else { none })
   }
 
@@ -454,12 +405,12 @@ fn read_paused(edit input: Cursor, edit mapping: Mapping, edit budget: Budget) {
   proved require mapping.paused.is_empty()
   claim mapping.names == unpaused.names and mapping.slots.vacancies == unpaused.vacancies
   claim if succeeds {
-    budget.left == old budget.left - format.paused_memory(mapping.paused.size)
+    budget.left == old budget.left - memory.for_paused(mapping.paused.size)
   }
 
   claim every layout: Layout {
     if are_pauses_next(old input.rest, unpaused, layout) {
-      if format.paused_memory(layout.paused.size) <= old budget.left {
+      if memory.for_paused(layout.paused.size) <= old budget.left {
         succeeds
           and mapping.layout() == layout
           and old input.rest == format.paused_bytes(layout.paused) + input.rest
@@ -473,7 +424,7 @@ fn read_paused(edit input: Cursor, edit mapping: Mapping, edit budget: Budget) {
   for done in 0..count {
     invariant mapping.names == unpaused.names and mapping.slots.vacancies == unpaused.vacancies
     invariant mapping.paused.size == done
-      and budget.left == old budget.left - format.paused_memory(done)
+      and budget.left == old budget.left - memory.for_paused(done)
     invariant every layout: Layout {
       if are_pauses_next(old input.rest, unpaused, layout) {
         count == layout.paused.size
@@ -493,7 +444,7 @@ fn read_paused(edit input: Cursor, edit mapping: Mapping, edit budget: Budget) {
       }
     }
 
-    budget.spend(paused_overhead)
+    budget.pay_for_paused_bucket()
     read_pause(edit input, edit mapping)
   }
 
@@ -536,13 +487,11 @@ fn read_pause(edit input: Cursor, edit mapping: Mapping) {
 }
 
 fn read_changes(edit input: Cursor, number: FormatNumber, edit budget: Budget) -> List<Action> {
-  claim if succeeds {
-    budget.left == old budget.left - format.changes_memory(result)
-  }
+  claim if succeeds { budget.left == old budget.left - memory.for_changes(result) }
 
   claim every written: List<Action> {
     if are_changes_next(old input.rest, number, written) {
-      if format.changes_memory(written) <= old budget.left {
+      if memory.for_changes(written) <= old budget.left {
         succeeds
           and result == written
           and old input.rest == format.changes_bytes(written) + input.rest
@@ -555,7 +504,7 @@ fn read_changes(edit input: Cursor, number: FormatNumber, edit budget: Budget) -
   count = input.varint_size()
   var actions = List<Action>()
   for done in 0..count {
-    invariant budget.left == old budget.left - format.changes_memory(actions)
+    invariant budget.left == old budget.left - memory.for_changes(actions)
     invariant every written: List<Action> {
       if are_changes_next(old input.rest, number, written) {
         count == written.size
@@ -570,8 +519,8 @@ fn read_changes(edit input: Cursor, number: FormatNumber, edit budget: Budget) -
     prove every written: List<Action> {
       if are_changes_next(old input.rest, number, written) {
         input.rest.starts_with(format.change_bytes(written[done]))
-          and format.changes_memory(written[..done]) + format.change_memory(written[done])
-            <= format.changes_memory(written)
+          and memory.for_changes(written[..done]) + memory.for_change(written[done])
+            <= memory.for_changes(written)
       }
     }
 
@@ -587,16 +536,13 @@ spec fn are_changes_next(input: [u8], number: u8, written: [Action]) -> Bool {
     and every action in written { format.can_hold(number, action) }
 }
 
-// This also pays for making the change, which puts its names in the mapping and the history.
 fn read_change(edit input: Cursor, number: FormatNumber, edit budget: Budget) -> Action {
-  claim if succeeds {
-    budget.left == old budget.left - format.change_memory(result)
-  }
+  claim if succeeds { budget.left == old budget.left - memory.for_change(result) }
 
   claim every action: Action {
     if (old input.rest).starts_with(format.change_bytes(action))
         and format.can_hold(number, action) {
-      if format.change_memory(action) <= old budget.left {
+      if memory.for_change(action) <= old budget.left {
         succeeds and result == action and old input.rest == format.change_bytes(action) + input.rest
       } else {
         fails SnapshotError.over_memory_limit(_)
@@ -604,7 +550,7 @@ fn read_change(edit input: Cursor, number: FormatNumber, edit budget: Budget) ->
     }
   }
 
-  budget.spend(change_overhead)
+  budget.pay_for_change()
   match input.u8() {
     '+' => :add(read_changed_name(edit input, edit budget))
     '-' => :remove(read_changed_name(edit input, edit budget))
@@ -620,7 +566,7 @@ fn read_change(edit input: Cursor, number: FormatNumber, edit budget: Budget) ->
 
 fn read_changed_name(edit input: Cursor, edit budget: Budget) -> Str {
   name = input.length_prefixed()
-  budget.spend(4 * weight(name))
+  budget.pay_for_changed_name(name)
   text_of(name)
 }
 

@@ -543,7 +543,7 @@ pub fn Buckets.from_snapshot(
       }
     }
 
-    buckets.replay(action) catch refusal { fail :malformed("{refusal}") }
+    buckets.replay(action) catch refusal { fail snapshot.refused(refusal) }
   }
 
   buckets

@@ -1,5 +1,5 @@
-// The bytes of a snapshot, as FORMAT.md describes them. This is only for proofs. In snapshot.stet,
-// each writer claims to append these bytes, and each reader claims to get back what they hold.
+// The bytes of a snapshot, as FORMAT.md describes them. This is only for proofs. The writer
+// claims to append these bytes, and the reader claims to get back what they hold.
 import crc
 import leb128
 import ./change { Action }

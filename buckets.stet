@@ -17,10 +17,11 @@ import ./core/change {
 }
 import ./core/format
 import ./core/hashing { hash_of, max_slots }
-import ./core/history { History, Search }
+import ./core/history { History }
 import ./core/layout { Layout, renamed }
 import ./core/mapping { Mapping, only_one_buckets_keys_differ }
 import ./core/memory
+import ./core/search { Search, owned_throughout }
 import ./core/snapshot
 
 // Why a change was refused. A refused change leaves everything as it was.
@@ -30,7 +31,7 @@ pub type Refusal = mapping.Refusal
 pub type Version = history.Version
 
 // A key's `bucket` from `first_version` to `last_version`, including both.
-pub type Tenure = history.Tenure
+pub type Tenure = search.Tenure
 
 // The version that was `asked` for isn't between the `oldest` that's kept and the `latest`.
 pub type UnknownVersion = history.UnknownVersion
@@ -407,7 +408,7 @@ pub fn Buckets.owner_at(self, key: [u8], version: Int) -> Text fails UnknownVers
   claim terminates
 
   var search = Search.new()
-  @past.tenure_from(@current, hash_of(key), @kept(version), edit search).bucket
+  search.tenure_from(@past, @current, hash_of(key), @kept(version)).bucket
 }
 
 // Lists a key's owners from the oldest version that's kept to the current one. A renamed owner has
@@ -425,7 +426,7 @@ pub fn Buckets.owners(self, key: [u8]) -> List<Tenure> {
   claim result.size <= @version() - @oldest_version() + 1
 
   // In each of a tenure's versions, its bucket owned the key.
-  claim every tenure in result { @past.is_true(tenure, hash_of(key)) }
+  claim every tenure in result { owned_throughout(@past, tenure, hash_of(key)) }
   claim never panics
   claim terminates
 
@@ -435,13 +436,13 @@ pub fn Buckets.owners(self, key: [u8]) -> List<Tenure> {
     invariant (tenures.first()?.first_version else version) == @oldest_version()
     invariant if tenures.last() is some(last) { last.last_version + 1 == version }
     invariant tenures.size <= version - @oldest_version()
-    invariant every tenure in tenures { @past.is_true(tenure, hash) }
+    invariant every tenure in tenures { owned_throughout(@past, tenure, hash) }
 
     // What the earlier tenures' searches noted is still true in this version.
-    invariant @past.can_resume(search, hash, version)
+    invariant search.notes_hold(@past, hash, version)
     decreases @version() - version
 
-    tenure = @past.tenure_from(@current, hash, version, edit search)
+    tenure = search.tenure_from(@past, @current, hash, version)
     last_version = tenure.last_version
     if edit tenures.last() is some(last) and last.bucket == tenure.bucket {
       last.last_version = last_version

@@ -1,6 +1,6 @@
 import random
 import tasks
-import ../buckets { Buckets }
+import ../buckets { Buckets, Tenure }
 import ./scenarios { Event, Tree, happen, keys, lookups, numbered, six_trees, toggle, toggle_pause }
 
 fn extend_tenures(edit tenures: List<Tenure>, bucket: Str, version: Version) {

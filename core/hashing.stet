@@ -130,23 +130,3 @@ proof fn takes_next_jumps(state: u64, slot: Int, slot_count: Int) {
     takes_next_jumps(next_state(state), slot_after(slot, next_state(state)), slot_count)
   }
 }
-
-// One more slot only takes keys for itself.
-pub proof fn jumps_only_to_new_slot(hash: u64, slot_count: Int) {
-  require slot_count >= 1
-  claim jumped_to(hash, slot_count + 1) == jumped_to(hash, slot_count)
-    or jumped_to(hash, slot_count + 1) == slot_count
-
-  ends_alike(hash, 0, slot_count)
-}
-
-proof fn ends_alike(state: u64, slot: Int, slot_count: Int) {
-  require 0 <= slot < slot_count
-  decreases slot_count - slot
-  claim last_slot(state, slot, slot_count + 1) == last_slot(state, slot, slot_count)
-    or last_slot(state, slot, slot_count + 1) == slot_count
-
-  if slot < max_slots and slot_after(slot, next_state(state)) < slot_count {
-    ends_alike(next_state(state), slot_after(slot, next_state(state)), slot_count)
-  }
-}

@@ -289,7 +289,10 @@ pub proof fn only_extra_bucket_takes_keys(
     or larger.name_in(larger.owner_slot(hash, attempt)) == name
 
   if attempt < max_attempts {
-    hashing.jumps_only_to_new_slot(attempt_hash(hash, attempt), smaller.names.size)
+    if larger.names.size > smaller.names.size {
+      hashing.new_slot_takes_next_jumps(attempt_hash(hash, attempt), smaller.names.size)
+    }
+
     model.home_is_filled(larger.names.size, larger.vacancies, attempt_hash(hash, attempt))
     model.home_is_filled(smaller.names.size, smaller.vacancies, attempt_hash(hash, attempt))
     only_extra_bucket_takes_keys(larger, smaller, name, hash, attempt + 1)
@@ -314,12 +317,11 @@ pub proof fn only_extra_bucket_takes_keys(
 // lookup goes on depending on the same slots.
 pub proof fn what_moves_a_key(larger: Layout, smaller: Layout, name: Text, hash: u64) {
   spec changed = smaller.free_slot()
-  spec moves = larger.home(hash) != smaller.home(hash)
+  spec moves = larger.home_slot(hash) != smaller.home_slot(hash)
 
   require larger.is_valid(), smaller.is_valid(), larger.is_after_adding(smaller, name)
 
   claim moves == larger.depends_on(hash, changed), moves == smaller.depends_on(hash, changed)
-  claim moves == (larger.home_slot(hash) != smaller.home_slot(hash))
   claim if not moves {
     every slot: Int {
       larger.depends_on(hash, slot) == smaller.depends_on(hash, slot)

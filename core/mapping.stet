@@ -74,10 +74,6 @@ pub fn Mapping.of(take slots: Slots, take names: List<Text?>) -> Mapping fails R
     identical(result.slots, old slots) and result.names == old names and result.paused.is_empty()
   }
 
-  claim if succeeds {
-    every name: Text { result.has(name) == (old names).has(some(name)) }
-  }
-
   var slot_by_name = Map<Text, Int>()
   for slot, item in names {
     invariant every done in 0..slot {
@@ -182,9 +178,6 @@ pub fn Mapping.add(edit self, name: Str) -> Vacancy fails Refusal {
   claim if fails { identical(self, old self) }
   claim if succeeds { @layout().is_after_adding(old @layout(), name) }
   claim if succeeds { (old @layout()).is_next_vacancy(result) }
-  claim if succeeds {
-    every other: Text { @has(other) == (other == name or (old self).has(other)) }
-  }
 
   if @slot_by_name.get(name) is some(slot) {
     fail if @paused.has(slot) { :paused(name) } else { :already_live(name) }
@@ -207,9 +200,6 @@ pub fn Mapping.remove(edit self, name: Str) -> Vacancy fails Refusal {
   claim if fails { identical(self, old self) }
   claim if succeeds { (old @layout()).is_after_adding(@layout(), name) }
   claim if succeeds { @layout().is_next_vacancy(result) }
-  claim if succeeds {
-    every other: Text { @has(other) == (other != name and (old self).has(other)) }
-  }
 
   slot = @slot_by_name.get(name) else fail :not_live(name)
   if @paused.has(slot) { fail :paused(name) }

@@ -1,5 +1,6 @@
 import ./core/scenarios {
-  Event, Tree, after_events, happen, homes, keys, lookups, numbered, six_trees, toggle,
+  Event, Tree, after_events, happen, has_equal_shares, homes, keys, lookups, numbered, shares_of,
+  six_trees, users, users_owners,
 }
 
 test "every lookup returns a bucket that's neither removed nor paused" (events: List<Event>) {
@@ -78,7 +79,7 @@ test "two buckets that return in the order that they left swap all their keys" {
   for name in ["shard-3", "shard-7"] { service.add(name) }
 
   owners = users_owners(service)
-  expect share_of("shard-3", owners) == 947 and share_of("shard-7", owners) == 1008
+  expect shares_of(owners)["shard-3"] == 947 and shares_of(owners)["shard-7"] == 1008
   for at, first in at_first {
     expect owners[at] == match first {
       "shard-3" => "shard-7"
@@ -93,34 +94,30 @@ test "buckets get equal shares after many have come and gone" {
   for n in 0..36 { buckets.remove("old-{n * 7 % 40}") }
   for n in 0..6 { buckets.add("new-{n}") }
 
-  var shares = Map<Text, Int>()
-  for n in 0..25_000 { shares.increment(buckets.lookup("user:{n}")) }
-
   // Each share should be 2500, with a standard deviation of 47.
-  expect shares.size == 10 and shares.all((_, share) => 2310 <= share <= 2690)
+  expect has_equal_shares(users_owners(buckets)[..25_000], count: 10, least: 2310, most: 2690)
 }
 
 test "a region's keys all go to one shard, unless its name is put in front of them" {
   (regions, shards) = (Buckets.new(List.filled_by(10, n => "region-{n}")), numbered(10))
-  users = List.filled_by(100_000, n => "user:{n}").filter(key => regions.lookup(key) == "region-2")
-  expect users.size == 9963 and users.all(key => shards.lookup(key) == "shard-2")
+  locals = users().filter(key => regions.lookup(key) == "region-2")
+  expect locals.size == 9963 and locals.all(key => shards.lookup(key) == "shard-2")
 
-  owners = users.map(key => copy shards.lookup("region-2/{key}"))
-  expect shards.names().map(shard => share_of(shard, owners))
+  shares = shares_of(locals.map(key => copy shards.lookup("region-2/{key}")))
+  expect shards.names().map(shard => shares[shard])
     == [957, 960, 1009, 1003, 1039, 1027, 988, 1011, 1001, 968]
 }
 
 test "with its name in front, any region's keys are shared equally among any shards" {
   (regions, shards) = (numbered(each(2, 4, 10)), numbered(each(3, 10, 16)))
-  var shares = Map<(Text, Text), Int>()
-  for n in 0..400 * regions.count() * shards.count() {
-    region = regions.lookup("user:{n}")
-    shares.increment((region, shards.lookup("{region}/user:{n}")))
-  }
+  count = regions.count() * shards.count()
+  owners = users()[..400 * count].map(user => {
+    region = regions.lookup(user)
+    "{region} {shards.lookup("{region}/{user}")}"
+  })
 
   // Each share should be 400, with a standard deviation of at most 20.
-  expect shares.size == regions.count() * shards.count()
-  expect shares.all((_, share) => 320 <= share <= 480)
+  expect has_equal_shares(owners, count, least: 320, most: 480)
 }
 
 test "a refused change leaves everything as it was" {
@@ -192,18 +189,14 @@ test "a key waits with a stand-in until its home is resumed" {
   ]
 }
 
-fn users_owners(buckets: Buckets) -> List<Text> {
-  List.filled_by(100_000, n => copy buckets.lookup("user:{n}"))
-}
-
-// Counts a bucket's former keys by where they are now.
-fn moved_from(bucket: Str, before: [Text], now: [Text]) -> Map<Text, Int> {
-  var counts = Map<Text, Int>()
+// Lists the present owners of a bucket's former keys.
+fn owners_of_keys_from(bucket: Str, before: [Text], now: [Text]) -> List<Text> {
+  var owners = List<Text>()
   for at, owner in before {
-    if owner == bucket { counts.increment(now[at]) }
+    if owner == bucket { owners.push(now[at]) }
   }
 
-  counts
+  owners
 }
 
 test "buckets that are resumed in the order that they were paused get their own keys" {
@@ -238,7 +231,7 @@ test "a bucket that's added during a pause doesn't take the paused one's place" 
 
   at_last = users_owners(service)
   expect at_last == users_owners(never_paused)
-  expect moved_from("shard-7", at_first, at_last)
+  expect shares_of(owners_of_keys_from("shard-7", at_first, at_last))
     == Map.of_pairs([("shard-7", 935), ("shard-100", 12)])
 }
 
@@ -255,27 +248,24 @@ test "removing a bucket that was paused moves nearly all its keys a second time"
   var service = numbered(100), never_paused = numbered(100)
   at_first = users_owners(service)
   service.pause("shard-7")
-  stand_ins = users_owners(service)
+  stand_ins = owners_of_keys_from("shard-7", at_first, users_owners(service))
   service.resume("shard-7")
   service.remove("shard-7")
   never_paused.remove("shard-7")
-
-  at_last = users_owners(service)
-  expect at_last == users_owners(never_paused)
+  expect users_owners(service) == users_owners(never_paused)
 
   var moved_again = 0
-  for at, first in at_first {
-    if first == "shard-7" and at_last[at] != stand_ins[at] { moved_again += 1 }
+  for at, owner in owners_of_keys_from("shard-7", at_first, users_owners(service)) {
+    if owner != stand_ins[at] { moved_again += 1 }
   }
 
-  expect share_of("shard-7", at_first) == 947 and moved_again == 944
+  expect stand_ins.size == 947 and moved_again == 944
 }
 
 test "the last ten of a hundred buckets get equal shares" {
-  var service = numbered(100), shares = Map<Text, Int>()
+  var service = numbered(100)
   for n in 0..90 { service.pause("shard-{n}") }
-  for owner in users_owners(service) { shares.increment(owner) }
-  expect shares.size == 10 and shares.all((_, share) => 9500 <= share <= 10_500)
+  expect has_equal_shares(users_owners(service), count: 10, least: 9500, most: 10_500)
 }
 
 test "each refusal around a pause has its own reason, and changes nothing" {
@@ -368,17 +358,15 @@ test "a renamed stand-in keeps the keys that it holds for a paused bucket" {
   expect changed == 961 and held == 961 - 947
 }
 
-fn share_of(bucket: Str, owners: [Text]) -> Int { owners.count(owner => owner == bucket) }
-
 test "a name that a rename freed has no right to its old keys" {
   var service = numbered(100)
   service.rename("shard-7", "spare")
-  expect share_of("spare", users_owners(service)) == 947
+  expect shares_of(users_owners(service))["spare"] == 947
 
   service.add("shard-7")
   owners = users_owners(service)
   expect service.names().last() == "shard-7"
-  expect share_of("shard-7", owners) == 979 and share_of("spare", owners) == 935
+  expect shares_of(owners)["shard-7"] == 979 and shares_of(owners)["spare"] == 935
   for at, owner in users_owners(numbered(101)) {
     expect (owner == "shard-100") == (owners[at] == "shard-7")
   }
@@ -392,7 +380,7 @@ test "a removed bucket's name is free, and a rename leaves its place for the nex
   service.add("shard-7")
 
   owners = users_owners(service)
-  expect share_of("shard-20", owners) == 947 and share_of("shard-7", owners) == 1048
+  expect shares_of(owners)["shard-20"] == 947 and shares_of(owners)["shard-7"] == 1048
   for at, first in at_first {
     expect owners[at] == match first {
       "shard-7" => "shard-20"

@@ -1,3 +1,5 @@
+import ./scenarios { has_equal_shares }
+
 // The jump hash as its paper prints it.
 fn published_jump(hash: u64, slot_count: Int) -> Int {
   var key = hash, b = -1, j = 0
@@ -52,12 +54,12 @@ test "a key stays in its slot until its next one exists" (hash: u64, slot_count:
 }
 
 test "a slot's keys are spread evenly over the seats" {
-  var counts = [0; 8]
-  for n in 0..32_000 {
-    hash = hash_of("{n}")
-    if jump(hash, 4).slot == 2 { counts[pick_seat(hash, 2, 8)] += 1 }
-  }
+  seats = List
+    .filled_by(32_000, n => hash_of("{n}"))
+    .filter(hash => jump(hash, 4).slot == 2)
+    .map(hash => pick_seat(hash, 2, 8))
 
-  // Each count should be 1000, with a standard deviation of 31.
-  expect counts.all(count => 875 <= count <= 1125)
+  // Each share should be 1000, with a standard deviation of 31.
+  expect seats.all(seat => 0 <= seat < 8)
+  expect has_equal_shares(seats, count: 8, least: 875, most: 1125)
 }

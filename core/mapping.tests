@@ -1,5 +1,6 @@
 import random
 import ./hashing { hash_of }
+import ./scenarios { has_equal_shares }
 
 fn numbered(count: Size) -> Mapping { Mapping.new(List.filled_by(count, n => "shard-{n}")) }
 
@@ -45,14 +46,13 @@ test "a paused bucket's keys are shared equally, also among vacancies" {
   paused = mapping.live_names()[each(0, 5, 10)]
   _ = mapping.pause(paused)
 
-  var shares = Map<Text, Int>()
-  for n in 0..110_000 {
-    hash = hash_of("{n}")
-    if mapping.home(hash) == paused { shares.increment(mapping.owner(hash)) }
-  }
+  stand_ins = List
+    .filled_by(110_000, n => hash_of("{n}"))
+    .filter(hash => mapping.home(hash) == paused)
+    .map(hash => copy mapping.owner(hash))
 
   // Each share should be 1000, with a standard deviation of 31.
-  expect shares.size == 10 and shares.all((_, share) => 875 <= share <= 1125)
+  expect has_equal_shares(stand_ins, count: 10, least: 875, most: 1125)
 }
 
 // No key can be found that gets this far, so it's tested by itself.

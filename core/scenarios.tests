@@ -6,6 +6,9 @@ pub type Tree = ash | birch | cedar | elm | fir | hazel | oak | pine | rowan | y
 
 pub const keys: List<Text> = List.filled_by(60, n => "key {n}")
 
+// There are enough of these to count each bucket's share.
+pub fn users() -> List<Text> { List.filled_by(100_000, n => "user:{n}") }
+
 pub fn six_trees() -> Buckets { Buckets.new(Tree.all[..6].map(tree => tree.name)) }
 
 pub fn numbered(count: Size) -> Buckets { Buckets.new(List.filled_by(count, n => "shard-{n}")) }
@@ -69,3 +72,25 @@ pub fn after_events(events: [Event]) -> Buckets {
 pub fn lookups(buckets: Buckets) -> List<Text> { keys.map(key => copy buckets.lookup(key)) }
 
 pub fn homes(buckets: Buckets) -> List<Text> { keys.map(key => copy buckets.home(key)) }
+
+pub fn users_owners(buckets: Buckets) -> List<Text> {
+  users().map(user => copy buckets.lookup(user))
+}
+
+// Counts how many keys each of these owners has.
+pub fn shares_of<Owner: Key + Copy + Owned>(owners: [Owner]) -> Map<Owner, Int> {
+  var shares = Map<Owner, Int>()
+  for owner in owners { shares.increment(owner) }
+  shares
+}
+
+// Whether there are `count` different owners, and each has from `least` to `most` keys.
+pub fn has_equal_shares<Owner: Key + Copy + Owned>(
+  owners: [Owner],
+  count: Int,
+  least: Int,
+  most: Int,
+) -> Bool {
+  shares = shares_of(owners)
+  shares.size == count and shares.all((_, share) => least <= share <= most)
+}

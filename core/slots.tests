@@ -1,5 +1,6 @@
 import random
 import ./hashing { hash_of }
+import ./scenarios { has_equal_shares }
 
 // The slow and obvious version: it replays each removal on a real row of seats.
 fn plain_home(count: Count, removed: [Int], hash: u64) -> Int {
@@ -82,10 +83,9 @@ test "the survivors get equal shares, whatever the order of removal" {
 
   for slot in doomed { _ = slots.remove(slot) }
 
-  var shares = Map<Int, Int>()
-  for n in 0..25_000 { shares.increment(slots.home(hash_of("{n}"))) }
+  homes = List.filled_by(25_000, n => slots.home(hash_of("{n}")))
+  expect Set.of(homes) == Set.of(slots.filled_slots())
 
   // Each share should be 2500, with a standard deviation of 47.
-  expect shares.keys().sorted() == slots.filled_slots()
-  expect shares.all((_, share) => 2310 <= share <= 2690)
+  expect has_equal_shares(homes, count: 10, least: 2310, most: 2690)
 }

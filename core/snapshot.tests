@@ -3,7 +3,7 @@ import random
 import tasks
 import ../buckets { Buckets, Tenure, UnknownVersion }
 import ./scenarios {
-  Event, after_events, happen, homes, keys, lookups, numbered, toggle, toggle_pause,
+  Event, after_events, happen, homes, keys, lookups, numbered, toggle, toggle_pause, users,
 }
 
 // Wraps a body in a header and a checksum, as a faulty or hostile writer would.
@@ -123,8 +123,7 @@ test "only ASCII digits count up, and names that look alike stay apart" {
 }
 
 fn agree_on_users(a: Buckets, b: Buckets) -> Bool {
-  users = List.filled_by(100_000, n => "user:{n}")
-  users.all(user => a.lookup(user) == b.lookup(user) and a.home(user) == b.home(user))
+  users().all(user => a.lookup(user) == b.lookup(user) and a.home(user) == b.home(user))
 }
 
 test "a client can resume a bucket whose pause the service has forgotten" {
@@ -164,9 +163,8 @@ test "short outages leave nothing in a snapshot of the current mapping" {
   expect snapshot.size == 27 and snapshot[magic.size] == 1
 
   client = Buckets.from_snapshot(service.snapshot_since(0))
-  users = List.filled_by(100_000, n => "user:{n}")
-  expect users.all(user => client.owners(user) == service.owners(user))
-  expect users.count(user => client.owners(user).size > 1) > 4000
+  expect users().all(user => client.owners(user) == service.owners(user))
+  expect users().count(user => client.owners(user).size > 1) > 4000
 }
 
 // A snapshot of the buckets "1" and "2".

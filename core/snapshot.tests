@@ -68,8 +68,7 @@ test "paused buckets are written in format 2, lowest first" {
   expect bytes == sealed([2, 4, 0, 2, 'n', '8', 2, 3, 'a', 's', 'h', 0, 2, 1, 3, 0], 2)
 
   needed = 4 * 160 + 2 * (2 + 2 + 3 + 3) + 2 * 64
-  expect decode(bytes, needed).mapping == mapping
-  expect decode(bytes, needed - 1) fails :over_memory_limit(_)
+  expect is_lowest_limit(bytes, needed) and decode(bytes, needed).mapping == mapping
 }
 
 test "pauses and resumes travel in the history, and format 1 is back once they're left out" {
@@ -335,17 +334,13 @@ test "the memory limit counts each slot, vacancy, pause and change to the byte" 
     ),
   )
 
-  expect Buckets.from_snapshot(snapshot, memory_limit: needed) succeeds
-  expect Buckets.from_snapshot(snapshot, memory_limit: needed - 1) fails :over_memory_limit(_)
+  expect is_lowest_limit(snapshot, needed)
 }
 
 test "the memory limit counts both of a rename's names" {
   var buckets = Buckets.new(["ash"])
   buckets.rename("ash", "birch")
-  needed = 160 + 2 * 3 + 1000 + 4 * (3 + 5)
-  snapshot = buckets.snapshot_since(0)
-  expect Buckets.from_snapshot(snapshot, memory_limit: needed) succeeds
-  expect Buckets.from_snapshot(snapshot, memory_limit: needed - 1) fails :over_memory_limit(_)
+  expect is_lowest_limit(buckets.snapshot_since(0), 160 + 2 * 3 + 1000 + 4 * (3 + 5))
 }
 
 fn is_lowest_limit(snapshot: [u8], limit: Size) -> Bool {
@@ -603,25 +598,26 @@ fn service_of_the_vectors() -> Buckets {
   service
 }
 
-fn vector_line(buckets: Buckets, key: Str) -> Text {
-  tenures = buckets.owners(key).map(tenure => "{tenure.first_version}:{tenure.bucket}")
-  "{key} {tenures.join(" ")}"
+// Checks a service's snapshot against a file, and then its answers and its client's.
+fn check_vectors(file: [u8], service: Buckets, first: Version, has_homes: Bool) {
+  lines = (file.utf8() else panic("the vectors are text")).lines()
+  saved = codec.from_hex(lines[1]) else panic("the snapshot is in hex")
+  expect service.snapshot_since(first) == saved
+
+  for buckets in [service, Buckets.from_snapshot(saved)] {
+    for line in lines[2..] {
+      (key, _) = line.cut(' ')
+      var answers = buckets.owners(key).map(tenure => "{tenure.first_version}:{tenure.bucket}")
+      if has_homes { answers.push("home:{buckets.home(key)}") }
+      expect "{key} {answers.join(" ")}" == line
+    }
+  }
 }
 
 const vectors: [u8] = embed "../test/data/vectors.txt"
 
-// test/client.py checks the same file. If this fails, deployed clients would disagree with us.
 test "the format and the mapping haven't changed" {
-  lines = (try vectors.utf8()).lines()
-  saved = try codec.from_hex(lines[1])
-  service = service_of_the_vectors()
-  expect service.snapshot_since(130) == saved
-
-  client = Buckets.from_snapshot(saved)
-  for line in lines[2..] {
-    (key, _) = line.cut(' ')
-    expect vector_line(service, key) == line and vector_line(client, key) == line
-  }
+  check_vectors(vectors, service_of_the_vectors(), 130, has_homes: false)
 }
 
 // It starts with vacancies and paused buckets, and has buckets come and go among them. Then all but
@@ -645,22 +641,8 @@ fn service_of_the_pause_vectors() -> Buckets {
 
 const pause_vectors: [u8] = embed "../test/data/pause_vectors.txt"
 
-// These answers came from test/client.py, which still checks them.
-fn check_owners_and_homes(file: [u8], service: Buckets, first: Version) {
-  lines = file.utf8_lossy().lines()
-  saved = codec.from_hex(lines[1]) else panic("the snapshot is in hex")
-  expect service.snapshot_since(first) == saved
-
-  for buckets in [service, Buckets.from_snapshot(saved)] {
-    for line in lines[2..] {
-      (key, _) = line.cut(' ')
-      expect "{vector_line(buckets, key)} home:{buckets.home(key)}" == line
-    }
-  }
-}
-
 test "format 2 and its stand-ins haven't changed" {
-  check_owners_and_homes(pause_vectors, service_of_the_pause_vectors(), 121)
+  check_vectors(pause_vectors, service_of_the_pause_vectors(), 121, has_homes: true)
 }
 
 // It renames live and paused buckets, and gives their old names to added and renamed ones.
@@ -688,5 +670,5 @@ fn service_of_the_rename_vectors() -> Buckets {
 const rename_vectors: [u8] = embed "../test/data/rename_vectors.txt"
 
 test "format 3 and its names haven't changed" {
-  check_owners_and_homes(rename_vectors, service_of_the_rename_vectors(), 3)
+  check_vectors(rename_vectors, service_of_the_rename_vectors(), 3, has_homes: true)
 }

@@ -1,4 +1,5 @@
-// Generated changes and sample keys, for the tests of several modules.
+// Generated changes, sample keys and checks, for the tests of several modules.
+import crc
 import ../buckets { Buckets }
 
 // There are few names, so that they often leave and return.
@@ -93,4 +94,24 @@ pub fn has_equal_shares<Owner: Key + Copy + Owned>(
 ) -> Bool {
   shares = shares_of(owners)
   shares.size == count and shares.all((_, share) => least <= share <= most)
+}
+
+// Wraps a body in a header and a checksum, as a faulty or hostile writer would.
+pub fn sealed(body: [u8], format_number: u8 = 1) -> List<u8> {
+  var out = concat(["BKTS", [format_number], body])
+  out.put_le32(crc.crc32(0, out))
+  out
+}
+
+// Whether a snapshot is accepted under this limit, and is over any lower one.
+pub fn is_lowest_limit(snapshot: [u8], limit: Size) -> Bool {
+  _ = Buckets.from_snapshot(snapshot, memory_limit: limit) catch :over_memory_limit(_) {
+    return false
+  }
+
+  _ = Buckets.from_snapshot(snapshot, memory_limit: limit - 1) catch :over_memory_limit(_) {
+    return true
+  }
+
+  false
 }

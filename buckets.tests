@@ -3,6 +3,8 @@ import ./core/scenarios {
   six_trees, users, users_owners,
 }
 
+// Rules that hold through any changes
+
 test "every lookup returns a bucket that's neither removed nor paused" (events: List<Event>) {
   var buckets = six_trees(), live = Set.of(buckets.names())
   for event in events {
@@ -33,6 +35,23 @@ test "keys only move out of a bucket that goes, or into one that comes" (events:
     }
   }
 }
+
+test "no two buckets share a name" (events: List<Event>) {
+  var buckets = six_trees()
+  for event in events {
+    _ = happen(edit buckets, event)
+    all = buckets.names() + buckets.paused()
+    expect Set.of(all).size == all.size
+  }
+}
+
+test "a name is any text, and a key is any bytes" {
+  expect Buckets.new(["ash", "Ash", "ash ", "", "ясень"]).count() == 5
+  expect Buckets.new([""]).lookup([0xff, 0]) == ""
+  expect Buckets.new(["ash"]).lookup("") == "ash"
+}
+
+// Removing and adding
 
 test "restoring in reverse order brings back each mapping" (past: List<Event>, trees: List<Tree>) {
   var buckets = after_events(past), removals = List<(Tree, List<Text>)>()
@@ -89,69 +108,7 @@ test "two buckets that return in the order that they left swap all their keys" {
   }
 }
 
-test "buckets get equal shares after many have come and gone" {
-  var buckets = Buckets.new(List.filled_by(40, n => "old-{n}"))
-  for n in 0..36 { buckets.remove("old-{n * 7 % 40}") }
-  for n in 0..6 { buckets.add("new-{n}") }
-
-  // Each share should be 2500, with a standard deviation of 47.
-  expect has_equal_shares(users_owners(buckets)[..25_000], count: 10, least: 2310, most: 2690)
-}
-
-test "a region's keys all go to one shard, unless its name is put in front of them" {
-  (regions, shards) = (Buckets.new(List.filled_by(10, n => "region-{n}")), numbered(10))
-  locals = users().filter(key => regions.lookup(key) == "region-2")
-  expect locals.size == 9963 and locals.all(key => shards.lookup(key) == "shard-2")
-
-  shares = shares_of(locals.map(key => copy shards.lookup("region-2/{key}")))
-  expect shards.names().map(shard => shares[shard])
-    == [957, 960, 1009, 1003, 1039, 1027, 988, 1011, 1001, 968]
-}
-
-test "with its name in front, any region's keys are shared equally among any shards" {
-  (regions, shards) = (numbered(each(2, 4, 10)), numbered(each(3, 10, 16)))
-  count = regions.count() * shards.count()
-  owners = users()[..400 * count].map(user => {
-    region = regions.lookup(user)
-    "{region} {shards.lookup("{region}/{user}")}"
-  })
-
-  // Each share should be 400, with a standard deviation of at most 20.
-  expect has_equal_shares(owners, count, least: 320, most: 480)
-}
-
-test "a refused change leaves everything as it was" {
-  var buckets = Buckets.new(["ash", "birch"])
-  buckets.remove("ash")
-  before = copy buckets
-
-  expect buckets.add("birch") fails :already_live("birch")
-  expect buckets.remove("ash") fails :not_live("ash")
-  expect buckets.remove("birch") fails :no_buckets
-  expect buckets.current == before.current and buckets.past.changes == before.past.changes
-  expect keys.all(key => buckets.owners(key) == before.owners(key))
-}
-
-test "the version number never wraps around" {
-  var buckets = Buckets.starting_with(six_trees().current, Int.max_value() - 1)
-  buckets.remove("ash")
-  expect buckets.add("ash") fails :out_of_versions
-  expect buckets.pause("birch") fails :out_of_versions
-  expect buckets.rename("birch", "oak") fails :out_of_versions
-  expect not buckets.has("ash") and buckets.has("birch")
-  expect buckets.owners("key").last()?.last_version == Int.max_value()
-}
-
-test "it starts with at least one bucket, and no name twice" {
-  expect Buckets.new([]) fails :no_buckets
-  expect Buckets.new(["ash", "birch", "ash"]) fails :already_live("ash")
-}
-
-test "a name is any text, and a key is any bytes" {
-  expect Buckets.new(["ash", "Ash", "ash ", "", "ясень"]).count() == 5
-  expect Buckets.new([""]).lookup([0xff, 0]) == ""
-  expect Buckets.new(["ash"]).lookup("") == "ash"
-}
+// Pausing and resuming
 
 test "a key's owner doesn't depend on past pauses, and its home on any" (events: List<Event>) {
   var service = six_trees(), never_paused = six_trees()
@@ -189,16 +146,6 @@ test "a key waits with a stand-in until its home is resumed" {
   ]
 }
 
-// Lists the present owners of a bucket's former keys.
-fn owners_of_keys_from(bucket: Str, before: [Text], now: [Text]) -> List<Text> {
-  var owners = List<Text>()
-  for at, owner in before {
-    if owner == bucket { owners.push(now[at]) }
-  }
-
-  owners
-}
-
 test "buckets that are resumed in the order that they were paused get their own keys" {
   var service = numbered(100), only_seven = numbered(100)
   at_first = users_owners(service)
@@ -219,6 +166,16 @@ test "buckets that are resumed in the order that they were paused get their own 
 
   service.resume("shard-7")
   expect users_owners(service) == at_first
+}
+
+// Lists the present owners of a bucket's former keys.
+fn owners_of_keys_from(bucket: Str, before: [Text], now: [Text]) -> List<Text> {
+  var owners = List<Text>()
+  for at, owner in before {
+    if owner == bucket { owners.push(now[at]) }
+  }
+
+  owners
 }
 
 test "a bucket that's added during a pause doesn't take the paused one's place" {
@@ -262,28 +219,7 @@ test "removing a bucket that was paused moves nearly all its keys a second time"
   expect stand_ins.size == 947 and moved_again == 944
 }
 
-test "the last ten of a hundred buckets get equal shares" {
-  var service = numbered(100)
-  for n in 0..90 { service.pause("shard-{n}") }
-  expect has_equal_shares(users_owners(service), count: 10, least: 9500, most: 10_500)
-}
-
-test "each refusal around a pause has its own reason, and changes nothing" {
-  var buckets = Buckets.new(["ash", "birch"])
-  buckets.pause("ash")
-  before = copy buckets
-
-  expect buckets.pause("ash") fails :already_paused("ash")
-  expect buckets.pause("birch") fails :no_buckets
-  expect buckets.pause("oak") fails :not_live("oak")
-  expect buckets.resume("birch") fails :not_paused("birch")
-  expect buckets.resume("oak") fails :not_paused("oak")
-  expect buckets.add("ash") fails :paused("ash")
-  expect buckets.remove("ash") fails :paused("ash")
-  expect buckets.remove("birch") fails :no_buckets
-  expect buckets.version() == 1
-  expect buckets.current == before.current and buckets.past.changes == before.past.changes
-}
+// Renaming
 
 test "a rename changes nothing but the name, then or after an addition" (past: [Event], pick: u8) {
   var before = after_events(past), after = copy before
@@ -303,15 +239,6 @@ test "a rename changes nothing but the name, then or after an addition" (past: [
 
     before.add(added)
     after.add(added)
-  }
-}
-
-test "no two buckets share a name" (events: List<Event>) {
-  var buckets = six_trees()
-  for event in events {
-    _ = happen(edit buckets, event)
-    all = buckets.names() + buckets.paused()
-    expect Set.of(all).size == all.size
   }
 }
 
@@ -390,6 +317,81 @@ test "a removed bucket's name is free, and a rename leaves its place for the nex
   }
 }
 
+// Equal shares
+
+test "buckets get equal shares after many have come and gone" {
+  var buckets = Buckets.new(List.filled_by(40, n => "old-{n}"))
+  for n in 0..36 { buckets.remove("old-{n * 7 % 40}") }
+  for n in 0..6 { buckets.add("new-{n}") }
+
+  // Each share should be 2500, with a standard deviation of 47.
+  expect has_equal_shares(users_owners(buckets)[..25_000], count: 10, least: 2310, most: 2690)
+}
+
+test "the last ten of a hundred buckets get equal shares" {
+  var service = numbered(100)
+  for n in 0..90 { service.pause("shard-{n}") }
+  expect has_equal_shares(users_owners(service), count: 10, least: 9500, most: 10_500)
+}
+
+test "a region's keys all go to one shard, unless its name is put in front of them" {
+  (regions, shards) = (Buckets.new(List.filled_by(10, n => "region-{n}")), numbered(10))
+  locals = users().filter(key => regions.lookup(key) == "region-2")
+  expect locals.size == 9963 and locals.all(key => shards.lookup(key) == "shard-2")
+
+  shares = shares_of(locals.map(key => copy shards.lookup("region-2/{key}")))
+  expect shards.names().map(shard => shares[shard])
+    == [957, 960, 1009, 1003, 1039, 1027, 988, 1011, 1001, 968]
+}
+
+test "with its name in front, any region's keys are shared equally among any shards" {
+  (regions, shards) = (numbered(each(2, 4, 10)), numbered(each(3, 10, 16)))
+  count = regions.count() * shards.count()
+  owners = users()[..400 * count].map(user => {
+    region = regions.lookup(user)
+    "{region} {shards.lookup("{region}/{user}")}"
+  })
+
+  // Each share should be 400, with a standard deviation of at most 20.
+  expect has_equal_shares(owners, count, least: 320, most: 480)
+}
+
+// Refusals
+
+test "it starts with at least one bucket, and no name twice" {
+  expect Buckets.new([]) fails :no_buckets
+  expect Buckets.new(["ash", "birch", "ash"]) fails :already_live("ash")
+}
+
+test "a refused change leaves everything as it was" {
+  var buckets = Buckets.new(["ash", "birch"])
+  buckets.remove("ash")
+  before = copy buckets
+
+  expect buckets.add("birch") fails :already_live("birch")
+  expect buckets.remove("ash") fails :not_live("ash")
+  expect buckets.remove("birch") fails :no_buckets
+  expect buckets.current == before.current and buckets.past.changes == before.past.changes
+  expect keys.all(key => buckets.owners(key) == before.owners(key))
+}
+
+test "each refusal around a pause has its own reason, and changes nothing" {
+  var buckets = Buckets.new(["ash", "birch"])
+  buckets.pause("ash")
+  before = copy buckets
+
+  expect buckets.pause("ash") fails :already_paused("ash")
+  expect buckets.pause("birch") fails :no_buckets
+  expect buckets.pause("oak") fails :not_live("oak")
+  expect buckets.resume("birch") fails :not_paused("birch")
+  expect buckets.resume("oak") fails :not_paused("oak")
+  expect buckets.add("ash") fails :paused("ash")
+  expect buckets.remove("ash") fails :paused("ash")
+  expect buckets.remove("birch") fails :no_buckets
+  expect buckets.version() == 1
+  expect buckets.current == before.current and buckets.past.changes == before.past.changes
+}
+
 test "each refusal of a rename has its own reason, and changes nothing" {
   var buckets = Buckets.new(["ash", "birch", "cedar"])
   buckets.remove("cedar")
@@ -409,6 +411,16 @@ test "each refusal of a rename has its own reason, and changes nothing" {
 
   buckets.rename("birch", "cedar")
   expect users_owners(buckets).all(owner => owner == "cedar")
+}
+
+test "the version number never wraps around" {
+  var buckets = Buckets.starting_with(six_trees().current, Int.max_value() - 1)
+  buckets.remove("ash")
+  expect buckets.add("ash") fails :out_of_versions
+  expect buckets.pause("birch") fails :out_of_versions
+  expect buckets.rename("birch", "oak") fails :out_of_versions
+  expect not buckets.has("ash") and buckets.has("birch")
+  expect buckets.owners("key").last()?.last_version == Int.max_value()
 }
 
 fn wording(refusal: Refusal) -> Text { "{refusal}" }

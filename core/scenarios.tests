@@ -1,5 +1,6 @@
 // Generated changes, sample keys and checks, for the tests of several modules.
 import crc
+import tasks
 import ../buckets { Buckets }
 
 // There are few names, so that they often leave and return.
@@ -115,3 +116,6 @@ pub fn is_lowest_limit(snapshot: [u8], limit: Size) -> Bool {
 
   false
 }
+
+// A test counts CPU time in steps, so these limits don't depend on the machine or its load.
+pub fn cpu_for(calls: Int) -> tasks.Limits { tasks.Limits { cpu: :total(5us * calls) } }

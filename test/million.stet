@@ -5,6 +5,8 @@ import codec
 import crc
 import random
 
+fn users(count: Size) -> List<Text> { List.filled_by(count, n => "user:{n}") }
+
 fn lookups(buckets: Buckets, keys: [Text]) -> List<Text> {
   keys.map(key => copy buckets.lookup(key))
 }
@@ -13,62 +15,62 @@ fn check(holds: Bool, rule: Str) {
   if not holds { panic("broken: {rule}") }
 }
 
-fn down_and_back(names: [Text], removed: [Text]) {
-  keys = List.filled_by(50_000, n => "user:{n}")
+// How buckets leave, and how many bytes a snapshot may then take besides 3 for each of them.
+table Absence | other_bytes: Int {
+  removed     | 32
+  paused      | 40
+}
+
+// Returns the keys' owners while the absent buckets are away.
+fn down_and_back(names: [Text], absence: Absence, absent: [Text], keys: [Text]) -> List<Text> {
   var service = Buckets.new(names)
   at_first = lookups(service, keys)
   check(service.snapshot().size < 32, "a snapshot of numbered buckets is tiny")
 
-  for name in removed { service.remove(name) }
+  match absence {
+    :removed => for name in absent { service.remove(name) }
+    :paused => for name in absent { service.pause(name) }
+  }
+
+  check(service.count() == names.size - absent.size, "absent buckets aren't counted")
   at_last = lookups(service, keys)
-  var shares = Map<Text, Int>()
+  live = Set.of(service.names())
   for at, key in keys {
-    shares.increment(at_last[at])
+    check(service.has(at_last[at]) and live.has(at_last[at]), "keys go to the live buckets")
+    if absence == :paused {
+      check(service.home(key) == at_first[at], "a pause changes no home")
+    }
+
     tenures = service.owners(key)
     check(tenures[0].bucket == at_first[at], "a key's first owner is remembered")
     check(tenures[tenures.size - 1].bucket == at_last[at], "a key's last owner is its current one")
   }
 
-  // Each share should be 5000, with a standard deviation of 67.
-  check(Set.of(shares.keys()) == Set.of(service.names()), "keys go to the live buckets")
-  check(shares.all((_, share) => 4730 <= share <= 5270), "the survivors get equal shares")
-
   snapshot = service.snapshot()
-  check(snapshot.size < 32 + 3 * removed.size, "a removal costs at most 3 bytes")
+  check(snapshot.size < absence.other_bytes + 3 * absent.size, "an absence costs at most 3 bytes")
 
   var client = Buckets.from_snapshot(snapshot)
   check(lookups(client, keys) == at_last, "a client agrees with the service")
-  for name in reverse removed { client.add(name) }
-  check(lookups(client, keys) == at_first, "restoring the buckets brings back the mapping")
-}
-
-fn pause_and_resume(names: [Text], paused: [Text], key_count: Size) {
-  keys = List.filled_by(key_count, n => "user:{n}")
-  var service = Buckets.new(names)
-  at_first = lookups(service, keys)
-
-  for name in paused { service.pause(name) }
-  check(service.count() == names.size - paused.size, "paused buckets aren't counted")
-  at_last = lookups(service, keys)
-  for at, key in keys {
-    check(service.has(at_last[at]), "keys go to the live buckets")
-    check(service.home(key) == at_first[at], "a pause changes no key's home")
-    tenures = service.owners(key)
-    check(tenures[0].bucket == at_first[at], "a key's first owner is remembered")
-    check(tenures[tenures.size - 1].bucket == at_last[at], "a key's last owner is its stand-in")
+  match absence {
+    :removed => for name in reverse absent { client.add(name) }
+    :paused => for name in absent { client.resume(name) }
   }
 
-  snapshot = service.snapshot()
-  check(snapshot.size < 40 + 3 * paused.size, "a pause costs at most 3 bytes")
+  check(lookups(client, keys) == at_first, "the buckets' return brings back the mapping")
+  at_last
+}
 
-  var client = Buckets.from_snapshot(snapshot)
-  check(lookups(client, keys) == at_last, "a client agrees with the service")
-  for name in paused { client.resume(name) }
-  check(lookups(client, keys) == at_first, "resuming the buckets brings back the mapping")
+fn remove_all_but_ten(names: [Text], removed: [Text]) {
+  var shares = Map<Text, Int>()
+  for owner in down_and_back(names, :removed, removed, users(50_000)) { shares.increment(owner) }
+
+  // Each share should be 5000, with a standard deviation of 67.
+  check(shares.size == 10, "every survivor gets keys")
+  check(shares.all((_, share) => 4730 <= share <= 5270), "the survivors get equal shares")
 }
 
 fn rename_all(names: [Text]) {
-  keys = List.filled_by(100_000, n => "user:{n}")
+  keys = users(100_000)
   new_names = List.filled_by(names.size, n => "node-{n}")
   var service = Buckets.new(names)
   at_first = lookups(service, keys)
@@ -101,7 +103,7 @@ fn match_the_vectors(names: [Text]) {
   for n in 500..names.size by 1000 { service.remove(names[n]) }
 
   lines = vectors.utf8_lossy().lines()
-  owners = lookups(service, List.filled_by(10_000, n => "user:{n}"))
+  owners = lookups(service, users(10_000))
   check(codec.hex(service.snapshot()) == lines[1], "the snapshot is the one that clients check")
   check("{crc.crc32(0, owners.join(" "))}" == lines[2], "the owners are those that clients check")
 }
@@ -113,13 +115,13 @@ fn main() {
 
   var shuffled = copy names, rng = random.new(1)
   rng.shuffle(edit shuffled)
-  down_and_back(names, shuffled[10..])
+  remove_all_but_ten(names, shuffled[10..])
 
   // All of these removals are from one seat. Walking through them for each key would take minutes.
-  down_and_back(names, names[..1] + names[11..].reversed())
+  remove_all_but_ten(names, names[..1] + names[11..].reversed())
 
-  pause_and_resume(names, shuffled[500_000..], 50_000)
-  pause_and_resume(names, shuffled[1..], 3)
+  _ = down_and_back(names, :paused, shuffled[500_000..], users(50_000))
+  _ = down_and_back(names, :paused, shuffled[1..], users(3))
   rename_all(names)
   match_the_vectors(names)
 }

@@ -65,8 +65,8 @@ Each change adds 1 to the version.
 
 ## Quick lookups
 This way suits all three formats. It takes a step for each vacant slot that the key lands on, and
-memory only for the vacancies. test/client.py uses it, and checks it against the definition.
-test/data/million_vectors.txt has a million buckets, to check your speed with.
+memory only for the vacancies. test/client.py uses it, and test/check_client.py checks it against the
+definition. test/data/million_vectors.txt has a million buckets, to check your speed with.
 
 The first vacancy has *turn* 1, the second has turn 2, and so on. A *place* is an index in the row.
 Keep three hash maps, which start empty:

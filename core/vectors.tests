@@ -1,5 +1,5 @@
-// Checks the package against the files of vectors, as test/client.py checks itself. If one of these
-// fails, deployed clients would disagree with us.
+// Checks the package against the files of vectors, which test/check_client.py checks the sample
+// client against too. If one of these fails, deployed clients would disagree with us.
 import codec
 import ../buckets { Buckets, Version }
 

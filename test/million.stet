@@ -96,7 +96,7 @@ fn rename_all(names: [Text]) {
 
 const vectors: [u8] = embed "data/million_vectors.txt"
 
-// client.py checks the same file.
+// check_client.py checks the same file.
 fn match_the_vectors(names: [Text]) {
   var service = Buckets.new(names)
   check(service.lookup("user:96") == "shard-404500", "user:96 starts on a doomed bucket")

@@ -1,10 +1,22 @@
 # Buckets That Come and Go
-A Stet package that maps keys to equal buckets, such as shards or caches, without a ring or a table
-of keys. It uses jump hashing, and remembers only removals and pauses, so any bucket can leave and
-later return. The mapping for a million buckets named `shard-0`, `shard-1` and so on fits in 26
-bytes, plus about 3 for each one that's removed or paused.
+This Stet package decides which of many equal buckets, such as shards or caches, owns each key. It's
+for a service whose buckets leave and return, and whose clients all have to agree on where a key is.
+A change moves only the keys that it has to.
 
-Add it to your project with `stet add PATH/TO/THIS/FOLDER local/buckets`, and then:
+It uses jump hashing, with no ring or table of keys, and remembers only removals and pauses. So the
+mapping is small enough to send to every client. A million buckets named `shard-0`, `shard-1` and so
+on fit in 26 bytes, plus about 3 for each one that's removed or paused.
+
+## Try it
+Make a program, and add this package to it:
+
+```sh
+stet new shards tool empty
+cd shards
+stet add PATH/TO/THIS/FOLDER local/buckets
+```
+
+Put this in src/main.stet, and run it with `stet run`. The comments show what it prints.
 
 ```stet
 import local/buckets { Buckets }
@@ -13,13 +25,16 @@ fn main() {
   var shards = Buckets.new(["ash", "birch", "cedar"])
   Console.print(shards.lookup("user:7"))  // birch
 
-  shards.remove("cedar")  // Only cedar's keys move.
-  shards.pause("birch")  // Only birch's keys move.
+  // Only cedar's keys move, and then only birch's.
+  shards.remove("cedar")
+  shards.pause("birch")
   Console.print(shards.lookup("user:7"))  // ash
   Console.print(shards.home("user:7"))  // birch
 
-  shards.resume("birch")  // They all move back.
-  Console.print("{shards.owners("user:7").map(tenure => tenure.bucket)}")  // ["birch", "ash", "birch"]
+  // Birch's keys all move back.
+  shards.resume("birch")
+  owners = shards.owners("user:7").map(tenure => tenure.bucket)
+  Console.print(owners.join(" "))  // birch ash birch
 
   // Send these bytes to each client.
   snapshot = shards.snapshot()
@@ -28,7 +43,14 @@ fn main() {
 }
 ```
 
-demo/main.stet is a longer example. To run it: `stet build demo/main.stet -o tmp/demo && tmp/demo`.
+demo/main.stet is a longer example, which you can run from this folder with
+`stet run demo/main.stet`.
+
+## The calls
+A bucket is *live* unless it's *paused*. A key's *owner* is the live bucket that has it now, and its
+*home* is the bucket that would own it if none were paused. While its home is paused, its owner is a
+*stand-in*. Each change makes a new *version*, and a *tenure* is a run of versions in which a key
+had the same owner. A *snapshot* is the mapping as bytes, for a client to read.
 
 | Call | What it does |
 |-|-|
@@ -37,7 +59,7 @@ demo/main.stet is a longer example. To run it: `stet build demo/main.stet -o tmp
 | `home(key)` | Returns the bucket that would own the key if none were paused. |
 | `add(name)` | Adds a new or returning bucket, and makes the next version. |
 | `remove(name)` | Removes any live bucket but the only one, and makes the next version. |
-| `pause(name)` | The same, but the bucket keeps its name and its place. |
+| `pause(name)` | Takes a live bucket out as `remove` does, but keeps its name and its place. |
 | `resume(name)` | Makes a paused bucket live again, and makes the next version. |
 | `rename(name, new_name)` | Gives a live or paused bucket a free name, and makes the next version. |
 | `has(name)`, `count()`, `names()` | Say which buckets are live. A paused one isn't. |
@@ -47,18 +69,23 @@ demo/main.stet is a longer example. To run it: `stet build demo/main.stet -o tmp
 | `owners(key)` | Lists a key's owners and stand-ins, oldest first, each with its versions. |
 | `forget_before(version)` | Frees the history, which otherwise grows with every change. |
 | `snapshot()` | Returns the current mapping as bytes. |
-| `snapshot_since(version)` | The same, with the history from that version on. |
-| `Buckets.from_snapshot(bytes, memory_limit)` | Reads either kind. Give the limit if you don't trust the sender. |
+| `snapshot_since(version)` | Returns the mapping as bytes, with its history from that version on. |
+| `Buckets.from_snapshot(bytes, memory_limit)` | Reads either kind of snapshot. Give the limit if you don't trust the sender. |
 
 A call that can't be done fails with a `Refusal`, an `UnknownVersion` or a `SnapshotError`, and
-changes nothing. FORMAT.md describes snapshots and lookups, for clients in other languages.
+changes nothing. FORMAT.md describes snapshots and lookups, for clients in other languages, and
+test/client.py is a sample client in Python.
 
 ## When to pause, remove or rename
 **Pause a bucket that will be back,** as in a restart or an outage. The live buckets stand in for
 it, and `home` tells a stand-in where to hand its writes back. Buckets can be resumed in any order,
 and others can be added and removed meanwhile. Each key then ends up where it would be if there had
-been no pause. A paused bucket can't be added or removed, so if it turns out to be gone for good,
-resume it and then remove it.
+been no pause.
+
+A paused bucket can't be added or removed, so if it turns out to be gone for good, resume it and
+then remove it. **Send no snapshot between those two calls,** or a client will send keys to the dead
+bucket. The removal moves nearly all its keys a second time, away from the stand-ins that have their
+writes.
 
 **Remove a bucket that's gone for good,** with nothing to replace it. Any added bucket takes the
 place of the one that was removed last, whatever its name. So removed buckets only get their own
@@ -97,11 +124,18 @@ the longest name once for each version, so a name of 1 MB adds 1 MB for each one
   you rename a region, keep using its first name there, or its keys will move among its shards.
 - **Hostile keys.** The hashes have no secret, so with 1,000 buckets it takes about 1,000 tries to
   find a key for a chosen one. If strangers choose the keys, pass a keyed hash of each.
+- **A key whose owners keep being removed.** Its lookups get slow once that has happened thousands
+  of times. Among a million buckets, one takes 20 to 30 µs after 1,000 such removals, and 0.2 to
+  0.4 ms after 10,000. Removals at random don't do this, but a hostile snapshot can.
+- **A service that was once far larger.** `snapshot_since` stays slower there, even after the
+  history is forgotten. It takes a few milliseconds for 10 buckets that were once two million, and
+  under 1 µs for 10 that never grew.
 - **The memory limit.** `from_snapshot` has none unless you give one, and 24 hostile bytes can ask
   for two billion buckets. A sender can also slow your lookups, by pausing nearly all of them.
 
 ## What's proved
-For any keys and names, whatever has come, gone or been renamed, and whichever buckets are paused:
+`stet prove` proves these rules for any keys and names, whatever has come, gone or been renamed, and
+whichever buckets are paused.
 - A lookup returns a live bucket.
 - At first, the live buckets are the ones that `new` was given. A change adds, removes, pauses,
   resumes or renames the bucket that it names, and no other.
@@ -148,6 +182,7 @@ The proofs assume that memory doesn't run out, which hostile bytes can make it d
 several calls are in proved.stet, and `stet prove --list-claims` lists the rest.
 
 ## What's only tested
+`stet test --scripts` checks these on chosen and generated inputs.
 - Buckets get equal shares of the keys, and of a paused bucket's keys, which depends on how well the
   hashes mix. Past a few million buckets, jump hashing favors some of them: among 17 million, one
   gets about 10% more than its share, and among 68 million, one gets about 50% more.

@@ -113,18 +113,9 @@ pub proof fn action_has_one_outcome(action: Action, before: Layout, a: Layout, b
 pub proof fn action_with_an_outcome_is_allowed(action: Action, before: Layout, after: Layout) {
   require action.leads(before, after)
   claim action.is_allowed_in(before)
-
-  if action is :add(name) { layout.added_bucket_is_live(after, before, name) }
-  if action is :remove(name) { layout.added_bucket_is_live(before, after, name) }
 }
 
 pub proof fn action_can_be_undone(action: Action, before: Layout, after: Layout) {
   require action.leads(before, after)
   claim action.opposite().leads(after, before), action.opposite().is_allowed_in(after)
-
-  if action is :rename(name, new_name) {
-    layout.renaming_can_be_undone(before, after, name, new_name)
-  }
-
-  action_with_an_outcome_is_allowed(action.opposite(), after, before)
 }

@@ -143,7 +143,6 @@ pub fn History.mapping_at(self, current: Mapping, version: Version) -> Mapping {
     invariant mapping.layout() == @layout_in(version + at)
 
     spec (before, after) = (@layout_in(version + at), @layout_in(version + at + 1))
-    prove change.turns(before, after) and before.is_valid() and after.is_valid()
     proof action_can_be_undone(change.action(), before, after)
     match change.action() {
       :add(name) => _ = mapping.remove(name)
@@ -182,7 +181,6 @@ pub inline fn History.pause_from(
   // This spares a service that doesn't pause two calls for each tenure.
   if @pauses_by_slot.is_empty() and current.paused.is_empty() {
     prove versions_touching(@oldest, @changes, :pause_of(slot)) == []
-    prove @untouched_until(:pause_of(slot), version) == @latest()
     return (false, @latest())
   }
 

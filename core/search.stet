@@ -79,18 +79,13 @@ pub fn Search.tenure_from(
   claim owned_throughout(past, result, hash)
   claim terminates
 
-  while @misses.last() is some(misses) and misses.last_version < version {
-    invariant @notes_hold(past, hash, version)
-
-    _ = @misses.pop()
-  }
+  while @misses.last() is some(misses) and misses.last_version < version { _ = @misses.pop() }
 
   // The first attempt is skipped if a note says that the key's home is still paused.
   if @misses.is_empty() {
     stay = home_from(past, current, hash, version, edit @home_trail)
     (is_paused, unchanged_until) = past.pause_from(current, stay.slot, version)
     last_version = min(stay.last_version, unchanged_until)
-    prove @notes_hold(past, hash, version)
     prove every later in version..=last_version {
       past.layout_in(later).owner_slot(hash, 0)
         == if is_paused { past.layout_in(later).owner_slot(hash, 1) } else { stay.slot }

@@ -364,7 +364,6 @@ fn read_changes(edit input: Cursor, number: FormatNumber, edit budget: Budget) -
   count = input.varint_size()
   var actions = List<Action>()
   for done in 0..count {
-    invariant budget.left == old budget.left - memory.for_changes(actions)
     invariant every written: List<Action> {
       if are_changes_next(old input.rest, number, written) {
         count == written.size

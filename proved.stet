@@ -31,6 +31,8 @@ fn Buckets.call(edit self, action: Action) fails Refusal {
   claim if fails { identical(self, old self) }
   claim if succeeds { action.leads(old @current.layout(), @current.layout()) }
   claim if succeeds { @version() == old @version() + 1 }
+  claim @oldest == old @oldest and @past.oldest == old @past.oldest
+  claim if succeeds { @past.layouts == old @past.layouts + [@current.layout()] }
 
   match action {
     :add(name) => @add(name)
@@ -346,6 +348,9 @@ fn read_then_list_owners(bytes: [u8], memory_limit: Size, key: [u8]) -> List<Ten
   }
 
   // The first tenure's name is paid for by its slot, and each of the others by a change.
+  prove tenures[0].first_version == client.past.oldest
+  prove client.past.owner_in(client.past.oldest, hash_of(key)) == tenures[0].bucket
+  prove layout.name_in(layout.owner_slot(hash_of(key), 0)) == tenures[0].bucket
   prove layout.uses_name(tenures[0].bucket)
   prove 100 + tenures[0].bucket.size <= memory.for_slots(layout.names)
   proof sum_bounds(

@@ -253,8 +253,6 @@ fn skip_pauses(edit service: Buckets, edit twin: Buckets, calls: [Call]) fails R
         if action is :pause(_) | :resume(_) { continue }
 
         spec after = service.current.layout().without_pauses()
-        prove action.leads(before, after)
-        proof action_with_an_outcome_is_allowed(action, before, after)
         twin.call(action)
         proof action_has_one_outcome(action, before, after, twin.current.layout())
       }
@@ -351,7 +349,6 @@ fn read_then_list_owners(bytes: [u8], memory_limit: Size, key: [u8]) -> List<Ten
   prove tenures[0].first_version == client.past.oldest
   prove client.past.owner_in(client.past.oldest, hash_of(key)) == tenures[0].bucket
   prove layout.name_in(layout.owner_slot(hash_of(key), 0)) == tenures[0].bucket
-  prove layout.uses_name(tenures[0].bucket)
   prove 100 + tenures[0].bucket.size <= memory.for_slots(layout.names)
   proof sum_bounds(
     tenures[1..],

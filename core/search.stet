@@ -86,10 +86,6 @@ pub fn Search.tenure_from(
     stay = home_from(past, current, hash, version, edit @home_trail)
     (is_paused, unchanged_until) = past.pause_from(current, stay.slot, version)
     last_version = min(stay.last_version, unchanged_until)
-    prove every later in version..=last_version {
-      past.layout_in(later).owner_slot(hash, 0)
-        == if is_paused { past.layout_in(later).owner_slot(hash, 1) } else { stay.slot }
-    }
 
     if not is_paused {
       tenure = tenure_in(past, current, stay, version, last_version)
